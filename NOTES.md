@@ -1,0 +1,41 @@
+# Notes
+
+## Open questions about the spec
+
+- **Are two ratings of one year in order?** We say yes. Ratings go by the day that they were made, and within a day by when they were saved. So a 3 and then a 2 in one summer is a fall, while a 2 and then a 3 isn't.
+- **What does "ties favor newer ones" mean when several ratings differ?** Of two equally large choices, we take the one that keeps the newest rating on which they differ.
+- **Can a review overrule the app?** We say no, since the kept ratings have to be as numerous as possible. A review records the leader's finding. To settle a doubt, the leader asks the crew for another rating.
+- **Who is "involved" in a doubt?** Two people: whoever made the rating that's set aside, and whoever made the nearest kept rating that contradicts it. The two parts are also counted separately.
+- **May someone fix a slip of the thumb?** We say yes, within the year. The first rating stays on record as withdrawn, and is neither kept nor set aside.
+- **What is "this year"?** The calendar year in the server's time zone. A field season that runs over New Year counts as two.
+
+## Rules that must always hold
+
+Who may see and do what:
+
+1. A visitor sees nothing of the plot. People join only when a plot leader invites them.
+2. A field worker sees the logs that are in the survey, and their own ratings of this year. They never see a rating from an earlier year, even their own, nor anyone else's, nor whether theirs was set aside.
+3. Only a plot leader sees histories, doubts, reviews and the figures on observers.
+4. Only a plot leader adds, edits or retires a log, asks for a visit, reviews a rating, imports records or manages people.
+
+Ratings:
+
+5. A rating is a whole number from 1, freshly fallen, to 5, nearly soil.
+6. No rating is ever erased or changed, and no log is ever removed.
+7. Nobody rates in someone else's name. An imported rating is marked as imported, and records who entered it.
+8. A rating that a plot leader makes is never passed off as blind.
+9. Each person has at most one rating from the field that counts for a log in a year. Only they can correct or withdraw it, and only during that year.
+10. No rating is dated in the future.
+11. No two logs share a tag.
+
+Histories:
+
+12. A log's kept ratings never decrease over time.
+13. As many ratings as possible are kept.
+14. Where several choices keep as many, the newer ratings are kept.
+15. A review never changes which ratings are kept.
+
+## Other rules that a user would notice
+
+- Tags that differ only in case or spacing are the same tag.
+- A retired log leaves the field sheet and can't be rated there. Its history still counts.
