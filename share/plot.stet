@@ -1,0 +1,27 @@
+// What describes a log. Everyone in the crew may see all of this, so nothing about a log's decay
+// belongs here. A form shows the message that follows each `where`.
+import fields
+
+pub type Tag = Text
+  where not it.is_blank() and it.char_count() <= 20, "Enter a tag of up to 20 characters."
+
+pub type Label = Text where it.char_count() <= 60, "Keep this to 60 characters."
+pub type Note = Text where it.char_count() <= 500, "Keep this to 500 characters."
+
+pub type Meters = Decimal(2)
+
+// The range is wide enough for UTM coordinates.
+pub type Coordinate = Meters
+  where -10_000_000 <= it <= 10_000_000, "Enter a distance of up to 10,000,000 meters."
+
+// `east` and `north` are measured from the plot's corner. A log that has both is on the map.
+pub data LogDetails {
+  tag: Tag,
+  species: Label = "",
+  section: Label = "",
+  east: Coordinate? = none,
+  north: Coordinate? = none,
+  directions: Note = "",
+}
+
+pub LogDetails is fields.Fields

@@ -1,0 +1,52 @@
+import test_tabs { css }
+import server/scenarios { TestClient }
+import ./account { signed_in }
+import ./main { play }
+
+pub fn add_log(leader: TestClient, tag: Str) -> Int {
+  leader.send(Server.logs.add(LogDetails { tag }))
+}
+
+test "a leader adds logs, which are listed in the order of their tags" with scenarios, test_tabs {
+  play(() => {
+    tab = signed_in("leader").open_tab("/logs")
+    expect tab.is_visible("No logs have been tagged yet.")
+    for tag in ["A10", " A9 "] {
+      tab.click("Add a log")
+      tab.type("Tag", tag)
+      tab.click("Add")
+    }
+
+    expect tab.texts(css("td .tag")) == ["A9", "A10"]
+  })
+}
+
+test "a tag that's taken, or half a position, is explained" with scenarios, test_tabs {
+  play(() => {
+    leader = signed_in("leader")
+    _ = add_log(leader, "A1")
+    tab = leader.open_tab("/logs")
+    tab.click("Add a log")
+    tab.type("Tag", "a 1")
+    tab.type("Meters east", "12.5")
+    tab.click("Add")
+    expect tab.is_visible("Another log already has the tag a 1.")
+    tab.type("Tag", "A2")
+    tab.click("Add")
+    expect tab.is_visible("Give both east and north, or neither.")
+  })
+}
+
+test "an edit can't take another log's tag, or undo an edit that it didn't see" with scenarios {
+  play(() => {
+    leader = signed_in("leader")
+    (id, _) = (add_log(leader, "A1"), add_log(leader, "A2"))
+    seen = LogDetails { tag: "A1" }
+    expect leader.send(Server.logs.update(id, Edit.of(seen, LogDetails { tag: "a2" }))) fails e
+      and e.message == "Another log already has the tag a2."
+
+    _ = leader.send(Server.logs.update(id, Edit.of(seen, LogDetails { ..seen, species: "Oak" })))
+    stale = Edit.of(seen, LogDetails { ..seen, species: "Ash" })
+    expect leader.send(Server.logs.update(id, stale)) fails e and e.code == "changed_elsewhere"
+  })
+}
