@@ -1,7 +1,42 @@
 // Who may see what. Queries and mutations get their rows from these functions.
 import calls
-import server/backend { Staff }
-import ./state { State, TaggedLog }
+import server/backend { Staff, User }
+import server/private_rows { Private }
+import ./state { Rating, State, TaggedLog }
+import ./today { Today }
+
+// ## Everyone in the crew
+
+pub fn surveyed_logs(db: State, _: User) -> List<(Int, TaggedLog)> {
+  db.logs.all().to_list().filter(((_, log)) => not log.is_retired)
+}
+
+pub fn surveyed_log(db: State, _: User, id: Int) -> TaggedLog {
+  log = db.logs.get(id) else fail calls.not_found("There's no such log.")
+  if log.is_retired {
+    fail calls.not_found("That log has been retired from the survey.")
+  }
+
+  log
+}
+
+// The rating that the user stands by for a log, in the year that it is now.
+pub fn own_rating(db: State, user: User, today: Today, log_id: Int) -> Rating? {
+  rating_id = try db.standing.get((user.id, today.year(), log_id))
+  read_own(user, today, try db.ratings.get((log_id, rating_id)))
+}
+
+// This is the only way that a field worker can see inside a rating.
+pub fn read_own(user: User, today: Today, stored: Private<Rating>) -> Rating? {
+  claim if result is some(shown) {
+    stored.owner == user.id and shown.date.year == today.date.year
+  }
+
+  rating = try stored.read(private_rows.read_as(user.id))
+  if rating.date.year == today.date.year { rating } else { none }
+}
+
+// ## Plot leaders
 
 // A plot leader sees every log, including those that are retired.
 pub fn all_logs(db: State, _: Staff) -> List<(Int, TaggedLog)> { db.logs.all().to_list() }

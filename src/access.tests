@@ -1,7 +1,11 @@
+import calls { Edit, Seen }
 import server/access_test { Customer }
 import server/scenarios { anonymous }
 import server/two_worlds
+import ../share/plot { LogDetails }
 import ./account { joined, signed_in }
+import ./field { line_of, record, rating_call }
+import ./logs { add_log }
 import ./main { play }
 import ./people { invited }
 
@@ -12,11 +16,28 @@ test "each route keeps users apart" with scenarios {
   access_test.run(play, set_up_users, [
     :shared("/_calls/account/join"),
     :shared("/_calls/reset/*"),
+    :shared("/_calls/field/*"),  // The crew shares the logs. The next tests are of their ratings.
   ])
 }
 
-// This plays a scene twice, changing only a secret, and fails if any route then sends an outsider
+// The rest play a scene twice, changing only a secret, and fail if any route then sends an outsider
 // something different.
+test "a worker can't tell whether or how anyone else has rated a log" with scenarios {
+  set_time_limit(5m)
+  two_worlds.run(play, worlds => {
+    (ann, bo, id) = (joined("ann"), joined("bo"), add_log(signed_in("leader"), "A1"))
+    record(bo, id, 3)
+
+    // This also sets Bo's rating aside.
+    secret = rating_call(ann, id, 2, note: "Bark tight")
+    _ = worlds.secretly(owner: ann, outsiders: [bo, anonymous()], () => ann.post_call(secret))
+    for outsider in [anonymous(), copy bo] {
+      _ = outsider.post_call(rating_call(bo, id, 4))
+      _ = outsider.post_call(Server.field.withdraw(Seen.of(line_of(bo, id))))
+    }
+  })
+}
+
 test "only a leader can tell what someone's email address is" with scenarios {
   set_time_limit(5m)
   two_worlds.run(play, worlds => {
@@ -32,7 +53,7 @@ test "only a leader can tell what someone's email address is" with scenarios {
 
 // What a field worker may use follows `except`, so a route that's added later has to refuse them.
 const only_for_leaders = """
-  /_calls/* except /_calls/account/* /_calls/reset/* /_calls/session /_calls/sign_out
+  /_calls/* except /_calls/field/* /_calls/account/* /_calls/reset/* /_calls/session /_calls/sign_out
   """
 
 // This is called for each of two field workers, on one server.
@@ -40,6 +61,10 @@ fn set_up_users(name: Str) -> Customer {
   (worker, signed_out, leader) = (joined(name), joined("old-{name}"), signed_in("leader"))
   expect signed_out.post("/_calls/sign_out", "").status() == 204
   (leaver, leaver_id) = invited("left-{name}", :leader)
+  details = LogDetails { tag: name, east: 1.50, north: 2.50 }
+  log_id = leader.send(Server.logs.add(details))
+  _ = leader.send(Server.logs.update(log_id, Edit.of(details, details)))
+  record(worker, log_id, 2)
   Customer {
     people: [worker],
     staff: [copy leader],

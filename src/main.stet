@@ -1,4 +1,4 @@
-// Starts the server, which embeds the built page. Its settings are HOST, PORT, HOSTS, DATA,
+// Starts the server, which embeds the built page. Its settings are HOST, PORT, HOSTS, DATA, TZ,
 // STET_BEHIND_PROXY, ADMIN_EMAIL, ADMIN_PASSWORD and those in mail_settings.stet.
 
 import cores
@@ -10,10 +10,15 @@ import server/compression
 import server/config
 import server/earlier_pages
 import server/http
+import server/private_rows
 import server/saved_state
+import ./access
 import ./people
 import ./routes
 import ./state { database }
+
+// Nothing else can look inside a private row.
+claim never uses private_rows.read_as except [access.read_own, state.State.rules]
 
 fn main() {
   system.private_file_modes()  // so that this machine's other users can't read what it saves

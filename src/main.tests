@@ -1,5 +1,6 @@
 // Scenes run the real main on a simulated network, disk and clock.
-import server/scenarios
+import time
+import server/scenarios { kill, start, wait }
 import ./account { joined }  // so that stet eval has it
 
 // Starts the server and runs a scene.
@@ -13,4 +14,11 @@ pub fn play(scene: fn()) {
   ]
 
   scenarios.run(main, settings: settings, scene)
+}
+
+// Lets time pass with the server off, which also shows that the data lasts through a restart.
+pub fn skip_to(moment: Str) {
+  kill()
+  wait((time.parse(moment) else panic("that isn't a time")) - Clock.now())
+  start([])
 }

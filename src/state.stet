@@ -1,9 +1,12 @@
 // What the server saves, and the rules that every change has to follow.
+import time
 import unicode
 import server/members
+import server/private_rows { Private }
 import server/saved_state
 import server/store
-import ../share/plot { LogDetails }
+import ../share/plot { LogDetails, Note }
+import ../share/stages { Stage }
 import ./roles { Role }
 
 pub type UserName = Text
@@ -20,11 +23,27 @@ pub LogIndexes is store.Indexes<Int, TaggedLog> {
 // Tags that differ only in case or spacing have the same key.
 pub fn tag_key(tag: Str) -> Text { unicode.name_key(tag).replace(" ", "") }
 
+// A field worker rates blind, and a plot leader with the history in sight. An imported rating has
+// the name of whoever made it, who may have no account.
+pub type Source = blind | sighted | imported(observer: UserName)
+
+pub data Rating { stage: Stage, date: time.Date, note: Note, source: Source }
+
+// A log's id and a rating's. The second sorts in the order that ratings were saved.
+pub type RatingKey = (Int, Text)
+
 pub type State {
   pub names: store.Table<Text, UserName> = store.Table(),  // by user id
 
   // Logs are numbered from 1, in the order that they were added.
   pub logs: store.Table<Int, TaggedLog, store.InMemory, LogIndexes> = store.Table(),
+
+  // A rating's owner is whoever entered it.
+  pub ratings: store.Table<RatingKey, Private<Rating>> = store.Table(),
+
+  // The id of the rating that a person stands by, under their id, the year and the log. A rating
+  // from the field that isn't listed here has been withdrawn.
+  pub standing: store.Table<(Text, Int, Int), Text> = store.Table(),
 }
 
 pub State is store.Tables
@@ -45,9 +64,9 @@ pub State is saved_state.Stored {
   keeps_jobs = true
   staff_role = Role.leader.rank()
 
-  // These are tested after every change, and proved for every mutation.
+  // These are all tested after every change. Each `keeps_rule` is proved for every mutation too.
   fn rules(before: State, after: State, edit tx: saved_state.Tx) {
-    State { names, logs } = after
+    State { names, logs, ratings, standing } = after
     is_leader = roles.is_leader(tx.role)
 
     only_own_name = names.all_changes(before.names, (user_id, _, _) => user_id == tx.user_id)
@@ -61,5 +80,45 @@ pub State is saved_state.Stored {
     logs_stay = logs.all_changes(before.logs, (_, _, log) => log is not none)
     kept_logs_stay = tx.keeps_rule("no log is ever removed", logs_stay)
     proved require kept_logs_stay
+
+    ratings_stay = ratings.all_old_rows(before.ratings, _ => false)
+    kept_ratings_stay = tx.keeps_rule("no rating is ever erased or changed", ratings_stay)
+    proved require kept_ratings_stay
+
+    in_own_name = ratings.all_new_values(before.ratings, row => row.owner, id => id == tx.user_id)
+    kept_own_name = tx.keeps_rule("a rating records who entered it", in_own_name)
+    proved require kept_own_name
+
+    only_own = standing.all_changes(before.standing, (key, _, _) => key.0 == tx.user_id)
+    kept_only_own = tx.keeps_rule("only its observer corrects or withdraws a rating", only_own)
+    proved require kept_only_own
+
+    is_labeled = ratings.all_changes(before.ratings, (_, _, row) => {
+      row is some(stored) and (look_inside(stored).source is :blind) != is_leader
+    })
+
+    tx.guard_rule("a worker's rating is blind, and a leader's isn't", is_labeled)
+
+    // The rules don't know the server's time zone, so they allow a day either way.
+    (earliest, latest) = (time.date(tx.now - 24h), time.date(tx.now + 24h))
+    is_past = ratings.all_changes(before.ratings, (_, _, row) => {
+      row is some(stored) and look_inside(stored).date <= latest
+    })
+
+    tx.guard_rule("no rating is dated in the future", is_past)
+
+    this_year =
+      standing.all_changes(before.standing, (key, _, _) => earliest.year <= key.1 <= latest.year)
+    tx.guard_rule("an earlier year's ratings can't be corrected or withdrawn", this_year)
   }
+
+  fn invariants(before: State, after: State, edit checks: saved_state.Checks) {
+    has_log = after.ratings.all_changes(before.ratings, (key, _, _) => after.logs.has(key.0))
+    checks.guard_rule("a rating's log exists", has_log)
+  }
+}
+
+// This is only for the rules. Everything else reads ratings through access.stet.
+fn look_inside(stored: Private<Rating>) -> Rating {
+  stored.read(private_rows.read_as(stored.owner)) else panic("a row's owner can read it")
 }

@@ -1,0 +1,80 @@
+// What the crew sees and does in the field. No answer or refusal here depends on any rating but the
+// caller's own from this year.
+import calls { Seen }
+import time
+import extra/text_order
+import server/backend { Now, ServerZone, Tx, User }
+import server/private_rows { Private }
+import ../share/plot { LogDetails, Note, Tag }
+import ../share/stages { Stage }
+import ./access
+import ./roles
+import ./state { Rating, Source, State, TaggedLog }
+import ./today { Today }
+
+pub data OwnRating { stage: Stage, date: time.Date, note: Note }
+
+// A person's line for one log on this year's sheet. The page sends it back with a rating, so that
+// one from a screen that's out of date isn't saved unawares.
+pub data Line { log_id: Int, tag: Tag, year: Int, rating: OwnRating? }
+
+pub data FieldLog { key id: Int, details: LogDetails, line: Line }
+pub data Sheet { year: Int, logs: List<FieldLog> }
+
+// Gives the logs in the order of their tags.
+export query sheet(user: User, db: State, now: Now, zone: ServerZone) -> Sheet {
+  today = Today(now, zone)
+  var logs = access.surveyed_logs(db, user).map(((id, log)) => {
+    FieldLog { id, details: log.details, line: line_for(db, user, today, id, log) }
+  })
+
+  text_order.sort_by(edit logs, log => log.details.tag)
+  Sheet { year: today.year(), logs }
+}
+
+fn line_for(db: State, user: User, today: Today, log_id: Int, log: TaggedLog) -> Line {
+  own = access.own_rating(db, user, today, log_id)
+  rating = own.map(it => OwnRating { stage: it.stage, date: it.date, note: it.note })
+  Line { log_id, tag: log.details.tag, year: today.year(), rating }
+}
+
+// If the caller has already rated the log this year, that rating stays on record as withdrawn.
+export mutation rate(
+  user: User,
+  edit db: State,
+  edit tx: Tx,
+  now: Now,
+  zone: ServerZone,
+  seen: Seen<Line>,
+  stage: Stage,
+  note: Note,
+) {
+  today = Today(now, zone)
+  line = unchanged_line(db, user, today, seen)
+  if line.rating is some(saved) and saved.stage == stage and saved.note == note { return }
+
+  source: Source = if roles.is_leader(user.role) { :sighted } else { :blind }
+  id = tx.new_id()
+  rating = Rating { stage, date: today.date, note, source }
+  db.ratings.insert((line.log_id, id), Private(user.id, rating))
+  db.standing.put((user.id, line.year, line.log_id), id)
+}
+
+// This is for a rating that was given to the wrong log.
+export mutation withdraw(user: User, edit db: State, now: Now, zone: ServerZone, seen: Seen<Line>) {
+  line = unchanged_line(db, user, Today(now, zone), seen)
+  db.standing.remove((user.id, line.year, line.log_id))
+}
+
+fn unchanged_line(db: State, user: User, today: Today, seen: Seen<Line>) -> Line {
+  if seen.value.year != today.year() {
+    fail calls.invalid(
+      "That sheet was for {seen.value.year}. Only ratings for {today.year()} can be changed now."
+    )
+  }
+
+  id = seen.value.log_id
+  line = line_for(db, user, today, id, access.surveyed_log(db, user, id))
+  seen.check_unchanged(line)
+  line
+}
