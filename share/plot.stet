@@ -1,9 +1,13 @@
 // What describes a log. Everyone in the crew may see all of this, so nothing about a log's decay
 // belongs here. A form shows the message that follows each `where`.
 import fields
+import unicode
 
 pub type Tag = Text
   where not it.is_blank() and it.char_count() <= 20, "Enter a tag of up to 20 characters."
+
+// Tags that differ only in case or spacing have the same key.
+pub fn tag_key(tag: Str) -> Text { unicode.name_key(tag).replace(" ", "") }
 
 pub type Label = Text where it.char_count() <= 60, "Keep this to 60 characters."
 pub type Note = Text where it.char_count() <= 500, "Keep this to 500 characters."
@@ -25,3 +29,8 @@ pub data LogDetails {
 }
 
 pub LogDetails is fields.Fields
+
+pub fn LogDetails.summary(self) -> Text {
+  parts: [Str] = [@species, @section, @directions]
+  parts.filter(text => not text.is_blank()).join(" · ")
+}

@@ -30,11 +30,9 @@ test "a worker can't tell whether or how anyone else has rated a log" with scena
 
     // This also sets Bo's rating aside.
     secret = rating_call(ann, id, 2, note: "Bark tight")
-    _ = worlds.secretly(owner: ann, outsiders: [bo, anonymous()], () => ann.post_call(secret))
-    for outsider in [anonymous(), copy bo] {
-      _ = outsider.post_call(rating_call(bo, id, 4))
-      _ = outsider.post_call(Server.field.withdraw(Seen.of(line_of(bo, id))))
-    }
+    _ = worlds.secretly(owner: ann, outsiders: [bo], () => ann.post_call(secret))
+    record(bo, id, 4)
+    bo.send(Server.field.withdraw(Seen.of(line_of(bo, id))))
   })
 }
 

@@ -1,6 +1,7 @@
 import calls { ExportCall }
 import tasks
-import server/scenarios { TestClient, anonymous, kill, start }
+import test_tabs { css }
+import server/scenarios { TestClient, anonymous, kill, start, wait }
 import ./account { joined, signed_in }
 import ./logs { add_log }
 import ./main { play, skip_to }
@@ -83,5 +84,72 @@ test "when one person's devices rate a log at once, one wins and the rest are to
       expect replies[winner - 1].status() == 200
       expect replies.count(reply => reply.contains("changed_elsewhere")) == 2
     })
+  })
+}
+
+// ## Through the page
+
+test "a worker finds a log by its tag, rates it, corrects that and withdraws it"
+    with scenarios, test_tabs {
+  play(() => {
+    for tag in ["A10", "A1", "A2"] { _ = add_log(signed_in("leader"), tag) }
+    tab = joined("ann").open_tab("/")
+    expect tab.texts(css(".tile .tag")) == ["A1", "A2", "A10"]
+    tab.type("Find a tag", "a 1")
+    expect tab.texts(css(".tile .tag")) == ["A1", "A10"]
+    tab.press_in("Find a tag", "enter")
+    tab.click("Save rating")
+    expect tab.is_visible("Choose the class that fits best.")
+    tab.click("3, Softening")
+    tab.type("Note (optional)", "Hollow at the base")
+    tab.click("Save rating")
+    expect tab.is_visible("You've rated 1 of 3 logs.")
+    expect tab.texts(css(".tile .tag")) == ["A2", "A10"]
+
+    for step in ["Rated (1)", "Rate A1"] { tab.click(step) }
+    expect tab.is_checked("3, Softening") and tab.value("Note (optional)") == "Hollow at the base"
+    for step in ["2, Loosening", "Save correction", "Rated (1)", "Rate A1"] { tab.click(step) }
+    expect tab.is_visible("You rated this log 2 on Mar 1, 2027.")
+    for step in ["Wrong log? Withdraw it", "Withdraw", "Back to the sheet"] { tab.click(step) }
+    expect tab.is_visible("You've rated 0 of 3 logs.")
+  })
+}
+
+test "the map puts each log where it lies, and a section narrows the sheet"
+    with scenarios, test_tabs {
+  play(() => {
+    (leader, ann) = (signed_in("leader"), joined("ann"))
+    for details in [
+      LogDetails { tag: "A1", section: "Creek", east: -10.00, north: 0.00 },
+      LogDetails { tag: "A2", section: "Ridge", east: 70.00, north: 35.00 },
+      LogDetails { tag: "A3", section: "Ridge" },
+    ] {
+      _ = leader.send(Server.logs.add(details))
+    }
+
+    record(ann, 2, 4)
+
+    // The grid is 80 m by 40 m, at 6 units to a meter.
+    tab = ann.open_tab("/field")
+    expect tab.attribute(css(".pin.unrated"), "transform") == "translate(0 240)"
+    expect tab.attribute(css(".pin.stage-4"), "transform") == "translate(480 30)"
+    expect tab.has_text(css("figcaption"), "each square is 10 m. The map leaves out 1 log with")
+    tab.type("Section", "Ridge")
+    expect tab.texts(css(".tile .tag")) == ["A3"]
+  })
+}
+
+test "a rating that's overtaken by the log's retirement is refused in words"
+    with scenarios, test_tabs {
+  play(() => {
+    leader = signed_in("leader")
+    id = add_log(leader, "A1")
+    tab = joined("ann").open_tab("/field/{id}")
+    tab.click("5, Nearly soil")
+    tab.set_network(:late_request(2s))
+    tab.click("Save rating")
+    leader.send(Server.logs.set_retired(id, true))
+    wait(10s)
+    expect tab.has_text(css("body"), "That log has been retired from the survey.")
   })
 }

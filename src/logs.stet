@@ -44,7 +44,7 @@ export mutation set_retired(staff: Staff, edit db: State, id: Int, is_retired: B
 }
 
 pub fn id_with_tag(db: State, tag: Str) -> Int? {
-  (id, _) = try db.logs.find(it => it.tag, state.tag_key(tag))
+  (id, _) = try db.logs.find(it => it.tag, plot.tag_key(tag))
   id
 }
 

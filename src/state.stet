@@ -1,11 +1,10 @@
 // What the server saves, and the rules that every change has to follow.
 import time
-import unicode
 import server/members
 import server/private_rows { Private }
 import server/saved_state
 import server/store
-import ../share/plot { LogDetails, Note }
+import ../share/plot { LogDetails, Note, tag_key }
 import ../share/stages { Stage }
 import ./roles { Role }
 
@@ -19,9 +18,6 @@ pub data LogIndexes { tag: store.Index<Text> }
 pub LogIndexes is store.Indexes<Int, TaggedLog> {
   fn add_keys(edit self, _id: Int, log: TaggedLog) { @tag.add_unique(tag_key(log.details.tag)) }
 }
-
-// Tags that differ only in case or spacing have the same key.
-pub fn tag_key(tag: Str) -> Text { unicode.name_key(tag).replace(" ", "") }
 
 // A field worker rates blind, and a plot leader with the history in sight. An imported rating has
 // the name of whoever made it, who may have no account.

@@ -6,7 +6,9 @@ import ./layout { Lobby, Shell }
 import ./account_screen
 import ./logs_screen
 import ./people_screen
+import ./rate_screen
 import ./reset_screens
+import ./sheet_screen
 import ./sign_in { SignInForm }
 import ../../src/account
 
@@ -17,7 +19,7 @@ view Home() at "/" in Shell {
   live is_leader = await Server.account.is_leader()
 
   task go_on {
-    router.replace(if @is_leader { "/logs" } else { "/account" })
+    router.replace(if @is_leader { "/logs" } else { "/field" })
   }
 }
 

@@ -31,18 +31,21 @@ pub view Shell(children: view()) in Layout {
   <div class="shell">
     <header>
       <a class="brand" href="/"><Icon name={icons.trees}/>"Logs Don't Get Fresher"</a>
-      <nav aria-label="Main">
-        if @is_leader {
-          <NavLink section="logs"><Icon name={icons.tags}/>"Logs"</NavLink>
-        }
-      </nav>
-      <div class="row"><AccountMenu name={@name} is_leader={@is_leader}/></div>
+      if @is_leader { <LeaderNav/> }
+      <div class="row end"><AccountMenu name={@name} is_leader={@is_leader}/></div>
     </header>
     children()
   </div>
   <dialog.ConfirmDialog/>
   <toasts.ToastList/>
   <tooltips.Tooltips/>
+}
+
+view LeaderNav() {
+  <nav aria-label="Main">
+    <NavLink section="logs"><Icon name={icons.tags}/>"Logs"</NavLink>
+    <NavLink section="field"><Icon name={icons.clipboard_pen}/>"Field"</NavLink>
+  </nav>
 }
 
 view NavLink(section: Str, children: view()) {
