@@ -7,6 +7,7 @@
   --font-heading: "Iowan Old Style", "Palatino Linotype", Palatino, Georgia, serif;
   --forest-floor: light-dark(#eff3e6, #1d241a);
   --forest-grid: light-dark(#d7dfc8, #323d2c);
+  --doubt: light-dark(#c02744, #ff8fa0);
   --stage-edge: light-dark(#3a2a1c66, #f3e9d280);
 }
 
@@ -16,6 +17,7 @@
 .stage-3 { --stage: #c78845; --on-stage: #241705 }
 .stage-4 { --stage: #8b5230; --on-stage: #fff }
 .stage-5 { --stage: #47322b; --on-stage: #fff }
+.set-aside { --stage: var(--card); --on-stage: var(--doubt); --stage-edge: var(--doubt) }
 .unrated { --stage: var(--card); --on-stage: var(--foreground) }
 .highlighted { --stage: var(--primary); --on-stage: var(--primary-foreground) }
 
@@ -24,6 +26,8 @@
   border: 1px solid var(--stage-edge); border-radius: 50%;
   background: var(--stage); color: var(--on-stage); font-size: .8rem; font-weight: 700; line-height: 1;
 }
+
+.stage-chip.set-aside { border: 1.5px dashed var(--doubt) }
 
 .halves { display: grid; grid-template-columns: repeat(auto-fit, minmax(min(24rem, 100%), 1fr)); gap: 1.5rem 2.5rem; align-items: start }
 .back { display: flex; align-items: center; gap: .35rem; width: fit-content; text-decoration: none }

@@ -2,6 +2,7 @@
 import calls
 import server/backend { Staff, User }
 import server/private_rows { Private }
+import ./roles { Role }
 import ./state { Rating, State, TaggedLog }
 import ./today { Today }
 
@@ -43,4 +44,23 @@ pub fn all_logs(db: State, _: Staff) -> List<(Int, TaggedLog)> { db.logs.all().t
 
 pub fn any_log(db: State, _: Staff, id: Int) -> TaggedLog {
   db.logs.get(id) else fail calls.not_found("There's no such log.")
+}
+
+pub data Filed { id: Text, rating: Rating, entered_by: Text, is_withdrawn: Bool }
+
+// Every rating of a log, in the order that they were saved.
+pub fn ratings_of(db: State, staff: Staff, log_id: Int) -> List<Filed> {
+  db.ratings.all().under(log_id).to_list().map((((_, id), stored)) => {
+    rating = read_as_leader(staff, stored)
+    is_withdrawn = rating.source is not :imported(_)
+      and db.standing.get((stored.owner, rating.date.year, log_id)) != id
+    Filed { id, rating, entered_by: stored.owner, is_withdrawn }
+  })
+}
+
+pub fn read_as_leader<T: Copy + Owned>(staff: Staff, stored: Private<T>) -> T {
+  claim if succeeds { staff.role >= Role.leader.rank() }
+
+  if not roles.is_leader(staff.role) { fail calls.forbidden("Only a plot leader can see that.") }
+  stored.read(private_rows.read_as(stored.owner)) else panic("a row's owner can read it")
 }

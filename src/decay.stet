@@ -33,6 +33,33 @@ pub fn choose_kept(ratings: [Stage]) -> List<Bool> {
   kept
 }
 
+// Says for each rating whether it's in any of the largest choices, whatever their age.
+pub fn could_be_kept(ratings: [Stage]) -> List<Bool> {
+  // With time and the scale both reversed, what can follow a rating is what can come before it.
+  mirrored: List<Stage> = ratings.reversed().map(mirror)
+  (before, after) = (count_keepable(ratings), count_keepable(mirrored))
+  List.filled_by(ratings.size, i => {
+    with_it = before[i][ratings[i]] + 1 + after[ratings.size - 1 - i][mirror(ratings[i])]
+    with_it == before[ratings.size][last_stage]
+  })
+}
+
+fn mirror(stage: Stage) -> Stage { last_stage + 1 - stage }
+
+// Finds the nearest kept rating that contradicts the one at `at`. There can't be one on each side,
+// since the kept ratings would then fall.
+pub fn rival_of(ratings: [Stage], kept: [Bool], at: Size) -> Size? {
+  for i in reverse 0..at {
+    if kept[i] and ratings[i] > ratings[at] { return i }
+  }
+
+  for i in at + 1..ratings.size {
+    if kept[i] and ratings[i] < ratings[at] { return i }
+  }
+
+  none
+}
+
 // `result[n][ceiling]` is how many of the first n ratings can be kept, with none above `ceiling`.
 fn count_keepable(ratings: [Stage]) -> List<List<Int>> {
   claim result.size == ratings.size + 1

@@ -35,3 +35,21 @@ type ShortHistory = List<Stage> where it.size <= 10
 test "the choice is the one that trying them all finds" (ratings: ShortHistory) {
   expect largest_choices(ratings).last() == choose_kept(ratings)
 }
+
+test "a rating could be kept if one of the largest choices has it" (ratings: ShortHistory) {
+  choices = largest_choices(ratings)
+  expect could_be_kept(ratings) == List.filled_by(ratings.size, i => choices.any(kept => kept[i]))
+}
+
+test "just the ratings that are set aside have a rival, which is a kept neighbor" (
+  ratings: List<Stage>,
+) {
+  kept = choose_kept(ratings)
+  for at in 0..ratings.size {
+    expect (rival_of(ratings, kept, at) is none) == kept[at]
+    rival = rival_of(ratings, kept, at) else continue
+    (earlier, later) = (min(at, rival), max(at, rival))
+    expect kept[rival] and ratings[earlier] > ratings[later]
+    expect not kept[earlier + 1..later].has(true)
+  }
+}

@@ -1,19 +1,52 @@
 // The plot leader's register of tagged logs.
 import calls { Edit }
 import fields
+import time
 import unicode
 import server/backend { Staff }
 import ../share/plot { LogDetails, Tag }
+import ../share/stages { Stage }
 import ./access
+import ./history { History }
 import ./state { State, TaggedLog }
 
-pub data LogRow { key id: Int, details: LogDetails, is_retired: Bool }
+pub data Mark { year: Int, stage: Stage, is_kept: Bool }
+
+// `marks` are the latest few ratings, and `stage` is the newest kept one's.
+pub data LogRow {
+  key id: Int,
+  details: LogDetails,
+  marks: List<Mark>,
+  stage: Stage?,
+  set_aside: Int,
+  last_rated: time.Date?,
+}
+
 pub LogRow is fields.Fields
 
+const max_marks = 12
+
 export query list(staff: Staff, db: State) -> List<LogRow> {
-  access.all_logs(db, staff)
-    .map(((id, log)) => LogRow { id, details: log.details, is_retired: log.is_retired })
+  history.of_every_log(db, staff).map(log => LogRow(log))
 }
+
+fn LogRow.new(log: History) -> LogRow {
+  latest = log.entries[max(0, log.entries.size - max_marks)..]
+  LogRow {
+    id: log.id,
+    details: log.details,
+    marks: latest.map(entry => Mark {
+      year: entry.judgment.date.year,
+      stage: entry.judgment.stage,
+      is_kept: entry.doubt is none,
+    }),
+    stage: log.stage(),
+    set_aside: log.entries.count(entry => entry.doubt is not none),
+    last_rated: log.entries.last()?.judgment.date,
+  }
+}
+
+export query one(staff: Staff, db: State, id: Int) -> History { history.of_log(db, staff, id) }
 
 export mutation add(_: Staff, edit db: State, details: LogDetails) -> Int {
   register(edit db, details)

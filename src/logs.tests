@@ -1,6 +1,6 @@
 import test_tabs { css }
 import server/scenarios { TestClient }
-import ./account { signed_in }
+import ./account { joined, signed_in }
 import ./main { play }
 
 pub fn add_log(leader: TestClient, tag: Str) -> Int {
@@ -48,5 +48,20 @@ test "an edit can't take another log's tag, or undo an edit that it didn't see" 
     _ = leader.send(Server.logs.update(id, Edit.of(seen, LogDetails { ..seen, species: "Oak" })))
     stale = Edit.of(seen, LogDetails { ..seen, species: "Ash" })
     expect leader.send(Server.logs.update(id, stale)) fails e and e.code == "changed_elsewhere"
+  })
+}
+
+test "a leader edits a log and retires it, which a worker can't" with scenarios, test_tabs {
+  play(() => {
+    (leader, ann) = (signed_in("leader"), joined("ann"))
+    id = add_log(leader, "A1")
+    tab = leader.open_tab("/logs/{id}")
+    tab.click("Edit")
+    tab.type("Tag", "B7")
+    tab.click("Save")
+    tab.click("Retire")
+    expect tab.texts(css("h1")) == ["Log B7 Retired"]
+    expect ann.send(Server.logs.set_retired(id, false)) fails e and e.kind is :forbidden
+    expect ann.open_tab("/logs/{id}").texts(css("h1")) == ["Only a plot leader can see that."]
   })
 }

@@ -4,6 +4,7 @@ import router
 import site
 import ./layout { Lobby, Shell }
 import ./account_screen
+import ./log_screen
 import ./logs_screen
 import ./people_screen
 import ./rate_screen
@@ -30,7 +31,9 @@ view ErrorPage(error: CallError) at else in Lobby {
   if error.kind is :signed_out and not Server.session_ended {
     <SignInForm/>
   } else {
-    <h1>{error.message}</h1>
+    <h1>
+      if error.kind is :forbidden { "Only a plot leader can see that." } else { "{error.message}" }
+    </h1>
     <a href="/">"Back to the plot"</a>
   }
 }

@@ -1,25 +1,59 @@
 // The plot leader's table of every log.
 import icons { Icon }
-import extra/data_table { DataTable }
+import locale
+import extra/data_table { Column, DataTable, Query }
 import ../../src/logs { LogRow }
+import ./history_chart { HistoryStrip }
 import ./layout { Shell }
-import ./log_forms { EditLogDialog, NewLogDialog }
+import ./log_forms { NewLogDialog }
 
-view LogsScreen() at "/logs" in Shell {
-  live rows = await Server.logs.list()
-  live columns = [
+fn columns() -> List<Column> {
+  [
     data_table.column("details.tag", "Log"),
     data_table.column("details.species", "Species", filter: true),
-    data_table.column("details.section", "Section", filter: true),
+    data_table.column("details.section", "Section", filter: true, cell_class: "wide-only"),
+    data_table.column("strip", "Latest ratings", cell_class: "wrap", has_data: false),
+    data_table.column("stage", "Class", cell_class: "wide-only", searchable: false),
+    data_table.column("set_aside", "Set aside", cell_class: "wide-only", searchable: false),
+    data_table.column("last_rated", "Last rated", searchable: false),
   ]
-  live table = data_table.table(@rows, row => "{row.id}", @columns, default_sort: "details.tag")
+}
+
+view LogsScreen(
+  edit search: Text = "",
+  edit filter: Text = "",
+  edit sort: Text = "",
+  edit page: Int = 1,
+  edit page_size: Int = 25,
+) at "/logs" in Shell {
+  live rows = await Server.logs.list()
+  live query = Query {
+    search: @search,
+    filter: @filter,
+    sort: @sort,
+    page: @page,
+    page_size: @page_size,
+  }
+
+  live table = data_table.table(
+    @rows,
+    row => "{row.id}",
+    columns(),
+    @query,
+    default_sort: "details.tag",
+    on.query: (@search, @filter, @sort, @page, @page_size) = value.parts(),
+  )
   var is_adding = false
-  var edited_id: Int? = none
 
   <title>"Logs"</title>
   <main class="flow">
     <header>
-      <hgroup><h1>"Logs"</h1><p>"Every tagged log in the plot."</p></hgroup>
+      <hgroup>
+        <h1>"Logs"</h1>
+        <p>
+          "Each history reads from oldest to newest. A dashed ring is a rating that's set aside."
+        </p>
+      </hgroup>
       <button class="primary" on.click={@is_adding = true}>
         <Icon name={icons.plus}/>"Add a log"
       </button>
@@ -27,16 +61,13 @@ view LogsScreen() at "/logs" in Shell {
     <DataTable table={@table} label="Logs" empty="No logs have been tagged yet.">
       view cell(row, field) {
         match field {
-          "details.tag" => <button class="link tag" on.click={@edited_id = row.id}>
-            {row.details.tag}
-          </button>
+          "details.tag" => <a class="row-link tag" href="/logs/{row.id}">{row.details.tag}</a>
+          "last_rated" => if row.last_rated is some(day) { "{locale.date(day)}" }
+          "strip" => <HistoryStrip marks={row.marks}/>
           else => "{@table.cell_text(row, field)}"
         }
       }
     </DataTable>
     if @is_adding { <NewLogDialog on.close={@is_adding = false}/> }
-    if @rows.first_where(row => row.id == @edited_id) is some(row) {
-      <EditLogDialog id={row.id} details={row.details} on.close={@edited_id = none}/>
-    }
   </main>
 }

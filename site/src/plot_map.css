@@ -2,8 +2,8 @@ figure, figcaption { display: grid; gap: .5rem; margin: 0 }
 svg { width: 100%; max-height: 36rem; border-radius: var(--radius); background: var(--forest-floor) }
 rect { fill: none; stroke: var(--forest-grid) }
 text { text-anchor: middle }
-a { text-decoration: none }
-a:hover circle { stroke: var(--foreground); stroke-width: 2.5 }
+.pin { cursor: pointer }
+.pin:hover circle { stroke: var(--foreground); stroke-width: 2.5 }
 circle { fill: var(--stage, var(--card)); stroke: var(--stage-edge); stroke-width: 1.2 }
 .mark { fill: var(--on-stage, var(--foreground)); font-size: 13px; font-weight: 700 }
 .name { fill: var(--muted-foreground); font-size: 10.5px }

@@ -1,4 +1,5 @@
 // A map of the plot, with north at the top and a pin for each log that has a position.
+import router
 import ../../share/plot { Coordinate, LogDetails }
 
 // `mark` is written in the pin, and `status` is what its tooltip says after the tag.
@@ -108,17 +109,22 @@ view Grid(frame: Frame) {
   }
 }
 
-// The lists have the same links, so the Tab key skips these.
+// A pin is a shortcut for the pointer. The keyboard has the same links in a list.
 view MapPin(pin: Pin, x: F64, y: F64, is_labeled: Bool) {
   label = "{pin.details.tag}: {pin.status}"
 
-  <g class="pin {pin.class}" transform="translate({x.round()} {y.round()})">
-    <a href={pin.link} aria-label={label} data-tip={label} tabindex="-1">
-      <circle r="{if is_labeled { 11 } else { 5 }}"/>
-      if is_labeled {
-        <text class="mark" y="4.5">{pin.mark}</text>
-        <text class="name" y="23">{pin.details.tag}</text>
-      }
-    </a>
+  <g
+    class="pin {pin.class}"
+    transform="translate({x.round()} {y.round()})"
+    role="link"
+    aria-label={label}
+    data-tip={label}
+    on.click={router.push(pin.link)}
+  >
+    <circle r="{if is_labeled { 11 } else { 5 }}"/>
+    if is_labeled {
+      <text class="mark" y="4.5">{pin.mark}</text>
+      <text class="name" y="23">{pin.details.tag}</text>
+    }
   </g>
 }

@@ -1,0 +1,100 @@
+// A log's history as the plot leader sees it. What's set aside is worked out afresh each time and
+// never saved, so a new rating can bring an older one back.
+import time
+import server/backend { Staff }
+import ../share/plot { LogDetails }
+import ../share/stages { Stage }
+import ./access { Filed }
+import ./account
+import ./decay
+import ./state { State, TaggedLog }
+
+// What one person made of a log on one day.
+pub data Judgment { date: time.Date, stage: Stage, observer: Text }
+
+// Why a rating is set aside. `rival` is the nearest kept rating that contradicts it. In a tie, as
+// many ratings could have been kept with this one among them.
+pub data Doubt { rival: Judgment, is_tie: Bool }
+
+pub type Origin = blind | sighted | imported
+
+pub data Entry {
+  key id: Text,
+  judgment: Judgment,
+  note: Text = "",
+  origin: Origin = :blind,
+  doubt: Doubt? = none,
+}
+
+// `entries` are the ratings that count, oldest first. Those with no doubt are kept.
+pub data History {
+  key id: Int,
+  details: LogDetails,
+  is_retired: Bool,
+  entries: List<Entry>,
+  withdrawn: List<Entry>,
+}
+
+pub fn of_every_log(db: State, staff: Staff) -> List<History> {
+  access.all_logs(db, staff).map(((id, log)) => History(db, staff, id, log))
+}
+
+pub fn of_log(db: State, staff: Staff, id: Int) -> History {
+  History(db, staff, id, access.any_log(db, staff, id))
+}
+
+fn History.new(db: State, staff: Staff, id: Int, log: TaggedLog) -> History {
+  var counted = List<Entry>(), withdrawn = List<Entry>()
+  for filed in access.ratings_of(db, staff, id) {
+    entry = entry_for(db, filed)
+    if filed.is_withdrawn { withdrawn.push(entry) } else { counted.push(entry) }
+  }
+
+  History {
+    id,
+    details: log.details,
+    is_retired: log.is_retired,
+    entries: judged(counted),
+    withdrawn,
+  }
+}
+
+fn entry_for(db: State, filed: Filed) -> Entry {
+  rating = filed.rating
+  (origin, observer) = match rating.source {
+    :blind => (Origin.blind, account.name_of(db, filed.entered_by))
+    :sighted => (Origin.sighted, account.name_of(db, filed.entered_by))
+    :imported(name) => (Origin.imported, Text(name))
+  }
+
+  judgment = Judgment { date: rating.date, stage: rating.stage, observer }
+  Entry { id: filed.id, judgment, note: rating.note, origin }
+}
+
+// Sorts ratings by date, and gives a doubt to each that's set aside. Those of one day stay in the
+// order that they were saved.
+pub fn judged(as_saved: [Entry]) -> List<Entry> {
+  // However the ratings arrive, a log is never shown as fresher on a later date.
+  claim result.size == as_saved.size
+  claim every a in result {
+    every b in result {
+      if a.doubt is none and b.doubt is none and a.judgment.date < b.judgment.date {
+        a.judgment.stage <= b.judgment.stage
+      }
+    }
+  }
+
+  entries = as_saved.sorted_by(entry => entry.judgment.date)
+  stages: List<Stage> = entries.map(entry => entry.judgment.stage)
+  (kept, ties) = (decay.choose_kept(stages), decay.could_be_kept(stages))
+  List.filled_by(entries.size, i => {
+    if kept[i] { return Entry { ..entries[i], doubt: none } }
+    rival = decay.rival_of(stages, kept, i) else panic("a rating with no rival would be kept")
+    Entry { ..entries[i], doubt: Doubt { rival: entries[rival].judgment, is_tie: ties[i] } }
+  })
+}
+
+// The newest kept rating's class.
+pub fn History.stage(self) -> Stage? {
+  @entries.last_where(entry => entry.doubt is none)?.judgment.stage
+}

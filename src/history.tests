@@ -1,0 +1,120 @@
+import calls { Seen }
+import tasks
+import test_tabs { css }
+import server/scenarios { wait }
+import ./account { joined, signed_in }
+import ./field { line_of, rating_call, record }
+import ./logs { add_log }
+import ./main { play, skip_to }
+
+test "a leader sees the older side of a fall set aside, and new ratings as they come"
+    with scenarios, test_tabs {
+  play(() => {
+    (_, _, id) = (joined("bo"), joined("cy"), add_log(signed_in("leader"), "A1"))
+    record(joined("ann"), id, 4)
+    skip_to("2028-07-04T12:00:00Z")
+    record(signed_in("bo"), id, 2)
+
+    tab = signed_in("leader").open_tab("/logs")
+    expect tab.texts(css(".strip .stage-chip")) == ["4 set aside", "2"]
+    tab.click("A1")
+    expect tab.texts(css("dd")) == ["2, loosening", "1", "1"]
+    cells = tab.texts(css("tbody td"))
+    expect cells[..5] == ["Jul 4, 2028", "2", "bo", "Kept", ""]
+    expect cells[5..9] == ["Mar 1, 2027", "4", "ann", "Set aside"]
+    expect cells[9..] == ["Too rotten, since bo later rated it 2, on Jul 4, 2028."]
+
+    for name in ["cy", "ann"] { record(signed_in(name), id, 4) }
+    wait(15s)
+    expect tab.texts(css("dd")) == ["4, collapsing", "3", "1"]
+  })
+}
+
+test "a set-aside rating comes back if its rival is withdrawn, and both stay on record"
+    with scenarios, test_tabs {
+  play(() => {
+    (ann, bo, id) = (joined("ann"), joined("bo"), add_log(signed_in("leader"), "A1"))
+    record(ann, id, 4)
+    record(bo, id, 2)
+    bo.send(Server.field.withdraw(Seen.of(line_of(bo, id))))
+    tab = signed_in("leader").open_tab("/logs/{id}")
+    expect tab.texts(css("td .stage-chip")) == ["4", "2"]
+    expect tab.texts(css("td .badge")) == ["Kept", "Withdrawn"]
+  })
+}
+
+test "the chart joins the kept ratings, and leaves a doubtful one off the line"
+    with scenarios, test_tabs {
+  play(() => {
+    id = add_log(signed_in("leader"), "A1")
+    record(joined("ann"), id, 3)
+    record(joined("bo"), id, 4)
+    skip_to("2028-07-04T12:00:00Z")
+    leader = signed_in("leader")
+    record(leader, id, 1)
+
+    // The two years' columns are centered at 229 and 503, and the classes are 34 apart.
+    tab = leader.open_tab("/logs/{id}")
+    expect tab.texts(css(".year")) == ["2027", "2028"]
+    expect tab.attribute(css(".course"), "d") == "M217 85L241 51"
+    expect tab.attribute(css(".dot.set-aside"), "transform") == "translate(503 153)"
+    expect tab.texts(css("dd")) == ["4, collapsing", "2", "1"]
+    expect tab.has_text(css("tbody"), "Too fresh, since bo had already rated it 4 on Mar 1, 2027.")
+    expect tab.has_text(css("tbody"), "Made by a plot leader, so not blind.")
+
+    tab.click("All logs")
+    expect tab.texts(css("tbody td")).join("|").contains("|4|1|Jul 4, 2028")
+  })
+}
+
+test "a correction replaces this year's rating, and not last year's" with scenarios {
+  play(() => {
+    id = add_log(signed_in("leader"), "A1")
+    record(joined("ann"), id, 1)
+    skip_to("2028-07-04T12:00:00Z")
+    for stage in [5, 2, 2] { record(signed_in("ann"), id, stage) }
+    log = signed_in("leader").send(Server.logs.one(id))
+    expect log.entries.map(entry => entry.judgment.stage) == [1, 2]
+    expect log.withdrawn.map(entry => entry.judgment.stage) == [5]
+  })
+}
+
+test "when a crew rates one log at once, every rating is saved" with scenarios {
+  play(() => {
+    leader = signed_in("leader")
+    (crew, id) = (["ann", "bo", "cy"].map(joined), add_log(leader, "A1"))
+    simulate(only: [], () => {
+      _ = tasks.map_index(crew.size, i => record(crew[i], id, i + 1))
+      saved = leader.send(Server.logs.one(id)).entries
+        .map(it => "{it.judgment.observer} {it.judgment.stage}")
+      expect saved.sorted() == ["ann 1", "bo 2", "cy 3"]
+    })
+  })
+}
+
+test "a rating is saved once, whatever the network does" with scenarios, test_tabs {
+  play(() => {
+    leader = signed_in("leader")
+    id = add_log(leader, "A1")
+    tab = joined("ann").open_tab("/field/{id}")
+    tab.click("2, Loosening")
+    tab.set_network(each(:lost_request(1), :lost_reply(1), :repeat(5s)))
+    tab.click("Save rating")
+    wait(45s)
+    log = leader.send(Server.logs.one(id))
+    expect log.entries.size == 1 and log.withdrawn.is_empty()
+    expect tab.is_visible("You've rated 1 of 1 log.")
+  })
+}
+
+test "a rating is saved once, even if the server crashes or its disk fails" with scenarios {
+  play(() => {
+    (leader, ann) = (signed_in("leader"), joined("ann"))
+    id = add_log(leader, "A1")
+    (call, same_try) = (rating_call(ann, id, 2), ann.with_header("idempotency-key", "first"))
+    _ = simulate(() => same_try.post_call(call))
+    same_try.send(call)
+    log = leader.send(Server.logs.one(id))
+    expect log.entries.size == 1 and log.withdrawn.is_empty()
+  })
+}
