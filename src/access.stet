@@ -3,7 +3,7 @@ import calls
 import server/backend { Staff, User }
 import server/private_rows { Private }
 import ./roles { Role }
-import ./state { Rating, State, TaggedLog }
+import ./state { Rating, RatingKey, Review, State, TaggedLog }
 import ./today { Today }
 
 // ## Everyone in the crew
@@ -56,6 +56,12 @@ pub fn ratings_of(db: State, staff: Staff, log_id: Int) -> List<Filed> {
       and db.standing.get((stored.owner, rating.date.year, log_id)) != id
     Filed { id, rating, entered_by: stored.owner, is_withdrawn }
   })
+}
+
+// A rating's review, after the id of the leader who wrote it.
+pub fn review_of(db: State, staff: Staff, key: RatingKey) -> (Text, Review)? {
+  stored = try db.reviews.get(key)
+  (stored.owner, read_as_leader(staff, stored))
 }
 
 pub fn read_as_leader<T: Copy + Owned>(staff: Staff, stored: Private<T>) -> T {

@@ -8,6 +8,7 @@ import ./field { line_of, record, rating_call }
 import ./logs { add_log }
 import ./main { play }
 import ./people { invited }
+import ./reviews { first_case }
 
 // This fails if a field worker can see or change what's another's, or use what's only for leaders.
 // It finds each export by itself.
@@ -63,6 +64,8 @@ fn set_up_users(name: Str) -> Customer {
   log_id = leader.send(Server.logs.add(details))
   _ = leader.send(Server.logs.update(log_id, Edit.of(details, details)))
   record(worker, log_id, 2)
+  record(leader, log_id, 1)
+  leader.send(Server.reviews.decide(first_case(leader), :unsure, "About {name}"))
   Customer {
     people: [worker],
     staff: [copy leader],

@@ -2,12 +2,13 @@
 // never saved, so a new rating can bring an older one back.
 import time
 import server/backend { Staff }
+import ../share/findings { Finding }
 import ../share/plot { LogDetails }
 import ../share/stages { Stage }
 import ./access { Filed }
 import ./account
 import ./decay
-import ./state { State, TaggedLog }
+import ./state { RatingKey, State, TaggedLog }
 
 // What one person made of a log on one day.
 pub data Judgment { date: time.Date, stage: Stage, observer: Text }
@@ -15,6 +16,8 @@ pub data Judgment { date: time.Date, stage: Stage, observer: Text }
 // Why a rating is set aside. `rival` is the nearest kept rating that contradicts it. In a tie, as
 // many ratings could have been kept with this one among them.
 pub data Doubt { rival: Judgment, is_tie: Bool }
+
+pub data Verdict { finding: Finding, note: Text, date: time.Date, reviewer: Text }
 
 pub type Origin = blind | sighted | imported
 
@@ -24,6 +27,7 @@ pub data Entry {
   note: Text = "",
   origin: Origin = :blind,
   doubt: Doubt? = none,
+  verdict: Verdict? = none,
 }
 
 // `entries` are the ratings that count, oldest first. Those with no doubt are kept.
@@ -46,7 +50,7 @@ pub fn of_log(db: State, staff: Staff, id: Int) -> History {
 fn History.new(db: State, staff: Staff, id: Int, log: TaggedLog) -> History {
   var counted = List<Entry>(), withdrawn = List<Entry>()
   for filed in access.ratings_of(db, staff, id) {
-    entry = entry_for(db, filed)
+    entry = Entry { ..entry_for(db, filed), verdict: verdict_on(db, staff, (id, filed.id)) }
     if filed.is_withdrawn { withdrawn.push(entry) } else { counted.push(entry) }
   }
 
@@ -69,6 +73,12 @@ fn entry_for(db: State, filed: Filed) -> Entry {
 
   judgment = Judgment { date: rating.date, stage: rating.stage, observer }
   Entry { id: filed.id, judgment, note: rating.note, origin }
+}
+
+fn verdict_on(db: State, staff: Staff, key: RatingKey) -> Verdict? {
+  (reviewer_id, review) = try access.review_of(db, staff, key)
+  reviewer = account.name_of(db, reviewer_id)
+  Verdict { finding: review.finding, note: review.note, date: review.date, reviewer }
 }
 
 // Sorts ratings by date, and gives a doubt to each that's set aside. Those of one day stay in the
@@ -97,4 +107,9 @@ pub fn judged(as_saved: [Entry]) -> List<Entry> {
 // The newest kept rating's class.
 pub fn History.stage(self) -> Stage? {
   @entries.last_where(entry => entry.doubt is none)?.judgment.stage
+}
+
+// Whether this rating is in doubt, and `observer` made either it or its rival.
+pub fn Entry.involves(self, observer: Str) -> Bool {
+  @doubt is some(doubt) and (@judgment.observer == observer or doubt.rival.observer == observer)
 }

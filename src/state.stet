@@ -4,6 +4,7 @@ import server/members
 import server/private_rows { Private }
 import server/saved_state
 import server/store
+import ../share/findings { Finding }
 import ../share/plot { LogDetails, Note, tag_key }
 import ../share/stages { Stage }
 import ./roles { Role }
@@ -25,6 +26,8 @@ pub type Source = blind | sighted | imported(observer: UserName)
 
 pub data Rating { stage: Stage, date: time.Date, note: Note, source: Source }
 
+pub data Review { finding: Finding, note: Note, date: time.Date }
+
 // A log's id and a rating's. The second sorts in the order that ratings were saved.
 pub type RatingKey = (Int, Text)
 
@@ -40,6 +43,9 @@ pub type State {
   // The id of the rating that a person stands by, under their id, the year and the log. A rating
   // from the field that isn't listed here has been withdrawn.
   pub standing: store.Table<(Text, Int, Int), Text> = store.Table(),
+
+  // A review's owner is the leader who wrote it.
+  pub reviews: store.Table<RatingKey, Private<Review>> = store.Table(),
 }
 
 pub State is store.Tables
@@ -62,7 +68,7 @@ pub State is saved_state.Stored {
 
   // These are all tested after every change. Each `keeps_rule` is proved for every mutation too.
   fn rules(before: State, after: State, edit tx: saved_state.Tx) {
-    State { names, logs, ratings, standing } = after
+    State { names, logs, ratings, standing, reviews } = after
     is_leader = roles.is_leader(tx.role)
 
     only_own_name = names.all_changes(before.names, (user_id, _, _) => user_id == tx.user_id)
@@ -88,6 +94,10 @@ pub State is saved_state.Stored {
     only_own = standing.all_changes(before.standing, (key, _, _) => key.0 == tx.user_id)
     kept_only_own = tx.keeps_rule("only its observer corrects or withdraws a rating", only_own)
     proved require kept_only_own
+
+    same_reviews = reviews.all_changes(before.reviews, (_, _, _) => false)
+    kept_reviews = tx.keeps_rule("only a leader reviews a rating", is_leader or same_reviews)
+    proved require kept_reviews
 
     is_labeled = ratings.all_changes(before.ratings, (_, _, row) => {
       row is some(stored) and (look_inside(stored).source is :blind) != is_leader

@@ -78,3 +78,9 @@ test "only its observer withdraws a rating, and only during its year" {
   expect not is_allowed(each("bo", "lee"), db => db.standing.remove(("ann", 2027, 1)))
   expect not is_allowed("ann", db => db.standing.remove(("ann", 2026, 1)))
 }
+
+test "only a leader reviews a rating" {
+  review = Review { finding: :unsure, note: "", date: time.date(Moment.epoch()) }
+  expect is_allowed("lee", db => db.reviews.put((1, "first"), Private("lee", review)))
+  expect not is_allowed("ann", db => db.reviews.put((1, "first"), Private("ann", review)))
+}

@@ -9,6 +9,7 @@ import ./logs_screen
 import ./people_screen
 import ./rate_screen
 import ./reset_screens
+import ./review_screen
 import ./sheet_screen
 import ./sign_in { SignInForm }
 import ../../src/account

@@ -44,6 +44,7 @@ pub view Shell(children: view()) in Layout {
 view LeaderNav() {
   <nav aria-label="Main">
     <NavLink section="logs"><Icon name={icons.tags}/>"Logs"</NavLink>
+    <NavLink section="review"><Icon name={icons.scan_search}/>"Review"</NavLink>
     <NavLink section="field"><Icon name={icons.clipboard_pen}/>"Field"</NavLink>
   </nav>
 }

@@ -97,6 +97,7 @@ fn remarks_on(entry: Entry) -> List<Text> {
     :imported => remarks.push("Imported.")
   }
 
+  if entry.verdict is some(verdict) { remarks.push(wording.verdict(verdict)) }
   remarks
 }
 

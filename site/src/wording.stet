@@ -1,6 +1,6 @@
 // Sentences that several screens use.
 import locale
-import ../../src/history { Doubt, Judgment }
+import ../../src/history { Doubt, Judgment, Verdict }
 
 pub fn explain(judgment: Judgment, doubt: Doubt) -> Text {
   rival = doubt.rival
@@ -10,4 +10,9 @@ pub fn explain(judgment: Judgment, doubt: Doubt) -> Text {
   } else {
     "Too fresh, since {rival.observer} had already rated it {rival.stage} on {day}."
   }
+}
+
+pub fn verdict(given: Verdict) -> Text {
+  finding = "Reviewed by {given.reviewer} on {locale.date(given.date)}: {given.finding.title}."
+  if given.note.is_blank() { finding } else { "{finding} “{given.note}”" }
 }

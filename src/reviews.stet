@@ -1,0 +1,75 @@
+// The plot leader's review of the ratings that are set aside.
+import calls { Seen }
+import server/backend { Now, ServerZone, Staff }
+import server/private_rows { Private }
+import ../share/findings { Finding }
+import ../share/plot { LogDetails, Note }
+import ./history { Entry, History }
+import ./state { Review, State }
+import ./today { Today }
+
+// A rating that's set aside, with the rest of its log's history. A review is refused if any of this
+// has changed since the leader saw it.
+pub data Case { key id: Text, log_id: Int, entry: Entry, entries: List<Entry> }
+
+pub data ListedCase { case: Case, details: LogDetails }
+
+// The counts are of all the pages.
+pub data CasePage {
+  cases: List<ListedCase>,
+  page: Size,
+  page_count: Size,
+  open: Int,
+  reviewed: Int,
+}
+
+const page_size = 10
+
+// Gives the newest first. `observer` narrows them to those that involve that person.
+export query list(
+  staff: Staff,
+  db: State,
+  is_reviewed: Bool,
+  observer: Text?,
+  page: Int,
+) -> CasePage {
+  var wanted = List<ListedCase>(), open = 0, reviewed = 0
+  for log in history.of_every_log(db, staff) {
+    for entry in log.entries {
+      if entry.doubt is none or (observer is some(name) and not entry.involves(name)) { continue }
+      if entry.verdict is none { open += 1 } else { reviewed += 1 }
+      if (entry.verdict is not none) == is_reviewed {
+        wanted.push(ListedCase { case: Case(log, entry), details: log.details })
+      }
+    }
+  }
+
+  wanted.sort_by(listed => listed.case.entry.judgment.date)
+  wanted.reverse()
+  page_count = max(1, wanted.size.ceil_div(page_size))
+  shown = page.clamp(1, page_count)
+  cases = wanted[(shown - 1) * page_size..min(shown * page_size, wanted.size)]
+  CasePage { cases, page: shown, page_count, open, reviewed }
+}
+
+fn Case.new(log: History, entry: Entry) -> Case {
+  Case { id: entry.id, log_id: log.id, entry, entries: log.entries }
+}
+
+// This takes the place of any earlier review of the rating.
+export mutation decide(
+  staff: Staff,
+  edit db: State,
+  now: Now,
+  zone: ServerZone,
+  seen: Seen<Case>,
+  finding: Finding,
+  note: Note,
+) {
+  log = history.of_log(db, staff, seen.value.log_id)
+  entry = log.entries.first_where(it => it.id == seen.value.id and it.doubt is not none)
+    else fail calls.invalid("That rating is no longer set aside, so it needs no review.")
+  seen.check_unchanged(Case(log, entry))
+  review = Review { finding, note, date: Today(now, zone).date }
+  db.reviews.put((log.id, entry.id), Private(staff.id, review))
+}

@@ -1,0 +1,80 @@
+import test_tabs { css }
+import server/scenarios { TestClient }
+import ./account { joined, signed_in }
+import ./field { record }
+import ./logs { add_log }
+import ./main { play }
+import ./people { invited }
+
+pub fn first_case(leader: TestClient) -> Seen<Case> {
+  Seen.of(copy leader.send(Server.reviews.list(false, none, 1)).cases[0].case)
+}
+
+test "a leader reviews a toss-up and changes their mind, and it stays set aside"
+    with scenarios, test_tabs {
+  play(() => {
+    leader = signed_in("leader")
+    id = add_log(leader, "A1")
+    record(joined("ann"), id, 4)
+    record(joined("bo"), id, 2)
+    tab = leader.open_tab("/review")
+    expect tab.texts(css("h3")) == ["ann rated it 4 on Mar 1, 2027"] and tab.is_visible("Toss-up")
+    tab.click("This rating was off")
+    tab.type("Note", "It was raining.")
+    tab.click("Save review")
+    expect tab.is_visible("To review (0)") and tab.is_visible("There's nothing to review.")
+
+    for step in ["Reviewed (1)", "Change finding", "The other was off", "Save review"] {
+      tab.click(step)
+    }
+
+    verdict = "Reviewed by Plot leader on Mar 1, 2027: The other was off. “It was raining.”"
+    expect tab.is_visible(verdict)
+    tab.click("Log A1")
+    expect tab.texts(css("td .badge")) == ["Kept", "Set aside"]
+      and tab.has_text(css("tbody"), verdict)
+  })
+}
+
+test "a rating that's outvoted is no toss-up" with scenarios, test_tabs {
+  play(() => {
+    leader = signed_in("leader")
+    id = add_log(leader, "A1")
+    for name in ["ann", "bo"] { record(joined(name), id, 4) }
+    record(joined("cy"), id, 2)
+    tab = leader.open_tab("/review")
+    expect tab.texts(css("h3")) == ["cy rated it 2 on Mar 1, 2027"]
+      and not tab.is_visible("Toss-up")
+  })
+}
+
+test "a review is refused if another leader got there first, or the doubt is gone" with scenarios {
+  play(() => {
+    (leader, (deputy, _), bo) = (signed_in("leader"), invited("deputy", :leader), joined("bo"))
+    id = add_log(leader, "A1")
+    record(joined("ann"), id, 4)
+    record(bo, id, 2)
+    call = Server.reviews.decide(first_case(leader), :unsure, "")
+    expect bo.send(call) fails e and e.kind is :forbidden
+    deputy.send(Server.reviews.decide(first_case(deputy), :misjudged, ""))
+    expect leader.send(call) fails e and e.code == "changed_elsewhere"
+    record(bo, id, 4)
+    expect leader.send(call) fails e and e.message.contains("no longer set aside")
+  })
+}
+
+test "the second page has the rest, and a page past the end is the last" with scenarios, test_tabs {
+  play(() => {
+    (leader, ann, bo) = (signed_in("leader"), joined("ann"), joined("bo"))
+    for number in 1..=12 {
+      id = add_log(leader, "A{number}")
+      record(ann, id, 3)
+      record(bo, id, 2)
+    }
+
+    tab = leader.open_tab("/review")
+    expect tab.count(css("article")) == 10 and tab.is_visible("To review (12)")
+    tab.visit("/review?page={each(2, 9)}")
+    expect tab.texts(css("article h2")) == ["Log A2", "Log A1"]
+  })
+}
