@@ -26,7 +26,7 @@ Ratings:
 8. A rating that a plot leader makes is never passed off as blind.
 9. Each person has at most one rating from the field that counts for a log in a year. Only they can correct or withdraw it, and only during that year.
 10. No rating is dated in the future.
-11. No two logs share a tag.
+11. No two logs share a tag, and no two accounts share a name.
 
 Histories:
 

@@ -3,7 +3,9 @@
 //
 // Nothing here sets a password or an address, since whoever can do that can sign in as anyone, and
 // read what's private to them. People choose their own passwords, by a link that's mailed to them.
+import calls { Edit }
 import fields
+import unicode
 import server/backend { After, Staff, Tx }
 import server/members
 import server/password_reset
@@ -20,8 +22,34 @@ pub fn add_first_leader() {
     "ADMIN_PASSWORD",
     database,
     Role.leader.rank(),
-    (draft, leader) => { draft.state.names.insert(leader.id, "Plot leader") },
+    (draft, leader) => {
+      name = unused_leader_name(draft.state)
+      draft.state.names.insert(leader.id, name)
+    },
   )
+}
+
+fn unused_leader_name(db: State) -> UserName {
+  var name = "Plot leader", number = 1
+  while id_with_name(db, name) is not none {
+    number += 1
+    name = "Plot leader {number}"
+  }
+
+  name
+}
+
+fn id_with_name(db: State, name: Str) -> Text? {
+  (id, _) = try db.names.find(it => it.name, unicode.name_key(name))
+  id
+}
+
+fn set_name(edit db: State, id: Str, name: UserName) {
+  if id_with_name(db, name) is some(other) and other != id {
+    fail calls.invalid("Someone else has that name. Add an initial to tell them apart.")
+  }
+
+  db.names.put(id, name)
 }
 
 pub data Person {
@@ -62,7 +90,7 @@ Invitation is backend.Change {
   fn save(self, staff: Staff, edit db: State, edit tx: Tx) {
     member = password_reset.invite(edit tx, @email, members.as_staff(staff), database)
     members.set_role(edit tx, member.id, @role.rank(), members.as_staff(staff), database)
-    db.names.put(member.id, @name)
+    set_name(edit db, member.id, @name)
   }
 }
 
@@ -70,6 +98,13 @@ Invitation is backend.Change {
 export mutation withdraw(staff: Staff, edit db: State, edit tx: Tx, id: Text) {
   members.withdraw_invitation(edit tx, id, members.as_staff(staff), database)
   db.names.remove(id)
+}
+
+export mutation rename(_: Staff, edit db: State, id: Text, change: Edit<UserName>) -> UserName {
+  saved = db.names.get(id) else fail calls.not_found("That person has been removed.")
+  name = change.over(saved)
+  set_name(edit db, id, name)
+  name
 }
 
 export mutation set_role(staff: Staff, edit _db: State, edit tx: Tx, id: Text, role: Role) {

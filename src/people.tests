@@ -1,5 +1,5 @@
 import test_tabs { open_tab }
-import server/scenarios { TestClient, anonymous, checkpoint }
+import server/scenarios { TestClient, anonymous, checkpoint, kill, start }
 import ./account { mailed_code, signed_in }
 import ./main { play }
 import ./people
@@ -58,5 +58,31 @@ test "a leader can disable another, even the first, but not themselves" with sce
     ann.send(Server.people.set_disabled(id_of(ann, "leader"), true))
     expect first.send(Server.people.list()) fails e and e.kind is :signed_out
     expect ann.send(Server.people.set_disabled(ann_id, true)) fails e and e.kind is :forbidden
+  })
+}
+
+test "a leader can take their own name, but no two people share one" with scenarios, test_tabs {
+  play(() => {
+    (leader, _) = (signed_in("leader"), invited("ann"))
+    refusal = "Someone else has that name. Add an initial to tell them apart."
+    expect leader.send(Server.people.invite("Ann", "a2@example.com", :worker)) fails e
+      and e.message == refusal
+
+    tab = leader.open_tab("/people")
+    for step in ["Change Plot leader", "Rename"] { tab.click(step) }
+    tab.type("New name", "ANN")
+    tab.click("Save")
+    expect tab.is_visible(refusal)
+    tab.type("New name", "Lee")
+    tab.click("Save")
+    expect tab.is_visible("Menu for Lee")
+  })
+}
+
+test "a new ADMIN_EMAIL adds a second leader, with a name of their own" with scenarios {
+  play(() => {
+    kill()
+    start(["ADMIN_EMAIL=second@example.com"])
+    expect signed_in("second").send(Server.account.my_name()) == "Plot leader 2"
   })
 }

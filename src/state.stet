@@ -1,5 +1,6 @@
 // What the server saves, and the rules that every change has to follow.
 import time
+import unicode
 import server/members
 import server/private_rows { Private }
 import server/saved_state
@@ -11,6 +12,13 @@ import ./roles { Role }
 
 pub type UserName = Text
   where not it.is_blank() and it.char_count() <= 100, "Enter a name of up to 100 characters."
+
+pub data NameIndexes { name: store.Index<Text> }
+
+// Observers are told apart by name, since those in imported records have no account.
+pub NameIndexes is store.Indexes<Text, UserName> {
+  fn add_keys(edit self, _id: Text, name: UserName) { @name.add_unique(unicode.name_key(name)) }
+}
 
 pub data TaggedLog { details: LogDetails, is_retired: Bool = false }
 
@@ -32,7 +40,8 @@ pub data Review { finding: Finding, note: Note, date: time.Date }
 pub type RatingKey = (Int, Text)
 
 pub type State {
-  pub names: store.Table<Text, UserName> = store.Table(),  // by user id
+  // by user id
+  pub names: store.Table<Text, UserName, store.InMemory, NameIndexes> = store.Table(),
 
   // Logs are numbered from 1, in the order that they were added.
   pub logs: store.Table<Int, TaggedLog, store.InMemory, LogIndexes> = store.Table(),

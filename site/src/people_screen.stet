@@ -1,9 +1,11 @@
 // The plot leader's list of accounts.
+import editing { Draft }
 import icons { Icon }
 import extra/data_table
 import widgets/dialog
 import widgets/menus
 import widgets/toasts
+import ../../src/account { UserName }
 import ../../src/people { Person }
 import ../../src/roles { Role }
 import ./layout { Field, Shell }
@@ -23,6 +25,7 @@ view PeopleScreen() at "/people" in Shell {
   ]
   live table = data_table.table(@everyone, person => person.id, @columns, default_sort: "name")
   var is_inviting = false
+  var renamed_id: Text? = none
 
   <title>"People"</title>
   <main class="flow">
@@ -39,12 +42,15 @@ view PeopleScreen() at "/people" in Shell {
       view cell(person, field) {
         match field {
           "role" => <RoleCell person={person}/>
-          "actions" => <PersonMenu person={person}/>
+          "actions" => <PersonMenu person={person} on.rename={@renamed_id = person.id}/>
           else => "{@table.cell_text(person, field)}"
         }
       }
     </data_table.DataTable>
     if @is_inviting { <InviteDialog on.close={@is_inviting = false}/> }
+    if @everyone.first_where(person => person.id == @renamed_id) is some(person) {
+      <RenameDialog id={person.id} name={person.name} on.close={@renamed_id = none}/>
+    }
   </main>
 }
 
@@ -56,27 +62,53 @@ view RoleCell(person: Person) {
   </span>
 }
 
-view PersonMenu(person: Person) {
+view PersonMenu(person: Person, on.rename) {
+  <menus.Menu class="ghost icon" aria-label="Change {person.name}">
+    view label() { <Icon name={icons.ellipsis}/> }
+    <menus.MenuItem on.click={on.rename()}>"Rename"</menus.MenuItem>
+    if person.may_change { <AccountItems person={person}/> }
+  </menus.Menu>
+}
+
+view AccountItems(person: Person) {
   live other_role = if person.role is :worker { Role.leader } else { Role.worker }
 
-  if person.may_change {
-    <menus.Menu class="ghost icon" aria-label="Change {person.name}">
-      view label() { <Icon name={icons.ellipsis}/> }
-      <menus.MenuItem on.click={change_role(person, @other_role)}>
-        "Make {role_title(@other_role).lower_ascii()}"
-      </menus.MenuItem>
-      <menus.MenuItem
-        on.click={await Server.people.set_disabled(person.id, not person.is_disabled)}
-      >
-        if person.is_disabled { "Enable" } else { "Disable" }
-      </menus.MenuItem>
-      if person.is_invited {
-        <menus.MenuItem on.click={await Server.people.withdraw(person.id)}>
-          "Withdraw invitation"
-        </menus.MenuItem>
-      }
-    </menus.Menu>
+  <menus.MenuItem on.click={change_role(person, @other_role)}>
+    "Make {role_title(@other_role).lower_ascii()}"
+  </menus.MenuItem>
+  <menus.MenuItem on.click={await Server.people.set_disabled(person.id, not person.is_disabled)}>
+    if person.is_disabled { "Enable" } else { "Disable" }
+  </menus.MenuItem>
+  if person.is_invited {
+    <menus.MenuItem on.click={await Server.people.withdraw(person.id)}>
+      "Withdraw invitation"
+    </menus.MenuItem>
   }
+}
+
+view RenameDialog(id: Text, name: UserName, on.close) {
+  var draft = Draft.of(name)
+
+  <dialog.Dialog aria-label="Change a name" on.close={on.close()}>
+    <form
+      edits={edit @draft}
+      key={id}
+      on.submit={
+        await Server.people.rename(id, form)
+        on.close()
+      }
+    >
+      <h2>"Change a name"</h2>
+      <Field label="New name" value={edit @draft} required autofocus/>
+      <small class="muted">
+        "Imported ratings count as this person's if they have the same name."
+      </small>
+      <footer>
+        <button type="button" on.click={on.close()}>"Cancel"</button>
+        <button class="primary">"Save"</button>
+      </footer>
+    </form>
+  </dialog.Dialog>
 }
 
 // A promotion is confirmed first, since nobody can unsee the histories.
