@@ -39,3 +39,6 @@ Histories:
 
 - Tags that differ only in case or spacing are the same tag.
 - A retired log leaves the field sheet and can't be rated there. Its history still counts.
+- An import adds the whole file or none of it, up to 5 MB. Its dates run from 1900 to today. A row is left out if the log already has a rating with that date, class and observer.
+- Imported ratings belong to an observer by name, whatever its case. They all count, even several by one person in a year, and can't be withdrawn.
+- A rating has one review, which any leader may replace. It stays with the rating if that's later kept or withdrawn.

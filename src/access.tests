@@ -8,6 +8,7 @@ import ./field { line_of, record, rating_call }
 import ./logs { add_log }
 import ./main { play }
 import ./people { invited }
+import ./records { csv_file }
 import ./reviews { first_case }
 
 // This fails if a field worker can see or change what's another's, or use what's only for leaders.
@@ -66,6 +67,9 @@ fn set_up_users(name: Str) -> Customer {
   record(worker, log_id, 2)
   record(leader, log_id, 1)
   leader.send(Server.reviews.decide(first_case(leader), :unsure, "About {name}"))
+  file = csv_file("tag,date,class,observer\n{name},2020-07-01,1,Old Hand")
+  _ = leader.send(Server.records.preview(file))
+  _ = leader.send(Server.records.import_file(file))
   Customer {
     people: [worker],
     staff: [copy leader],

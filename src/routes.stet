@@ -6,6 +6,7 @@ import ./account_mail
 import ./field
 import ./logs
 import ./people
+import ./records
 import ./reset
 import ./reviews
 import ./state { database }
@@ -23,6 +24,7 @@ pub fn add(edit router: backend.Router) {
   field.add_routes(edit router)
   logs.add_routes(edit router)
   people.add_routes(edit router)
+  records.add_routes(edit router)
   reset.add_routes(edit router)
   reviews.add_routes(edit router)
   backend.add_sign_out(edit router, database)

@@ -8,6 +8,7 @@ import ./log_screen
 import ./logs_screen
 import ./people_screen
 import ./rate_screen
+import ./records_screen
 import ./reset_screens
 import ./review_screen
 import ./sheet_screen

@@ -63,6 +63,7 @@ view AccountMenu(name: Str, is_leader: Bool) {
     }
     if is_leader {
       <menus.MenuLink href="/people">"People"</menus.MenuLink>
+      <menus.MenuLink href="/records">"Records"</menus.MenuLink>
     }
     <menus.MenuLink href="/account">"Your account"</menus.MenuLink>
     <menus.MenuItem on.click={Server.sign_out("/")}>"Sign out"</menus.MenuItem>

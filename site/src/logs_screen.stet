@@ -54,6 +54,7 @@ view LogsScreen(
           "Each history reads from oldest to newest. A dashed ring is a rating that's set aside."
         </p>
       </hgroup>
+      <a class="button ghost" href="/records">"Import"</a>
       <button class="primary" on.click={@is_adding = true}>
         <Icon name={icons.plus}/>"Add a log"
       </button>

@@ -1,0 +1,112 @@
+// Bringing a plot's existing records into the app.
+import calls
+import unicode
+import server/backend { Now, ServerZone, Staff, Tx }
+import server/private_rows { Private }
+import ../share/plot { tag_key }
+import ./history { Judgment }
+import ./logs
+import ./spreadsheet { Record }
+import ./state { Rating, State }
+import ./today { Today }
+
+// What an import adds. `repeats` counts the ratings that are left out as already being here.
+pub data Additions {
+  tags: List<Text> = [],
+  observers: List<Text> = [],
+  ratings: Int = 0,
+  repeats: Int = 0,
+}
+
+data Plan { records: List<Record> = [], additions: Additions = Additions {} }
+
+// A rating can never be erased, so the page shows this first. It saves nothing, and is only a
+// mutation because a query can't take a file.
+export mutation preview(
+  staff: Staff,
+  edit db: State,
+  now: Now,
+  zone: ServerZone,
+  file: calls.Upload<5_000_000>,
+) -> Additions {
+  Plan(db, staff, spreadsheet.read_records(file.bytes, Today(now, zone).date)).additions
+}
+
+// Adds the whole file, or else none of it.
+export mutation import_file(
+  staff: Staff,
+  edit db: State,
+  edit tx: Tx,
+  now: Now,
+  zone: ServerZone,
+  file: calls.Upload<5_000_000>,
+) -> Additions {
+  plan = Plan(db, staff, spreadsheet.read_records(file.bytes, Today(now, zone).date))
+  for record in plan.records { save(edit db, edit tx, record) }
+  plan.additions
+}
+
+fn save(edit db: State, edit tx: Tx, record: Record) {
+  log_id = logs.id_with_tag(db, record.log.tag) else logs.register(edit db, record.log)
+  past = record.rating else return
+  rating = Rating {
+    stage: past.stage,
+    date: past.date,
+    note: past.note,
+    source: :imported(past.observer),
+  }
+
+  id = tx.new_id()
+  db.ratings.insert((log_id, id), Private(tx.user_id, rating))
+}
+
+fn Plan.new(db: State, staff: Staff, records: [Record]) -> Plan {
+  var plan = Plan {}, known = Known(db, staff)
+  for record in records {
+    if known.add_tag(record.log.tag) { plan.additions.tags.push(record.log.tag) }
+    if record.rating is some(past) {
+      judgment = Judgment { date: past.date, stage: past.stage, observer: past.observer }
+      if not known.add_rating(record.log.tag, judgment) {
+        plan.additions.repeats += 1
+        continue
+      }
+
+      plan.additions.ratings += 1
+      if known.add_observer(past.observer) { plan.additions.observers.push(past.observer) }
+    }
+
+    plan.records.push(record)
+  }
+
+  plan
+}
+
+// What's in the plot so far. Each of its `add_` methods returns whether the value was new.
+type Known {
+  tags: Set<Text> = Set(),
+  observers: Set<Text> = Set(),
+  ratings: Set<(Text, Judgment)> = Set(),
+}
+
+fn Known.new(db: State, staff: Staff) -> Known {
+  var known = Known {}
+  for name in db.names.all().values() { _ = known.add_observer(name) }
+  for log in history.of_every_log(db, staff) {
+    _ = known.add_tag(log.details.tag)
+    for entry in log.entries + log.withdrawn {
+      _ = known.add_rating(log.details.tag, entry.judgment)
+      _ = known.add_observer(entry.judgment.observer)
+    }
+  }
+
+  known
+}
+
+fn Known.add_tag(edit self, tag: Str) -> Bool { @tags.add(tag_key(tag)) }
+fn Known.add_observer(edit self, name: Str) -> Bool { @observers.add(unicode.name_key(name)) }
+
+fn Known.add_rating(edit self, tag: Str, judgment: Judgment) -> Bool {
+  @ratings.add(
+    (tag_key(tag), Judgment { ..judgment, observer: unicode.name_key(judgment.observer) })
+  )
+}

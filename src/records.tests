@@ -1,0 +1,57 @@
+import test_tabs { BrowserTab, css }
+import server/scenarios { TestClient }
+import ./account { joined, signed_in }
+import ./field { line_of }
+import ./logs { add_log }
+import ./main { play }
+
+pub fn csv_file(text: Str) -> calls.Upload<5_000_000> {
+  calls.Upload { client_file_name: "plot.csv", client_content_type: "text/csv", bytes: text.bytes }
+}
+
+// Each line of `rows` has a tag, a date, a class and an observer.
+pub fn import_ratings(leader: TestClient, rows: Str) {
+  _ = leader.send(Server.records.import_file(csv_file("tag,date,class,observer\n{rows}")))
+}
+
+fn choose(tab: BrowserTab, name: Str, rows: Str) {
+  tab.add_file(name, "text/csv", "tag,date,class,observer\n{rows}")
+  tab.type(css("input[type=file]"), name)
+}
+
+test "a leader is told what's wrong with a file, sees what the next adds, and imports it"
+    with scenarios, test_tabs {
+  play(() => {
+    (leader, _) = (signed_in("leader"), joined("ann"))
+    _ = add_log(leader, "A1")
+    tab = leader.open_tab("/records")
+    choose(tab, "bad.csv", "A1,2020-07-01,9,Ann")
+    expect tab.is_visible("Line 2: “class” has to be from 1 to 5.")
+
+    choose(tab, "good.csv", "a1,2022-07-01,3,Ann\nA1,2020-07-01,1,Tom\nB2,,,\nA1,2020-07-01,1,TOM")
+    expect tab.is_visible("This file adds 1 log and 2 ratings")
+    expect tab.is_visible("New tags: B2.") and tab.is_visible("New observers: Tom.")
+    expect tab.is_visible("It leaves out 1 repeated rating.")
+    expect leader.send(Server.logs.list()).size == 1
+
+    for step in ["Import", "Logs"] { tab.click(step) }
+    expect tab.texts(css(".strip")) == ["1 3", "Not rated yet"]
+  })
+}
+
+test "a second import of a file adds nothing, and nor does one with a bad row" with scenarios {
+  play(() => {
+    leader = signed_in("leader")
+    for _ in 0..2 { import_ratings(leader, "A1,2020-07-01,1,Tom") }
+    expect import_ratings(leader, "A1,2021-07-01,2,Tom\nA1,2027-03-02,2,Tom") fails _
+    expect leader.send(Server.logs.one(1)).entries.size == 1
+  })
+}
+
+test "a worker doesn't see an imported rating, even one of this year in their name" with scenarios {
+  play(() => {
+    ann = joined("ann")
+    import_ratings(signed_in("leader"), "A1,2027-02-01,4,ann")
+    expect line_of(ann, 1).rating is none
+  })
+}
