@@ -1,6 +1,8 @@
 // Where the plot leader moves records between the app and a spreadsheet.
+import icons { Icon }
 import uploads
 import widgets/toasts
+import ../../src/download
 import ../../src/records { Additions }
 import ./layout { Shell }
 
@@ -26,7 +28,23 @@ view RecordsScreen() at "/records" in Shell {
       </p>
       <Importer/>
     </section>
+    <section class="stack">
+      <h2>"Download everything"</h2>
+      <p>
+        "The file has a row for each rating, which says whether it's kept, set aside or withdrawn. Keep it from the crew, so that their ratings stay blind."
+      </p>
+      <div>
+        <button on.click={await save_download()}>
+          <Icon name={icons.download}/>"Download CSV"
+        </button>
+      </div>
+    </section>
   </main>
+}
+
+fn save_download() {
+  text = await Server.download.everything()
+  Files.download(Files.from_bytes("log-ratings.csv", "text/csv", text))
 }
 
 type Step = choosing | refused(Text) | ready(File, Additions)

@@ -1,0 +1,55 @@
+// Writes the whole plot as CSV, in a form that spreadsheet.stet can read back.
+import csv
+import server/backend { Staff }
+import ../share/plot { Coordinate, LogDetails }
+import ./history { Entry }
+import ./state { State }
+
+const log_columns: List<Text> = ["tag", "species", "section", "east", "north", "directions"]
+
+const rating_columns: List<Text> = [
+  "date", "class", "observer", "note", "origin", "outcome", "finding", "review note",
+]
+
+// There's a row for each rating, and one for each log that has none.
+export query everything(staff: Staff, db: State) -> Text {
+  var sheet = csv.Writer.for_people(',', [:words])
+  sheet.write_row(log_columns + rating_columns)
+  for log in history.of_every_log(db, staff) {
+    for entry in log.entries {
+      sheet.write_row(
+        log_cells(log.details)
+          + rating_cells(entry, if entry.doubt is none { "kept" } else { "set aside" })
+      )
+    }
+
+    for entry in log.withdrawn {
+      sheet.write_row(log_cells(log.details) + rating_cells(entry, "withdrawn"))
+    }
+
+    if log.entries.is_empty() {
+      sheet.write_row(log_cells(log.details) + rating_columns.map(_ => Text("")))
+    }
+  }
+
+  "\u{feff}{sheet.take_text()}"  // Without this mark, Excel misreads accents.
+}
+
+fn log_cells(log: LogDetails) -> List<Text> {
+  [log.tag, log.species, log.section, meters(log.east), meters(log.north), log.directions]
+}
+
+fn meters(coordinate: Coordinate?) -> Text { coordinate.map(it => "{it}") else "" }
+
+fn rating_cells(entry: Entry, outcome: Str) -> List<Text> {
+  [
+    "{entry.judgment.date}",
+    "{entry.judgment.stage}",
+    entry.judgment.observer,
+    entry.note,
+    entry.origin.name,
+    outcome,
+    entry.verdict?.finding.title else "",
+    entry.verdict?.note else "",
+  ]
+}
