@@ -29,6 +29,10 @@
 
 .stage-chip.set-aside { border: 1.5px dashed var(--doubt) }
 
+.legend { display: flex; flex-wrap: wrap; gap: .35rem 1rem; margin: 0; padding: 0; color: var(--muted-foreground); font-size: .85rem }
+.legend li { display: flex; align-items: center; gap: .35rem; margin: 0 }
+.legend i { width: .8rem; height: .8rem; border-radius: 3px }
+
 .halves { display: grid; grid-template-columns: repeat(auto-fit, minmax(min(24rem, 100%), 1fr)); gap: 1.5rem 2.5rem; align-items: start }
 .back { display: flex; align-items: center; gap: .35rem; width: fit-content; text-decoration: none }
 .pair { display: grid; grid-template-columns: 1fr 1fr; gap: 1rem }

@@ -1,6 +1,7 @@
 // A log's history as the plot leader sees it. What's set aside is worked out afresh each time and
 // never saved, so a new rating can bring an older one back.
 import time
+import unicode
 import server/backend { Staff }
 import ../share/findings { Finding }
 import ../share/plot { LogDetails }
@@ -12,6 +13,10 @@ import ./state { RatingKey, State, TaggedLog }
 
 // What one person made of a log on one day.
 pub data Judgment { date: time.Date, stage: Stage, observer: Text }
+
+pub fn Judgment.is_by(self, name: Str) -> Bool {
+  unicode.name_key(@observer) == unicode.name_key(name)
+}
 
 // Why a rating is set aside. `rival` is the nearest kept rating that contradicts it. In a tie, as
 // many ratings could have been kept with this one among them.
@@ -111,5 +116,5 @@ pub fn History.stage(self) -> Stage? {
 
 // Whether this rating is in doubt, and `observer` made either it or its rival.
 pub fn Entry.involves(self, observer: Str) -> Bool {
-  @doubt is some(doubt) and (@judgment.observer == observer or doubt.rival.observer == observer)
+  @doubt is some(doubt) and (@judgment.is_by(observer) or doubt.rival.is_by(observer))
 }

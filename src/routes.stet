@@ -6,6 +6,7 @@ import ./account_mail
 import ./download
 import ./field
 import ./logs
+import ./observers
 import ./people
 import ./records
 import ./reset
@@ -25,6 +26,7 @@ pub fn add(edit router: backend.Router) {
   download.add_routes(edit router)
   field.add_routes(edit router)
   logs.add_routes(edit router)
+  observers.add_routes(edit router)
   people.add_routes(edit router)
   records.add_routes(edit router)
   reset.add_routes(edit router)

@@ -6,6 +6,7 @@ import ./layout { Lobby, Shell }
 import ./account_screen
 import ./log_screen
 import ./logs_screen
+import ./observers_screen
 import ./people_screen
 import ./rate_screen
 import ./records_screen

@@ -45,6 +45,7 @@ view LeaderNav() {
   <nav aria-label="Main">
     <NavLink section="logs"><Icon name={icons.tags}/>"Logs"</NavLink>
     <NavLink section="review"><Icon name={icons.scan_search}/>"Review"</NavLink>
+    <NavLink section="observers"><Icon name={icons.users}/>"Observers"</NavLink>
     <NavLink section="field"><Icon name={icons.clipboard_pen}/>"Field"</NavLink>
   </nav>
 }
