@@ -18,14 +18,21 @@ pub data OwnRating { stage: Stage, date: time.Date, note: Note }
 // one from a screen that's out of date isn't saved unawares.
 pub data Line { log_id: Int, tag: Tag, year: Int, rating: OwnRating? }
 
-pub data FieldLog { key id: Int, details: LogDetails, line: Line }
+// `is_wanted` means that the leader has asked for a visit, and this person's would be a fresh look.
+pub data FieldLog { key id: Int, details: LogDetails, line: Line, is_wanted: Bool }
 pub data Sheet { year: Int, logs: List<FieldLog> }
 
 // Gives the logs in the order of their tags.
 export query sheet(user: User, db: State, now: Now, zone: ServerZone) -> Sheet {
   today = Today(now, zone)
   var logs = access.surveyed_logs(db, user).map(((id, log)) => {
-    FieldLog { id, details: log.details, line: line_for(db, user, today, id, log) }
+    line = line_for(db, user, today, id, log)
+    FieldLog {
+      id,
+      details: log.details,
+      line,
+      is_wanted: db.wanted.has(id) and line.rating is none,
+    }
   })
 
   text_order.sort_by(edit logs, log => log.details.tag)
@@ -58,6 +65,7 @@ export mutation rate(
   rating = Rating { stage, date: today.date, note, source }
   db.ratings.insert((line.log_id, id), Private(user.id, rating))
   db.standing.put((user.id, line.year, line.log_id), id)
+  if line.rating is none { db.wanted.remove(line.log_id) }
 }
 
 // This is for a rating that was given to the wrong log.

@@ -40,6 +40,7 @@ pub data History {
   key id: Int,
   details: LogDetails,
   is_retired: Bool,
+  is_wanted: Bool,
   entries: List<Entry>,
   withdrawn: List<Entry>,
 }
@@ -63,6 +64,7 @@ fn History.new(db: State, staff: Staff, id: Int, log: TaggedLog) -> History {
     id,
     details: log.details,
     is_retired: log.is_retired,
+    is_wanted: db.wanted.has(id),
     entries: judged(counted),
     withdrawn,
   }

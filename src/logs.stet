@@ -74,6 +74,7 @@ export mutation update(
 export mutation set_retired(staff: Staff, edit db: State, id: Int, is_retired: Bool) {
   log = access.any_log(db, staff, id)
   db.logs.put(id, TaggedLog { ..log, is_retired })
+  if is_retired { db.wanted.remove(id) }
 }
 
 pub fn id_with_tag(db: State, tag: Str) -> Int? {

@@ -12,7 +12,7 @@ import ./today { Today }
 // has changed since the leader saw it.
 pub data Case { key id: Text, log_id: Int, entry: Entry, entries: List<Entry> }
 
-pub data ListedCase { case: Case, details: LogDetails }
+pub data ListedCase { case: Case, details: LogDetails, is_retired: Bool, is_wanted: Bool }
 
 // The counts are of all the pages.
 pub data CasePage {
@@ -38,9 +38,7 @@ export query list(
     for entry in log.entries {
       if entry.doubt is none or (observer is some(name) and not entry.involves(name)) { continue }
       if entry.verdict is none { open += 1 } else { reviewed += 1 }
-      if (entry.verdict is not none) == is_reviewed {
-        wanted.push(ListedCase { case: Case(log, entry), details: log.details })
-      }
+      if (entry.verdict is not none) == is_reviewed { wanted.push(ListedCase(log, entry)) }
     }
   }
 
@@ -50,6 +48,15 @@ export query list(
   shown = page.clamp(1, page_count)
   cases = wanted[(shown - 1) * page_size..min(shown * page_size, wanted.size)]
   CasePage { cases, page: shown, page_count, open, reviewed }
+}
+
+fn ListedCase.new(log: History, entry: Entry) -> ListedCase {
+  ListedCase {
+    case: Case(log, entry),
+    details: log.details,
+    is_retired: log.is_retired,
+    is_wanted: log.is_wanted,
+  }
 }
 
 fn Case.new(log: History, entry: Entry) -> Case {

@@ -55,6 +55,9 @@ pub type State {
 
   // A review's owner is the leader who wrote it.
   pub reviews: store.Table<RatingKey, Private<Review>> = store.Table(),
+
+  // The logs that are waiting for a visit, each with the id of the leader who asked for it.
+  pub wanted: store.Table<Int, Text> = store.Table(),
 }
 
 pub State is store.Tables
@@ -77,7 +80,7 @@ pub State is saved_state.Stored {
 
   // These are all tested after every change. Each `keeps_rule` is proved for every mutation too.
   fn rules(before: State, after: State, edit tx: saved_state.Tx) {
-    State { names, logs, ratings, standing, reviews } = after
+    State { names, logs, ratings, standing, reviews, wanted } = after
     is_leader = roles.is_leader(tx.role)
 
     only_own_name = names.all_changes(before.names, (user_id, _, _) => user_id == tx.user_id)
@@ -107,6 +110,10 @@ pub State is saved_state.Stored {
     same_reviews = reviews.all_changes(before.reviews, (_, _, _) => false)
     kept_reviews = tx.keeps_rule("only a leader reviews a rating", is_leader or same_reviews)
     proved require kept_reviews
+
+    none_asked = wanted.all_changes(before.wanted, (_, _, asker) => asker is none)
+    kept_visits = tx.keeps_rule("only a leader asks for a visit", is_leader or none_asked)
+    proved require kept_visits
 
     is_labeled = ratings.all_changes(before.ratings, (_, _, row) => {
       row is some(stored) and (look_inside(stored).source is :blind) != is_leader

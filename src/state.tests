@@ -84,3 +84,8 @@ test "only a leader reviews a rating" {
   expect is_allowed("lee", db => db.reviews.put((1, "first"), Private("lee", review)))
   expect not is_allowed("ann", db => db.reviews.put((1, "first"), Private("ann", review)))
 }
+
+test "only a leader asks for a visit" {
+  expect is_allowed("lee", db => db.wanted.put(1, "lee"))
+  expect not is_allowed("ann", db => db.wanted.put(1, "lee"))
+}

@@ -11,6 +11,7 @@ import ./history_chart { HistoryChart }
 import ./layout { Shell }
 import ./log_forms { EditLogDialog }
 import ./stage_views { StageChip }
+import ./visit_button { VisitButton }
 import ./wording
 
 view LogScreen(id: Int) at "/logs/{id}" in Shell {
@@ -41,6 +42,7 @@ view LogHeader(log: History) {
     <button class="ghost" on.click={await Server.logs.set_retired(log.id, not log.is_retired)}>
       if log.is_retired { "Bring back" } else { "Retire" }
     </button>
+    if not log.is_retired { <VisitButton id={log.id} is_wanted={log.is_wanted}/> }
   </header>
   if @is_editing {
     <EditLogDialog id={log.id} details={log.details} on.close={@is_editing = false}/>

@@ -1,4 +1,5 @@
 .case { display: grid; grid-template-columns: minmax(0, 3fr) minmax(0, 2.2fr); gap: 1rem 2rem; align-items: start }
+.case header { display: grid; grid-template-columns: 1fr auto; gap: 1rem; align-items: start }
 h2 a { text-decoration: none }
 .account { display: grid; gap: .35rem }
 .findings { display: grid; grid-template-columns: repeat(auto-fit, minmax(11rem, 1fr)); gap: .5rem }

@@ -8,6 +8,7 @@ import ../../share/findings { Finding }
 import ../../src/reviews { Case, ListedCase }
 import ./history_chart { HistoryChart }
 import ./layout { Shell }
+import ./visit_button { VisitButton }
 import ./wording
 
 view ReviewScreen(
@@ -63,10 +64,15 @@ view CaseCard(listed: ListedCase) {
 
   <article class="card case">
     <div class="stack">
-      <hgroup>
-        <h2><a href="/logs/{@case.log_id}">"Log {listed.details.tag}"</a></h2>
-        <p>{listed.details.summary()}</p>
-      </hgroup>
+      <header>
+        <hgroup>
+          <h2><a href="/logs/{@case.log_id}">"Log {listed.details.tag}"</a></h2>
+          <p>{listed.details.summary()}</p>
+        </hgroup>
+        if not listed.is_retired {
+          <VisitButton id={@case.log_id} is_wanted={listed.is_wanted}/>
+        }
+      </header>
       <HistoryChart entries={@case.entries} focus={@case.id}/>
     </div>
     <div class="stack">

@@ -9,5 +9,6 @@ select { width: auto }
 }
 
 .tile:hover { border-color: var(--primary) }
+.tile.wanted { border-color: var(--primary); background: var(--forest-floor); color: var(--primary-text) }
 .tile .tag { white-space: normal; overflow-wrap: anywhere }
 .tile small { display: block }

@@ -78,6 +78,10 @@ fn pin_for(log: FieldLog) -> Pin {
     class: "unrated",
   }
 
+  if log.is_wanted {
+    return Pin { ..pin, mark: "!", status: "visit wanted", class: "highlighted" }
+  }
+
   stage = log.line.rating?.stage else return pin
   Pin { ..pin, mark: "{stage}", status: "you rated it {stage}", class: stage_class(stage) }
 }
@@ -86,7 +90,7 @@ view LogFinder(logs: List<FieldLog>) {
   var search = ""
   var pile = Pile.to_rate
   live matches = logs.filter(log => is_match(log, @search))
-  live shown = @matches.filter(log => pile_of(log) == @pile)
+  live shown = @matches.filter(log => pile_of(log) == @pile).sorted_by(log => not log.is_wanted)
 
   fn open_match() {
     exact = @matches.filter(log => tag_key(log.details.tag) == tag_key(@search))
@@ -113,7 +117,10 @@ view LogFinder(logs: List<FieldLog>) {
     >
       view label(tab) { "{tab.title} ({@matches.count(log => pile_of(log) == tab)})" }
     </tabs.Tabs>
-    <tabs.Panel id="piles">
+    <tabs.Panel id="piles" class="stack">
+      if @shown.any(log => log.is_wanted) {
+        <p class="muted">"The plot leader would like the flagged logs visited first."</p>
+      }
       if @shown.is_empty() { <p class="empty">"There are no logs in this list."</p> }
       <ul class="tiles">
         for log in @shown { <LogTile log={log}/> }
@@ -129,14 +136,20 @@ fn is_match(log: FieldLog, search: Str) -> Bool {
 
 view LogTile(log: FieldLog) {
   <li>
-    <a class="tile" href="/field/{log.id}" aria-label="Rate {log.details.tag}">
+    <a
+      class="tile"
+      class.wanted={log.is_wanted}
+      href="/field/{log.id}"
+      aria-label="Rate {log.details.tag}"
+    >
       <span>
-        <span class="tag">{log.details.tag}</span><small class="muted">{log.details.species}</small>
+        <span class="tag">{log.details.tag}</span>
+        <small class="muted">{log.details.species}</small>
       </span>
       if log.line.rating is some(rating) {
         <StageChip stage={rating.stage}/>
       } else {
-        <Icon name={icons.chevron_right}/>
+        <Icon name={if log.is_wanted { icons.flag } else { icons.chevron_right }}/>
       }
     </a>
   </li>

@@ -1,0 +1,46 @@
+import test_tabs { css }
+import server/scenarios { TestClient }
+import ./account { joined, signed_in }
+import ./field { record }
+import ./logs { add_log }
+import ./main { play }
+import ./records { import_ratings }
+
+fn wanted_tags(person: TestClient) -> List<Text> {
+  person.send(Server.field.sheet()).logs.filter(log => log.is_wanted).map(log => log.details.tag)
+}
+
+test "a visit is asked of those who haven't rated the log, and settles a toss-up"
+    with scenarios, test_tabs {
+  play(() => {
+    (leader, ann, bo, cy) = (signed_in("leader"), joined("ann"), joined("bo"), joined("cy"))
+    import_ratings(leader, "B1,2026-07-01,4,Tom\nA1,,,")
+    record(ann, 1, 2)
+    leader.open_tab("/review").click("Ask for a visit")
+    expect wanted_tags(ann).is_empty()
+    expect bo.open_tab("/field").texts(css(".tile .tag")) == ["B1", "A1"]
+
+    // A correction isn't a fresh look.
+    record(ann, 1, 3)
+    expect wanted_tags(cy) == ["B1"]
+    record(bo, 1, 3)
+    expect wanted_tags(cy).is_empty()
+    expect leader.send(Server.logs.one(1)).entries[0].doubt?.is_tie == false
+  })
+}
+
+test "a visit ends when it's canceled or its log is retired" with scenarios, test_tabs {
+  play(() => {
+    (leader, ann) = (signed_in("leader"), joined("ann"))
+    id = add_log(leader, "A1")
+    tab = leader.open_tab("/logs/{id}")
+    for step in ["Ask for a visit", "Cancel the visit"] { tab.click(step) }
+    expect wanted_tags(ann).is_empty()
+
+    for step in ["Ask for a visit", "Retire"] { tab.click(step) }
+    expect not tab.is_visible("Ask for a visit")
+    expect leader.send(Server.visits.set_wanted(id, true)) fails e and e.message.contains("retired")
+    tab.click("Bring back")
+    expect wanted_tags(ann).is_empty()
+  })
+}
