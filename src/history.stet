@@ -116,6 +116,12 @@ pub fn History.stage(self) -> Stage? {
   @entries.last_where(entry => entry.doubt is none)?.judgment.stage
 }
 
+pub fn History.count_set_aside(self) -> Int { @entries.count(entry => entry.doubt is not none) }
+
+pub fn History.is_rated_in(self, year: Int) -> Bool {
+  @entries.any(entry => entry.judgment.date.year == year)
+}
+
 // Whether this rating is in doubt, and `observer` made either it or its rival.
 pub fn Entry.involves(self, observer: Str) -> Bool {
   @doubt is some(doubt) and (@judgment.is_by(observer) or doubt.rival.is_by(observer))

@@ -41,7 +41,7 @@ fn LogRow.new(log: History) -> LogRow {
       is_kept: entry.doubt is none,
     }),
     stage: log.stage(),
-    set_aside: log.entries.count(entry => entry.doubt is not none),
+    set_aside: log.count_set_aside(),
     last_rated: log.entries.last()?.judgment.date,
   }
 }

@@ -7,6 +7,7 @@ import ./download
 import ./field
 import ./logs
 import ./observers
+import ./overview
 import ./people
 import ./records
 import ./reset
@@ -28,6 +29,7 @@ pub fn add(edit router: backend.Router) {
   field.add_routes(edit router)
   logs.add_routes(edit router)
   observers.add_routes(edit router)
+  overview.add_routes(edit router)
   people.add_routes(edit router)
   records.add_routes(edit router)
   reset.add_routes(edit router)

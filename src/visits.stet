@@ -1,12 +1,21 @@
 // The plot leader can ask the crew to visit a log, to settle a doubt or because it has been missed.
 // The crew isn't told which, since that would hint at the log's history.
 import calls
-import server/backend { Staff }
+import server/backend { Now, ServerZone, Staff }
 import ./access
+import ./history
 import ./state { State }
+import ./today { Today }
 
 export mutation set_wanted(staff: Staff, edit db: State, id: Int, is_wanted: Bool) {
   if is_wanted { ask(edit db, staff, id) } else { db.wanted.remove(id) }
+}
+
+export mutation ask_for_unrated(staff: Staff, edit db: State, now: Now, zone: ServerZone) {
+  year = Today(now, zone).year()
+  for log in history.of_every_log(db, staff) {
+    if not log.is_retired and not log.is_rated_in(year) { ask(edit db, staff, log.id) }
+  }
 }
 
 fn ask(edit db: State, staff: Staff, id: Int) {

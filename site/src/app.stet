@@ -7,6 +7,7 @@ import ./account_screen
 import ./log_screen
 import ./logs_screen
 import ./observers_screen
+import ./overview_screen
 import ./people_screen
 import ./rate_screen
 import ./records_screen
@@ -23,7 +24,7 @@ view Home() at "/" in Shell {
   live is_leader = await Server.account.is_leader()
 
   task go_on {
-    router.replace(if @is_leader { "/logs" } else { "/field" })
+    router.replace(if @is_leader { "/plot" } else { "/field" })
   }
 }
 

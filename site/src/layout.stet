@@ -43,6 +43,7 @@ pub view Shell(children: view()) in Layout {
 
 view LeaderNav() {
   <nav aria-label="Main">
+    <NavLink section="plot"><Icon name={icons.map}/>"Plot"</NavLink>
     <NavLink section="logs"><Icon name={icons.tags}/>"Logs"</NavLink>
     <NavLink section="review"><Icon name={icons.scan_search}/>"Review"</NavLink>
     <NavLink section="observers"><Icon name={icons.users}/>"Observers"</NavLink>

@@ -7,3 +7,4 @@ text { text-anchor: middle }
 circle { fill: var(--stage, var(--card)); stroke: var(--stage-edge); stroke-width: 1.2 }
 .mark { fill: var(--on-stage, var(--foreground)); font-size: 13px; font-weight: 700 }
 .name { fill: var(--muted-foreground); font-size: 10.5px }
+.ring { fill: none; stroke: var(--doubt); stroke-width: 1.8; stroke-dasharray: 4 2.8 }

@@ -7,9 +7,10 @@ pub data Pin {
   key id: Int,
   details: LogDetails,
   link: Href,
-  mark: Text,
   status: Text,
-  class: Literal,
+  mark: Text = "",
+  class: Literal = "unrated",
+  is_ringed: Bool = false,
 }
 
 data Point { east: F64, north: F64 }
@@ -121,10 +122,11 @@ view MapPin(pin: Pin, x: F64, y: F64, is_labeled: Bool) {
     data-tip={label}
     on.click={router.push(pin.link)}
   >
+    if pin.is_ringed { <circle class="ring" r="{if is_labeled { 14 } else { 8 }}"/> }
     <circle r="{if is_labeled { 11 } else { 5 }}"/>
     if is_labeled {
       <text class="mark" y="4.5">{pin.mark}</text>
-      <text class="name" y="23">{pin.details.tag}</text>
+      <text class="name" y="25">{pin.details.tag}</text>
     }
   </g>
 }

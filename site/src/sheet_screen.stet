@@ -69,14 +69,7 @@ fn sections_of(logs: [FieldLog]) -> List<Text> {
 }
 
 fn pin_for(log: FieldLog) -> Pin {
-  pin = Pin {
-    id: log.id,
-    details: log.details,
-    link: "/field/{log.id}",
-    mark: "",
-    status: "to rate",
-    class: "unrated",
-  }
+  pin = Pin { id: log.id, details: log.details, link: "/field/{log.id}", status: "to rate" }
 
   if log.is_wanted {
     return Pin { ..pin, mark: "!", status: "visit wanted", class: "highlighted" }

@@ -1,3 +1,4 @@
+.parade { display: grid; grid-template-columns: repeat(5, 1fr) }
 .drawing { width: 100%; fill: none; stroke-linecap: round; stroke-linejoin: round }
 .ground { stroke: var(--muted-foreground); stroke-width: 1.5 }
 .branch { stroke: #7a6350; stroke-width: 3.5 }

@@ -1,5 +1,5 @@
 // How a decay class is shown. Its colors are in style.css.
-import ../../share/stages { Stage, stage_title }
+import ../../share/stages { Stage, all_stages, stage_title }
 
 pub table stage_class(stage: Stage) -> Literal {
   1    => "stage-1"
@@ -11,6 +11,13 @@ pub table stage_class(stage: Stage) -> Literal {
 
 pub view StageChip(stage: Stage) {
   <span class="stage-chip {stage_class(stage)}" data-tip={stage_title(stage)}>"{stage}"</span>
+}
+
+// The five classes in a row, as a decoration.
+pub view StageParade() {
+  <div class="parade">
+    for stage in all_stages { <StageDrawing stage={stage}/> }
+  </div>
 }
 
 // A log in this class, seen from the side.
