@@ -1,7 +1,8 @@
 // Scenes run the real main on a simulated network, disk and clock.
 import time
 import server/scenarios { kill, start, wait }
-import ./account { joined, signed_in }  // so that stet eval has them
+
+// These are imported so that `stet eval` has them.
 
 // Starts the server and runs a scene.
 pub fn play(scene: fn()) {

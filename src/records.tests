@@ -4,6 +4,7 @@ import ./account { joined, signed_in }
 import ./field { line_of }
 import ./logs { add_log }
 import ./main { play }
+import ./observers
 
 pub fn csv_file(text: Str) -> calls.Upload<5_000_000> {
   calls.Upload { client_file_name: "plot.csv", client_content_type: "text/csv", bytes: text.bytes }
@@ -53,5 +54,22 @@ test "a worker doesn't see an imported rating, even one of this year in their na
     ann = joined("ann")
     import_ratings(signed_in("leader"), "A1,2027-02-01,4,ann")
     expect line_of(ann, 1).rating is none
+  })
+}
+
+const sample_plot: [u8] = embed "../sample/plot.csv"
+
+pub fn import_sample(leader: TestClient) {
+  _ = leader.send(Server.records.import_file(csv_file(sample_plot.utf8_lossy())))
+}
+
+// These figures came from a separate program, which tried every choice for each log.
+test "the sample plot has 28 ratings set aside, most of them Tom's" with scenarios {
+  play(() => {
+    leader = signed_in("leader")
+    import_sample(leader)
+    observers = leader.send(Server.observers.report()).observers
+    expect observers.sum(it => it.ratings) == 252 and observers.sum(it => it.set_aside) == 28
+    expect observers[0].name == "Tom Hale" and observers[0].set_aside == 17
   })
 }
