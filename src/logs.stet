@@ -16,6 +16,7 @@ pub data Mark { year: Int, stage: Stage, is_kept: Bool }
 pub data LogRow {
   key id: Int,
   details: LogDetails,
+  is_retired: Bool,
   marks: List<Mark>,
   stage: Stage?,
   set_aside: Int,
@@ -35,6 +36,7 @@ fn LogRow.new(log: History) -> LogRow {
   LogRow {
     id: log.id,
     details: log.details,
+    is_retired: log.is_retired,
     marks: latest.map(entry => Mark {
       year: entry.judgment.date.year,
       stage: entry.judgment.stage,

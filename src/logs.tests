@@ -61,6 +61,8 @@ test "a leader edits a log and retires it, which a worker can't" with scenarios,
     tab.click("Save")
     tab.click("Retire")
     expect tab.texts(css("h1")) == ["Log B7 Retired"]
+    tab.click("All logs")
+    expect tab.is_visible("B7") and tab.is_visible("(retired)")
     expect ann.send(Server.logs.set_retired(id, false)) fails e and e.kind is :forbidden
     expect ann.open_tab("/logs/{id}").texts(css("h1")) == ["Only a plot leader can see that."]
   })

@@ -60,9 +60,10 @@ fn Tally.add_doubt(edit self, judgment: Judgment, doubt: Doubt) {
 }
 
 fn Tally.add_pair(edit self, one: Str, other: Str) {
-  (a, b) = (unicode.name_key(one), unicode.name_key(other))
-  if a > b { return @add_pair(other, one) }
-  @pairs.get_or_insert((a, b), Pair { first: one, second: other, doubts: 0 }).doubts += 1
+  is_in_order = unicode.name_key(one) < unicode.name_key(other)
+  (first, second) = if is_in_order { (one, other) } else { (other, one) }
+  key = (unicode.name_key(first), unicode.name_key(second))
+  @pairs.get_or_insert(key, Pair { first, second, doubts: 0 }).doubts += 1
 }
 
 fn Tally.ranked_observers(self) -> List<Observer> {

@@ -44,7 +44,7 @@ test "the overview's figures, map and bars are right" with scenarios, test_tabs 
     expect tab.count(css(`.bar [style*="50%"]`)) == 4
 
     tab.click("Flag them for the crew")
-    expect tab.is_visible("Nobody has rated 2 logs, of which you've flagged 2 for a visit.")
+    expect tab.is_visible("There's no rating yet for 2 logs, with 2 flagged for a visit.")
     expect joined("bo").open_tab("/").texts(css(".wanted .tag")) == ["B", "D"]
     tab.click("B: softening")
     expect tab.address() == "/logs/2"

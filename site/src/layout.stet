@@ -74,7 +74,7 @@ view AccountMenu(name: Str, is_leader: Bool) {
 
 // Goes around the screens that a visitor can reach.
 pub view Lobby(children: view()) in Layout {
-  <main class="flow narrow">children()</main>
+  <main class="flow narrow lobby">children()</main>
 }
 
 // An input and its label. If what's typed is refused, Stet puts the reason after the label, inside

@@ -21,8 +21,12 @@ view LogScreen(id: Int) at "/logs/{id}" in Shell {
   <main class="flow">
     <a class="back" href="/logs"><Icon name={icons.arrow_left}/>"All logs"</a>
     <LogHeader log={@log}/>
-    <Figures entries={@log.entries}/>
-    <HistoryChart entries={@log.entries}/>
+    if not @log.entries.is_empty() {
+      <div class="card summary">
+        <HistoryChart entries={@log.entries}/>
+        <Figures entries={@log.entries}/>
+      </div>
+    }
     <RatingTable log={@log}/>
   </main>
 }
@@ -38,11 +42,13 @@ view LogHeader(log: History) {
       </h1>
       <p>{log.details.summary()}</p>
     </hgroup>
-    <button class="ghost" on.click={@is_editing = true}>"Edit"</button>
-    <button class="ghost" on.click={await Server.logs.set_retired(log.id, not log.is_retired)}>
-      if log.is_retired { "Bring back" } else { "Retire" }
-    </button>
-    if not log.is_retired { <VisitButton id={log.id} is_wanted={log.is_wanted}/> }
+    <div class="row">
+      <button class="ghost" on.click={@is_editing = true}>"Edit"</button>
+      <button class="ghost" on.click={await Server.logs.set_retired(log.id, not log.is_retired)}>
+        if log.is_retired { "Bring back" } else { "Retire" }
+      </button>
+      if not log.is_retired { <VisitButton id={log.id} is_wanted={log.is_wanted}/> }
+    </div>
   </header>
   if @is_editing {
     <EditLogDialog id={log.id} details={log.details} on.close={@is_editing = false}/>
@@ -53,7 +59,7 @@ view Figures(entries: List<Entry>) {
   kept = entries.filter(entry => entry.doubt is none)
   stage = kept.last()?.judgment.stage else return
 
-  <dl class="stats">
+  <dl class="figures">
     <div><dt>"Latest kept class"</dt><dd>"{stage}, {stage_title(stage).lower_ascii()}"</dd></div>
     <div><dt>"Ratings kept"</dt><dd>"{kept.size}"</dd></div>
     <div><dt>"Set aside"</dt><dd>"{entries.size - kept.size}"</dd></div>

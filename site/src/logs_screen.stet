@@ -10,12 +10,12 @@ import ./log_forms { NewLogDialog }
 fn columns() -> List<Column> {
   [
     data_table.column("details.tag", "Log"),
-    data_table.column("details.species", "Species", filter: true),
+    data_table.column("details.species", "Species", filter: true, cell_class: "card-top"),
     data_table.column("details.section", "Section", filter: true, cell_class: "wide-only"),
     data_table.column("strip", "Latest ratings", cell_class: "wrap", has_data: false),
     data_table.column("stage", "Class", cell_class: "wide-only", searchable: false),
     data_table.column("set_aside", "Set aside", cell_class: "wide-only", searchable: false),
-    data_table.column("last_rated", "Last rated", searchable: false),
+    data_table.column("last_rated", "Last rated", cell_class: "wide-only", searchable: false),
   ]
 }
 
@@ -62,7 +62,7 @@ view LogsScreen(
     <DataTable table={@table} label="Logs" empty="No logs have been tagged yet.">
       view cell(row, field) {
         match field {
-          "details.tag" => <a class="row-link tag" href="/logs/{row.id}">{row.details.tag}</a>
+          "details.tag" => <TagCell row={row}/>
           "last_rated" => if row.last_rated is some(day) { "{locale.date(day)}" }
           "strip" => <HistoryStrip marks={row.marks}/>
           else => "{@table.cell_text(row, field)}"
@@ -71,4 +71,9 @@ view LogsScreen(
     </DataTable>
     if @is_adding { <NewLogDialog on.close={@is_adding = false}/> }
   </main>
+}
+
+view TagCell(row: LogRow) {
+  <a class="row-link tag" href="/logs/{row.id}">{row.details.tag}</a>
+  if row.is_retired { <small class="muted">" (retired)"</small> }
 }

@@ -49,7 +49,7 @@ view ObserversScreen() at "/observers" in Shell {
       </data_table.Table>
       if @table.page_count > 1 { <data_table.Footer table={@table}/> }
       <p class="muted">
-        "Someone who rates more logs is involved more often, so compare the percentages too. A toss-up was set aside only for being older, and either side may have been right."
+        "Someone who rates more logs is involved more often, so compare the percentages too. A toss-up was set aside only because ties favor newer ratings, and either side may have been right."
       </p>
     </div>
     if not @report.pairs.is_empty() { <Pairs pairs={@report.pairs}/> }

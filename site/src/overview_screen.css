@@ -1,3 +1,4 @@
+.halves { margin-top: 2rem }
 .beside-map { gap: 2rem }
 .years { display: grid; gap: .3rem; margin: 0; padding: 0 }
 .years li { display: grid; grid-template-columns: 2.75rem 1fr; align-items: center; margin: 0 }

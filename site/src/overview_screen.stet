@@ -129,7 +129,7 @@ view Unrated(year: Int, logs: List<SurveyedLog>) {
       <p>"Every log in the survey has been rated."</p>
     } else {
       <p>
-        "Nobody has rated {logs.size.with_noun("log", "logs")}, of which you've flagged {wanted} for a visit."
+        "There's no rating yet for {logs.size.with_noun("log", "logs")}, with {wanted} flagged for a visit."
       </p>
     }
     if wanted < logs.size {

@@ -118,6 +118,8 @@ view MapPin(pin: Pin, x: F64, y: F64, is_labeled: Bool) {
     class="pin {pin.class}"
     transform="translate({x.round()} {y.round()})"
     role="link"
+    tabindex="-1"
+    on.keydown.enter={router.push(pin.link)}
     aria-label={label}
     data-tip={label}
     on.click={router.push(pin.link)}

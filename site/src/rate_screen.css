@@ -19,5 +19,8 @@ form { max-width: none }
 @media (width < 56rem) {
   .choices { grid-template-columns: 1fr; gap: .4rem }
   .choice { grid-template-columns: 5rem 1fr; align-items: center; padding: .5rem .7rem }
-  .save { width: 100% }
+  .save { position: sticky; bottom: .75rem; width: 100% }
+
+  /* A leader has the menu along the bottom. */
+  :global(.shell:has(nav)) .save { bottom: 4.5rem }
 }

@@ -25,7 +25,7 @@ view RateScreen(id: Int) at "/field/{id}" in Shell {
           <p>{log.details.summary()}</p>
         </hgroup>
       </header>
-      <RatingForm line={log.line}/>
+      <RatingForm key={log.line.year} line={log.line}/>
       if log.details.east is not none {
         <details>
           <summary>"Show it on the map"</summary>
@@ -71,6 +71,8 @@ view RatingForm(line: Line) {
       <button class="link end" on.click={await withdraw()}>"Wrong log? Withdraw it"</button>
     </div>
   }
+
+  // allow(unchecked-edit): The line that was seen is sent too, so a newer rating isn't undone.
   <form
     on.submit={
       await save(form)

@@ -87,7 +87,9 @@ view CaseCard(listed: ListedCase) {
             </p>
           }
         }
-        if not @case.entry.note.is_blank() { <blockquote>{@case.entry.note}</blockquote> }
+        if not @case.entry.note.is_blank() {
+          <p class="muted">"Their note says “{@case.entry.note}”"</p>
+        }
       </div>
       <Decision case={@case}/>
     </div>
