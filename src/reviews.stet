@@ -33,21 +33,31 @@ export query list(
   observer: Text?,
   page: Int,
 ) -> CasePage {
-  var wanted = List<ListedCase>(), open = 0, reviewed = 0
-  for log in history.of_every_log(db, staff) {
+  logs = history.of_every_log(db, staff)
+  doubts = doubts_in(logs, observer)
+  open = doubts.count(((_, entry)) => entry.verdict is none)
+  var listed = doubts.filter(((_, entry)) => (entry.verdict is not none) == is_reviewed)
+  listed.sort_by(((_, entry)) => entry.judgment.date)
+  listed.reverse()
+
+  page_count = max(1, listed.size.ceil_div(page_size))
+  shown = page.clamp(1, page_count)
+  on_page = listed[(shown - 1) * page_size..min(shown * page_size, listed.size)]
+  cases = on_page.map(((position, entry)) => ListedCase(logs[position], entry))
+  CasePage { cases, page: shown, page_count, open, reviewed: doubts.size - open }
+}
+
+// Each rating that's set aside, after its log's position in `logs`.
+fn doubts_in(logs: [History], observer: Text?) -> List<(Int, Entry)> {
+  var doubts = List<(Int, Entry)>()
+  for position, log in logs {
     for entry in log.entries {
       if entry.doubt is none or (observer is some(name) and not entry.involves(name)) { continue }
-      if entry.verdict is none { open += 1 } else { reviewed += 1 }
-      if (entry.verdict is not none) == is_reviewed { wanted.push(ListedCase(log, entry)) }
+      doubts.push((position, entry))
     }
   }
 
-  wanted.sort_by(listed => listed.case.entry.judgment.date)
-  wanted.reverse()
-  page_count = max(1, wanted.size.ceil_div(page_size))
-  shown = page.clamp(1, page_count)
-  cases = wanted[(shown - 1) * page_size..min(shown * page_size, wanted.size)]
-  CasePage { cases, page: shown, page_count, open, reviewed }
+  doubts
 }
 
 fn ListedCase.new(log: History, entry: Entry) -> ListedCase {

@@ -1,0 +1,37 @@
+#!/bin/sh
+# Imports a file of nearly the largest size into the built server, and loads each screen's data.
+set -eu
+ADMIN_EMAIL=leader@example.com ADMIN_PASSWORD=a-password timeout 300 "$PROGRAM" 2>server.log &
+server=$!
+trap 'kill $server' EXIT
+
+call() {
+  name=$1
+  shift
+  curl -sS --fail-with-body -b cookies -c cookies -H "Origin: $URL" -o reply \
+    -w "$name took %{time_total} s, and sent %{size_download} bytes\n" "$@" "$URL/_calls/$name" ||
+    { cat reply; exit 1; }
+}
+
+# There are 6,000 logs with 30 years each. A log gains a class every six years, and has one rating
+# that's far too fresh.
+awk 'BEGIN {
+  print "tag,date,class,observer"
+  for (tag = 1; tag <= 6000; tag++)
+    for (age = 0; age < 30; age++)
+      printf "L%d,%d-07-01,%d,Crew %d\n", tag, 1990 + age, age == 20 ? 1 : 1 + age / 6, (tag + age) % 40
+}' > plot.csv
+
+curl -sf --retry 30 --retry-delay 1 --retry-connrefused -o reply "$URL/healthz"
+call account/sign_in --json '{"email": "leader@example.com", "password": "a-password"}'
+call records/import_file -F 'arguments={"file": 1}' -F file=@plot.csv
+grep -q '"ratings":180000,' reply
+call records/preview -F 'arguments={"file": 1}' -F file=@plot.csv
+grep -q '"repeats":180000}' reply
+call overview/of_plot --json '{}'
+grep -q '"set_aside":6000,' reply
+call reviews/list --json '{"is_reviewed": false, "observer": null, "page": 1}'
+grep -q '"open":6000,' reply
+for query in logs/list observers/report field/sheet download/everything; do
+  call $query --json '{}'
+done
