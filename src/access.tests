@@ -38,6 +38,23 @@ test "a worker can't tell whether or how anyone else has rated a log" with scena
   })
 }
 
+test "a worker can't tell how a log was rated in earlier years" with scenarios {
+  set_time_limit(5m)
+  two_worlds.run(play, worlds => {
+    (leader, bo) = (signed_in("leader"), joined("bo"))
+    id = add_log(leader, "A1")
+    _ = worlds.secretly_either(
+      owner: leader,
+      outsiders: [bo, anonymous()],
+      () => leader.post_call(Server.records.import_file(csv_file("{last_year},1"))),
+      () => leader.post_call(Server.records.import_file(csv_file("{last_year},5"))),
+    )
+    record(bo, id, 3)
+  })
+}
+
+const last_year = "tag,date,observer,class\nA1,2026-07-01,bo"
+
 test "only a leader can tell what someone's email address is" with scenarios {
   set_time_limit(5m)
   two_worlds.run(play, worlds => {

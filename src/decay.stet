@@ -83,7 +83,7 @@ fn count_keepable(ratings: [Stage]) -> List<List<Int>> {
 
 // ## What the brief asks for
 
-spec fn never_falls(ratings: [Stage], kept: [Bool]) -> Bool {
+pub spec fn never_falls(ratings: [Stage], kept: [Bool]) -> Bool {
   kept.size == ratings.size and every later in 0..kept.size {
     every earlier in 0..later {
       if kept[earlier] and kept[later] { ratings[earlier] <= ratings[later] }
@@ -92,7 +92,7 @@ spec fn never_falls(ratings: [Stage], kept: [Bool]) -> Bool {
 }
 
 // A choice is as good as another if it keeps more, or keeps as many and favors newer ones.
-spec fn is_as_good(kept: [Bool], other: [Bool]) -> Bool {
+pub spec fn is_as_good(kept: [Bool], other: [Bool]) -> Bool {
   total(kept) > total(other) or (total(kept) == total(other) and favors_newer(kept, other))
 }
 

@@ -91,8 +91,16 @@ fn verdict_on(db: State, staff: Staff, key: RatingKey) -> Verdict? {
 // Sorts ratings by date, and gives a doubt to each that's set aside. Those of one day stay in the
 // order that they were saved.
 pub fn judged(as_saved: [Entry]) -> List<Entry> {
+  // No rating is lost, and those with no doubt are the best choice.
+  claim is_permutation(result.map(entry => entry.judgment), as_saved.map(entry => entry.judgment))
+  claim every i in 1..result.size { result[i - 1].judgment.date <= result[i].judgment.date }
+  claim every other: [Bool] {
+    if decay.never_falls(result.map(entry => entry.judgment.stage), other) {
+      decay.is_as_good(result.map(entry => entry.doubt is none), other)
+    }
+  }
+
   // However the ratings arrive, a log is never shown as fresher on a later date.
-  claim result.size == as_saved.size
   claim every a in result {
     every b in result {
       if a.doubt is none and b.doubt is none and a.judgment.date < b.judgment.date {
@@ -103,7 +111,22 @@ pub fn judged(as_saved: [Entry]) -> List<Entry> {
 
   entries = as_saved.sorted_by(entry => entry.judgment.date)
   stages: List<Stage> = entries.map(entry => entry.judgment.stage)
-  (kept, ties) = (decay.choose_kept(stages), decay.could_be_kept(stages))
+  kept = decay.choose_kept(stages)
+  marked = with_doubts(entries, stages, kept)
+  proof permutation_map(entries, as_saved, entry => entry.judgment)
+  prove marked.map(entry => entry.judgment) == entries.map(entry => entry.judgment)
+  prove marked.map(entry => entry.judgment.stage) == stages
+  prove marked.map(entry => entry.doubt is none) == kept
+  marked
+}
+
+fn with_doubts(entries: [Entry], stages: [Stage], kept: [Bool]) -> List<Entry> {
+  claim result.size == entries.size
+  claim every i in 0..result.size {
+    result[i].judgment == entries[i].judgment and (result[i].doubt is none) == kept[i]
+  }
+
+  ties = decay.could_be_kept(stages)
   List.filled_by(entries.size, i => {
     if kept[i] { return Entry { ..entries[i], doubt: none } }
     rival = decay.rival_of(stages, kept, i) else panic("a rating with no rival would be kept")
