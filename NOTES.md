@@ -39,6 +39,8 @@ Histories:
 
 - Tags that differ only in case or spacing are the same tag.
 - A retired log leaves the field sheet and can't be rated there. Its history still counts.
+- A rating from the field is dated the day that it's saved. A plot leader may make one too.
+- If a leader becomes a field worker, their later ratings are labeled blind like any worker's.
 - An import adds the whole file or none of it, up to 5 MB. Its dates run from 1900 to today. A row is left out if the log already has a rating with that date, class and observer.
 - Imported ratings belong to an observer by name, whatever its case. They all count, even several by one person in a year, and can't be withdrawn.
 - A rating has one review, which any leader may replace. It stays with the rating if that's later kept or withdrawn.

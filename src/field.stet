@@ -1,5 +1,5 @@
-// What the crew sees and does in the field. No answer or refusal here depends on any rating but the
-// caller's own from this year.
+// What the crew sees and does in the field. Nothing here reads any rating but the caller's own from
+// this year.
 import calls { Seen }
 import time
 import extra/text_order
