@@ -15,7 +15,6 @@ pub fn choose_kept(ratings: [Stage]) -> List<Bool> {
 
   // Going back from the newest, each rating is kept unless that would leave fewer in all.
   for i in reverse 0..ratings.size {
-    invariant kept.size == ratings.size
     invariant best_choice(ratings, last_stage) == best_choice(ratings[..i], ceiling) + kept[i..]
 
     stage = ratings[i]
