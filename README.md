@@ -47,7 +47,7 @@ A class is from 1 to 5, tags and names are unique, and a leader's rating isn't l
 
 src/ is the server, site/ is the page, and share/ is what both use. Start at src/decay.stet, src/state.stet and src/access.stet. To use your own protocol's descriptions of the classes, edit share/stages.stet.
 
-The page uses Stet's look, data tables, dialogs, menus, tabs, toasts, tooltips, uploads and icons. Stet has no part for charts, so those and the map are drawn here. We left the combobox, since the sheet's search filters the list that's already showing, and shortcuts, since radio buttons already take the arrow keys.
+The page uses Stet's look, data tables, dialogs, menus, tabs, toasts, tooltips, uploads, icons and zoomable frame. Stet has no part for charts, so those and the map are drawn here. We left the combobox, since the sheet's search filters the list that's already showing, and shortcuts, since radio buttons already take the arrow keys.
 
 ## Putting it online
 Stet's pages are experimental, and `stet doc KNOWN.pages` lists their known bugs.

@@ -1,5 +1,7 @@
 figure, figcaption { display: grid; gap: .5rem; margin: 0 }
-svg { width: 100%; max-height: 36rem; border-radius: var(--radius); background: var(--forest-floor) }
+
+/* The padding keeps the zoom buttons from covering a pin. */
+svg { width: 100%; max-height: 38rem; padding-bottom: 2.75rem; border-radius: var(--radius); background: var(--forest-floor) }
 rect { fill: none; stroke: var(--forest-grid) }
 text { text-anchor: middle }
 .pin { cursor: pointer }

@@ -1,5 +1,6 @@
 // A map of the plot, with north at the top and a pin for each log that has a position.
 import router
+import extra/zoomable { Zoomable }
 import ../../share/plot { Coordinate, LogDetails }
 
 // `mark` is written in the pin, and `status` is what its tooltip says after the tag.
@@ -74,17 +75,19 @@ pub view PlotMap(pins: List<Pin>, children: view()) {
   if frame_around(@points) is some(frame) {
     left = (frame.width() - map_size) / 2.0 - margin
     <figure class="plot-map">
-      <svg
-        viewBox="{left} {-margin} {map_size + 2.0 * margin} {frame.height() + 2.0 * margin}"
-        role="group"
-        aria-label="Map of the plot"
-      >
-        <Grid frame={frame}/>
-        for pin in pins {
-          (x, y) = frame.place(position(pin.details) else continue)
-          <MapPin pin={pin} x={x} y={y} is_labeled={@points.size <= max_labeled_pins}/>
-        }
-      </svg>
+      <Zoomable label="Plot map">
+        <svg
+          viewBox="{left} {-margin} {map_size + 2.0 * margin} {frame.height() + 2.0 * margin}"
+          role="group"
+          aria-label="Map of the plot"
+        >
+          <Grid frame={frame}/>
+          for pin in pins {
+            (x, y) = frame.place(position(pin.details) else continue)
+            <MapPin pin={pin} x={x} y={y} is_labeled={@points.size <= max_labeled_pins}/>
+          }
+        </svg>
+      </Zoomable>
       <figcaption>
         children()
         <small class="muted">
