@@ -38,9 +38,6 @@
 .pair { display: grid; grid-template-columns: 1fr 1fr; gap: 1rem }
 .tag { font-weight: 650; font-variant-numeric: tabular-nums; white-space: nowrap }
 
-/* When a table's rows become cards, a history or a sentence gets a line of its own. */
-td.wrap { grid-column: 1 / -1 }
-
 /* Signing in */
 .lobby { padding: 10vh 1rem 2rem }
 .sign-in { width: 100%; max-width: 26rem; margin-inline: auto }

@@ -2,7 +2,7 @@
 import calls { CallError }
 import router
 import site
-import ./layout { Lobby, Shell }
+import ./layout { Layout, Shell }
 import ./account_screen
 import ./log_screen
 import ./logs_screen
@@ -30,14 +30,20 @@ view Home() at "/" in Shell {
 
 // This takes a screen's place if there's no such address, or if a query that the screen awaits is
 // refused.
-view ErrorPage(error: CallError) at else in Lobby {
-  // If a session has just ended, the layout is already offering a sign-in.
-  if error.kind is :signed_out and not Server.session_ended {
-    <SignInForm/>
-  } else {
-    <h1>
-      if error.kind is :forbidden { "Only a plot leader can see that." } else { "{error.message}" }
-    </h1>
-    <a href="/">"Back to the plot"</a>
-  }
+view ErrorPage(error: CallError) at else in Layout {
+  <main class="flow narrow lobby">
+    // If a session has just ended, the layout is already offering a sign-in.
+    if error.kind is :signed_out and not Server.session_ended {
+      <SignInForm/>
+    } else {
+      <h1>
+        if error.kind is :forbidden {
+          "Only a plot leader can see that."
+        } else {
+          "{error.message}"
+        }
+      </h1>
+      <a href="/">"Back to the plot"</a>
+    }
+  </main>
 }

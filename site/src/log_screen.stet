@@ -119,7 +119,7 @@ fn rows_of(log: History) -> List<RatingRow> {
 view RatingTable(log: History) {
   live columns = [
     data_table.column("date", "Date"),
-    data_table.column("stage", "Class"),
+    data_table.column("stage", "Class", cell_class: "card-top"),
     data_table.column("observer", "Observer"),
     data_table.column("outcome", "Outcome", cell_class: "card-top"),
     data_table.column("notes", "Notes", cell_class: "wrap", has_data: false),
