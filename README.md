@@ -30,7 +30,7 @@ For every mutation (src/state.stet), taking Stet's store on trust:
 - Only a leader adds or edits a log, reviews a rating, asks for a visit or names someone else.
 
 For every query and mutation (src/access.stet and src/main.stet):
-- A saved rating can only be opened for a leader, or for the person who entered it, during its year. A review can only be opened for a leader.
+- Apart from the rules that check it, a saved rating can only be opened for a leader, or for the person who entered it, during its year. A review can only be opened for a leader.
 
 ## What's checked on every change
 

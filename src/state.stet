@@ -81,7 +81,7 @@ pub State is saved_state.Stored {
   // These are all tested after every change. Each `keeps_rule` is proved for every mutation too.
   fn rules(before: State, after: State, edit tx: saved_state.Tx) {
     State { names, logs, ratings, standing, reviews, wanted } = after
-    is_leader = roles.is_leader(tx.role)
+    is_leader = tx.role >= Role.leader.rank()
 
     only_own_name = names.all_changes(before.names, (user_id, _, _) => user_id == tx.user_id)
     kept_names = tx.keeps_rule("only a leader names someone else", is_leader or only_own_name)
