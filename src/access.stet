@@ -27,14 +27,19 @@ pub fn own_rating(db: State, user: User, today: Today, log_id: Int) -> Rating? {
   read_own(user, today, try db.ratings.get((log_id, rating_id)))
 }
 
-// This is the only way that a field worker can see inside a rating.
+// This is the only way that a field worker can see inside a rating. A former leader still owns the
+// rows that they imported, but those are other people's ratings.
 pub fn read_own(user: User, today: Today, stored: Private<Rating>) -> Rating? {
-  claim if result is some(shown) {
-    stored.owner == user.id and shown.date.year == today.date.year
+  spec saved = state.inside(stored)
+  spec is_theirs = stored.owner == user.id and saved.source is :blind | :sighted
+  claim if is_theirs and saved.date.year == today.date.year {
+    result == saved
+  } else {
+    result is none
   }
 
   rating = try stored.read(private_rows.read_as(user.id))
-  if rating.date.year == today.date.year { rating } else { none }
+  if rating.is_from_field() and rating.date.year == today.date.year { rating } else { none }
 }
 
 // ## Plot leaders
@@ -52,8 +57,8 @@ pub data Filed { id: Text, rating: Rating, entered_by: Text, is_withdrawn: Bool 
 pub fn ratings_of(db: State, staff: Staff, log_id: Int) -> List<Filed> {
   db.ratings.all().under(log_id).to_list().map((((_, id), stored)) => {
     rating = read_as_leader(staff, stored)
-    is_withdrawn = rating.source is not :imported(_)
-      and db.standing.get((stored.owner, rating.date.year, log_id)) != id
+    is_withdrawn =
+      rating.is_from_field() and db.standing.get((stored.owner, rating.date.year, log_id)) != id
     Filed { id, rating, entered_by: stored.owner, is_withdrawn }
   })
 }
@@ -65,7 +70,8 @@ pub fn review_of(db: State, staff: Staff, key: RatingKey) -> (Text, Review)? {
 }
 
 pub fn read_as_leader<T: Copy + Owned>(staff: Staff, stored: Private<T>) -> T {
-  claim if succeeds { staff.role >= Role.leader.rank() }
+  claim succeeds == (staff.role >= Role.leader.rank())
+  claim if succeeds { identical(result, state.inside(stored)) }
 
   if not roles.is_leader(staff.role) { fail calls.forbidden("Only a plot leader can see that.") }
   stored.read(private_rows.read_as(stored.owner)) else panic("a row's owner can read it")

@@ -1,4 +1,6 @@
 import calls { Edit, Seen }
+import time
+import zone
 import server/access_test { Customer }
 import server/scenarios { anonymous }
 import server/two_worlds
@@ -10,6 +12,7 @@ import ./main { play }
 import ./people { invited }
 import ./records { csv_file }
 import ./reviews { first_case }
+import ./state { rating_by }
 
 // This fails if a field worker can see or change what's another's, or use what's only for leaders.
 // It finds each export by itself.
@@ -20,6 +23,16 @@ test "each route keeps users apart" with scenarios {
     :shared("/_calls/reset/*"),
     :shared("/_calls/field/*"),  // The crew shares the logs. The next tests are of their ratings.
   ])
+}
+
+// Whoever imports a rating owns its row, and may later become a field worker.
+test "someone opens only a rating that they made in the field this year" {
+  now = time.parse("2027-06-15T12:00:00Z") else panic("that's a time")
+  (ann, today) = (backend.fake_user("ann"), Today(now, zone.Zone.new_utc()))
+  expect read_own(ann, today, rating_by("ann", source: each(:blind, :sighted))) is not none
+  expect read_own(ann, today, rating_by("ann", source: :imported("Old Hand"))) is none
+  expect read_own(ann, today, rating_by("ann", day: "2026-12-31")) is none
+  expect read_own(ann, today, rating_by("bo")) is none
 }
 
 // The rest play a scene twice, changing only a secret, and fail if any route then sends an outsider

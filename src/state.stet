@@ -34,6 +34,8 @@ pub type Source = blind | sighted | imported(observer: UserName)
 
 pub data Rating { stage: Stage, date: time.Date, note: Note, source: Source }
 
+pub fn Rating.is_from_field(self) -> Bool { @source is not :imported(_) }
+
 pub data Review { finding: Finding, note: Note, date: time.Date }
 
 // A log's id and a rating's. The second sorts in the order that ratings were saved.
@@ -141,6 +143,9 @@ pub State is saved_state.Stored {
 }
 
 // This is only for the rules. Everything else reads ratings through access.stet.
-fn look_inside(stored: Private<Rating>) -> Rating {
+fn look_inside<T: Copy + Owned>(stored: Private<T>) -> T {
   stored.read(private_rows.read_as(stored.owner)) else panic("a row's owner can read it")
 }
+
+// What a private row holds. Only claims can call this, so it shows nothing to anyone.
+pub spec fn inside<T: Copy + Owned>(stored: Private<T>) -> T { look_inside(stored) }

@@ -23,7 +23,7 @@ fn small_plot() -> State {
 
 fn tagged(tag: Str) -> TaggedLog { TaggedLog { details: LogDetails { tag } } }
 
-fn rating_by(
+pub fn rating_by(
   owner: Str,
   stage: Stage = 3,
   day: Str = "2027-06-15",
