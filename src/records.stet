@@ -7,7 +7,7 @@ import ../share/plot { tag_key }
 import ./history { Judgment }
 import ./logs
 import ./spreadsheet { Record }
-import ./state { Rating, State }
+import ./state { Rating, RatingKey, State }
 import ./today { Today }
 
 // What an import adds. `repeats` counts the ratings that are left out as already being here.
@@ -42,8 +42,20 @@ export mutation import_file(
   file: calls.Upload<5_000_000>,
 ) -> Additions {
   plan = Plan(db, staff, spreadsheet.read_records(file.bytes, Today(now, zone).date))
-  for record in plan.records { save(edit db, edit tx, record) }
+  for record in plan.records {
+    invariant adds_only_imports(old db, db)
+
+    save(edit db, edit tx, record)
+  }
+
   plan.additions
+}
+
+spec fn adds_only_imports(before: State, after: State) -> Bool {
+  every key: RatingKey {
+    identical(after.ratings.row(key), before.ratings.row(key))
+      or (after.ratings.row(key) is some(stored) and state.inside(stored).source is :imported(_))
+  }
 }
 
 fn save(edit db: State, edit tx: Tx, record: Record) {

@@ -109,6 +109,22 @@ pub State is saved_state.Stored {
     kept_only_own = tx.keeps_rule("only its observer corrects or withdraws a rating", only_own)
     proved require kept_only_own
 
+    all_count = ratings.all_changes(before.ratings, ((log_id, id), _, row) => {
+      stored = row else return true
+      rating = look_inside(stored)
+      not rating.is_from_field() or standing.get((stored.owner, rating.date.year, log_id)) == id
+    })
+
+    kept_all_count = tx.keeps_rule("a new rating from the field counts", all_count)
+    proved require kept_all_count
+
+    only_new = standing.all_changes(before.standing, ((_, _, log_id), _, rating_id) => {
+      rating_id is not some(id) or not before.ratings.has((log_id, id))
+    })
+
+    kept_only_new = tx.keeps_rule("a withdrawn rating stays withdrawn", only_new)
+    proved require kept_only_new
+
     same_reviews = reviews.all_changes(before.reviews, (_, _, _) => false)
     kept_reviews = tx.keeps_rule("only a leader reviews a rating", is_leader or same_reviews)
     proved require kept_reviews
@@ -137,9 +153,28 @@ pub State is saved_state.Stored {
   }
 
   fn invariants(before: State, after: State, edit checks: saved_state.Checks) {
-    has_log = after.ratings.all_changes(before.ratings, (key, _, _) => after.logs.has(key.0))
-    checks.guard_rule("a rating's log exists", has_log)
+    State { logs, ratings, standing, .. } = after
+
+    // One side of each reference is enough, since no log is removed and no rating changes.
+    has_log = ratings.all_changes(before.ratings, (key, _, _) => logs.has(key.0))
+    kept_has_log = checks.keeps_rule("a rating's log exists", has_log)
+    proved require kept_has_log
+
+    is_own = standing.all_changes(before.standing, ((user_id, year, log_id), _, rating_id) => {
+      rating_id is not some(id) or after.is_rating_by(user_id, year, (log_id, id))
+    })
+
+    kept_is_own =
+      checks.keeps_rule("a person stands by their own rating of that log and year", is_own)
+    proved require kept_is_own
   }
+}
+
+// Whether that person made this rating in the field, in that year.
+fn State.is_rating_by(self, user_id: Str, year: Int, key: RatingKey) -> Bool {
+  stored = @ratings.get(key) else return false
+  rating = look_inside(stored)
+  stored.owner == user_id and rating.is_from_field() and rating.date.year == year
 }
 
 // This is only for the rules. Everything else reads ratings through access.stet.

@@ -1,23 +1,24 @@
 // These tests break each rule on purpose. The mutations never do, so nothing else would notice if
-// a rule were weakened or removed.
+// a rule were weakened or removed. Each names its rule, so that another can't refuse in its place.
 
-// Lee is the plot leader, and everyone else is a field worker.
-fn is_allowed(user_id: Str, make_edit: fn(edit State)) -> Bool {
+// Gives the first rule that an edit breaks. Lee is the plot leader, and the rest are field workers.
+fn broken_by(user_id: Str, make_edit: fn(edit State)) -> Text? {
   role = if user_id == "lee" { Role.leader } else { Role.worker }
   now = time.parse("2027-06-15T12:00:00Z") else panic("that's a time")
   before = small_plot()
   var after = copy before, tx = saved_state.fake_tx(user_id, now, role.rank())
   make_edit(edit after)
   saved_state.run_rules(before, after, edit tx)
-  tx.broken_rule is none
+  tx.broken_rule.map(rule => Text(rule.text()))
 }
 
 fn small_plot() -> State {
   var db = State {}
   db.logs.insert(1, tagged("A1"))
-  db.ratings.insert((1, "first"), rating_by("ann"))
-  db.standing.insert(("ann", 2026, 1), "older")
-  db.standing.insert(("ann", 2027, 1), "first")
+  db.logs.insert(2, tagged("A2"))
+  add(edit db, rating_by("ann", day: "2026-06-15"), id: "older")
+  add(edit db, rating_by("ann"), id: "slip")
+  add(edit db, rating_by("ann"), id: "first")
   db
 }
 
@@ -33,59 +34,112 @@ pub fn rating_by(
   Private(owner, Rating { stage, date, note: "", source })
 }
 
+// Saves a rating as a mutation would.
+fn add(edit db: State, stored: Private<Rating>, log_id: Int = 1, id: Str = "new") {
+  rating = look_inside(stored)
+  if rating.is_from_field() {
+    db.standing.put((stored.owner, rating.date.year, log_id), id)
+  }
+
+  db.ratings.insert((log_id, id), stored)
+}
+
+fn broken_by_adding(user_id: Str, rating: Private<Rating>, log_id: Int = 1) -> Text? {
+  broken_by(user_id, db => add(edit db, rating, log_id: log_id))
+}
+
 test "only a leader names someone else" {
-  expect is_allowed(each("ann", "lee"), db => db.names.put("ann", "Ann"))
-  expect not is_allowed("bo", db => db.names.put("ann", "Ann"))
+  expect broken_by(each("ann", "lee"), db => db.names.put("ann", "Ann")) is none
+  expect broken_by("bo", db => db.names.put("ann", "Ann")) == "only a leader names someone else"
 }
 
 test "only a leader adds or edits a log" {
-  id = each(1, 2)
-  expect is_allowed("lee", db => db.logs.put(id, tagged("B2")))
-  expect not is_allowed("ann", db => db.logs.put(id, tagged("B2")))
+  id = each(1, 3)
+  expect broken_by("lee", db => db.logs.put(id, tagged("B2"))) is none
+  expect broken_by("ann", db => db.logs.put(id, tagged("B2")))
+    == "only a leader adds or edits a log"
 }
 
-test "no log is ever removed" { expect not is_allowed("lee", db => db.logs.remove(1)) }
+test "no log is ever removed" {
+  expect broken_by("lee", db => db.logs.remove(2)) == "no log is ever removed"
+}
 
 test "no rating is ever erased or changed" {
-  expect not is_allowed(each("ann", "lee"), db => db.ratings.remove((1, "first")))
-  expect not is_allowed("ann", db => db.ratings.put((1, "first"), rating_by("ann", stage: 4)))
-}
-
-fn may_add(user_id: Str, rating: Private<Rating>, log_id: Int = 1) -> Bool {
-  is_allowed(user_id, db => db.ratings.insert((log_id, "second"), rating))
+  rule = "no rating is ever erased or changed"
+  expect broken_by(each("ann", "lee"), db => db.ratings.remove((1, "slip"))) == rule
+  expect broken_by("ann", db => db.ratings.put((1, "first"), rating_by("ann", stage: 4))) == rule
 }
 
 test "a rating records who entered it" {
-  expect may_add("bo", rating_by("bo"))
-  expect not may_add("bo", rating_by("ann"))
+  expect broken_by_adding("bo", rating_by("bo")) is none
+  expect broken_by_adding("bo", rating_by("ann")) == "a rating records who entered it"
 }
 
 test "a worker's rating is blind, and a leader's isn't" {
+  rule = "a worker's rating is blind, and a leader's isn't"
   source: Source = each(:sighted, :imported("Old Hand"))
-  expect may_add("lee", rating_by("lee", source: source))
-  expect not may_add("bo", rating_by("bo", source: source))
-  expect not may_add("lee", rating_by("lee"))
+  expect broken_by_adding("lee", rating_by("lee", source: source)) is none
+  expect broken_by_adding("bo", rating_by("bo", source: source)) == rule
+  expect broken_by_adding("lee", rating_by("lee")) == rule
 }
 
 test "no rating is dated in the future" {
-  expect not may_add("bo", rating_by("bo", day: "2027-06-17"))
+  expect broken_by_adding("bo", rating_by("bo", day: "2027-06-17"))
+    == "no rating is dated in the future"
 }
 
-test "a rating's log exists" { expect not may_add("bo", rating_by("bo"), log_id: 2) }
+test "a rating's log exists" {
+  expect broken_by_adding("bo", rating_by("bo"), log_id: 3) == "a rating's log exists"
+}
 
 test "only its observer withdraws a rating, and only during its year" {
-  expect is_allowed("ann", db => db.standing.remove(("ann", 2027, 1)))
-  expect not is_allowed(each("bo", "lee"), db => db.standing.remove(("ann", 2027, 1)))
-  expect not is_allowed("ann", db => db.standing.remove(("ann", 2026, 1)))
+  expect broken_by("ann", db => db.standing.remove(("ann", 2027, 1))) is none
+  expect broken_by(each("bo", "lee"), db => db.standing.remove(("ann", 2027, 1)))
+    == "only its observer corrects or withdraws a rating"
+  expect broken_by("ann", db => db.standing.remove(("ann", 2026, 1)))
+    == "an earlier year's ratings can't be corrected or withdrawn"
+}
+
+test "a new rating from the field counts, even as a correction" {
+  (user_id, rule) = (each("ann", "bo"), "a new rating from the field counts")
+  expect broken_by_adding(user_id, rating_by(user_id)) is none
+  expect broken_by(user_id, db => db.ratings.insert((1, "new"), rating_by(user_id))) == rule
+  expect broken_by(user_id, db => {
+    for id in ["one", "two"] { add(edit db, rating_by(user_id), id: id) }
+  }) == rule
+}
+
+test "a withdrawn rating stays withdrawn" {
+  expect broken_by("ann", db => db.standing.put(("ann", 2027, 1), "slip"))
+    == "a withdrawn rating stays withdrawn"
+}
+
+test "a person stands by their own rating of that log and year" {
+  rule = "a person stands by their own rating of that log and year"
+  expect broken_by("ann", db => db.standing.put(("ann", 2027, 1), "missing")) == rule
+  expect broken_by("ann", db => db.standing.put(("ann", 2027, 2), "first")) == rule
+  expect broken_by("lee", db => {
+    add(edit db, rating_by("lee", source: :imported("Old Hand")))
+    db.standing.put(("lee", 2027, 1), "new")
+  }) == rule
+}
+
+// Other rules stop a change from saving these, but a start may find them in another release's rows.
+test "a rating isn't another person's, or another year's" {
+  db = small_plot()
+  expect db.is_rating_by("ann", 2027, (1, "first"))
+  expect not db.is_rating_by("bo", 2027, (1, "first"))
+  expect not db.is_rating_by("ann", 2027, (1, "older"))
 }
 
 test "only a leader reviews a rating" {
   review = Review { finding: :unsure, note: "", date: time.date(Moment.epoch()) }
-  expect is_allowed("lee", db => db.reviews.put((1, "first"), Private("lee", review)))
-  expect not is_allowed("ann", db => db.reviews.put((1, "first"), Private("ann", review)))
+  expect broken_by("lee", db => db.reviews.put((1, "first"), Private("lee", review))) is none
+  expect broken_by("ann", db => db.reviews.put((1, "first"), Private("ann", review)))
+    == "only a leader reviews a rating"
 }
 
 test "only a leader asks for a visit" {
-  expect is_allowed("lee", db => db.wanted.put(1, "lee"))
-  expect not is_allowed("ann", db => db.wanted.put(1, "lee"))
+  expect broken_by("lee", db => db.wanted.put(1, "lee")) is none
+  expect broken_by("ann", db => db.wanted.put(1, "lee")) == "only a leader asks for a visit"
 }
