@@ -9,7 +9,7 @@ import ../share/plot { LogDetails, Note, Tag }
 import ../share/stages { Stage }
 import ./access
 import ./roles
-import ./state { Rating, Source, State, TaggedLog }
+import ./state { Rating, RatingKey, Source, State, TaggedLog }
 import ./today { Today }
 
 pub data OwnRating { stage: Stage, date: time.Date, note: Note }
@@ -56,6 +56,27 @@ export mutation rate(
   stage: Stage,
   note: Note,
 ) {
+  spec date = zone.to_local(now).date
+  spec log_id = seen.value.log_id
+  claim succeeds == is_current(old db, user, Today(now, zone), seen.value)
+  claim db.standing.differs_only_at(old db.standing, (user.id, date.year, log_id))
+
+  // The caller then stands by what they sent.
+  claim if succeeds {
+    db.standing.row((user.id, date.year, log_id)) is some(standing_id)
+      and db.ratings.row((log_id, standing_id)) is some(stored)
+      and stored.owner == user.id
+      and state.inside(stored).stage == stage
+      and state.inside(stored).note == note
+  }
+
+  // Whatever is added is of that log, and has the plot's date.
+  claim every key: RatingKey {
+    if (old db).ratings.row(key) is none and db.ratings.row(key) is some(stored) {
+      key.0 == log_id and state.inside(stored).date == date
+    }
+  }
+
   today = Today(now, zone)
   line = unchanged_line(db, user, today, seen)
   if line.rating is some(saved) and saved.stage == stage and saved.note == note { return }
@@ -70,6 +91,11 @@ export mutation rate(
 
 // This is for a rating that was given to the wrong log.
 export mutation withdraw(user: User, edit db: State, now: Now, zone: ServerZone, seen: Seen<Line>) {
+  spec key = (user.id, zone.to_local(now).date.year, seen.value.log_id)
+  claim succeeds == is_current(old db, user, Today(now, zone), seen.value)
+  claim db.standing.differs_only_at(old db.standing, key)
+  claim if succeeds { db.standing.row(key) is none }
+
   line = unchanged_line(db, user, Today(now, zone), seen)
   db.standing.remove((user.id, line.year, line.log_id))
 }
@@ -85,4 +111,11 @@ fn unchanged_line(db: State, user: User, today: Today, seen: Seen<Line>) -> Line
   line = line_for(db, user, today, id, access.surveyed_log(db, user, id))
   seen.check_unchanged(line)
   line
+}
+
+// Whether a line is of a log in the survey, and is just what the user's sheet would show now.
+spec fn is_current(db: State, user: User, today: Today, line: Line) -> Bool {
+  db.logs.row(line.log_id) is some(log)
+    and not log.is_retired
+    and line == line_for(db, user, today, line.log_id, log)
 }

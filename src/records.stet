@@ -1,5 +1,6 @@
 // Bringing a plot's existing records into the app.
 import calls
+import time
 import unicode
 import server/backend { Now, ServerZone, Staff, Tx }
 import server/private_rows { Private }
@@ -41,24 +42,38 @@ export mutation import_file(
   zone: ServerZone,
   file: calls.Upload<5_000_000>,
 ) -> Additions {
+  spec today = zone.to_local(now).date
+  claim adds_only_imports(old db, db, today)
+  claim identical(db.standing, old db.standing)
+
   plan = Plan(db, staff, spreadsheet.read_records(file.bytes, Today(now, zone).date))
   for record in plan.records {
-    invariant adds_only_imports(old db, db)
+    invariant adds_only_imports(old db, db, today)
 
+    prove if record.rating is some(past) { past.date <= today }
     save(edit db, edit tx, record)
   }
 
   plan.additions
 }
 
-spec fn adds_only_imports(before: State, after: State) -> Bool {
+// Whether each new rating is marked as imported, and is dated no later than `today`.
+spec fn adds_only_imports(before: State, after: State, today: time.Date) -> Bool {
   every key: RatingKey {
     identical(after.ratings.row(key), before.ratings.row(key))
-      or (after.ratings.row(key) is some(stored) and state.inside(stored).source is :imported(_))
+      or (after.ratings.row(key) is some(stored)
+        and state.inside(stored).source is :imported(_)
+        and state.inside(stored).date <= today)
   }
 }
 
 fn save(edit db: State, edit tx: Tx, record: Record) {
+  claim if record.rating is some(past) {
+    adds_only_imports(old db, db, past.date)
+  } else {
+    identical(db.ratings, old db.ratings)
+  }
+
   log_id = logs.id_with_tag(db, record.log.tag) else logs.register(edit db, record.log)
   past = record.rating else return
   rating = Rating {
@@ -73,6 +88,10 @@ fn save(edit db: State, edit tx: Tx, record: Record) {
 }
 
 fn Plan.new(db: State, staff: Staff, records: [Record]) -> Plan {
+  claim if succeeds {
+    every record in result.records { records.has(record) }
+  }
+
   var plan = Plan {}, known = Known(db, staff)
   for record in records {
     if known.add_tag(record.log.tag) { plan.additions.tags.push(record.log.tag) }

@@ -17,6 +17,12 @@ const first_year = 1900
 
 // Fails at the first row that's wrong, with a message that gives its line.
 pub fn read_records(file: [u8], today: time.Date) -> List<Record> {
+  claim if succeeds {
+    every record in result {
+      if record.rating is some(past) { past.date <= today }
+    }
+  }
+
   text = file.utf8() else fail calls.invalid("Save the spreadsheet as “CSV UTF-8”, and try again.")
   read_rows(text, today) catch csv.ParseError(problem) {
     fail calls.invalid("Line {problem.line} isn't valid CSV: {problem.kind.message()}.")

@@ -137,15 +137,24 @@ pub State is saved_state.Stored {
       row is some(stored) and (look_inside(stored).source is :blind) != is_leader
     })
 
-    tx.guard_rule("a worker's rating is blind, and a leader's isn't", is_labeled)
+    kept_is_labeled = tx.keeps_rule("a worker's rating is blind, and a leader's isn't", is_labeled)
+    proved require kept_is_labeled
 
-    // The rules don't know the server's time zone, so they allow a day either way.
+    // The rules don't know the server's time zone, so they allow a day either way, and a proof
+    // can't rule out a zone that's further off. Each mutation's own claims have the exact day.
     (earliest, latest) = (time.date(tx.now - 24h), time.date(tx.now + 24h))
     is_past = ratings.all_changes(before.ratings, (_, _, row) => {
       row is some(stored) and look_inside(stored).date <= latest
     })
 
     tx.guard_rule("no rating is dated in the future", is_past)
+
+    is_fresh = ratings.all_changes(before.ratings, (_, _, row) => {
+      rating = look_inside(row else return true)
+      not rating.is_from_field() or rating.date >= earliest
+    })
+
+    tx.guard_rule("a rating from the field isn't dated in the past", is_fresh)
 
     this_year =
       standing.all_changes(before.standing, (key, _, _) => earliest.year <= key.1 <= latest.year)

@@ -83,8 +83,20 @@ test "a worker's rating is blind, and a leader's isn't" {
   expect broken_by_adding("lee", rating_by("lee")) == rule
 }
 
-test "no rating is dated in the future" {
+test "a rating from the field is dated today, give or take a day for time zones" {
+  expect broken_by_adding("bo", rating_by("bo", day: each("2027-06-14", "2027-06-16"))) is none
   expect broken_by_adding("bo", rating_by("bo", day: "2027-06-17"))
+    == "no rating is dated in the future"
+  expect broken_by_adding("bo", rating_by("bo", day: "2027-06-13"))
+    == "a rating from the field isn't dated in the past"
+}
+
+test "only an imported rating may be from an earlier year, and none from a later one" {
+  old_hand: Source = :imported("Old Hand")
+  expect broken_by_adding("lee", rating_by("lee", day: "1990-07-01", source: old_hand)) is none
+  expect broken_by_adding("lee", rating_by("lee", day: "1990-07-01", source: :sighted))
+    == "a rating from the field isn't dated in the past"
+  expect broken_by_adding("lee", rating_by("lee", day: "2028-01-01", source: old_hand))
     == "no rating is dated in the future"
 }
 
