@@ -91,14 +91,19 @@ fn verdict_on(db: State, staff: Staff, key: RatingKey) -> Verdict? {
 // Sorts ratings by date, and gives a doubt to each that's set aside. Those of one day stay in the
 // order that they were saved.
 pub fn judged(as_saved: [Entry]) -> List<Entry> {
-  // No rating is lost, and those with no doubt are the best choice.
-  claim is_permutation(result.map(entry => entry.judgment), as_saved.map(entry => entry.judgment))
-  claim every i in 1..result.size { result[i - 1].judgment.date <= result[i].judgment.date }
-  claim every other: [Bool] {
-    if decay.never_falls(result.map(entry => entry.judgment.stage), other) {
-      decay.is_as_good(result.map(entry => entry.doubt is none), other)
+  // No rating is lost or repeated, and each keeps its own id, note and review.
+  claim is_permutation(result.map(without_doubt), as_saved.map(without_doubt))
+
+  claim every later in 0..result.size {
+    every earlier in 0..later {
+      (a, b) = (without_doubt(result[earlier]), without_doubt(result[later]))
+      a.judgment.date < b.judgment.date
+        or (a.judgment.date == b.judgment.date
+          and appears_before(as_saved.map(without_doubt), a, b))
     }
   }
+
+  claim keeps_the_best(result)
 
   // However the ratings arrive, a log is never shown as fresher on a later date.
   claim every a in result {
@@ -113,17 +118,28 @@ pub fn judged(as_saved: [Entry]) -> List<Entry> {
   stages: List<Stage> = entries.map(entry => entry.judgment.stage)
   kept = decay.choose_kept(stages)
   marked = with_doubts(entries, stages, kept)
-  proof permutation_map(entries, as_saved, entry => entry.judgment)
-  prove marked.map(entry => entry.judgment) == entries.map(entry => entry.judgment)
+  proof permutation_map(entries, as_saved, without_doubt)
+  prove marked.map(without_doubt) == entries.map(without_doubt)
   prove marked.map(entry => entry.judgment.stage) == stages
   prove marked.map(entry => entry.doubt is none) == kept
   marked
 }
 
+spec fn without_doubt(entry: Entry) -> Entry { Entry { ..entry, doubt: none } }
+
+// Whether those with no doubt never fall, even within a day, and no other such choice is better.
+spec fn keeps_the_best(entries: [Entry]) -> Bool {
+  stages = entries.map(entry => entry.judgment.stage)
+  kept = entries.map(entry => entry.doubt is none)
+  decay.never_falls(stages, kept) and every other: [Bool] {
+    if decay.never_falls(stages, other) { decay.is_as_good(kept, other) }
+  }
+}
+
 fn with_doubts(entries: [Entry], stages: [Stage], kept: [Bool]) -> List<Entry> {
   claim result.size == entries.size
   claim every i in 0..result.size {
-    result[i].judgment == entries[i].judgment and (result[i].doubt is none) == kept[i]
+    without_doubt(result[i]) == without_doubt(entries[i]) and (result[i].doubt is none) == kept[i]
   }
 
   ties = decay.could_be_kept(stages)
