@@ -55,7 +55,40 @@ pub data Filed { id: Text, rating: Rating, entered_by: Text, is_withdrawn: Bool 
 
 // Every rating of a log, in the order that they were saved.
 pub fn ratings_of(db: State, staff: Staff, log_id: Int) -> List<Filed> {
-  db.ratings.all().under(log_id).to_list().map((((_, id), stored)) => {
+  claim if succeeds {
+    every filed in result {
+      db.ratings.row((log_id, filed.id)) is some(stored)
+        and filed.rating == state.inside(stored)
+        and filed.entered_by == stored.owner
+        and filed.is_withdrawn == not db.counts((log_id, filed.id))
+    }
+  }
+
+  claim if succeeds {
+    every id: Text {
+      if db.ratings.row((log_id, id)) is not none {
+        any filed in result { filed.id == id }
+      }
+    }
+  }
+
+  claim if succeeds {
+    every later in 0..result.size {
+      every earlier in 0..later { result[earlier].id < result[later].id }
+    }
+  }
+
+  rows = db.ratings.all().under(log_id).to_list()
+  prove every i in 0..rows.size { rows[i].0.0 == log_id }
+  prove every later in 0..rows.size {
+    every earlier in 0..later { rows[earlier].0 < rows[later].0 }
+  }
+
+  prove every later in 0..rows.size {
+    every earlier in 0..later { rows[earlier].0.1 < rows[later].0.1 }
+  }
+
+  rows.map((((_, id), stored)) => {
     rating = read_as_leader(staff, stored)
     is_withdrawn =
       rating.is_from_field() and db.standing.get((stored.owner, rating.date.year, log_id)) != id

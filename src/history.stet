@@ -9,6 +9,7 @@ import ../share/stages { Stage }
 import ./access { Filed }
 import ./account
 import ./decay
+import ./roles { Role }
 import ./state { RatingKey, State, TaggedLog }
 
 // What one person made of a log on one day.
@@ -46,16 +47,45 @@ pub data History {
 }
 
 pub fn of_every_log(db: State, staff: Staff) -> List<History> {
+  claim if succeeds {
+    result.map(log => log.id) == db.logs.entries().map(row => row.0)
+  }
+
+  claim if succeeds {
+    every log in result { log.is_true_to(db) }
+  }
+
   access.all_logs(db, staff).map(((id, log)) => History(db, staff, id, log))
 }
 
 pub fn of_log(db: State, staff: Staff, id: Int) -> History {
+  claim if staff.role >= Role.leader.rank() { succeeds == (db.logs.row(id) is not none) }
+  claim if succeeds { result.id == id and result.is_true_to(db) }
+
   History(db, staff, id, access.any_log(db, staff, id))
 }
 
 fn History.new(db: State, staff: Staff, id: Int, log: TaggedLog) -> History {
+  claim if succeeds { result.id == id and result.is_true_to(db) }
+
   var counted = List<Entry>(), withdrawn = List<Entry>()
-  for filed in access.ratings_of(db, staff, id) {
+  on_file = access.ratings_of(db, staff, id)
+  for at, filed in on_file {
+    invariant every one in counted { db.counts((id, one.id)) and one.is_true_to(db, id) }
+    invariant every one in withdrawn { not db.counts((id, one.id)) and one.is_true_to(db, id) }
+    invariant every i in 0..at {
+      has_id(counted, on_file[i].id) or has_id(withdrawn, on_file[i].id)
+    }
+
+    invariant is_as_saved(counted) and is_as_saved(withdrawn)
+    invariant every i in at..on_file.size {
+      every one in counted { one.id < on_file[i].id }
+    }
+
+    invariant every i in at..on_file.size {
+      every one in withdrawn { one.id < on_file[i].id }
+    }
+
     entry = Entry { ..entry_for(db, filed), verdict: verdict_on(db, staff, (id, filed.id)) }
     if filed.is_withdrawn { withdrawn.push(entry) } else { counted.push(entry) }
   }
@@ -93,16 +123,10 @@ fn verdict_on(db: State, staff: Staff, key: RatingKey) -> Verdict? {
 pub fn judged(as_saved: [Entry]) -> List<Entry> {
   // No rating is lost or repeated, and each keeps its own id, note and review.
   claim is_permutation(result.map(without_doubt), as_saved.map(without_doubt))
+  claim every entry in as_saved { has_id(result, entry.id) }
 
-  claim every later in 0..result.size {
-    every earlier in 0..later {
-      (a, b) = (without_doubt(result[earlier]), without_doubt(result[later]))
-      a.judgment.date < b.judgment.date
-        or (a.judgment.date == b.judgment.date
-          and appears_before(as_saved.map(without_doubt), a, b))
-    }
-  }
-
+  claim every i in 1..result.size { result[i - 1].judgment.date <= result[i].judgment.date }
+  claim if is_as_saved(as_saved) { is_oldest_first(result) }
   claim keeps_the_best(result)
 
   // However the ratings arrive, a log is never shown as fresher on a later date.
@@ -119,21 +143,23 @@ pub fn judged(as_saved: [Entry]) -> List<Entry> {
   kept = decay.choose_kept(stages)
   marked = with_doubts(entries, stages, kept)
   proof permutation_map(entries, as_saved, without_doubt)
+  prove every later in 0..entries.size {
+    every earlier in 0..later {
+      (a, b) = (entries[earlier], entries[later])
+      a.judgment.date < b.judgment.date
+        or (a.judgment.date == b.judgment.date and appears_before(as_saved, a, b))
+    }
+  }
+
+  prove if is_as_saved(as_saved) { is_oldest_first(entries) }
+  prove every i in 0..marked.size {
+    marked[i].id == entries[i].id and marked[i].judgment == entries[i].judgment
+  }
+
   prove marked.map(without_doubt) == entries.map(without_doubt)
   prove marked.map(entry => entry.judgment.stage) == stages
   prove marked.map(entry => entry.doubt is none) == kept
   marked
-}
-
-spec fn without_doubt(entry: Entry) -> Entry { Entry { ..entry, doubt: none } }
-
-// Whether those with no doubt never fall, even within a day, and no other such choice is better.
-spec fn keeps_the_best(entries: [Entry]) -> Bool {
-  stages = entries.map(entry => entry.judgment.stage)
-  kept = entries.map(entry => entry.doubt is none)
-  decay.never_falls(stages, kept) and every other: [Bool] {
-    if decay.never_falls(stages, other) { decay.is_as_good(kept, other) }
-  }
 }
 
 fn with_doubts(entries: [Entry], stages: [Stage], kept: [Bool]) -> List<Entry> {
@@ -164,4 +190,79 @@ pub fn History.is_rated_in(self, year: Int) -> Bool {
 // Whether this rating is in doubt, and `observer` made either it or its rival.
 pub fn Entry.involves(self, observer: Str) -> Bool {
   @doubt is some(doubt) and (@judgment.is_by(observer) or doubt.rival.is_by(observer))
+}
+
+// ## What a history has to be
+
+// Whether this has each of the log's saved ratings once, and keeps the best of those that count.
+pub spec fn History.is_true_to(self, db: State) -> Bool {
+  (every entry in @entries { db.counts((@id, entry.id)) and entry.is_true_to(db, @id) })
+    and (every entry in @withdrawn { not db.counts((@id, entry.id)) and entry.is_true_to(db, @id) })
+    and (every rating_id: Text {
+      if db.ratings.row((@id, rating_id)) is not none {
+        has_id(@entries, rating_id) or has_id(@withdrawn, rating_id)
+      }
+    })
+    and is_oldest_first(@entries)
+    and is_as_saved(@withdrawn)
+    and keeps_the_best(@entries)
+}
+
+// Whether this shows the rating and the review that are saved under its id.
+spec fn Entry.is_true_to(self, db: State, log_id: Int) -> Bool {
+  stored = db.ratings.row((log_id, @id)) else return false
+  rating = state.inside(stored)
+  is_credited = match rating.source {
+    :blind => @origin is :blind and @judgment.observer == (db.names.row(stored.owner) else "")
+    :sighted => @origin is :sighted and @judgment.observer == (db.names.row(stored.owner) else "")
+    :imported(name) => @origin is :imported and @judgment.observer == name
+  }
+
+  has_review = if db.reviews.row((log_id, @id)) is some(filed) {
+    review = state.inside(filed)
+    @verdict is some(verdict)
+      and verdict.finding == review.finding
+      and verdict.note == review.note
+      and verdict.date == review.date
+      and verdict.reviewer == (db.names.row(filed.owner) else "")
+  } else {
+    @verdict is none
+  }
+
+  @judgment.date == rating.date
+    and @judgment.stage == rating.stage
+    and @note == rating.note
+    and is_credited
+    and has_review
+}
+
+spec fn has_id(entries: [Entry], id: Str) -> Bool {
+  any entry in entries { entry.id == id }
+}
+
+// Ids sort in the order that ratings were saved.
+spec fn is_as_saved(entries: [Entry]) -> Bool {
+  every later in 0..entries.size {
+    every earlier in 0..later { entries[earlier].id < entries[later].id }
+  }
+}
+
+spec fn is_oldest_first(entries: [Entry]) -> Bool {
+  every later in 0..entries.size {
+    every earlier in 0..later {
+      (a, b) = (entries[earlier], entries[later])
+      a.judgment.date < b.judgment.date or (a.judgment.date == b.judgment.date and a.id < b.id)
+    }
+  }
+}
+
+spec fn without_doubt(entry: Entry) -> Entry { Entry { ..entry, doubt: none } }
+
+// Whether those with no doubt never fall, even within a day, and no other such choice is better.
+spec fn keeps_the_best(entries: [Entry]) -> Bool {
+  stages = entries.map(entry => entry.judgment.stage)
+  kept = entries.map(entry => entry.doubt is none)
+  decay.never_falls(stages, kept) and every other: [Bool] {
+    if decay.never_falls(stages, other) { decay.is_as_good(kept, other) }
+  }
 }

@@ -48,7 +48,11 @@ fn LogRow.new(log: History) -> LogRow {
   }
 }
 
-export query one(staff: Staff, db: State, id: Int) -> History { history.of_log(db, staff, id) }
+export query one(staff: Staff, db: State, id: Int) -> History {
+  claim if succeeds { result.id == id and result.is_true_to(db) }
+
+  history.of_log(db, staff, id)
+}
 
 export mutation add(_: Staff, edit db: State, details: LogDetails) -> Int {
   register(edit db, details)

@@ -179,6 +179,15 @@ pub State is saved_state.Stored {
   }
 }
 
+// Whether there's such a rating, and it's either imported or one that its observer stands by.
+pub spec fn State.counts(self, key: RatingKey) -> Bool {
+  stored = @ratings.row(key) else return false
+  match inside(stored).source {
+    :imported(_) => true
+    :blind | :sighted => @standing.row((stored.owner, inside(stored).date.year, key.0)) == key.1
+  }
+}
+
 // Whether that person made this rating in the field, in that year.
 fn State.is_rating_by(self, user_id: Str, year: Int, key: RatingKey) -> Bool {
   stored = @ratings.get(key) else return false
