@@ -108,3 +108,11 @@ spec fn favors_newer(kept: [Bool], other: [Bool]) -> Bool {
     kept[newest]
   }
 }
+
+// The brief leaves no freedom, since two different choices are never as good as each other.
+pub proof fn best_is_unique(kept: [Bool], other: [Bool]) {
+  require is_as_good(kept, other), is_as_good(other, kept)
+  claim kept == other
+
+  only_one_favors_newer(kept, other)
+}

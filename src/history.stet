@@ -1,5 +1,7 @@
 // A log's history as the plot leader sees it. What's set aside is worked out afresh each time and
 // never saved, so a new rating can bring an older one back.
+part history_proof
+
 import time
 import unicode
 import server/backend { Staff }

@@ -83,6 +83,15 @@ export mutation decide(
   finding: Finding,
   note: Note,
 ) {
+  spec key = (seen.value.log_id, seen.value.id)
+  claim db.reviews.differs_only_at(old db.reviews, key)
+  claim if succeeds {
+    db.counts(key)
+      and db.reviews.row(key) is some(stored)
+      and stored.owner == staff.id
+      and state.inside(stored) == Review { finding, note, date: zone.to_local(now).date }
+  }
+
   log = history.of_log(db, staff, seen.value.log_id)
   entry = log.entries.first_where(it => it.id == seen.value.id and it.doubt is not none)
     else fail calls.invalid("That rating is no longer set aside, so it needs no review.")

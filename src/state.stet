@@ -129,6 +129,13 @@ pub State is saved_state.Stored {
     kept_reviews = tx.keeps_rule("only a leader reviews a rating", is_leader or same_reviews)
     proved require kept_reviews
 
+    // These two tables alone decide what's kept, as `history.only_ratings_decide` proves.
+    same_ratings = ratings.all_changes(before.ratings, (_, _, _) => false)
+      and standing.all_changes(before.standing, (_, _, _) => false)
+    kept_same_ratings =
+      tx.keeps_rule("a review adds and withdraws no rating", same_reviews or same_ratings)
+    proved require kept_same_ratings
+
     none_asked = wanted.all_changes(before.wanted, (_, _, asker) => asker is none)
     kept_visits = tx.keeps_rule("only a leader asks for a visit", is_leader or none_asked)
     proved require kept_visits

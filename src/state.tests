@@ -19,6 +19,7 @@ fn small_plot() -> State {
   add(edit db, rating_by("ann", day: "2026-06-15"), id: "older")
   add(edit db, rating_by("ann"), id: "slip")
   add(edit db, rating_by("ann"), id: "first")
+  add(edit db, rating_by("lee", source: :sighted), id: "leader's")
   db
 }
 
@@ -144,11 +145,27 @@ test "a rating isn't another person's, or another year's" {
   expect not db.is_rating_by("ann", 2027, (1, "older"))
 }
 
-test "only a leader reviews a rating" {
+fn add_review(edit db: State, reviewer: Str) {
   review = Review { finding: :unsure, note: "", date: time.date(Moment.epoch()) }
-  expect broken_by("lee", db => db.reviews.put((1, "first"), Private("lee", review))) is none
-  expect broken_by("ann", db => db.reviews.put((1, "first"), Private("ann", review)))
-    == "only a leader reviews a rating"
+  db.reviews.put((1, "first"), Private(reviewer, review))
+}
+
+test "only a leader reviews a rating" {
+  expect broken_by("lee", db => add_review(edit db, "lee")) is none
+  expect broken_by("ann", db => add_review(edit db, "ann")) == "only a leader reviews a rating"
+}
+
+test "a review adds and withdraws no rating" {
+  rule = "a review adds and withdraws no rating"
+  expect broken_by("lee", db => {
+    add_review(edit db, "lee")
+    add(edit db, rating_by("lee", source: :imported("Old Hand")))
+  }) == rule
+
+  expect broken_by("lee", db => {
+    add_review(edit db, "lee")
+    db.standing.remove(("lee", 2027, 1))
+  }) == rule
 }
 
 test "only a leader asks for a visit" {
