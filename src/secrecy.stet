@@ -1,0 +1,125 @@
+// Proves that nothing in src/field.stet tells someone about a rating that they may not see, even by
+// a count or a refusal. Nothing calls this code. Add a proof here for each new export in that file.
+import calls { Seen }
+import server/backend { Now, ServerZone, Tx, User }
+import ../share/plot { Note }
+import ../share/stages { Stage }
+import ./field { Line }
+import ./state { Rating, State }
+
+// Whether two plots agree on all that this user may know in `year`. Their reviews and their other
+// ratings may differ in any way, and so may which of those are withdrawn.
+pub spec fn look_alike(one: State, other: State, user: User, year: Int) -> Bool {
+  identical(one.logs, other.logs)
+    and (every log_id: Int { one.wanted.has(log_id) == other.wanted.has(log_id) })
+    and every log_id: Int {
+      own(one, user, year, log_id) == own(other, user, year, log_id)
+    }
+}
+
+// This doesn't call access.stet, or a mistake there would change the rule along with the code.
+spec fn own(db: State, user: User, year: Int, log_id: Int) -> Rating? {
+  id = db.standing.row((user.id, year, log_id)) else return none
+  stored = db.ratings.row((log_id, id)) else return none
+  rating = state.inside(stored)
+  is_theirs = stored.owner == user.id and rating.source is :blind | :sighted
+  if is_theirs and rating.date.year == year { rating } else { none }
+}
+
+pub fn sheet_tells_nothing(
+  one: State,
+  other: State,
+  user: User,
+  now: Now,
+  zone: ServerZone,
+) -> ProofOnly<Bool> fails nothing {
+  claim if look_alike(one, other, user, zone.to_local(now).date.year) { result }
+
+  first = outcome(() => field.sheet(user, one, now, zone))
+  second = outcome(() => field.sheet(user, other, now, zone))
+  proof_only(identical(first, second))
+}
+
+// The plots still look alike afterward, so no series of calls tells them apart either.
+pub fn rating_tells_nothing(
+  edit one: State,
+  edit other: State,
+  edit one_tx: Tx,
+  edit other_tx: Tx,
+  user: User,
+  now: Now,
+  zone: ServerZone,
+  seen: Seen<Line>,
+  stage: Stage,
+  note: Note,
+) -> ProofOnly<Bool> fails nothing {
+  spec year = zone.to_local(now).date.year
+  claim if look_alike(old one, old other, user, year) {
+    result and look_alike(one, other, user, year)
+  }
+
+  first = outcome(() => field.rate(user, edit one, edit one_tx, now, zone, seen, stage, note))
+  second = outcome(() => field.rate(user, edit other, edit other_tx, now, zone, seen, stage, note))
+  proof_only(identical(first, second))
+}
+
+pub fn withdrawing_tells_nothing(
+  edit one: State,
+  edit other: State,
+  user: User,
+  now: Now,
+  zone: ServerZone,
+  seen: Seen<Line>,
+) -> ProofOnly<Bool> fails nothing {
+  spec year = zone.to_local(now).date.year
+  claim if look_alike(old one, old other, user, year) {
+    result and look_alike(one, other, user, year)
+  }
+
+  first = outcome(() => field.withdraw(user, edit one, now, zone, seen))
+  second = outcome(() => field.withdraw(user, edit other, now, zone, seen))
+  proof_only(identical(first, second))
+}
+
+// A rating isn't copied to anywhere that others can see. All that they may notice is that a visit
+// is no longer wanted, and that's the same whatever was found.
+pub fn others_learn_nothing(
+  edit one: State,
+  edit other: State,
+  edit one_tx: Tx,
+  edit other_tx: Tx,
+  observer: User,
+  outsider: User,
+  now: Now,
+  zone: ServerZone,
+  seen: Seen<Line>,
+  found: (Stage, Note),
+  other_found: (Stage, Note),
+) fails nothing {
+  claim if outsider.id != observer.id and identical(old one, old other) {
+    every year: Int {
+      look_alike(one, other, outsider, year)
+        and ((old one).wanted.has(seen.value.log_id) or look_alike(old one, one, outsider, year))
+    }
+  }
+
+  _ = outcome(() => field.rate(observer, edit one, edit one_tx, now, zone, seen, found.0, found.1))
+  _ = outcome(
+    () => field.rate(
+      observer,
+      edit other,
+      edit other_tx,
+      now,
+      zone,
+      seen,
+      other_found.0,
+      other_found.1,
+    )
+  )
+}
+
+type Outcome<T, E> = replied(T) | refused(E)
+
+fn outcome<T, E>(call: fn() -> T fails E) -> Outcome<T, E> {
+  :replied(call() catch failure { return :refused(failure) })
+}
