@@ -2,13 +2,13 @@ import calls { Edit, Seen }
 import time
 import zone
 import server/access_test { Customer }
-import server/scenarios { anonymous }
+import server/scenarios { TestClient, anonymous }
 import server/two_worlds
 import ../share/plot { LogDetails }
 import ./account { joined, signed_in }
-import ./field { line_of, record, rating_call }
+import ./field { Line, OwnRating, line_of, record, rating_call }
 import ./logs { add_log }
-import ./main { play }
+import ./main { play, skip_to }
 import ./people { invited }
 import ./records { csv_file }
 import ./reviews { first_case }
@@ -46,8 +46,7 @@ test "a worker can't tell whether or how anyone else has rated a log" with scena
     // This also sets Bo's rating aside.
     secret = rating_call(ann, id, 2, note: "Bark tight")
     _ = worlds.secretly(owner: ann, outsiders: [bo], () => ann.post_call(secret))
-    record(bo, id, 4)
-    bo.send(Server.field.withdraw(Seen.of(line_of(bo, id))))
+    pry(bo, id)
   })
 }
 
@@ -62,11 +61,102 @@ test "a worker can't tell how a log was rated in earlier years" with scenarios {
       () => leader.post_call(Server.records.import_file(csv_file("{last_year},1"))),
       () => leader.post_call(Server.records.import_file(csv_file("{last_year},5"))),
     )
-    record(bo, id, 3)
+    pry(bo, id)
   })
 }
 
 const last_year = "tag,date,observer,class\nA1,2026-07-01,bo"
+
+test "after New Year, a worker can't tell how they rated a log themselves" with scenarios {
+  set_time_limit(5m)
+  two_worlds.run(play, worlds => {
+    (_, id) = (joined("bo"), add_log(signed_in("leader"), "A1"))
+    skip_to("2027-12-31T23:50:00Z")
+    (leader, bo) = (signed_in("leader"), signed_in("bo"))
+    (fresh, rotten) = (rating_call(bo, id, 1, note: "Bark tight"), rating_call(bo, id, 5))
+    _ = worlds.secretly_either(
+      owner: leader,
+      outsiders: [bo],
+      () => bo.post_call(fresh),
+      () => bo.post_call(rotten),
+    )
+    skip_to("2028-01-01T00:01:00Z")
+
+    // A refusal mustn't say whether a guess was right, as it does for this year's rating.
+    guess = OwnRating { stage: 5, date: time.Date { year: 2027, month: 12, day: 31 }, note: "" }
+    for year in [2027, 2028] {
+      seen = Seen.of(Line { log_id: id, tag: "A1", year, rating: guess })
+      for call in [Server.field.rate(seen, 5, ""), Server.field.withdraw(seen)] {
+        expect bo.send(call) fails _
+      }
+    }
+
+    pry(bo, id)
+  })
+}
+
+test "a worker can't tell that their rating was reviewed" with scenarios {
+  set_time_limit(5m)
+  two_worlds.run(play, worlds => {
+    (leader, ann, bo) = (signed_in("leader"), joined("ann"), joined("bo"))
+    id = add_log(leader, "A1")
+    record(ann, id, 4)
+    record(bo, id, 2)
+    case = first_case(leader)
+    secret = Server.reviews.decide(case, :misjudged, "Too hasty")
+    _ = worlds.secretly(owner: leader, outsiders: [ann, bo], () => leader.post_call(secret))
+    expect ann.send(Server.reviews.decide(case, :unsure, "")) fails _
+    for outsider in [ann, bo] { pry(outsider, id) }
+  })
+}
+
+test "a worker can't tell that someone else withdrew a rating" with scenarios {
+  set_time_limit(5m)
+  two_worlds.run(play, worlds => {
+    (leader, ann, bo) = (signed_in("leader"), joined("ann"), joined("bo"))
+    (id, only_anns) = (add_log(leader, "A1"), add_log(leader, "A2"))
+    record(bo, id, 4)
+    for log_id in [id, only_anns] { record(ann, log_id, 2) }
+
+    // This also brings Bo's rating back, and leaves the other log unrated.
+    secrets = [id, only_anns].map(log_id => Server.field.withdraw(Seen.of(line_of(ann, log_id))))
+    _ = worlds.secretly(owner: ann, outsiders: [bo], () => {
+      ann.send(secrets[0])
+      ann.post_call(secrets[1])
+    })
+
+    for log_id in [id, only_anns] { pry(bo, log_id) }
+  })
+}
+
+test "a former leader can't tell what they imported for this year" with scenarios {
+  set_time_limit(5m)
+  two_worlds.run(play, worlds => {
+    (leader, (deputy, deputy_id)) = (signed_in("leader"), invited("deputy", :leader))
+    id = add_log(leader, "A1")
+    _ = worlds.secretly_either(
+      owner: leader,
+      outsiders: [deputy],
+      () => deputy.post_call(Server.records.import_file(csv_file("{this_year},1"))),
+      () => deputy.post_call(Server.records.import_file(csv_file("{this_year},5"))),
+    )
+    leader.send(Server.people.set_role(deputy_id, :worker))
+    pry(deputy, id)
+  })
+}
+
+const this_year = "tag,date,observer,class\nA1,2027-02-01,Tom"
+
+// Makes the calls for which two_worlds can't make up arguments. An import would count a right guess
+// at a rating as a repeat.
+fn pry(outsider: TestClient, log_id: Int) {
+  for stage in [3, 5] { record(outsider, log_id, stage) }
+  outsider.send(Server.field.withdraw(Seen.of(line_of(outsider, log_id))))
+  guess = csv_file("{last_year},1")
+  for call in [Server.records.preview(guess), Server.records.import_file(guess)] {
+    expect outsider.send(call) fails e and e.kind is :forbidden
+  }
+}
 
 test "only a leader can tell what someone's email address is" with scenarios {
   set_time_limit(5m)
@@ -78,6 +168,7 @@ test "only a leader can tell what someone's email address is" with scenarios {
       () => admin.post_call(Server.people.invite("Ann", "ann@example.com", :worker)),
       () => admin.post_call(Server.people.invite("Ann", "amy@example.com", :worker)),
     )
+    pry(bo, add_log(admin, "A1"))
   })
 }
 
