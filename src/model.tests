@@ -1,0 +1,212 @@
+// Plays generated seasons on the server and on a plain list, which is written from NOTES.md alone.
+// The proofs end at a History, so this compares the figures that are made from one, too.
+import calls { Seen }
+import time
+import server/scenarios { TestClient }
+import ../share/stages { Stage }
+import ./account { joined, signed_in }
+import ./download
+import ./field { line_of, record }
+import ./logs { add_log }
+import ./main { play, skip_to }
+import ./observers
+import ./overview
+import ./records { import_ratings }
+import ./reviews
+
+type Person = ann | bo | leader
+type LogId = Int where 1 <= it <= 2
+type DaysAgo = Int where 0 <= it <= 2
+
+type Step =
+  | rate(Person, LogId, Stage)
+  | withdraw(Person, LogId)
+  | import_toms(LogId, Stage, DaysAgo)
+  | review_newest
+  | next_day
+
+type Steps = List<Step> where it.size <= 14
+
+data Row {
+  log_id: Int,
+  date: time.Date,
+  stage: Stage,
+  observer: Text,
+  is_withdrawn: Bool = false,
+  is_reviewed: Bool = false,
+}
+
+// The rows are in the order that they were saved. The year turns on the third day.
+type Model { rows: List<Row> = [], today: time.Date = time.Date { year: 2027, month: 12, day: 30 } }
+
+table name_of(person: Person) -> Str {
+  :ann    => "ann"
+  :bo     => "bo"
+  :leader => "Plot leader"
+}
+
+// The position of the rating that someone stands by this year.
+fn Model.own(self, person: Person, log_id: Int) -> Size? {
+  @rows.find_where(row => {
+    row.observer == name_of(person)
+      and row.log_id == log_id
+      and row.date.year == @today.year
+      and not row.is_withdrawn
+  })
+}
+
+// The positions of a log's ratings that count, oldest first.
+fn Model.counted(self, log_id: Int) -> List<Int> {
+  positions = List
+    .filled_by(@rows.size, i => Int(i))
+    .filter(i => @rows[i].log_id == log_id and not @rows[i].is_withdrawn)
+  positions.sorted_by(i => (@rows[i].date, i))
+}
+
+// Tries every choice. A newer rating has a higher bit, so the last of the largest is the one.
+fn Model.set_aside(self, log_id: Int) -> List<Int> {
+  counted = @counted(log_id)
+  var best = List<Int>()
+  for bits in 0..(1 << counted.size) {
+    var kept = List<Int>()
+    for bit, position in counted {
+      if ((bits >> bit) & 1) == 1 { kept.push(position) }
+    }
+
+    stages = kept.map(i => @rows[i].stage)
+    if stages == stages.sorted() and kept.size >= best.size { best = kept }
+  }
+
+  counted.filter(i => not best.has(i))
+}
+
+fn Model.doubts(self) -> List<Row> { (@set_aside(1) + @set_aside(2)).map(i => @rows[i]) }
+
+fn take_step(edit model: Model, people: [TestClient], step: Step) {
+  leader = people[Int(Person.leader)]
+  match step {
+    :rate(person, log_id, stage) => {
+      record(people[Int(person)], log_id, stage)
+      if model.own(person, log_id) is some(at) {
+        if model.rows[at].stage == stage { return }
+        model.rows[at].is_withdrawn = true
+      }
+
+      model.rows.push(Row { log_id, date: model.today, stage, observer: name_of(person) })
+    }
+    :withdraw(person, log_id) => {
+      client = people[Int(person)]
+      client.send(Server.field.withdraw(Seen.of(line_of(client, log_id))))
+      if model.own(person, log_id) is some(at) { model.rows[at].is_withdrawn = true }
+    }
+    :import_toms(log_id, stage, days_ago) => {
+      date = model.today.plus_days(-days_ago) else panic("that's a date")
+      import_ratings(leader, "A{log_id},{date},{stage},Tom")
+      row = Row { log_id, date, stage, observer: "Tom" }
+      if not model.rows.any(it => Row { ..it, is_reviewed: false } == row) { model.rows.push(row) }
+    }
+    :review_newest => {
+      page = leader.send(Server.reviews.list(false, none, 1))
+      case = page.cases.first()?.case else return
+      leader.send(Server.reviews.decide(Seen.of(case), :rival_misjudged, ""))
+      place = case.entries.find(case.entry) else panic("a case is among its log's entries")
+      at = model.counted(case.log_id)[place]
+      model.rows[at].is_reviewed = true
+    }
+    :next_day => {
+      model.today = model.today.plus_days(1) else panic("that's a date")
+      skip_to("{model.today}T12:00:00Z")
+    }
+  }
+}
+
+fn compare_log(model: Model, people: [TestClient], log_id: Int) {
+  for person in Person.all {
+    own = model.own(person, log_id).map(at => (model.rows[at].date, model.rows[at].stage))
+    expect line_of(people[Int(person)], log_id).rating.map(it => (it.date, it.stage)) == own
+  }
+
+  leader = people[Int(Person.leader)]
+  log = leader.send(Server.logs.one(log_id))
+  (counted, set_aside) = (model.counted(log_id), model.set_aside(log_id))
+  shown = (log.entries + log.withdrawn).map(entry => Row {
+    log_id,
+    date: entry.judgment.date,
+    stage: entry.judgment.stage,
+    observer: entry.judgment.observer,
+    is_withdrawn: log.withdrawn.has(entry),
+    is_reviewed: entry.verdict is not none,
+  })
+
+  withdrawn = model.rows.filter(row => row.log_id == log_id and row.is_withdrawn)
+  expect shown == counted.map(i => model.rows[i]) + withdrawn
+  expect log.entries.map(entry => entry.doubt is not none) == counted.map(i => set_aside.has(i))
+
+  listed = leader.send(Server.logs.list())[log_id - 1]
+  newest_kept = counted.last_where(i => not set_aside.has(i))
+  expect listed.stage == newest_kept.map(i => model.rows[i].stage)
+  expect listed.set_aside == set_aside.size
+}
+
+fn compare_totals(model: Model, leader: TestClient) {
+  (counted, doubts) = (model.rows.filter(row => not row.is_withdrawn), model.doubts())
+  open = doubts.count(row => not row.is_reviewed)
+  plot = leader.send(Server.overview.of_plot())
+  expect plot.ratings == counted.size and plot.set_aside == doubts.size and plot.to_review == open
+
+  queue = leader.send(Server.reviews.list(false, none, 1))
+  expect queue.open == open and queue.reviewed == doubts.size - open
+
+  report = leader.send(Server.observers.report()).observers
+  expect report.sum(it => it.ratings) == counted.size
+  for observer in report {
+    expect observer.ratings == counted.count(row => row.observer == observer.name)
+    expect observer.set_aside == doubts.count(row => row.observer == observer.name)
+  }
+
+  lines = leader.send(Server.download.everything()).lines().map(line => Text(line))
+  expect lines.count(line => line.contains(",kept,")) == counted.size - doubts.size
+  expect lines.count(line => line.contains(",set aside,")) == doubts.size
+  expect lines.count(line => line.contains(",withdrawn,")) == model.rows.size - counted.size
+}
+
+fn play_both(steps: [Step]) {
+  play(() => {
+    var model = Model {}
+    for name in ["ann", "bo"] { _ = joined(name) }
+    skip_to("{model.today}T12:00:00Z")
+    people = Person.all.map(person => signed_in(person.name))
+    leader = people[Int(Person.leader)]
+    for tag in ["A1", "A2"] { _ = add_log(leader, tag) }
+
+    for step in steps {
+      take_step(edit model, people, step)
+      for log_id in [1, 2] { compare_log(model, people, log_id) }
+      compare_totals(model, leader)
+    }
+  })
+}
+
+test "the server agrees with a plain list of ratings" (steps: Steps) with scenarios {
+  set_time_limit(5m)
+  play_both(steps)
+}
+
+test "they agree as a reviewed rating is kept, set aside again and withdrawn" with scenarios {
+  play_both([
+    :rate(:ann, 1, 4),
+    :rate(:bo, 1, 2),
+    :review_newest,
+    :import_toms(1, 4, 2),
+    :review_newest,
+    :rate(:leader, 1, 2),
+    :next_day,
+    :withdraw(:ann, 1),
+    :rate(:bo, 1, 3),
+    :next_day,
+    :withdraw(:bo, 1),
+    :rate(:bo, 1, 1),
+    :import_toms(1, 1, 1),
+    :rate(:ann, 2, 5),
+  ])
+}
