@@ -125,6 +125,15 @@ pub State is saved_state.Stored {
     kept_only_new = tx.keeps_rule("a withdrawn rating stays withdrawn", only_new)
     proved require kept_only_new
 
+    // This is the harm that those rules are there to prevent.
+    if not tx.skips_proof {
+      proved require every key: RatingKey {
+        if before.counts(key) and not after.counts(key) {
+          before.ratings.row(key)?.owner == tx.user_id
+        }
+      }
+    }
+
     same_reviews = reviews.all_changes(before.reviews, (_, _, _) => false)
     kept_reviews = tx.keeps_rule("only a leader reviews a rating", is_leader or same_reviews)
     proved require kept_reviews
@@ -192,6 +201,19 @@ pub spec fn State.counts(self, key: RatingKey) -> Bool {
   match inside(stored).source {
     :imported(_) => true
     :blind | :sighted => @standing.row((stored.owner, inside(stored).date.year, key.0)) == key.1
+  }
+}
+
+// Nobody has two ratings from the field that count for one log in a year.
+pub proof fn one_counts_each_year(db: State, log_id: Int, id: Text, other_id: Text) {
+  require db.counts((log_id, id)), db.counts((log_id, other_id))
+  claim if db.ratings.row((log_id, id)) is some(one)
+      and db.ratings.row((log_id, other_id)) is some(other) {
+    id == other_id
+      or one.owner != other.owner
+      or inside(one).date.year != inside(other).date.year
+      or inside(one).source is :imported(_)
+      or inside(other).source is :imported(_)
   }
 }
 
