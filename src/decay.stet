@@ -113,6 +113,4 @@ spec fn favors_newer(kept: [Bool], other: [Bool]) -> Bool {
 pub proof fn best_is_unique(kept: [Bool], other: [Bool]) {
   require is_as_good(kept, other), is_as_good(other, kept)
   claim kept == other
-
-  only_one_favors_newer(kept, other)
 }

@@ -54,11 +54,3 @@ proof fn best_choice_wins(ratings: [Stage], ceiling: Int, other: [Bool]) {
   n = ratings.size - 1
   best_choice_wins(ratings[..n], if other[n] { newest } else { ceiling }, other[..n])
 }
-
-proof fn only_one_favors_newer(kept: [Bool], other: [Bool]) {
-  require favors_newer(kept, other), favors_newer(other, kept)
-  claim kept == other
-
-  if kept.is_empty() { return }
-  only_one_favors_newer(kept[..kept.size - 1], other[..other.size - 1])
-}

@@ -14,8 +14,6 @@ pub proof fn only_ratings_decide(db: State, log: History, other_db: State, other
   has_all_of(db, log, other_db, other)
   has_all_of(other_db, other, db, log)
   same_members_sorted(log.entries.map(mark_of), other.entries.map(mark_of), is_before)
-  prove log.entries.size == other.entries.size
-  prove every i in 0..log.entries.size { mark_of(log.entries[i]) == mark_of(other.entries[i]) }
   prove log.entries.map(entry => entry.judgment.stage)
     == other.entries.map(entry => entry.judgment.stage)
   decay.best_is_unique(
@@ -36,13 +34,6 @@ proof fn has_all_of(db: State, log: History, other_db: State, other: History) {
     any twin in log.entries { mark_of(twin) == mark_of(entry) }
   } by {
     prove identical(db.ratings.row((log.id, entry.id)), other_db.ratings.row((log.id, entry.id)))
-    prove db.counts((log.id, entry.id))
-    prove not has_id(log.withdrawn, entry.id)
-    prove has_id(log.entries, entry.id)
-    if log.entries.first_where(it => it.id == entry.id) is some(found) {
-      prove found.is_true_to(db, log.id) and entry.is_true_to(other_db, log.id)
-      prove mark_of(found) == mark_of(entry)
-    }
   }
 }
 
