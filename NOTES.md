@@ -14,7 +14,7 @@
 Who may see and do what:
 
 1. A visitor sees nothing of the plot. People join only when a plot leader invites them.
-2. A field worker sees the logs that are in the survey, and their own ratings of this year. They never see a rating from an earlier year, even their own, nor anyone else's, nor whether theirs was set aside.
+2. A field worker sees the logs that are in the survey, and the ratings that they made in the field this year. They never see a rating from an earlier year, even their own, nor anyone else's, nor an imported one, even if they imported it as a leader. Nor do they learn whether theirs was set aside or reviewed.
 3. Only a plot leader sees histories, doubts, reviews and the figures on observers.
 4. Only a plot leader adds, edits or retires a log, asks for a visit, reviews a rating, imports records or manages people.
 
@@ -24,8 +24,8 @@ Ratings:
 6. No rating is ever erased or changed, and no log is ever removed.
 7. Nobody rates in someone else's name. An imported rating is marked as imported, and records who entered it.
 8. A rating that a plot leader makes is never passed off as blind.
-9. Each person has at most one rating from the field that counts for a log in a year. Only they can correct or withdraw it, and only during that year.
-10. No rating is dated in the future.
+9. Each person has at most one rating from the field that counts for a log in a year. It counts until they correct or withdraw it, which only they can do, and only during that year. A withdrawn rating never counts again.
+10. No rating is dated in the future, and one from the field is dated the day that it's saved.
 11. No two logs share a tag, and no two accounts share a name.
 
 Histories:
@@ -39,7 +39,7 @@ Histories:
 
 - Tags that differ only in case or spacing are the same tag.
 - A retired log leaves the field sheet and can't be rated there. Its history still counts.
-- A rating from the field is dated the day that it's saved. A plot leader may make one too.
+- A plot leader may rate logs in the field too.
 - If a leader becomes a field worker, their later ratings are labeled blind like any worker's.
 - An import adds the whole file or none of it, up to 5 MB. Its dates run from 1900 to today. A row is left out if the log already has a rating with that date, class and observer.
 - Imported ratings belong to an observer by name, whatever its case. They all count, even several by one person in a year, and can't be withdrawn.

@@ -19,28 +19,49 @@ For something to look at, import the made-up sample/plot.csv at /records. Rating
 
 ## What's proved
 
-For any list of a log's ratings (src/decay.stet, and `judged` in src/history.stet):
-- The kept ratings never decrease over time.
-- No such choice keeps more, and of those that keep as many, this one favors the newer ratings.
-- Every rating comes out either kept or set aside, in order of date.
+The proofs take Stet's store, accounts and time zones on trust, including that a later rating gets a later id. They say nothing of a call that panics.
 
-For every mutation (src/state.stet), taking Stet's store on trust:
+Of each history that's worked out for a leader, from any saved rows (src/history.stet and src/decay.stet):
+- It has every rating of the log once, with its own date, class, observer, note and review. The withdrawn ones are listed apart, and the rest go by date and then by when they were saved.
+- The kept ratings never decrease, even within a day.
+- No such choice keeps more, and of those that keep as many, this one favors the newer ratings.
+- What's kept depends only on the ratings and on which are withdrawn, so never on a review.
+
+Those proofs stop at the history that a log's page is sent. The figures that are made from histories are only tested.
+
+Of every mutation, including any that's added later (src/state.stet):
 - No rating is erased or changed, and no log is removed.
-- A rating records who entered it, and nobody changes which ratings another person stands by.
+- A rating records who entered it. A worker's is labeled blind, and a leader's never is.
+- A new rating from the field counts, and only its observer can make it stop counting. Once withdrawn, it stays so.
+- A person only stands by their own rating from the field, and by at most one for a log in a year.
+- A change that saves a review adds and withdraws no rating.
 - Only a leader adds or edits a log, reviews a rating, asks for a visit or names someone else.
 
-For every query and mutation (src/access.stet and src/main.stet):
-- Apart from the rules that check it, a saved rating can only be opened for a leader, or for the person who entered it, during its year. A review can only be opened for a leader.
+Of today's mutations (src/field.stet, src/records.stet and src/reviews.stet):
+- Rating or withdrawing succeeds just when the log is in the survey and the caller's line on the sheet is up to date. It affects only their own rating of that log, for this year.
+- After rating, they stand by the class and note that they sent. A new rating has that day's date in the server's time zone.
+- An import's ratings are marked as imported and aren't dated after today, and it withdraws none.
+- A review is saved as it was sent, under its writer and the rating that it's about.
+
+Of what a worker can learn (src/access.stet, src/main.stet and src/secrecy.stet):
+- In any query or mutation, a saved rating can only be opened for a leader, or during its year for the person who made it in the field. A review can only be opened for a leader. The rules that check each change can open them too.
+- The sheet, and each reply or refusal to rating and withdrawing, depend on no review and on no rating but the caller's own of this year.
+- When someone rates a log, all that others can notice there is that a request for a visit has ended, whatever the class or note.
+
+The last two cover just those three calls, and not how long they take. They treat the logs and the requests for visits as known to all, though a leader may ask for a visit because of a doubt. Any code can still count ratings, so a new call for workers needs a proof of its own.
 
 ## What's checked on every change
 
-A class is from 1 to 5, tags and names are unique, and a leader's rating isn't labeled blind. No rating is dated in the future, and an earlier year's can't be withdrawn. Those two checks allow a day for time zones, and the exact limit is tested.
+A class is from 1 to 5, and tags and names are unique. No rating is dated in the future, none from the field is dated in the past, and an earlier year's can't be corrected or withdrawn. Those three checks allow a day for time zones.
+
+A new release also checks, as it starts, that each saved rating's log exists and that everyone stands by their own ratings.
 
 ## What's only tested
 
-- Fetching a log's ratings, leaving out the withdrawn ones, and their order within a day.
-- That a worker learns nothing of other ratings from a count or a refusal, and which year it is.
-- Each doubt's other side, toss-ups, the observers' figures, importing, downloading and all that the page shows.
+- That the sheet lists the right logs and shows a worker their own rating, and that an import saves what its file says.
+- That visitors, and workers at a leader's routes, are refused. That includes managing people.
+- That no route tells a worker of someone else's rating or withdrawal, a review, an import, or their own rating from an earlier year.
+- Each doubt's other side, toss-ups, the overview, the review queue, the observers' figures, downloading and all that the page shows. src/model.tests compares the main counts with a plain list, over generated seasons.
 - Stale screens, races, lost replies, crashes and restarts. A script also runs 180,000 ratings through the built server.
 
 ## The code
