@@ -38,13 +38,13 @@ Of every mutation, including any that's added later (src/state.stet):
 - Only a leader adds or edits a log, reviews a rating, asks for a visit or names someone else.
 
 Of today's mutations (src/field.stet, src/records.stet and src/reviews.stet):
-- Rating or withdrawing succeeds just when the log is in the survey and the caller's line on the sheet is up to date. It affects only their own rating of that log, for this year.
+- Rating or withdrawing succeeds just when the log is in the survey and the caller's line on the sheet is up to date. It affects no rating but their own of that log, for this year.
 - After rating, they stand by the class and note that they sent. A new rating has that day's date in the server's time zone.
 - An import's ratings are marked as imported and aren't dated after today, and it withdraws none.
 - A review is saved as it was sent, under its writer and the rating that it's about.
 
 Of what a worker can learn (src/access.stet, src/main.stet and src/secrecy.stet):
-- In any query or mutation, a saved rating can only be opened for a leader, or during its year for the person who made it in the field. A review can only be opened for a leader. The rules that check each change can open them too.
+- In any query or mutation, a saved rating can only be opened for a leader, or during its year for the person who made it in the field. A review can only be opened for a leader. The rules that check each change can open them too. This trusts a call to pass on the server's real time, which is proved only of the calls below.
 - The sheet, and each reply or refusal to rating and withdrawing, depend on no review and on no rating but the caller's own of this year.
 - When someone rates a log, all that others can notice there is that a request for a visit has ended, whatever the class or note.
 
