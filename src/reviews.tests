@@ -5,6 +5,7 @@ import ./field { record }
 import ./logs { add_log }
 import ./main { play }
 import ./people { invited }
+import ./records { import_ratings }
 
 pub fn first_case(leader: TestClient) -> Seen<Case> {
   Seen.of(copy leader.send(Server.reviews.list(false, none, 1)).cases[0].case)
@@ -60,6 +61,20 @@ test "a review is refused if another leader got there first, or the doubt is gon
     expect leader.send(call) fails e and e.code == "changed_elsewhere"
     record(bo, id, 4)
     expect leader.send(call) fails e and e.message.contains("no longer set aside")
+  })
+}
+
+test "a leader reviews two doubts of one log, one after the other" with scenarios, test_tabs {
+  play(() => {
+    leader = signed_in("leader")
+    import_ratings(leader, "A1,2020-07-01,5,Tom\nA1,2021-07-01,4,Eve\nA1,2022-07-01,3,Zed")
+    tab = leader.open_tab("/review")
+    for _ in 0..2 {
+      tab.click(css("article:first-of-type [value=unsure]"))
+      tab.click(css("article:first-of-type .note button"))
+    }
+
+    expect tab.is_visible("Reviewed (2)")
   })
 }
 
