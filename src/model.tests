@@ -112,6 +112,10 @@ fn take_step(edit model: Model, people: [TestClient], step: Step) {
       place = case.entries.find(case.entry) else panic("a case is among its log's entries")
       at = model.counted(case.log_id)[place]
       model.rows[at].is_reviewed = true
+
+      // The page stops a review if its case has changed, so one review mustn't change another case.
+      left = leader.send(Server.reviews.list(false, none, 1)).cases
+      for other in page.cases[1..] { expect left.has(other) }
     }
     :next_day => {
       model.today = model.today.plus_days(1) else panic("that's a date")
