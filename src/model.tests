@@ -109,7 +109,8 @@ fn take_step(edit model: Model, people: [TestClient], step: Step) {
       page = leader.send(Server.reviews.list(false, none, 1))
       case = page.cases.first()?.case else return
       leader.send(Server.reviews.decide(Seen.of(case), :rival_misjudged, ""))
-      place = case.entries.find(case.entry) else panic("a case is among its log's entries")
+      place = case.entries.find_where(it => it.id == case.id)
+        else panic("a case is among its log's entries")
       at = model.counted(case.log_id)[place]
       model.rows[at].is_reviewed = true
 

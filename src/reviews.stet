@@ -9,7 +9,7 @@ import ./state { Review, State }
 import ./today { Today }
 
 // A rating that's set aside, with the rest of its log's history. A review is refused if any of this
-// has changed since the leader saw it.
+// has changed since the leader saw it, so `entries` has no notes or reviews, which the chart omits.
 pub data Case { key id: Text, log_id: Int, entry: Entry, entries: List<Entry> }
 
 pub data ListedCase { case: Case, details: LogDetails, is_retired: Bool, is_wanted: Bool }
@@ -70,7 +70,8 @@ fn ListedCase.new(log: History, entry: Entry) -> ListedCase {
 }
 
 fn Case.new(log: History, entry: Entry) -> Case {
-  Case { id: entry.id, log_id: log.id, entry, entries: log.entries }
+  entries = log.entries.map(it => Entry { id: it.id, judgment: it.judgment, doubt: it.doubt })
+  Case { id: entry.id, log_id: log.id, entry, entries }
 }
 
 // This takes the place of any earlier review of the rating.
