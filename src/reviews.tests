@@ -1,7 +1,7 @@
 import test_tabs { css }
 import server/scenarios { TestClient }
 import ./account { joined, signed_in }
-import ./field { record }
+import ./field { line_of, record }
 import ./logs { add_log }
 import ./main { play }
 import ./people { invited }
@@ -61,6 +61,23 @@ test "a review is refused if another leader got there first, or the doubt is gon
     expect leader.send(call) fails e and e.code == "changed_elsewhere"
     record(bo, id, 4)
     expect leader.send(call) fails e and e.message.contains("no longer set aside")
+  })
+}
+
+test "a review doesn't blame someone whose rating came after it" with scenarios, test_tabs {
+  play(() => {
+    (leader, ann, bo, cy) = (signed_in("leader"), joined("ann"), joined("bo"), joined("cy"))
+    id = add_log(leader, "A1")
+    record(ann, id, 4)
+    record(bo, id, 2)
+    leader.send(Server.reviews.decide(first_case(leader), :rival_misjudged, ""))
+
+    // Bo takes his rating back, and then Cy contradicts Ann.
+    bo.send(Server.field.withdraw(Seen.of(line_of(bo, id))))
+    record(cy, id, 3)
+    tab = leader.open_tab("/review")
+    expect tab.is_visible("To review (1)")
+    expect tab.is_visible("Too rotten, since cy later rated it 3, on Mar 1, 2027.")
   })
 }
 
