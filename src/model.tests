@@ -3,6 +3,7 @@
 import calls { Seen }
 import time
 import server/scenarios { TestClient }
+import ../share/findings { Finding }
 import ../share/stages { Stage }
 import ./account { joined, signed_in }
 import ./download
@@ -22,22 +23,21 @@ type Step =
   | rate(Person, LogId, Stage)
   | withdraw(Person, LogId)
   | import_toms(LogId, Stage, DaysAgo)
-  | review_newest
+  | review_newest(blames_rival: Bool)
   | next_day
 
 type Steps = List<Step> where it.size <= 14
 
-data Row {
-  log_id: Int,
-  date: time.Date,
-  stage: Stage,
-  observer: Text,
-  is_withdrawn: Bool = false,
-  is_reviewed: Bool = false,
-}
+data Row { log_id: Int, date: time.Date, stage: Stage, observer: Text, is_withdrawn: Bool = false }
 
 // The rows are in the order that they were saved. The year turns on the third day.
-type Model { rows: List<Row> = [], today: time.Date = time.Date { year: 2027, month: 12, day: 30 } }
+type Model {
+  rows: List<Row> = [],
+  today: time.Date = time.Date { year: 2027, month: 12, day: 30 },
+
+  // Under each reviewed rating's position is that of the rival that the leader blamed, if they did.
+  reviews: Map<Int, Int?> = Map(),
+}
 
 table name_of(person: Person) -> Str {
   :ann    => "ann"
@@ -55,12 +55,13 @@ fn Model.own(self, person: Person, log_id: Int) -> Size? {
   })
 }
 
+fn Model.positions(self, log_id: Int) -> List<Int> {
+  List.filled_by(@rows.size, i => Int(i)).filter(i => @rows[i].log_id == log_id)
+}
+
 // The positions of a log's ratings that count, oldest first.
 fn Model.counted(self, log_id: Int) -> List<Int> {
-  positions = List
-    .filled_by(@rows.size, i => Int(i))
-    .filter(i => @rows[i].log_id == log_id and not @rows[i].is_withdrawn)
-  positions.sorted_by(i => (@rows[i].date, i))
+  @positions(log_id).filter(i => not @rows[i].is_withdrawn).sorted_by(i => (@rows[i].date, i))
 }
 
 // Tries every choice. A newer rating has a higher bit, so the last of the largest is the one.
@@ -80,7 +81,23 @@ fn Model.set_aside(self, log_id: Int) -> List<Int> {
   counted.filter(i => not best.has(i))
 }
 
-fn Model.doubts(self) -> List<Row> { (@set_aside(1) + @set_aside(2)).map(i => @rows[i]) }
+fn Model.doubts(self) -> List<Int> { @set_aside(1) + @set_aside(2) }
+
+// The position of the nearest kept rating that contradicts the one at `at`.
+fn Model.rival(self, at: Int) -> Int {
+  row = @rows[at]
+  (counted, set_aside) = (@counted(row.log_id), @set_aside(row.log_id))
+  place = counted.find(at) else panic("a doubtful rating counts")
+  earlier = counted[..place].last_where(i => not set_aside.has(i) and @rows[i].stage > row.stage)
+  later = counted[place..].first_where(i => not set_aside.has(i) and @rows[i].stage < row.stage)
+  earlier else later else panic("it would have been kept")
+}
+
+// A review that blames one rating says nothing of another's disagreement.
+fn Model.needs_review(self, at: Int) -> Bool {
+  blamed = @reviews.get(at) else return true
+  blamed is some(other) and Row { ..@rows[other], is_withdrawn: false } != @rows[@rival(at)]
+}
 
 fn take_step(edit model: Model, people: [TestClient], step: Step) {
   leader = people[Int(Person.leader)]
@@ -103,16 +120,17 @@ fn take_step(edit model: Model, people: [TestClient], step: Step) {
       date = model.today.plus_days(-days_ago) else panic("that's a date")
       import_ratings(leader, "A{log_id},{date},{stage},Tom")
       row = Row { log_id, date, stage, observer: "Tom" }
-      if not model.rows.any(it => Row { ..it, is_reviewed: false } == row) { model.rows.push(row) }
+      if not model.rows.has(row) { model.rows.push(row) }
     }
-    :review_newest => {
+    :review_newest(blames_rival) => {
       page = leader.send(Server.reviews.list(false, none, 1))
       case = page.cases.first()?.case else return
-      leader.send(Server.reviews.decide(Seen.of(case), :rival_misjudged, ""))
+      finding: Finding = if blames_rival { :rival_misjudged } else { :misjudged }
+      leader.send(Server.reviews.decide(Seen.of(case), finding, ""))
       place = case.entries.find_where(it => it.id == case.id)
         else panic("a case is among its log's entries")
       at = model.counted(case.log_id)[place]
-      model.rows[at].is_reviewed = true
+      model.reviews[at] = if blames_rival { some(model.rival(at)) } else { none }
 
       // The page stops a review if its case has changed, so one review mustn't change another case.
       left = leader.send(Server.reviews.list(false, none, 1)).cases
@@ -140,11 +158,12 @@ fn compare_log(model: Model, people: [TestClient], log_id: Int) {
     stage: entry.judgment.stage,
     observer: entry.judgment.observer,
     is_withdrawn: log.withdrawn.has(entry),
-    is_reviewed: entry.verdict is not none,
   })
 
-  withdrawn = model.rows.filter(row => row.log_id == log_id and row.is_withdrawn)
-  expect shown == counted.map(i => model.rows[i]) + withdrawn
+  withdrawn = model.positions(log_id).filter(i => model.rows[i].is_withdrawn)
+  expect shown == (counted + withdrawn).map(i => model.rows[i])
+  expect (log.entries + log.withdrawn).map(entry => entry.verdict is not none)
+    == (counted + withdrawn).map(i => model.reviews.has(i))
   expect log.entries.map(entry => entry.doubt is not none) == counted.map(i => set_aside.has(i))
 
   listed = leader.send(Server.logs.list())[log_id - 1]
@@ -155,7 +174,7 @@ fn compare_log(model: Model, people: [TestClient], log_id: Int) {
 
 fn compare_totals(model: Model, leader: TestClient) {
   (counted, doubts) = (model.rows.filter(row => not row.is_withdrawn), model.doubts())
-  open = doubts.count(row => not row.is_reviewed)
+  open = doubts.count(i => model.needs_review(i))
   plot = leader.send(Server.overview.of_plot())
   expect plot.ratings == counted.size and plot.set_aside == doubts.size and plot.to_review == open
 
@@ -166,7 +185,15 @@ fn compare_totals(model: Model, leader: TestClient) {
   expect report.sum(it => it.ratings) == counted.size
   for observer in report {
     expect observer.ratings == counted.count(row => row.observer == observer.name)
-    expect observer.set_aside == doubts.count(row => row.observer == observer.name)
+    own = doubts.filter(i => model.rows[i].observer == observer.name)
+    expect observer.set_aside == own.size
+    expect observer.too_fresh
+      == own.count(i => model.rows[i].stage < model.rows[model.rival(i)].stage)
+    expect observer.too_rotten == own.size - observer.too_fresh
+
+    involved = doubts.count(i => own.has(i) or model.rows[model.rival(i)].observer == observer.name)
+    theirs = leader.send(Server.reviews.list(false, observer.name, 1))
+    expect observer.involved == involved and theirs.open + theirs.reviewed == involved
   }
 
   lines = leader.send(Server.download.everything()).lines().map(line => Text(line))
@@ -201,9 +228,9 @@ test "they agree as a reviewed rating is kept, set aside again and withdrawn" wi
   play_both([
     :rate(:ann, 1, 4),
     :rate(:bo, 1, 2),
-    :review_newest,
+    :review_newest(true),
     :import_toms(1, 4, 2),
-    :review_newest,
+    :review_newest(true),
     :rate(:leader, 1, 2),
     :next_day,
     :withdraw(:ann, 1),
