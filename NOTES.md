@@ -43,5 +43,5 @@ Histories:
 - If a leader becomes a field worker, their later ratings are labeled blind like any worker's.
 - An import adds the whole file or none of it, up to 5 MB. Its dates run from 1900 to today. A row is left out if the log already has a rating with that date, class and observer.
 - Imported ratings belong to an observer by name, whatever its case. They all count, even several by one person in a year, and can't be withdrawn.
-- A rating has one review, which any leader may replace. It stays with the rating if that's later kept or withdrawn.
+- A rating has one review, which any leader may replace. It stays with the rating if that's later kept or withdrawn. A finding that the other was off names that rating, and if a different one becomes the doubt's other side, the doubt has to be reviewed again.
 - A leader's request for a visit shows to everyone who hasn't rated that log this year, with no reason. It ends when one of them rates it, or the log is retired. So a worker may guess that someone has been there, but not what they found.

@@ -23,9 +23,16 @@ pub fn Judgment.is_by(self, name: Str) -> Bool {
 
 // Why a rating is set aside. `rival` is the nearest kept rating that contradicts it. In a tie, as
 // many ratings could have been kept with this one among them.
-pub data Doubt { rival: Judgment, is_tie: Bool }
+pub data Doubt { rival_id: Text, rival: Judgment, is_tie: Bool }
 
-pub data Verdict { finding: Finding, note: Text, date: time.Date, reviewer: Text }
+// `blamed` is the rating that the leader meant, if they found that the other was off.
+pub data Verdict {
+  finding: Finding,
+  blamed: Judgment?,
+  note: Text,
+  date: time.Date,
+  reviewer: Text,
+}
 
 pub type Origin = blind | sighted | imported
 
@@ -88,7 +95,8 @@ fn History.new(db: State, staff: Staff, id: Int, log: TaggedLog) -> History {
       every one in withdrawn { one.id < on_file[i].id }
     }
 
-    entry = Entry { ..entry_for(db, filed), verdict: verdict_on(db, staff, (id, filed.id)) }
+    verdict = verdict_on(db, staff, (id, filed.id), on_file)
+    entry = Entry { ..entry_for(db, filed), verdict }
     if filed.is_withdrawn { withdrawn.push(entry) } else { counted.push(entry) }
   }
 
@@ -114,10 +122,15 @@ fn entry_for(db: State, filed: Filed) -> Entry {
   Entry { id: filed.id, judgment, note: rating.note, origin }
 }
 
-fn verdict_on(db: State, staff: Staff, key: RatingKey) -> Verdict? {
+fn verdict_on(db: State, staff: Staff, key: RatingKey, on_file: [Filed]) -> Verdict? {
   (reviewer_id, review) = try access.review_of(db, staff, key)
   reviewer = account.name_of(db, reviewer_id)
-  Verdict { finding: review.finding, note: review.note, date: review.date, reviewer }
+  blamed = review.blamed_id.map(id => {
+    filed = on_file.first_where(it => it.id == id) else panic("no rating is ever erased")
+    entry_for(db, filed).judgment
+  })
+
+  Verdict { finding: review.finding, blamed, note: review.note, date: review.date, reviewer }
 }
 
 // Sorts ratings by date, and gives a doubt to each that's set aside. Those of one day stay in the
@@ -174,7 +187,8 @@ fn with_doubts(entries: [Entry], stages: [Stage], kept: [Bool]) -> List<Entry> {
   List.filled_by(entries.size, i => {
     if kept[i] { return Entry { ..entries[i], doubt: none } }
     rival = decay.rival_of(stages, kept, i) else panic("a rating with no rival would be kept")
-    Entry { ..entries[i], doubt: Doubt { rival: entries[rival].judgment, is_tie: ties[i] } }
+    doubt = Doubt { rival_id: entries[rival].id, rival: entries[rival].judgment, is_tie: ties[i] }
+    Entry { ..entries[i], doubt }
   })
 }
 
@@ -187,6 +201,13 @@ pub fn History.count_set_aside(self) -> Int { @entries.count(entry => entry.doub
 
 pub fn History.is_rated_in(self, year: Int) -> Bool {
   @entries.any(entry => entry.judgment.date.year == year)
+}
+
+// A review that blames one rating doesn't settle a later disagreement with another.
+pub fn Entry.needs_review(self) -> Bool {
+  doubt = @doubt else return false
+  verdict = @verdict else return true
+  verdict.blamed is some(blamed) and blamed != doubt.rival
 }
 
 // Whether this rating is in doubt, and `observer` made either it or its rival.

@@ -51,9 +51,7 @@ fn SurveyedLog.new(log: History, year: Int) -> SurveyedLog {
   }
 }
 
-fn count_to_review(log: History) -> Int {
-  log.entries.count(entry => entry.doubt is not none and entry.verdict is none)
-}
+fn count_to_review(log: History) -> Int { log.entries.count(entry => entry.needs_review()) }
 
 fn censuses(logs: [History]) -> List<Census> {
   var years = Map<Int, Census>()

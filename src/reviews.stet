@@ -10,7 +10,7 @@ import ./today { Today }
 
 // A rating that's set aside, with the rest of its log's history. A review is refused if any of this
 // has changed since the leader saw it, so `entries` has no notes or reviews, which the chart omits.
-pub data Case { key id: Text, log_id: Int, entry: Entry, entries: List<Entry> }
+pub data Case { key id: Text, log_id: Int, entry: Entry, entries: List<Entry>, is_open: Bool }
 
 pub data ListedCase { case: Case, details: LogDetails, is_retired: Bool, is_wanted: Bool }
 
@@ -35,8 +35,8 @@ export query list(
 ) -> CasePage {
   logs = history.of_every_log(db, staff)
   doubts = doubts_in(logs, observer)
-  open = doubts.count(((_, entry)) => entry.verdict is none)
-  var listed = doubts.filter(((_, entry)) => (entry.verdict is not none) == is_reviewed)
+  open = doubts.count(((_, entry)) => entry.needs_review())
+  var listed = doubts.filter(((_, entry)) => entry.needs_review() != is_reviewed)
   listed.sort_by(((_, entry)) => entry.judgment.date)
   listed.reverse()
 
@@ -71,7 +71,7 @@ fn ListedCase.new(log: History, entry: Entry) -> ListedCase {
 
 fn Case.new(log: History, entry: Entry) -> Case {
   entries = log.entries.map(it => Entry { id: it.id, judgment: it.judgment, doubt: it.doubt })
-  Case { id: entry.id, log_id: log.id, entry, entries }
+  Case { id: entry.id, log_id: log.id, entry, entries, is_open: entry.needs_review() }
 }
 
 // This takes the place of any earlier review of the rating.
@@ -90,13 +90,23 @@ export mutation decide(
     db.counts(key)
       and db.reviews.row(key) is some(stored)
       and stored.owner == staff.id
-      and state.inside(stored) == Review { finding, note, date: zone.to_local(now).date }
+      and state.inside(stored) == Review {
+        finding,
+        note,
+        date: zone.to_local(now).date,
+        blamed_id: if finding is :rival_misjudged {
+          seen.value.entry.doubt?.rival_id
+        } else {
+          none
+        },
+      }
   }
 
   log = history.of_log(db, staff, seen.value.log_id)
   entry = log.entries.first_where(it => it.id == seen.value.id and it.doubt is not none)
     else fail calls.invalid("That rating is no longer set aside, so it needs no review.")
   seen.check_unchanged(Case(log, entry))
-  review = Review { finding, note, date: Today(now, zone).date }
+  blamed_id = if finding is :rival_misjudged { entry.doubt?.rival_id } else { none }
+  review = Review { finding, note, date: Today(now, zone).date, blamed_id }
   db.reviews.put((log.id, entry.id), Private(staff.id, review))
 }

@@ -29,7 +29,7 @@ test "a leader reviews a toss-up and changes their mind, and it stays set aside"
       tab.click(step)
     }
 
-    verdict = "Reviewed by Plot leader on Mar 1, 2027: The other was off. “It was raining.”"
+    verdict = "Reviewed by Plot leader on Mar 1, 2027: The other was off (bo's 2 of Mar 1, 2027). “It was raining.”"
     expect tab.is_visible(verdict)
     tab.click("Log A1")
     expect tab.texts(css("td .badge")) == ["Kept", "Set aside"]
@@ -78,6 +78,10 @@ test "a review doesn't blame someone whose rating came after it" with scenarios,
     tab = leader.open_tab("/review")
     expect tab.is_visible("To review (1)")
     expect tab.is_visible("Too rotten, since cy later rated it 3, on Mar 1, 2027.")
+    expect tab.has_text(css(".verdict"), "The other was off (bo's 2 of Mar 1, 2027).")
+
+    for step in ["The other was off", "Save review", "Reviewed (1)"] { tab.click(step) }
+    expect tab.has_text(css(".verdict"), "The other was off (cy's 3 of Mar 1, 2027).")
   })
 }
 

@@ -36,7 +36,9 @@ pub data Rating { stage: Stage, date: time.Date, note: Note, source: Source }
 
 pub fn Rating.is_from_field(self) -> Bool { @source is not :imported(_) }
 
-pub data Review { finding: Finding, note: Note, date: time.Date }
+// If the finding is that the other rating was off, `blamed_id` is that rating's id. Reviews from
+// the first release don't have it.
+pub data Review { finding: Finding, note: Note, date: time.Date, blamed_id: Text? = none }
 
 // A log's id and a rating's. The second sorts in the order that ratings were saved.
 pub type RatingKey = (Int, Text)

@@ -102,6 +102,8 @@ view Decision(case: Case) {
 
   if case.entry.verdict is some(verdict) and not @is_changing {
     <p class="verdict">{wording.verdict(verdict)}</p>
+  }
+  if not case.is_open and not @is_changing {
     <div><button on.click={@is_changing = true}>"Change finding"</button></div>
   } else {
     <form
@@ -118,7 +120,7 @@ view Decision(case: Case) {
               type="radio"
               name="finding"
               value={finding.name}
-              checked={case.entry.verdict?.finding == finding}
+              checked={not case.is_open and case.entry.verdict?.finding == finding}
               required
             />
             {finding.title}

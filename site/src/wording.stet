@@ -13,6 +13,8 @@ pub fn explain(judgment: Judgment, doubt: Doubt) -> Text {
 }
 
 pub fn verdict(given: Verdict) -> Text {
-  finding = "Reviewed by {given.reviewer} on {locale.date(given.date)}: {given.finding.title}."
+  whose = given.blamed.map(it => " ({it.observer}'s {it.stage} of {locale.date(it.date)})") else ""
+  finding =
+    "Reviewed by {given.reviewer} on {locale.date(given.date)}: {given.finding.title}{whose}."
   if given.note.is_blank() { finding } else { "{finding} “{given.note}”" }
 }
