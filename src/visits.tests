@@ -1,7 +1,8 @@
+import calls { Seen }
 import test_tabs { css }
 import server/scenarios { TestClient }
 import ./account { joined, signed_in }
-import ./field { record }
+import ./field { line_of, record }
 import ./logs { add_log }
 import ./main { play }
 import ./records { import_ratings }
@@ -26,6 +27,31 @@ test "a visit is asked of those who haven't rated the log, and settles a toss-up
     record(bo, 1, 3)
     expect wanted_tags(cy).is_empty()
     expect leader.send(Server.logs.one(1)).entries[0].doubt?.is_tie == false
+  })
+}
+
+test "a visit is still wanted if a rating of the wrong log is withdrawn" with scenarios {
+  play(() => {
+    (leader, ann) = (signed_in("leader"), joined("ann"))
+    id = add_log(leader, "A1")
+    leader.send(Server.visits.set_wanted(id, true))
+    record(ann, id, 3)
+    ann.send(Server.field.withdraw(Seen.of(line_of(ann, id))))
+    expect leader.send(Server.logs.one(id)).is_wanted and wanted_tags(ann) == ["A1"]
+  })
+}
+
+test "withdrawing doesn't show someone a second opinion on their rating, or let them give it"
+    with scenarios {
+  play(() => {
+    (leader, ann, bo) = (signed_in("leader"), joined("ann"), joined("bo"))
+    import_ratings(leader, "A1,2026-07-01,4,Tom")
+    record(ann, 1, 2)
+    leader.send(Server.visits.set_wanted(1, true))
+    ann.send(Server.field.withdraw(Seen.of(line_of(ann, 1))))
+    expect wanted_tags(ann).is_empty()
+    record(ann, 1, 4)
+    expect wanted_tags(bo) == ["A1"]
   })
 }
 
