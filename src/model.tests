@@ -14,6 +14,7 @@ import ./observers
 import ./overview
 import ./records { import_ratings }
 import ./reviews
+import ./visits
 
 type Person = ann | bo | leader
 type LogId = Int where 1 <= it <= 2
@@ -24,11 +25,18 @@ type Step =
   | withdraw(Person, LogId)
   | import_toms(LogId, Stage, DaysAgo)
   | review_newest(blames_rival: Bool)
+  | set_wanted(LogId, Bool)
   | next_day
 
 type Steps = List<Step> where it.size <= 14
 
 data Row { log_id: Int, date: time.Date, stage: Stage, observer: Text, is_withdrawn: Bool = false }
+
+// A person in a year.
+type Look = (Person, Int)
+
+// `earlier` had rated the log when the leader asked, and `answer` is who then went.
+data Request { earlier: List<Look>, answer: Look? = none }
 
 // The rows are in the order that they were saved. The year turns on the third day.
 type Model {
@@ -37,6 +45,8 @@ type Model {
 
   // Under each reviewed rating's position is that of the rival that the leader blamed, if they did.
   reviews: Map<Int, Int?> = Map(),
+
+  requests: Map<Int, Request> = Map(),  // by log
 }
 
 table name_of(person: Person) -> Str {
@@ -53,6 +63,16 @@ fn Model.own(self, person: Person, log_id: Int) -> Size? {
       and row.date.year == @today.year
       and not row.is_withdrawn
   })
+}
+
+fn Model.is_wanted(self, log_id: Int) -> Bool {
+  @requests.get(log_id) is some(request) and request.answer is none
+}
+
+fn Model.is_asked(self, person: Person, log_id: Int) -> Bool {
+  @is_wanted(log_id)
+    and @own(person, log_id) is none
+    and not @requests[log_id].earlier.has((person, @today.year))
 }
 
 fn Model.positions(self, log_id: Int) -> List<Int> {
@@ -104,6 +124,10 @@ fn take_step(edit model: Model, people: [TestClient], step: Step) {
   match step {
     :rate(person, log_id, stage) => {
       record(people[Int(person)], log_id, stage)
+      if model.is_asked(person, log_id) {
+        model.requests[log_id].answer = (person, model.today.year)
+      }
+
       if model.own(person, log_id) is some(at) {
         if model.rows[at].stage == stage { return }
         model.rows[at].is_withdrawn = true
@@ -115,6 +139,9 @@ fn take_step(edit model: Model, people: [TestClient], step: Step) {
       client = people[Int(person)]
       client.send(Server.field.withdraw(Seen.of(line_of(client, log_id))))
       if model.own(person, log_id) is some(at) { model.rows[at].is_withdrawn = true }
+      if edit model.requests.get(log_id) is some(request) {
+        if request.answer == (person, model.today.year) { request.answer = none }
+      }
     }
     :import_toms(log_id, stage, days_ago) => {
       date = model.today.plus_days(-days_ago) else panic("that's a date")
@@ -136,6 +163,14 @@ fn take_step(edit model: Model, people: [TestClient], step: Step) {
       left = leader.send(Server.reviews.list(false, none, 1)).cases
       for other in page.cases[1..] { expect left.has(other) }
     }
+    :set_wanted(log_id, is_wanted) => {
+      leader.send(Server.visits.set_wanted(log_id, is_wanted))
+      _ = model.requests.swap_remove(log_id)
+      raters = Person.all.filter(person => model.own(person, log_id) is not none)
+      if is_wanted {
+        model.requests[log_id] = Request { earlier: raters.map(it => (it, model.today.year)) }
+      }
+    }
     :next_day => {
       model.today = model.today.plus_days(1) else panic("that's a date")
       skip_to("{model.today}T12:00:00Z")
@@ -146,11 +181,15 @@ fn take_step(edit model: Model, people: [TestClient], step: Step) {
 fn compare_log(model: Model, people: [TestClient], log_id: Int) {
   for person in Person.all {
     own = model.own(person, log_id).map(at => (model.rows[at].date, model.rows[at].stage))
-    expect line_of(people[Int(person)], log_id).rating.map(it => (it.date, it.stage)) == own
+    on_sheet = people[Int(person)].send(Server.field.sheet()).logs[log_id - 1]
+    expect on_sheet.line.rating.map(it => (it.date, it.stage)) == own
+    expect on_sheet.is_wanted == model.is_asked(person, log_id)
   }
 
   leader = people[Int(Person.leader)]
   log = leader.send(Server.logs.one(log_id))
+  expect log.is_wanted == model.is_wanted(log_id)
+
   (counted, set_aside) = (model.counted(log_id), model.set_aside(log_id))
   shown = (log.entries + log.withdrawn).map(entry => Row {
     log_id,
