@@ -16,7 +16,7 @@ Who may see and do what:
 1. A visitor sees nothing of the plot. People join only when a plot leader invites them.
 2. A field worker sees the logs that are in the survey, and the ratings that they made in the field this year. They never see a rating from an earlier year, even their own, nor anyone else's, nor an imported one, even if they imported it as a leader. Nor do they learn whether theirs was set aside or reviewed.
 3. Only a plot leader sees histories, doubts, reviews and the figures on observers.
-4. Only a plot leader adds, edits or retires a log, asks for a visit, reviews a rating, imports records or manages people.
+4. Only a plot leader adds, edits or retires a log, asks for a visit or cancels one, reviews a rating, imports records or manages people.
 
 Ratings:
 
@@ -44,4 +44,4 @@ Histories:
 - An import adds the whole file or none of it, up to 5 MB. Its dates run from 1900 to today. A row is left out if the log already has a rating with that date, class and observer.
 - Imported ratings belong to an observer by name, whatever its case. They all count, even several by one person in a year, and can't be withdrawn.
 - A rating has one review, which any leader may replace. It stays with the rating if that's later kept or withdrawn. A finding that the other was off names that rating, and if a different one becomes the doubt's other side, the doubt has to be reviewed again.
-- A leader's request for a visit shows to everyone who hasn't rated that log this year, with no reason. It ends when one of them rates it, or the log is retired. So a worker may guess that someone has been there, but not what they found.
+- A leader's request for a visit shows, with no reason, to everyone who hasn't rated that log this year. Someone who had rated it when the leader asked can't see or answer it that year, even by withdrawing. It ends when one of the others rates the log, or that's retired, and comes back if that rating is withdrawn.

@@ -9,7 +9,7 @@ import ../share/plot { LogDetails, Note, Tag }
 import ../share/stages { Stage }
 import ./access
 import ./roles
-import ./state { Rating, RatingKey, Source, State, TaggedLog }
+import ./state { Look, Rating, RatingKey, Source, State, TaggedLog, Visit }
 import ./today { Today }
 
 pub data OwnRating { stage: Stage, date: time.Date, note: Note }
@@ -31,7 +31,7 @@ export query sheet(user: User, db: State, now: Now, zone: ServerZone) -> Sheet {
       id,
       details: log.details,
       line,
-      is_wanted: db.wanted.has(id) and line.rating is none,
+      is_wanted: line.rating is none and db.wanted.get(id)?.waits_for((user.id, line.year)) == true,
     }
   })
 
@@ -86,10 +86,14 @@ export mutation rate(
   rating = Rating { stage, date: today.date, note, source }
   db.ratings.insert((line.log_id, id), Private(user.id, rating))
   db.standing.put((user.id, line.year, line.log_id), id)
-  if line.rating is none { db.wanted.remove(line.log_id) }
+
+  look: Look = (user.id, line.year)
+  if line.rating is none and db.wanted.get(line.log_id) is some(visit) and visit.waits_for(look) {
+    db.wanted.put(line.log_id, Visit { ..visit, answer: look })
+  }
 }
 
-// This is for a rating that was given to the wrong log.
+// This is for a rating that was given to the wrong log. A visit that it answered is wanted again.
 export mutation withdraw(user: User, edit db: State, now: Now, zone: ServerZone, seen: Seen<Line>) {
   spec key = (user.id, zone.to_local(now).date.year, seen.value.log_id)
   claim succeeds == is_current(old db, user, Today(now, zone), seen.value)
@@ -98,6 +102,11 @@ export mutation withdraw(user: User, edit db: State, now: Now, zone: ServerZone,
 
   line = unchanged_line(db, user, Today(now, zone), seen)
   db.standing.remove((user.id, line.year, line.log_id))
+
+  look: Look = (user.id, line.year)
+  if db.wanted.get(line.log_id) is some(visit) and visit.answer == look {
+    db.wanted.put(line.log_id, Visit { ..visit, answer: none })
+  }
 }
 
 fn unchanged_line(db: State, user: User, today: Today, seen: Seen<Line>) -> Line {

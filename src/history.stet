@@ -104,7 +104,7 @@ fn History.new(db: State, staff: Staff, id: Int, log: TaggedLog) -> History {
     id,
     details: log.details,
     is_retired: log.is_retired,
-    is_wanted: db.wanted.has(id),
+    is_wanted: db.wanted.get(id) is some(visit) and visit.answer is none,
     entries: judged(counted),
     withdrawn,
   }

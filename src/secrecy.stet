@@ -11,7 +11,9 @@ import ./state { Rating, State }
 // ratings may differ in any way, and so may which of those are withdrawn.
 pub spec fn look_alike(one: State, other: State, user: User, year: Int) -> Bool {
   identical(one.logs, other.logs)
-    and (every log_id: Int { one.wanted.has(log_id) == other.wanted.has(log_id) })
+    and (every log_id: Int {
+      request(one, user, year, log_id) == request(other, user, year, log_id)
+    })
     and every log_id: Int {
       own(one, user, year, log_id) == own(other, user, year, log_id)
     }
@@ -24,6 +26,16 @@ spec fn own(db: State, user: User, year: Int, log_id: Int) -> Rating? {
   rating = state.inside(stored)
   is_theirs = stored.owner == user.id and rating.source is :blind | :sighted
   if is_theirs and rating.date.year == year { rating } else { none }
+}
+
+type Request = hidden | open | answered_by_them
+
+// Someone who had already rated a log may not know that the leader then asked for a visit.
+spec fn request(db: State, user: User, year: Int, log_id: Int) -> Request {
+  visit = db.wanted.row(log_id) else return :hidden
+  if visit.earlier.has((user.id, year)) { return :hidden }
+  look = visit.answer else return :open
+  if look.0 == user.id and look.1 == year { :answered_by_them } else { :hidden }
 }
 
 pub fn sheet_tells_nothing(
@@ -99,7 +111,8 @@ pub fn others_learn_nothing(
   claim if outsider.id != observer.id and identical(old one, old other) {
     every year: Int {
       look_alike(one, other, outsider, year)
-        and ((old one).wanted.has(seen.value.log_id) or look_alike(old one, one, outsider, year))
+        and (request(old one, outsider, year, seen.value.log_id) is :open
+          or look_alike(old one, one, outsider, year))
     }
   }
 

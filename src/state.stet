@@ -40,6 +40,20 @@ pub fn Rating.is_from_field(self) -> Bool { @source is not :imported(_) }
 // the first release don't have it.
 pub data Review { finding: Finding, note: Note, date: time.Date, blamed_id: Text? = none }
 
+// One person's look at a log in one year, as their id and the year.
+pub type Look = (Text, Int)
+
+// A leader's request for a fresh look at a log. `earlier` had been taken when they asked. The
+// request stays once it's answered, since that rating may yet be withdrawn.
+pub data Visit { asked_by: Text, earlier: List<Look> = [], answer: Look? = none }
+
+pub Visit is store.Row {
+  version = 2
+  fn upgrade(take asked_by: Text) -> Visit { Visit { asked_by } }
+}
+
+pub fn Visit.waits_for(self, look: Look) -> Bool { @answer is none and not @earlier.has(look) }
+
 // A log's id and a rating's. The second sorts in the order that ratings were saved.
 pub type RatingKey = (Int, Text)
 
@@ -60,8 +74,8 @@ pub type State {
   // A review's owner is the leader who wrote it.
   pub reviews: store.Table<RatingKey, Private<Review>> = store.Table(),
 
-  // The logs that are waiting for a visit, each with the id of the leader who asked for it.
-  pub wanted: store.Table<Int, Text> = store.Table(),
+  // The latest request for a visit to each log, unless it has been canceled.
+  pub wanted: store.Table<Int, Visit> = store.Table(),
 }
 
 pub State is store.Tables
@@ -147,8 +161,17 @@ pub State is saved_state.Stored {
       tx.keeps_rule("a review adds and withdraws no rating", same_reviews or same_ratings)
     proved require kept_same_ratings
 
-    none_asked = wanted.all_changes(before.wanted, (_, _, asker) => asker is none)
-    kept_visits = tx.keeps_rule("only a leader asks for a visit", is_leader or none_asked)
+    only_answers = wanted.all_changes(before.wanted, (_, old_visit, new_visit) => {
+      old_visit is some(was)
+        and new_visit is some(visit)
+        and visit.asked_by == was.asked_by
+        and visit.earlier == was.earlier
+        and (was.answer is not some(look) or look.0 == tx.user_id)
+        and (visit.answer is not some(look) or look.0 == tx.user_id)
+    })
+
+    kept_visits =
+      tx.keeps_rule("only a leader asks for a visit or cancels one", is_leader or only_answers)
     proved require kept_visits
 
     is_labeled = ratings.all_changes(before.ratings, (_, _, row) => {
@@ -180,7 +203,7 @@ pub State is saved_state.Stored {
   }
 
   fn invariants(before: State, after: State, edit checks: saved_state.Checks) {
-    State { logs, ratings, standing, .. } = after
+    State { logs, ratings, standing, wanted, .. } = after
 
     // One side of each reference is enough, since no log is removed and no rating changes.
     has_log = ratings.all_changes(before.ratings, (key, _, _) => logs.has(key.0))
@@ -194,6 +217,21 @@ pub State is saved_state.Stored {
     kept_is_own =
       checks.keeps_rule("a person stands by their own rating of that log and year", is_own)
     proved require kept_is_own
+
+    is_answered = wanted.all_changes(before.wanted, (log_id, _, visit) => {
+      look = visit?.answer else return true
+      standing.has((look.0, look.1, log_id)) and visit?.earlier.has(look) == false
+    })
+
+    stays_answered = standing.all_changes(before.standing, ((user_id, year, log_id), _, id) => {
+      id is not none or wanted.get(log_id)?.answer != some((user_id, year))
+    })
+
+    kept_is_answered = checks.keeps_rule(
+      "a visit is only answered by someone new, whose rating counts",
+      is_answered and stays_answered,
+    )
+    proved require kept_is_answered
   }
 }
 

@@ -20,6 +20,8 @@ fn small_plot() -> State {
   add(edit db, rating_by("ann"), id: "slip")
   add(edit db, rating_by("ann"), id: "first")
   add(edit db, rating_by("lee", source: :sighted), id: "leader's")
+  db.wanted.put(1, Visit { asked_by: "lee", answer: ("lee", 2027) })
+  db.wanted.put(2, Visit { asked_by: "lee", earlier: [("bo", 2027)] })
   db
 }
 
@@ -168,7 +170,30 @@ test "a review adds and withdraws no rating" {
   }) == rule
 }
 
-test "only a leader asks for a visit" {
-  expect broken_by("lee", db => db.wanted.put(1, "lee")) is none
-  expect broken_by("ann", db => db.wanted.put(1, "lee")) == "only a leader asks for a visit"
+test "only a leader asks for a visit or cancels one" {
+  rule = "only a leader asks for a visit or cancels one"
+  expect broken_by("lee", db => db.wanted.put(3, Visit { asked_by: "lee" })) is none
+  expect broken_by("lee", db => db.wanted.remove(2)) is none
+  expect broken_by("ann", db => db.wanted.put(3, Visit { asked_by: "lee" })) == rule
+  expect broken_by("ann", db => db.wanted.remove(2)) == rule
+  expect broken_by("bo", db => db.wanted.put(2, Visit { asked_by: "lee" })) == rule
+  expect broken_by("bo", db => set_answer(edit db, 1, none)) == rule
+  expect broken_by("bo", db => set_answer(edit db, 2, ("ann", 2027))) == rule
+}
+
+fn set_answer(edit db: State, log_id: Int, answer: Look?) {
+  expect db.wanted.update(log_id, visit => { visit.answer = answer })
+}
+
+test "a visit is only answered by someone new, whose rating counts" {
+  rule = "a visit is only answered by someone new, whose rating counts"
+  for (user_id, broken) in [("cy", none), ("bo", some(rule))] {
+    expect broken_by(user_id, db => {
+      add(edit db, rating_by(user_id), log_id: 2)
+      set_answer(edit db, 2, (user_id, 2027))
+    }) == broken
+  }
+
+  expect broken_by("cy", db => set_answer(edit db, 2, ("cy", 2027))) == rule
+  expect broken_by("lee", db => db.standing.remove(("lee", 2027, 1))) == rule
 }
