@@ -79,6 +79,22 @@ test "a correction replaces this year's rating, and not last year's" with scenar
   })
 }
 
+test "rewording a note doesn't turn an old rating into a new one" with scenarios {
+  play(() => {
+    (_, id) = (joined("bo"), add_log(signed_in("leader"), "A1"))
+    record(joined("ann"), id, 2)
+    skip_to(each("2027-03-01T15:00:00Z", "2027-09-01T12:00:00Z"))
+    (ann, bo) = (signed_in("ann"), signed_in("bo"))
+    record(bo, id, 3)
+    ann.send(rating_call(ann, id, 2, note: "Bark loose"))
+
+    log = signed_in("leader").send(Server.logs.one(id))
+    expect log.entries.all(entry => entry.doubt is none)
+    expect log.entries[0].note == "Bark loose"
+    expect log.entries[0].judgment.date == time.Date.of(2027, 3, 1)
+  })
+}
+
 test "when a crew rates one log at once, every rating is saved" with scenarios {
   play(() => {
     leader = signed_in("leader")
