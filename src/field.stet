@@ -70,6 +70,11 @@ export mutation rate(
       and state.inside(stored).note == note
   }
 
+  // Only a new judgment can change what's kept, which these two tables decide.
+  claim if seen.value.rating?.stage == stage {
+    identical(db.ratings, old db.ratings) and identical(db.standing, old db.standing)
+  }
+
   // Whatever is added is of that log, and has the plot's date.
   claim every key: RatingKey {
     if (old db).ratings.row(key) is none and db.ratings.row(key) is some(stored) {
