@@ -21,7 +21,7 @@ Who may see and do what:
 Ratings:
 
 5. A rating is a whole number from 1, freshly fallen, to 5, nearly soil.
-6. No rating is ever erased or changed, and no log is ever removed.
+6. No rating is ever erased or changed, though its observer may reword its note that year. No log is ever removed.
 7. Nobody rates in someone else's name. An imported rating is marked as imported, and records who entered it.
 8. A rating that a plot leader makes is never passed off as blind.
 9. Each person has at most one rating from the field that counts for a log in a year. It counts until they correct or withdraw it, which only they can do, and only during that year. A withdrawn rating never counts again.
@@ -40,6 +40,7 @@ Histories:
 - Tags that differ only in case or spacing are the same tag.
 - A retired log leaves the field sheet and can't be rated there. Its history still counts.
 - A plot leader may rate logs in the field too.
+- Saving the same class again that year changes only the note, and the rating keeps its date, its place and its review. A leader sees the first note and the latest.
 - If a leader becomes a field worker, their later ratings are labeled blind like any worker's.
 - An import adds the whole file or none of it, up to 5 MB. Its dates run from 1900 to today. A row is left out if the log already has a rating with that date, class and observer.
 - Imported ratings belong to an observer by name, whatever its case. They all count, even several by one person in a year, and can't be withdrawn.

@@ -2,6 +2,7 @@
 import calls
 import server/backend { Staff, User }
 import server/private_rows { Private }
+import ../share/plot { Note }
 import ./roles { Role }
 import ./state { Rating, RatingKey, Review, State, TaggedLog }
 import ./today { Today }
@@ -23,8 +24,10 @@ pub fn surveyed_log(db: State, _: User, id: Int) -> TaggedLog {
 
 // The rating that the user stands by for a log, in the year that it is now.
 pub fn own_rating(db: State, user: User, today: Today, log_id: Int) -> Rating? {
-  rating_id = try db.standing.get((user.id, today.year(), log_id))
-  read_own(user, today, try db.ratings.get((log_id, rating_id)))
+  key: RatingKey = (log_id, try db.standing.get((user.id, today.year(), log_id)))
+  rating = try read_own(user, today, try db.ratings.get(key))
+  reworded = db.reworded.get(key) else return rating
+  Rating { ..rating, note: (try read_own(user, today, reworded)).note }
 }
 
 // This is the only way that a field worker can see inside a rating. A former leader still owns the
@@ -94,6 +97,11 @@ pub fn ratings_of(db: State, staff: Staff, log_id: Int) -> List<Filed> {
       rating.is_from_field() and db.standing.get((stored.owner, rating.date.year, log_id)) != id
     Filed { id, rating, entered_by: stored.owner, is_withdrawn }
   })
+}
+
+// The note that a rating's observer gave it later, if they did.
+pub fn reworded_note(db: State, staff: Staff, key: RatingKey) -> Note? {
+  read_as_leader(staff, try db.reworded.get(key)).note
 }
 
 // A rating's review, after the id of the leader who wrote it.

@@ -50,6 +50,17 @@ test "a worker can't tell whether or how anyone else has rated a log" with scena
   })
 }
 
+test "a worker can't tell that someone else reworded a note" with scenarios {
+  set_time_limit(5m)
+  two_worlds.run(play, worlds => {
+    (ann, bo, id) = (joined("ann"), joined("bo"), add_log(signed_in("leader"), "A1"))
+    for person in [ann, bo] { record(person, id, 3) }
+    secret = rating_call(ann, id, 3, note: "Bark gone")
+    _ = worlds.secretly(owner: ann, outsiders: [bo], () => ann.post_call(secret))
+    pry(bo, id)
+  })
+}
+
 test "a worker can't tell how a log was rated in earlier years" with scenarios {
   set_time_limit(5m)
   two_worlds.run(play, worlds => {

@@ -8,7 +8,7 @@ import ./state { State }
 const log_columns: List<Text> = ["tag", "species", "section", "east", "north", "directions"]
 
 const rating_columns: List<Text> = [
-  "date", "class", "observer", "note", "origin", "outcome", "finding", "review note",
+  "date", "class", "observer", "note", "origin", "outcome", "finding", "review note", "first note",
 ]
 
 // There's a row for each rating, and one for each log that has none.
@@ -51,5 +51,6 @@ fn rating_cells(entry: Entry, outcome: Str) -> List<Text> {
     outcome,
     entry.verdict?.finding.title else "",
     entry.verdict?.note else "",
+    entry.first_note else "",
   ]
 }

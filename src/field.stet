@@ -45,7 +45,8 @@ fn line_for(db: State, user: User, today: Today, log_id: Int, log: TaggedLog) ->
   Line { log_id, tag: log.details.tag, year: today.year(), rating }
 }
 
-// If the caller has already rated the log this year, that rating stays on record as withdrawn.
+// If the caller has already given the log another class this year, that rating stays on record as
+// withdrawn. If they gave it the same class, only the note changes, and the rating keeps its date.
 export mutation rate(
   user: User,
   edit db: State,
@@ -67,7 +68,7 @@ export mutation rate(
       and db.ratings.row((log_id, standing_id)) is some(stored)
       and stored.owner == user.id
       and state.inside(stored).stage == stage
-      and state.inside(stored).note == note
+      and db.note_on((log_id, standing_id)) == note
   }
 
   // Only a new judgment can change what's kept, which these two tables decide.
@@ -84,17 +85,39 @@ export mutation rate(
 
   today = Today(now, zone)
   line = unchanged_line(db, user, today, seen)
-  if line.rating is some(saved) and saved.stage == stage and saved.note == note { return }
+  if line.rating?.stage == stage {
+    reword(edit db, user, today, line.log_id, note)
+  } else {
+    source: Source = if roles.is_leader(user.role) { :sighted } else { :blind }
+    stand_by(edit db, edit tx, user, line.log_id, Rating { stage, date: today.date, note, source })
+    if line.rating is none { answer_visit(edit db, (user.id, line.year), line.log_id) }
+  }
+}
 
-  source: Source = if roles.is_leader(user.role) { :sighted } else { :blind }
+fn stand_by(edit db: State, edit tx: Tx, user: User, log_id: Int, rating: Rating) {
+  claim db.standing.row((user.id, rating.date.year, log_id)) is some(new_id)
+    and db.ratings.differs_only_at(old db.ratings, (log_id, new_id))
+    and db.ratings.row((log_id, new_id)) is some(stored)
+    and state.inside(stored) == rating
+    and db.note_on((log_id, new_id)) == rating.note
+
   id = tx.new_id()
-  rating = Rating { stage, date: today.date, note, source }
-  db.ratings.insert((line.log_id, id), Private(user.id, rating))
-  db.standing.put((user.id, line.year, line.log_id), id)
+  if db.reworded.has((log_id, id)) { panic("a new id isn't in use") }
+  db.ratings.insert((log_id, id), Private(user.id, rating))
+  db.standing.put((user.id, rating.date.year, log_id), id)
+}
 
-  look: Look = (user.id, line.year)
-  if line.rating is none and db.wanted.get(line.log_id) is some(visit) and visit.waits_for(look) {
-    db.wanted.put(line.log_id, Visit { ..visit, answer: look })
+fn answer_visit(edit db: State, look: Look, log_id: Int) {
+  if db.wanted.get(log_id) is some(visit) and visit.waits_for(look) {
+    db.wanted.put(log_id, Visit { ..visit, answer: look })
+  }
+}
+
+fn reword(edit db: State, user: User, today: Today, log_id: Int, note: Note) {
+  rating = access.own_rating(db, user, today, log_id) else panic("it's on their line")
+  id = db.standing.get((user.id, today.year(), log_id)) else panic("they stand by it")
+  if rating.note != note {
+    db.reworded.put((log_id, id), Private(user.id, Rating { ..rating, note }))
   }
 }
 

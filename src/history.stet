@@ -36,10 +36,12 @@ pub data Verdict {
 
 pub type Origin = blind | sighted | imported
 
+// If its observer has reworded the note, `first_note` is what the rating was saved with.
 pub data Entry {
   key id: Text,
   judgment: Judgment,
   note: Text = "",
+  first_note: Text? = none,
   origin: Origin = :blind,
   doubt: Doubt? = none,
   verdict: Verdict? = none,
@@ -95,8 +97,12 @@ fn History.new(db: State, staff: Staff, id: Int, log: TaggedLog) -> History {
       every one in withdrawn { one.id < on_file[i].id }
     }
 
-    verdict = verdict_on(db, staff, (id, filed.id), on_file)
-    entry = Entry { ..entry_for(db, filed), verdict }
+    var entry = entry_for(db, filed)
+    entry.verdict = verdict_on(db, staff, (id, filed.id), on_file)
+    if access.reworded_note(db, staff, (id, filed.id)) is some(note) and note != entry.note {
+      (entry.note, entry.first_note) = (note, filed.rating.note)
+    }
+
     if filed.is_withdrawn { withdrawn.push(entry) } else { counted.push(entry) }
   }
 
@@ -254,7 +260,8 @@ spec fn Entry.is_true_to(self, db: State, log_id: Int) -> Bool {
 
   @judgment.date == rating.date
     and @judgment.stage == rating.stage
-    and @note == rating.note
+    and db.note_on((log_id, @id)) == some(@note)
+    and (@first_note else @note) == rating.note
     and is_credited
     and has_review
 }

@@ -79,10 +79,11 @@ test "a correction replaces this year's rating, and not last year's" with scenar
   })
 }
 
-test "rewording a note doesn't turn an old rating into a new one" with scenarios {
+test "rewording a note doesn't turn an old rating into a new one" with scenarios, test_tabs {
   play(() => {
     (_, id) = (joined("bo"), add_log(signed_in("leader"), "A1"))
-    record(joined("ann"), id, 2)
+    first_visit = joined("ann")
+    first_visit.send(rating_call(first_visit, id, 2, note: "Bark lose"))
     skip_to(each("2027-03-01T15:00:00Z", "2027-09-01T12:00:00Z"))
     (ann, bo) = (signed_in("ann"), signed_in("bo"))
     record(bo, id, 3)
@@ -92,6 +93,9 @@ test "rewording a note doesn't turn an old rating into a new one" with scenarios
     expect log.entries.all(entry => entry.doubt is none)
     expect log.entries[0].note == "Bark loose"
     expect log.entries[0].judgment.date == time.Date.of(2027, 3, 1)
+    expect line_of(ann, id).rating?.note == "Bark loose"
+    tab = signed_in("leader").open_tab("/logs/{id}")
+    expect tab.is_visible("“Bark loose” The note first said “Bark lose”")
   })
 }
 

@@ -2,6 +2,7 @@
 // a count or a refusal. Nothing calls this code. Add a proof here for each new export in that file.
 import calls { Seen }
 import server/backend { Now, ServerZone, Tx, User }
+import server/private_rows { Private }
 import ../share/plot { Note }
 import ../share/stages { Stage }
 import ./field { Line }
@@ -23,6 +24,13 @@ pub spec fn look_alike(one: State, other: State, user: User, year: Int) -> Bool 
 spec fn own(db: State, user: User, year: Int, log_id: Int) -> Rating? {
   id = db.standing.row((user.id, year, log_id)) else return none
   stored = db.ratings.row((log_id, id)) else return none
+  rating = if_theirs(stored, user, year) else return none
+  reworded = db.reworded.row((log_id, id)) else return rating
+  latest = if_theirs(reworded, user, year) else return none
+  Rating { ..rating, note: latest.note }
+}
+
+spec fn if_theirs(stored: Private<Rating>, user: User, year: Int) -> Rating? {
   rating = state.inside(stored)
   is_theirs = stored.owner == user.id and rating.source is :blind | :sighted
   if is_theirs and rating.date.year == year { rating } else { none }

@@ -71,6 +71,10 @@ pub type State {
   // from the field that isn't listed here has been withdrawn.
   pub standing: store.Table<(Text, Int, Int), Text> = store.Table(),
 
+  // A rating with its observer's latest note, if they've changed that. Only the note is read from
+  // here, but a whole rating says which year it may be opened in.
+  pub reworded: store.Table<RatingKey, Private<Rating>> = store.Table(),
+
   // A review's owner is the leader who wrote it.
   pub reviews: store.Table<RatingKey, Private<Review>> = store.Table(),
 
@@ -98,7 +102,7 @@ pub State is saved_state.Stored {
 
   // These are all tested after every change. Each `keeps_rule` is proved for every mutation too.
   fn rules(before: State, after: State, edit tx: saved_state.Tx) {
-    State { names, logs, ratings, standing, reviews, wanted } = after
+    State { names, logs, ratings, standing, reworded, reviews, wanted } = after
     is_leader = tx.role >= Role.leader.rank()
 
     only_own_name = names.all_changes(before.names, (user_id, _, _) => user_id == tx.user_id)
@@ -150,6 +154,17 @@ pub State is saved_state.Stored {
       }
     }
 
+    own_note = reworded.all_changes(before.reworded, ((log_id, id), _, row) => {
+      (some(stored), some(first)) = (row, ratings.get((log_id, id))) else return false
+      (rating, first_rating) = (look_inside(stored), look_inside(first))
+      stored.owner == tx.user_id
+        and standing.get((tx.user_id, rating.date.year, log_id)) == id
+        and rating == Rating { ..first_rating, note: rating.note }
+    })
+
+    kept_own_note = tx.keeps_rule("only its observer rewords a rating, and just its note", own_note)
+    proved require kept_own_note
+
     same_reviews = reviews.all_changes(before.reviews, (_, _, _) => false)
     kept_reviews = tx.keeps_rule("only a leader reviews a rating", is_leader or same_reviews)
     proved require kept_reviews
@@ -197,8 +212,15 @@ pub State is saved_state.Stored {
 
     tx.guard_rule("a rating from the field isn't dated in the past", is_fresh)
 
-    this_year =
-      standing.all_changes(before.standing, (key, _, _) => earliest.year <= key.1 <= latest.year)
+    this_year = standing.all_changes(
+      before.standing,
+      (key, _, _) => earliest.year <= key.1 <= latest.year,
+    )
+      and reworded.all_new_values(
+        before.reworded,
+        row => look_inside(row).date.year,
+        year => year >= earliest.year,
+      )
     tx.guard_rule("an earlier year's ratings can't be corrected or withdrawn", this_year)
   }
 
@@ -242,6 +264,13 @@ pub spec fn State.counts(self, key: RatingKey) -> Bool {
     :imported(_) => true
     :blind | :sighted => @standing.row((stored.owner, inside(stored).date.year, key.0)) == key.1
   }
+}
+
+// The note that a rating's observer last gave it.
+pub spec fn State.note_on(self, key: RatingKey) -> Note? {
+  if @reworded.row(key) is some(latest) { return inside(latest).note }
+  stored = @ratings.row(key) else return none
+  inside(stored).note
 }
 
 // Nobody has two ratings from the field that count for one log in a year.

@@ -129,6 +129,16 @@ test "a withdrawn rating stays withdrawn" {
     == "a withdrawn rating stays withdrawn"
 }
 
+test "only its observer rewords a rating, and just its note" {
+  rule = "only its observer rewords a rating, and just its note"
+  expect broken_by("ann", db => db.reworded.put((1, "first"), rating_by("ann"))) is none
+  expect broken_by("bo", db => db.reworded.put((1, "first"), rating_by(each("ann", "bo")))) == rule
+  expect broken_by("ann", db => db.reworded.put((1, "first"), rating_by("ann", stage: 4))) == rule
+  expect broken_by("ann", db => db.reworded.put((1, "slip"), rating_by("ann"))) == rule
+  expect broken_by("ann", db => db.reworded.put((1, "older"), rating_by("ann", day: "2026-06-15")))
+    == "an earlier year's ratings can't be corrected or withdrawn"
+}
+
 test "a person stands by their own rating of that log and year" {
   rule = "a person stands by their own rating of that log and year"
   expect broken_by("ann", db => db.standing.put(("ann", 2027, 1), "missing")) == rule

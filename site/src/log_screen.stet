@@ -99,6 +99,10 @@ fn remarks_on(entry: Entry) -> List<Text> {
   var remarks = List<Text>()
   if entry.doubt is some(doubt) { remarks.push(wording.explain(entry.judgment, doubt)) }
   if not entry.note.is_blank() { remarks.push("“{entry.note}”") }
+  if entry.first_note is some(first) and not first.is_blank() {
+    remarks.push("The note first said “{first}”")
+  }
+
   match entry.origin {
     :blind => {}
     :sighted => remarks.push("Made by a plot leader, so not blind.")
