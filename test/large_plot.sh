@@ -1,5 +1,5 @@
 #!/bin/sh
-# Imports a file of nearly the largest size into the built server, and loads each screen's data.
+# Imports three files of nearly the largest size into the built server, and loads each screen's data.
 set -eu
 ADMIN_EMAIL=leader@example.com ADMIN_PASSWORD=a-password timeout 300 "$PROGRAM" 2>server.log &
 server=$!
@@ -13,25 +13,30 @@ call() {
     { cat reply; exit 1; }
 }
 
-# There are 6,000 logs with 30 years each. A log gains a class every six years, and has one rating
+# Each has 6,000 logs with 30 years each. A log gains a class every six years, and has one rating
 # that's far too fresh.
-awk 'BEGIN {
-  print "tag,date,class,observer"
-  for (tag = 1; tag <= 6000; tag++)
-    for (age = 0; age < 30; age++)
-      printf "L%d,%d-07-01,%d,Crew %d\n", tag, 1990 + age, age == 20 ? 1 : 1 + age / 6, (tag + age) % 40
-}' > plot.csv
+write_plot() {
+  awk -v letter="$1" 'BEGIN {
+    print "tag,date,class,observer"
+    for (tag = 1; tag <= 6000; tag++)
+      for (age = 0; age < 30; age++)
+        printf "%s%d,%d-07-01,%d,Crew %d\n", letter, tag, 1990 + age, age == 20 ? 1 : 1 + age / 6, (tag + age) % 40
+  }' > plot.csv
+}
 
 curl -sf --retry 30 --retry-delay 1 --retry-connrefused -o reply "$URL/healthz"
 call account/sign_in --json '{"email": "leader@example.com", "password": "a-password"}'
-call records/import_file -F 'arguments={"file": 1}' -F file=@plot.csv
-grep -q '"ratings":180000,' reply
+for letter in A B C; do
+  write_plot $letter
+  call records/import_file -F 'arguments={"file": 1}' -F file=@plot.csv
+  grep -q '"ratings":180000,' reply
+done
 call records/preview -F 'arguments={"file": 1}' -F file=@plot.csv
 grep -q '"repeats":180000}' reply
 call overview/of_plot --json '{}'
-grep -q '"set_aside":6000,' reply
+grep -q '"set_aside":18000,' reply
 call reviews/list --json '{"is_reviewed": false, "observer": null, "page": 1}'
-grep -q '"open":6000,' reply
-for query in logs/list observers/report field/sheet download/everything; do
-  call $query --json '{}'
+grep -q '"open":18000,' reply
+for name in logs/list observers/report visits/ask_for_unrated field/sheet download/everything; do
+  call $name --json '{}'
 done
