@@ -48,7 +48,11 @@ pub fn read_own(user: User, today: Today, stored: Private<Rating>) -> Rating? {
 // ## Plot leaders
 
 // A plot leader sees every log, including those that are retired.
-pub fn all_logs(db: State, _: Staff) -> List<(Int, TaggedLog)> { db.logs.all().to_list() }
+pub fn log_ids(db: State, _: Staff) -> List<Int> {
+  claim result == db.logs.entries().map(row => row.0)
+
+  db.logs.all().to_list().map(row => row.0)
+}
 
 pub fn any_log(db: State, _: Staff, id: Int) -> TaggedLog {
   db.logs.get(id) else fail calls.not_found("There's no such log.")

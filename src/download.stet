@@ -2,6 +2,7 @@
 import csv
 import server/backend { Staff }
 import ../share/plot { Coordinate, LogDetails }
+import ./access
 import ./history { Entry }
 import ./state { State }
 
@@ -15,7 +16,8 @@ const rating_columns: List<Text> = [
 export query everything(staff: Staff, db: State) -> Text {
   var sheet = csv.Writer.for_people(',', [:words])
   sheet.write_row(log_columns + rating_columns)
-  for log in history.of_every_log(db, staff) {
+  for id in access.log_ids(db, staff) {
+    log = history.of_log(db, staff, id)
     for entry in log.entries {
       sheet.write_row(
         log_cells(log.details)

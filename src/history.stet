@@ -57,18 +57,7 @@ pub data History {
   withdrawn: List<Entry>,
 }
 
-pub fn of_every_log(db: State, staff: Staff) -> List<History> {
-  claim if succeeds {
-    result.map(log => log.id) == db.logs.entries().map(row => row.0)
-  }
-
-  claim if succeeds {
-    every log in result { log.is_true_to(db) }
-  }
-
-  access.all_logs(db, staff).map(((id, log)) => History(db, staff, id, log))
-}
-
+// A large plot's histories don't all fit in a request's memory, so take them one at a time.
 pub fn of_log(db: State, staff: Staff, id: Int) -> History {
   claim if staff.role >= Role.leader.rank() { succeeds == (db.logs.row(id) is not none) }
   claim if succeeds { result.id == id and result.is_true_to(db) }

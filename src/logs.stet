@@ -28,7 +28,7 @@ pub LogRow is fields.Fields
 const max_marks = 12
 
 export query list(staff: Staff, db: State) -> List<LogRow> {
-  history.of_every_log(db, staff).map(log => LogRow(log))
+  access.log_ids(db, staff).map(id => LogRow(history.of_log(db, staff, id)))
 }
 
 fn LogRow.new(log: History) -> LogRow {

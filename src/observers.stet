@@ -2,6 +2,7 @@
 import fields
 import unicode
 import server/backend { Staff }
+import ./access
 import ./history { Doubt, Judgment }
 import ./state { State }
 
@@ -29,7 +30,8 @@ const max_pairs = 6
 
 export query report(staff: Staff, db: State) -> Report {
   var tally = Tally {}
-  for log in history.of_every_log(db, staff) {
+  for id in access.log_ids(db, staff) {
+    log = history.of_log(db, staff, id)
     for entry in log.entries {
       tally.observer(entry.judgment.observer).ratings += 1
       if entry.doubt is some(doubt) { tally.add_doubt(entry.judgment, doubt) }

@@ -2,6 +2,7 @@
 import server/backend { Now, ServerZone, Staff }
 import ../share/plot { LogDetails }
 import ../share/stages { Stage, last_stage }
+import ./access
 import ./history { History }
 import ./state { State }
 import ./today { Today }
@@ -21,23 +22,25 @@ pub data Census { key year: Int, counts: List<Int> }
 // `logs` leaves out those that are retired, but their ratings count in all the rest.
 pub data Overview {
   year: Int,
-  logs: List<SurveyedLog>,
-  ratings: Int,
-  set_aside: Int,
-  to_review: Int,
-  years: List<Census>,
+  logs: List<SurveyedLog> = [],
+  ratings: Int = 0,
+  set_aside: Int = 0,
+  to_review: Int = 0,
+  years: List<Census> = [],
 }
 
 export query of_plot(staff: Staff, db: State, now: Now, zone: ServerZone) -> Overview {
-  (year, logs) = (Today(now, zone).year(), history.of_every_log(db, staff))
-  Overview {
-    year,
-    logs: logs.filter(log => not log.is_retired).map(log => SurveyedLog(log, year)),
-    ratings: logs.sum(log => Int(log.entries.size)),
-    set_aside: logs.sum(log => log.count_set_aside()),
-    to_review: logs.sum(count_to_review),
-    years: censuses(logs),
+  var plot = Overview { year: Today(now, zone).year() }, years = Map<Int, Census>()
+  for id in access.log_ids(db, staff) {
+    log = history.of_log(db, staff, id)
+    if not log.is_retired { plot.logs.push(SurveyedLog(log, plot.year)) }
+    plot.ratings += log.entries.size
+    plot.set_aside += log.count_set_aside()
+    plot.to_review += count_to_review(log)
+    add_to_censuses(edit years, log)
   }
+
+  Overview { ..plot, years: years.values().sorted_by(census => census.year) }
 }
 
 fn SurveyedLog.new(log: History, year: Int) -> SurveyedLog {
@@ -53,16 +56,11 @@ fn SurveyedLog.new(log: History, year: Int) -> SurveyedLog {
 
 fn count_to_review(log: History) -> Int { log.entries.count(entry => entry.needs_review()) }
 
-fn censuses(logs: [History]) -> List<Census> {
-  var years = Map<Int, Census>()
-  for log in logs {
-    for year, stage in last_kept_by_year(log) {
-      edit census = years.get_or_insert(year, Census { year, counts: List.filled(last_stage, 0) })
-      census.counts[stage - 1] += 1
-    }
+fn add_to_censuses(edit years: Map<Int, Census>, log: History) {
+  for year, stage in last_kept_by_year(log) {
+    edit census = years.get_or_insert(year, Census { year, counts: List.filled(last_stage, 0) })
+    census.counts[stage - 1] += 1
   }
-
-  years.values().sorted_by(census => census.year)
 }
 
 fn last_kept_by_year(log: History) -> Map<Int, Stage> {

@@ -5,6 +5,7 @@ import unicode
 import server/backend { Now, ServerZone, Staff, Tx }
 import server/private_rows { Private }
 import ../share/plot { tag_key }
+import ./access
 import ./history { Judgment }
 import ./logs
 import ./spreadsheet { Record }
@@ -92,7 +93,7 @@ fn Plan.new(db: State, staff: Staff, records: [Record]) -> Plan {
     every record in result.records { records.has(record) }
   }
 
-  var plan = Plan {}, known = Known(db, staff)
+  var plan = Plan {}, known = Known(db, staff, records)
   for record in records {
     if known.add_tag(record.log.tag) { plan.additions.tags.push(record.log.tag) }
     if record.rating is some(past) {
@@ -112,20 +113,23 @@ fn Plan.new(db: State, staff: Staff, records: [Record]) -> Plan {
   plan
 }
 
-// What's in the plot so far. Each of its `add_` methods returns whether the value was new.
+// What's in the plot so far, with the ratings of just the logs that a file names. Each of its
+// `add_` methods returns whether the value was new.
 type Known {
   tags: Set<Text> = Set(),
   observers: Set<Text> = Set(),
   ratings: Set<(Text, Judgment)> = Set(),
 }
 
-fn Known.new(db: State, staff: Staff) -> Known {
+fn Known.new(db: State, staff: Staff, records: [Record]) -> Known {
+  named = Set.of(records.filter_map(record => logs.id_with_tag(db, record.log.tag)))
   var known = Known {}
   for name in db.names.all().values() { _ = known.add_observer(name) }
-  for log in history.of_every_log(db, staff) {
+  for id in access.log_ids(db, staff) {
+    log = history.of_log(db, staff, id)
     _ = known.add_tag(log.details.tag)
     for entry in log.entries + log.withdrawn {
-      _ = known.add_rating(log.details.tag, entry.judgment)
+      if named.has(id) { _ = known.add_rating(log.details.tag, entry.judgment) }
       _ = known.add_observer(entry.judgment.observer)
     }
   }

@@ -1,9 +1,11 @@
 // The plot leader's review of the ratings that are set aside.
 import calls { Seen }
+import time
 import server/backend { Now, ServerZone, Staff }
 import server/private_rows { Private }
 import ../share/findings { Finding }
 import ../share/plot { LogDetails, Note }
+import ./access
 import ./history { Entry, History }
 import ./state { Review, State }
 import ./today { Today }
@@ -33,27 +35,37 @@ export query list(
   observer: Text?,
   page: Int,
 ) -> CasePage {
-  logs = history.of_every_log(db, staff)
-  doubts = doubts_in(logs, observer)
-  open = doubts.count(((_, entry)) => entry.needs_review())
-  var listed = doubts.filter(((_, entry)) => entry.needs_review() != is_reviewed)
-  listed.sort_by(((_, entry)) => entry.judgment.date)
+  doubts = find_doubts(db, staff, observer)
+  open = doubts.count(doubt => doubt.is_open)
+  var listed = doubts.filter(doubt => doubt.is_open != is_reviewed)
+  listed.sort_by(doubt => doubt.date)
   listed.reverse()
 
   page_count = max(1, listed.size.ceil_div(page_size))
   shown = page.clamp(1, page_count)
   on_page = listed[(shown - 1) * page_size..min(shown * page_size, listed.size)]
-  cases = on_page.map(((position, entry)) => ListedCase(logs[position], entry))
+  cases = on_page.map(doubt => {
+    log = history.of_log(db, staff, doubt.log_id)
+    ListedCase(log, log.entries[doubt.position])
+  })
+
   CasePage { cases, page: shown, page_count, open, reviewed: doubts.size - open }
 }
 
-// Each rating that's set aside, after its log's position in `logs`.
-fn doubts_in(logs: [History], observer: Text?) -> List<(Int, Entry)> {
-  var doubts = List<(Int, Entry)>()
-  for position, log in logs {
-    for entry in log.entries {
+// A rating that's set aside. `position` is its place among its log's entries.
+data FoundDoubt { log_id: Int, position: Size, date: time.Date, is_open: Bool }
+
+fn find_doubts(db: State, staff: Staff, observer: Text?) -> List<FoundDoubt> {
+  var doubts = List<FoundDoubt>()
+  for log_id in access.log_ids(db, staff) {
+    for position, entry in history.of_log(db, staff, log_id).entries {
       if entry.doubt is none or (observer is some(name) and not entry.involves(name)) { continue }
-      doubts.push((position, entry))
+      doubts.push(FoundDoubt {
+        log_id,
+        position,
+        date: entry.judgment.date,
+        is_open: entry.needs_review(),
+      })
     }
   }
 

@@ -20,7 +20,8 @@ export mutation set_wanted(
 
 export mutation ask_for_unrated(staff: Staff, edit db: State, now: Now, zone: ServerZone) {
   year = Today(now, zone).year()
-  for log in history.of_every_log(db, staff) {
+  for id in access.log_ids(db, staff) {
+    log = history.of_log(db, staff, id)
     if not log.is_retired and not log.is_rated_in(year) { ask(edit db, staff, year, log.id) }
   }
 }
