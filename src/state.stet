@@ -57,6 +57,11 @@ pub fn Visit.waits_for(self, look: Look) -> Bool { @answer is none and not @earl
 // A log's id and a rating's. The second sorts in the order that ratings were saved.
 pub type RatingKey = (Int, Text)
 
+// No rating can be erased, and a log's whole history has to fit in one request. The first limit
+// includes those that are withdrawn. The second is enough for 15 a year since 1900.
+const max_field_ratings_a_year = 20
+pub const max_ratings_after_import = 2000
+
 pub type State {
   // by user id
   pub names: store.Table<Text, UserName, store.InMemory, NameIndexes> = store.Table(),
@@ -222,6 +227,25 @@ pub State is saved_state.Stored {
         year => year >= earliest.year,
       )
     tx.guard_rule("an earlier year's ratings can't be corrected or withdrawn", this_year)
+
+    // This counts only their own of that year, or a refusal would tell a worker about the rest.
+    is_within_quota = ratings.all_changes(before.ratings, ((log_id, _), _, row) => {
+      stored = row else return true
+      rating = look_inside(stored)
+      if not rating.is_from_field() { return true }
+      keys = ratings.all().under(log_id).keys()
+      keys.count(key => after.is_rating_by(stored.owner, rating.date.year, key))
+        <= max_field_ratings_a_year
+    })
+
+    tx.guard_rule("nobody floods a log from the field", is_within_quota)
+
+    has_room = ratings.all_changes(before.ratings, ((log_id, _), _, row) => {
+      look_inside(row else return true).is_from_field()
+        or ratings.count_under(log_id) <= max_ratings_after_import
+    })
+
+    tx.guard_rule("no import floods a log", has_room)
   }
 
   fn invariants(before: State, after: State, edit checks: saved_state.Checks) {

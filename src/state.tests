@@ -3,9 +3,12 @@
 
 // Gives the first rule that an edit breaks. Lee is the plot leader, and the rest are field workers.
 fn broken_by(user_id: Str, make_edit: fn(edit State)) -> Text? {
+  broken_from(small_plot(), user_id, make_edit)
+}
+
+fn broken_from(before: State, user_id: Str, make_edit: fn(edit State)) -> Text? {
   role = if user_id == "lee" { Role.leader } else { Role.worker }
   now = time.parse("2027-06-15T12:00:00Z") else panic("that's a time")
-  before = small_plot()
   var after = copy before, tx = saved_state.fake_tx(user_id, now, role.rank())
   make_edit(edit after)
   saved_state.run_rules(before, after, edit tx)
@@ -122,6 +125,27 @@ test "a new rating from the field counts, even as a correction" {
   expect broken_by(user_id, db => {
     for id in ["one", "two"] { add(edit db, rating_by(user_id), id: id) }
   }) == rule
+}
+
+// Gives the first rule that's broken by adding `rating` to a log that has `count` like `earlier`.
+fn broken_after(count: Int, earlier: Private<Rating>, rating: Private<Rating>) -> Text? {
+  var before = small_plot()
+  for i in 0..count { add(edit before, earlier, log_id: 2, id: "{i}") }
+  broken_from(before, rating.owner, db => add(edit db, rating, log_id: 2))
+}
+
+test "nobody floods a log from the field" {
+  (ann, lee) = (rating_by("ann"), rating_by("lee", source: :sighted))
+  expect broken_after(19, ann, ann) is none
+  expect broken_after(20, ann, ann) == "nobody floods a log from the field"
+  expect broken_after(2000, each(lee, rating_by("ann", day: "2026-06-15")), ann) is none
+  expect broken_after(2000, rating_by("lee", source: :imported("Old Hand")), lee) is none
+}
+
+test "no import floods a log" {
+  imported = rating_by("lee", source: :imported("Old Hand"))
+  expect broken_after(1999, imported, imported) is none
+  expect broken_after(2000, imported, imported) == "no import floods a log"
 }
 
 test "a withdrawn rating stays withdrawn" {
