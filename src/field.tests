@@ -87,6 +87,20 @@ test "when one person's devices rate a log at once, one wins and the rest are to
   })
 }
 
+test "after 20 ratings of a log in a year, someone can only reword or withdraw the last"
+    with scenarios {
+  play(() => {
+    (ann, bo, id) = (joined("ann"), joined("bo"), add_log(signed_in("leader"), "A1"))
+    for i in 0..20 { record(ann, id, 1 + i % 2) }
+    expect record(ann, id, 3) fails e and e.message.starts_with("You've rated this log too many")
+    ann.send(rating_call(ann, id, 2, note: "Really a 3"))
+    ann.send(Server.field.withdraw(Seen.of(line_of(ann, id))))
+    record(bo, id, 3)
+    skip_to("2028-01-01T12:00:00Z")
+    record(signed_in("ann"), id, 3)
+  })
+}
+
 // ## Through the page
 
 test "a worker finds a log by its tag, rates it, corrects that and withdraws it"

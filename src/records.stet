@@ -9,7 +9,7 @@ import ./access
 import ./history { Judgment }
 import ./logs
 import ./spreadsheet { Record }
-import ./state { Rating, RatingKey, State }
+import ./state { Rating, RatingKey, State, max_ratings_after_import }
 import ./today { Today }
 
 // What an import adds. `repeats` counts the ratings that are left out as already being here.
@@ -103,6 +103,7 @@ fn Plan.new(db: State, staff: Staff, records: [Record]) -> Plan {
         continue
       }
 
+      known.count_rating(record.log.tag)
       plan.additions.ratings += 1
       if known.add_observer(past.observer) { plan.additions.observers.push(past.observer) }
     }
@@ -119,6 +120,7 @@ type Known {
   tags: Set<Text> = Set(),
   observers: Set<Text> = Set(),
   ratings: Set<(Text, Judgment)> = Set(),
+  counts: Map<Text, Int> = Map(),  // of each log's ratings
 }
 
 fn Known.new(db: State, staff: Staff, records: [Record]) -> Known {
@@ -128,7 +130,9 @@ fn Known.new(db: State, staff: Staff, records: [Record]) -> Known {
   for id in access.log_ids(db, staff) {
     log = history.of_log(db, staff, id)
     _ = known.add_tag(log.details.tag)
-    for entry in log.entries + log.withdrawn {
+    entries = log.entries + log.withdrawn
+    if named.has(id) { known.counts[tag_key(log.details.tag)] = entries.size }
+    for entry in entries {
       if named.has(id) { _ = known.add_rating(log.details.tag, entry.judgment) }
       _ = known.add_observer(entry.judgment.observer)
     }
@@ -144,4 +148,13 @@ fn Known.add_rating(edit self, tag: Str, judgment: Judgment) -> Bool {
   @ratings.add(
     (tag_key(tag), Judgment { ..judgment, observer: unicode.name_key(judgment.observer) })
   )
+}
+
+fn Known.count_rating(edit self, tag: Str) {
+  edit count = @counts.get_or_insert(tag_key(tag), 0)
+  count += 1
+  if count > max_ratings_after_import {
+    limit = max_ratings_after_import.with_commas()
+    fail calls.invalid("Log {tag} would have more than {limit} ratings. Check the “tag” column.")
+  }
 }

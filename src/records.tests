@@ -1,10 +1,11 @@
 import test_tabs { BrowserTab, css }
 import server/scenarios { TestClient }
 import ./account { joined, signed_in }
-import ./field { line_of }
+import ./field { line_of, record }
 import ./logs { add_log }
 import ./main { play }
 import ./observers
+import ./reviews { first_case }
 
 pub fn csv_file(text: Str) -> calls.Upload<5_000_000> {
   calls.Upload { client_file_name: "plot.csv", client_content_type: "text/csv", bytes: text.bytes }
@@ -54,6 +55,24 @@ test "a worker doesn't see an imported rating, even one of this year in their na
     ann = joined("ann")
     import_ratings(signed_in("leader"), "A1,2027-02-01,4,ann")
     expect line_of(ann, 1).rating is none
+  })
+}
+
+test "a log takes 15 ratings a year since 1900, but an import that overfills it is refused"
+    with scenarios {
+  play(() => {
+    (leader, ann) = (signed_in("leader"), joined("ann"))
+    rows = List.filled_by(2000, i => "A1,{1900 + i % 127}-07-01,{1 + i % 5},Crew {i / 127}")
+    for _ in 0..2 { import_ratings(leader, rows.join("\n")) }
+    file = csv_file("tag,date,class,observer\na 1,2026-08-01,5,Tom")
+    for call in [Server.records.preview(file), Server.records.import_file(file)] {
+      expect leader.send(call) fails e
+        and e.message.starts_with("Log a 1 would have more than 2,000 ratings.")
+    }
+
+    record(ann, 1, 5)
+    leader.send(Server.reviews.decide(first_case(leader), :unsure, ""))
+    expect leader.send(Server.logs.one(1)).entries.size == 2001
   })
 }
 

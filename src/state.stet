@@ -238,7 +238,11 @@ pub State is saved_state.Stored {
         <= max_field_ratings_a_year
     })
 
-    tx.guard_rule("nobody floods a log from the field", is_within_quota)
+    tx.guard_rule(
+      "nobody floods a log from the field",
+      is_within_quota,
+      message: "You've rated this log too many times this year. Tell the plot leader what you found.",
+    )
 
     has_room = ratings.all_changes(before.ratings, ((log_id, _), _, row) => {
       look_inside(row else return true).is_from_field()

@@ -137,7 +137,7 @@ fn broken_after(count: Int, earlier: Private<Rating>, rating: Private<Rating>) -
 test "nobody floods a log from the field" {
   (ann, lee) = (rating_by("ann"), rating_by("lee", source: :sighted))
   expect broken_after(19, ann, ann) is none
-  expect broken_after(20, ann, ann) == "nobody floods a log from the field"
+  expect broken_after(20, ann, ann)?.starts_with("You've rated this log too many times") == true
   expect broken_after(2000, each(lee, rating_by("ann", day: "2026-06-15")), ann) is none
   expect broken_after(2000, rating_by("lee", source: :imported("Old Hand")), lee) is none
 }
