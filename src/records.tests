@@ -50,6 +50,17 @@ test "a second import of a file adds nothing, and nor does one with a bad row" w
   })
 }
 
+test "a stray or non-breaking space doesn't make a second log or observer" with scenarios {
+  play(() => {
+    leader = signed_in("leader")
+    import_ratings(leader, "A 1,2020-07-01,1,Tom Hale")
+    rows = "A\u{a0}1,2021-07-01,2,Tom  Hale\nA1,2020-07-01,1,Tom\u{a0}Hale"
+    file = csv_file("tag,date,class,observer\n{rows}")
+    expect leader.send(Server.records.import_file(file)) == Additions { ratings: 1, repeats: 1 }
+    expect leader.send(Server.observers.report()).observers.map(it => it.ratings) == [2]
+  })
+}
+
 test "a worker doesn't see an imported rating, even one of this year in their name" with scenarios {
   play(() => {
     ann = joined("ann")
