@@ -7,7 +7,10 @@ pub type Tag = Text
   where not it.is_blank() and it.char_count() <= 20, "Enter a tag of up to 20 characters."
 
 // Tags that differ only in case or spacing have the same key.
-pub fn tag_key(tag: Str) -> Text { unicode.name_key(tag).replace(" ", "") }
+pub fn tag_key(tag: Str) -> Text { name_key(tag).replace(" ", "") }
+
+// So do people's names that differ only in case, or in the spaces between the same words.
+pub fn name_key(name: Str) -> Text { unicode.name_key(name) }
 
 pub type Label = Text where it.char_count() <= 60, "Keep this to 60 characters."
 pub type Note = Text where it.char_count() <= 500, "Keep this to 500 characters."

@@ -3,10 +3,9 @@
 part history_proof
 
 import time
-import unicode
 import server/backend { Staff }
 import ../share/findings { Finding }
-import ../share/plot { LogDetails }
+import ../share/plot { LogDetails, name_key }
 import ../share/stages { Stage }
 import ./access { Filed }
 import ./account
@@ -18,7 +17,7 @@ import ./state { RatingKey, State, TaggedLog }
 pub data Judgment { date: time.Date, stage: Stage, observer: Text }
 
 pub fn Judgment.is_by(self, name: Str) -> Bool {
-  unicode.name_key(@observer) == unicode.name_key(name)
+  name_key(@observer) == name_key(name)
 }
 
 // Why a rating is set aside. `rival` is the nearest kept rating that contradicts it. In a tie, as

@@ -1,7 +1,7 @@
 // Which observers are most often involved in a doubt.
 import fields
-import unicode
 import server/backend { Staff }
+import ../share/plot { name_key }
 import ./access
 import ./history { Doubt, Judgment }
 import ./state { State }
@@ -45,7 +45,7 @@ export query report(staff: Staff, db: State) -> Report {
 type Tally { observers: Map<Text, Observer> = Map(), pairs: Map<(Text, Text), Pair> = Map() }
 
 fn Tally.observer(edit self, name: Str) -> edit Observer {
-  @observers.get_or_insert(unicode.name_key(name), Observer { name })
+  @observers.get_or_insert(name_key(name), Observer { name })
 }
 
 fn Tally.add_doubt(edit self, judgment: Judgment, doubt: Doubt) {
@@ -62,9 +62,9 @@ fn Tally.add_doubt(edit self, judgment: Judgment, doubt: Doubt) {
 }
 
 fn Tally.add_pair(edit self, one: Str, other: Str) {
-  is_in_order = unicode.name_key(one) < unicode.name_key(other)
+  is_in_order = name_key(one) < name_key(other)
   (first, second) = if is_in_order { (one, other) } else { (other, one) }
-  key = (unicode.name_key(first), unicode.name_key(second))
+  key = (name_key(first), name_key(second))
   @pairs.get_or_insert(key, Pair { first, second, doubts: 0 }).doubts += 1
 }
 

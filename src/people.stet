@@ -5,10 +5,10 @@
 // read what's private to them. People choose their own passwords, by a link that's mailed to them.
 import calls { Edit }
 import fields
-import unicode
 import server/backend { After, Staff, Tx }
 import server/members
 import server/password_reset
+import ../share/plot { name_key }
 import ./account { UserName }
 import ./account_mail
 import ./roles { Role }
@@ -40,7 +40,7 @@ fn unused_leader_name(db: State) -> UserName {
 }
 
 fn id_with_name(db: State, name: Str) -> Text? {
-  (id, _) = try db.names.find(it => it.name, unicode.name_key(name))
+  (id, _) = try db.names.find(it => it.name, name_key(name))
   id
 }
 

@@ -1,10 +1,9 @@
 // Bringing a plot's existing records into the app.
 import calls
 import time
-import unicode
 import server/backend { Now, ServerZone, Staff, Tx }
 import server/private_rows { Private }
-import ../share/plot { tag_key }
+import ../share/plot { name_key, tag_key }
 import ./access
 import ./history { Judgment }
 import ./logs
@@ -142,11 +141,11 @@ fn Known.new(db: State, staff: Staff, records: [Record]) -> Known {
 }
 
 fn Known.add_tag(edit self, tag: Str) -> Bool { @tags.add(tag_key(tag)) }
-fn Known.add_observer(edit self, name: Str) -> Bool { @observers.add(unicode.name_key(name)) }
+fn Known.add_observer(edit self, name: Str) -> Bool { @observers.add(name_key(name)) }
 
 fn Known.add_rating(edit self, tag: Str, judgment: Judgment) -> Bool {
   @ratings.add(
-    (tag_key(tag), Judgment { ..judgment, observer: unicode.name_key(judgment.observer) })
+    (tag_key(tag), Judgment { ..judgment, observer: name_key(judgment.observer) })
   )
 }
 

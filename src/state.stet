@@ -1,12 +1,11 @@
 // What the server saves, and the rules that every change has to follow.
 import time
-import unicode
 import server/members
 import server/private_rows { Private }
 import server/saved_state
 import server/store
 import ../share/findings { Finding }
-import ../share/plot { LogDetails, Note, tag_key }
+import ../share/plot { LogDetails, Note, name_key, tag_key }
 import ../share/stages { Stage }
 import ./roles { Role }
 
@@ -17,7 +16,7 @@ pub data NameIndexes { name: store.Index<Text> }
 
 // Observers are told apart by name, since those in imported records have no account.
 pub NameIndexes is store.Indexes<Text, UserName> {
-  fn add_keys(edit self, _id: Text, name: UserName) { @name.add_unique(unicode.name_key(name)) }
+  fn add_keys(edit self, _id: Text, name: UserName) { @name.add_unique(name_key(name)) }
 }
 
 pub data TaggedLog { details: LogDetails, is_retired: Bool = false }
