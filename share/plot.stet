@@ -10,7 +10,14 @@ pub type Tag = Text
 pub fn tag_key(tag: Str) -> Text { name_key(tag).replace(" ", "") }
 
 // So do people's names that differ only in case, or in the spaces between the same words.
-pub fn name_key(name: Str) -> Text { unicode.name_key(name) }
+pub fn name_key(name: Str) -> Text {
+  var key = ""
+  for char in unicode.name_key(name).chars {
+    if not char.is_space() { key.push_char(char) } else if not key.ends_with(" ") { key.push(' ') }
+  }
+
+  key
+}
 
 pub type Label = Text where it.char_count() <= 60, "Keep this to 60 characters."
 pub type Note = Text where it.char_count() <= 500, "Keep this to 500 characters."

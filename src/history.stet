@@ -16,9 +16,7 @@ import ./state { RatingKey, State, TaggedLog }
 // What one person made of a log on one day.
 pub data Judgment { date: time.Date, stage: Stage, observer: Text }
 
-pub fn Judgment.is_by(self, name: Str) -> Bool {
-  name_key(@observer) == name_key(name)
-}
+pub fn Judgment.is_by(self, name: Str) -> Bool { name_key(@observer) == name_key(name) }
 
 // Why a rating is set aside. `rival` is the nearest kept rating that contradicts it. In a tie, as
 // many ratings could have been kept with this one among them.

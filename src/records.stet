@@ -144,9 +144,7 @@ fn Known.add_tag(edit self, tag: Str) -> Bool { @tags.add(tag_key(tag)) }
 fn Known.add_observer(edit self, name: Str) -> Bool { @observers.add(name_key(name)) }
 
 fn Known.add_rating(edit self, tag: Str, judgment: Judgment) -> Bool {
-  @ratings.add(
-    (tag_key(tag), Judgment { ..judgment, observer: name_key(judgment.observer) })
-  )
+  @ratings.add((tag_key(tag), Judgment { ..judgment, observer: name_key(judgment.observer) }))
 }
 
 fn Known.count_rating(edit self, tag: Str) {
