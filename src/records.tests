@@ -41,6 +41,19 @@ test "a leader is told what's wrong with a file, sees what the next adds, and im
   })
 }
 
+test "a leader is told of notes that an import would drop" with scenarios, test_tabs {
+  play(() => {
+    tab = signed_in("leader").open_tab("/records")
+    tab.add_file("stray.csv", "text/csv", "tag,date,class,observer,note\nA1,,,,Not found")
+    tab.type(css("input[type=file]"), "stray.csv")
+    expect tab.is_visible("Line 2: “note” has to be blank in a row with no rating.")
+
+    tab.add_file("plural.csv", "text/csv", "tag,date,class,observer,Notes\nA1,2020-07-01,1,Tom,Wet")
+    tab.type(css("input[type=file]"), "plural.csv")
+    expect tab.is_visible("It leaves out these columns: notes.")
+  })
+}
+
 test "a second import of a file adds nothing, and nor does one with a bad row" with scenarios {
   play(() => {
     leader = signed_in("leader")
