@@ -4,6 +4,7 @@ import ./account { joined, signed_in }
 import ./field { line_of, record }
 import ./logs { add_log }
 import ./main { play }
+import ./download
 import ./observers
 import ./reviews { first_case }
 
@@ -97,6 +98,37 @@ test "a log takes 15 ratings a year since 1900, but an import that overfills it 
     record(ann, 1, 5)
     leader.send(Server.reviews.decide(first_case(leader), :unsure, ""))
     expect leader.send(Server.logs.one(1)).entries.size == 2001
+  })
+}
+
+// Columns that go together, and what one row has in them.
+table Columns | headings: Str         | cells: Str {
+  species     | "species"             | "Red oak"
+  section     | "section"             | "Creek"
+  position    | "east,north"          | "12.50,40.25"
+  directions  | "directions"          | "By the gate"
+  rating      | "date,class,observer" | "2020-07-01,3,Tom"
+  note        | "note"                | "Hollow"
+  misspelled  | "notes"               | "Wet"
+  foreign     | "diameter"            | "77 cm"
+}
+
+test "each cell is saved, or else the leader is told" (drawn: List<Columns>) with scenarios {
+  columns = Columns.all.filter(it => drawn.has(it))
+  headings = (["tag"] + columns.map(it => it.headings)).join(",")
+  row = (["A1"] + columns.map(it => it.cells)).join(",")
+  play(() => {
+    (leader, file) = (signed_in("leader"), csv_file("{headings}\n{row}"))
+    preview = leader.post_call(Server.records.preview(file))
+    is_refused = columns.has(:note) and not columns.has(:rating)
+    expect preview.status() == if is_refused { 400 } else { 200 }
+    if is_refused { return }
+
+    _ = leader.send(Server.records.import_file(file))
+    saved = leader.send(Server.download.everything())
+    for column in columns {
+      expect saved.contains(column.cells) != preview.contains("\"{column.headings}\"")
+    }
   })
 }
 
