@@ -43,7 +43,7 @@ Histories:
 - Saving the same class again that year changes only the note, and the rating keeps its date, its place and its review. A leader sees the first note and the latest.
 - If a leader becomes a field worker, their later ratings are labeled blind like any worker's.
 - A person can save 20 ratings of one log in a year, counting those that they correct or withdraw.
-- An import adds the whole file or none of it, up to 5 MB, and can't take a log past 2,000 ratings. Its dates run from 1900 to today. A row is left out if the log already has a rating with that date, class and observer.
+- An import adds the whole file or none of it, up to 5 MB, and can't take a log past 2,000 ratings. Its dates run from 1900 to today. A row is left out if the log already has a rating with that date, class and observer, or if a download marked it as withdrawn. The preview names each column that's left out, and a note with no rating is refused.
 - Imported ratings belong to an observer by name, whatever its case and the spaces between its words. They all count, even several by one person in a year, and can't be withdrawn.
 - A rating has one review, which any leader may replace. It stays with the rating if that's later kept or withdrawn. A finding that the other was off names that rating, and if a different one becomes the doubt's other side, the doubt has to be reviewed again.
 - A leader's request for a visit shows, with no reason, to everyone who hasn't rated that log this year. Someone who had rated it when the leader asked can't see or answer it that year, even by withdrawing. It ends when one of the others rates the log, or that's retired, and comes back if that rating is withdrawn.

@@ -24,7 +24,10 @@ test "the download has every rating and its outcome, and importing it adds nothi
       "A1||||||2027-03-01|1|ann||blind|withdrawn|||",
       "'007|||-1.50|2.00||||||||||",
     ]
-    expect leader.send(Server.records.preview(csv_file(text))) == records.Additions { repeats: 2 }
+    expect leader.send(Server.records.preview(csv_file(text))) == records.Additions {
+      repeats: 2,
+      unread_columns: ["origin", "finding", "review note", "first note"],
+    }
 
     tab = leader.open_tab("/records")
     tab.click("Download CSV")

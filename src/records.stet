@@ -7,7 +7,7 @@ import ../share/plot { name_key, tag_key }
 import ./access
 import ./history { Judgment }
 import ./logs
-import ./spreadsheet { Record }
+import ./spreadsheet { Contents, Record }
 import ./state { Rating, RatingKey, State, max_ratings_after_import }
 import ./today { Today }
 
@@ -17,6 +17,7 @@ pub data Additions {
   observers: List<Text> = [],
   ratings: Int = 0,
   repeats: Int = 0,
+  unread_columns: List<Text> = [],
 }
 
 data Plan { records: List<Record> = [], additions: Additions = Additions {} }
@@ -87,13 +88,14 @@ fn save(edit db: State, edit tx: Tx, record: Record) {
   db.ratings.insert((log_id, id), Private(tx.user_id, rating))
 }
 
-fn Plan.new(db: State, staff: Staff, records: [Record]) -> Plan {
+fn Plan.new(db: State, staff: Staff, file: Contents) -> Plan {
   claim if succeeds {
-    every record in result.records { records.has(record) }
+    every record in result.records { file.records.has(record) }
   }
 
-  var plan = Plan {}, known = Known(db, staff, records)
-  for record in records {
+  var plan = Plan { additions: Additions { unread_columns: file.unread_columns } }
+  var known = Known(db, staff, file.records)
+  for record in file.records {
     if known.add_tag(record.log.tag) { plan.additions.tags.push(record.log.tag) }
     if record.rating is some(past) {
       judgment = Judgment { date: past.date, stage: past.stage, observer: past.observer }

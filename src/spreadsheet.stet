@@ -10,15 +10,23 @@ import ./state { UserName }
 pub data PastRating { date: time.Date, stage: Stage, observer: UserName, note: Note = "" }
 pub data Record { log: LogDetails, rating: PastRating? = none }
 
+// `unread_columns` names those that have something in them, but mean nothing here.
+pub data Contents { records: List<Record>, unread_columns: List<Text> }
+
+const known_columns: List<Text> = [
+  "tag", "species", "section", "east", "north", "directions", "date", "class", "observer", "note",
+  "outcome",
+]
+
 type BadRow { reason: Text }
 
 // An earlier date is taken for a typing mistake.
 const first_year = 1900
 
 // Fails at the first row that's wrong, with a message that gives its line.
-pub fn read_records(file: [u8], today: time.Date) -> List<Record> {
+pub fn read_records(file: [u8], today: time.Date) -> Contents {
   claim if succeeds {
-    every record in result {
+    every record in result.records {
       if record.rating is some(past) { past.date <= today }
     }
   }
@@ -29,10 +37,10 @@ pub fn read_records(file: [u8], today: time.Date) -> List<Record> {
   }
 }
 
-fn read_rows(text: Str, today: time.Date) -> List<Record> {
+fn read_rows(text: Str, today: time.Date) -> Contents {
   separator = csv.guess_separator(text)
   repaired = csv.repair(text, separator)
-  var row = csv.named_reader(repaired, separator), records = List<Record>()
+  var row = csv.named_reader(repaired, separator), records = List<Record>(), unread = Set<Text>()
   row.rename_columns(name => name.trim().lower_ascii())
   if not row.names.has("tag") {
     fail calls.invalid("The first line has to name the columns, one of which is “tag”.")
@@ -46,9 +54,14 @@ fn read_rows(text: Str, today: time.Date) -> List<Record> {
     }
 
     records.push(record)
+    for i, name in row.names {
+      if not row.row[i].is_blank() and not known_columns.has(name) {
+        _ = unread.add(if name.is_empty() { "one with no name" } else { name })
+      }
+    }
   }
 
-  records
+  Contents { records, unread_columns: unread.into_list() }
 }
 
 fn cell(row: csv.Reader, column: Str) -> Text {
@@ -84,7 +97,11 @@ fn read_coordinate(row: csv.Reader, column: Str) -> Coordinate {
 }
 
 fn read_rating(row: csv.Reader, today: time.Date) -> PastRating? {
-  if ["date", "class", "observer"].all(column => cell(row, column).is_empty()) { return none }
+  if ["date", "class", "observer"].all(column => cell(row, column).is_empty()) {
+    if cell(row, "note").is_empty() { return none }
+    fail needs("note", "blank in a row with no rating")
+  }
+
   date = time.Date.parse(cell(row, "date")) else fail needs("date", "written like 2021-07-14")
   if date.year < first_year or date > today { fail needs("date", "between {first_year} and today") }
   stage = Stage.of(cell(row, "class").to_int() else fail needs("class", "a whole number"))

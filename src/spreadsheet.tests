@@ -1,5 +1,5 @@
 fn read_text(text: Str) -> List<Record> {
-  read_records(text, time.Date.of(2027, 3, 1) else panic("that's a date"))
+  read_records(text, time.Date.of(2027, 3, 1) else panic("that's a date")).records
 }
 
 test "columns may be in any order and case, with semicolons and blank rows" {

@@ -32,7 +32,7 @@ for letter in A B C; do
   grep -q '"ratings":180000,' reply
 done
 call records/preview -F 'arguments={"file": 1}' -F file=@plot.csv
-grep -q '"repeats":180000}' reply
+grep -q '"repeats":180000,' reply
 call overview/of_plot --json '{}'
 grep -q '"set_aside":18000,' reply
 call reviews/list --json '{"is_reviewed": false, "observer": null, "page": 1}'

@@ -103,6 +103,9 @@ view Preview(additions: Additions) {
   if additions.repeats > 0 {
     <p>"It leaves out {additions.repeats.with_noun("repeated rating", "repeated ratings")}."</p>
   }
+  if not additions.unread_columns.is_empty() {
+    <p>"It leaves out these columns: {first_few(additions.unread_columns)}."</p>
+  }
   <p class="muted">"Check it first, since a rating can never be erased."</p>
 }
 
