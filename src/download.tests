@@ -1,11 +1,14 @@
 import test_tabs
+import time
 import server/scenarios
+import ../share/stages { Stage }
 import ./account { joined, signed_in }
 import ./field { rating_call, record }
 import ./main { play }
 import ./records { csv_file, import_ratings }
 import ./reviews { first_case }
 import ./logs
+import ./spreadsheet { PastRating, Record }
 
 test "the download has every rating and its outcome, and importing it adds nothing"
     with scenarios, test_tabs {
@@ -32,5 +35,68 @@ test "the download has every rating and its outcome, and importing it adds nothi
     tab = leader.open_tab("/records")
     tab.click("Download CSV")
     expect tab.downloads().size == 1
+  })
+}
+
+// These mean something to a CSV reader or to a spreadsheet.
+const awkward: List<Text> = [
+  "=", "+", "-", "@", "'", "\"", ",", ";", "|", "a\nb", "a\tb", "007", "1e5", "true", "é",
+]
+
+type Piece = Int where 0 <= it < 15
+type Pieces = List<Piece> where 1 <= it.size <= 4
+type Year = Int where 1900 <= it <= 2026
+
+data Drawn {
+  tag: Pieces,
+  species: Pieces,
+  observer: Pieces,
+  note: Pieces,
+  year: Year,
+  stage: Stage,
+}
+
+type FewDrawn = List<Drawn> where it.size <= 4
+
+fn spelled(pieces: Pieces) -> Text { pieces.map(piece => awkward[piece]).join("") }
+
+test "what's imported is saved as it was written, and a download reads back the same" (
+  drawn: FewDrawn,
+) with scenarios {
+  var written = List<Record>(), sheet = csv.Writer.for_people(',')
+  sheet.write_row(["tag", "species", "date", "class", "observer", "note"])
+  for i, row in drawn {
+    log = LogDetails { tag: "{spelled(row.tag)}{i}", species: spelled(row.species) }
+    past = PastRating {
+      date: time.Date { year: row.year, month: 7, day: 1 },
+      stage: row.stage,
+      observer: spelled(row.observer),
+      note: spelled(row.note),
+    }
+
+    written.push(Record { log, rating: past })
+    sheet.write_row([log.tag, log.species, "{past.date}", "{past.stage}", past.observer, past.note])
+  }
+
+  file = csv_file(sheet.take_text())
+  play(() => {
+    leader = signed_in("leader")
+    expect leader.send(Server.records.import_file(file)).ratings == written.size
+    for i, given in written {
+      log = leader.send(Server.logs.one(i + 1))
+      [entry] = log.entries else panic("each log has one rating")
+      made = entry.judgment
+      past = PastRating {
+        date: made.date,
+        stage: made.stage,
+        observer: made.observer,
+        note: entry.note,
+      }
+
+      expect Record { log: log.details, rating: past } == given
+    }
+
+    text = leader.send(Server.download.everything())
+    expect spreadsheet.read_records(text.bytes, time.date(Clock.now())).records == written
   })
 }
