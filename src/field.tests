@@ -153,6 +153,22 @@ test "the map puts each log where it lies, and a section narrows the sheet"
   })
 }
 
+test "a whole tag and Enter open that log, whichever section is showing" with scenarios, test_tabs {
+  play(() => {
+    leader = signed_in("leader")
+    plot = [("A1", "Creek"), ("A10", "Ridge"), ("A100", "")]
+    for (tag, section) in plot {
+      _ = leader.send(Server.logs.add(LogDetails { tag, section }))
+    }
+
+    tab = joined("ann").open_tab("/field")
+    tab.type("Section", "Ridge")
+    tab.type("Find a tag", "A1")
+    tab.press_in("Find a tag", "enter")
+    expect tab.texts(css("h1")) == ["Log A1"]
+  })
+}
+
 test "a rating that's overtaken by the log's retirement is refused in words"
     with scenarios, test_tabs {
   play(() => {
