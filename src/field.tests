@@ -162,10 +162,11 @@ test "a whole tag and Enter open that log, whichever section is showing" with sc
     }
 
     tab = joined("ann").open_tab("/field")
-    tab.type("Section", "Ridge")
-    tab.type("Find a tag", "A1")
+    tab.type("Section", each("The whole plot", "Creek", "Ridge"))
+    (typed, _) = plot[each(0..3)]
+    tab.type("Find a tag", typed)
     tab.press_in("Find a tag", "enter")
-    expect tab.texts(css("h1")) == ["Log A1"]
+    expect tab.texts(css("h1")) == ["Log {typed}"]
   })
 }
 
