@@ -47,7 +47,7 @@ view SheetScreen() at "/field" in Shell {
       <p class="empty">"There are no logs to rate yet. The plot leader adds them."</p>
     } else {
       <div class="halves">
-        <LogFinder logs={@in_section}/>
+        <LogFinder logs={@in_section} whole_plot={@sheet.logs}/>
         <PlotMap pins={@in_section.map(pin_for)}>
           <small class="muted">
             "Only your own ratings of this year are shown, so that you judge each log afresh."
@@ -79,14 +79,15 @@ fn pin_for(log: FieldLog) -> Pin {
   Pin { ..pin, mark: "{stage}", status: "you rated it {stage}", class: stage_class(stage) }
 }
 
-view LogFinder(logs: List<FieldLog>) {
+view LogFinder(logs: List<FieldLog>, whole_plot: List<FieldLog>) {
   var search = ""
   var pile = Pile.to_rate
   live matches = logs.filter(log => is_match(log, @search))
   live shown = @matches.filter(log => pile_of(log) == @pile).sorted_by(log => not log.is_wanted)
 
+  // The log in front of someone may be filed under another section.
   fn open_match() {
-    exact = @matches.filter(log => tag_key(log.details.tag) == tag_key(@search))
+    exact = whole_plot.filter(log => tag_key(log.details.tag) == tag_key(@search))
     [log] = (if exact.is_empty() { @matches } else { exact }) else return
     router.push("/field/{log.id}")
   }
