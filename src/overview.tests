@@ -3,7 +3,7 @@ import server/scenarios
 import ./account { joined, signed_in }
 import ./field { record }
 import ./main { play }
-import ./records { csv_file }
+import ./records { csv_file, import_ratings }
 import ./reviews { first_case }
 import ./logs
 
@@ -48,6 +48,18 @@ test "the overview's figures, map and bars are right" with scenarios, test_tabs 
     expect joined("bo").open_tab("/").texts(css(".wanted .tag")) == ["B", "D"]
     tab.click("B: softening")
     expect tab.address() == "/logs/2"
+  })
+}
+
+test "a count that's only in a tooltip can be reached by the keyboard" with scenarios, test_tabs {
+  play(() => {
+    leader = signed_in("leader")
+    rows = List.filled_by(22, i => "A{i},2026-07-01,{if i == 0 { 5 } else { 1 }},Tom")
+    import_ratings(leader, rows.join("\n"))
+    tab = leader.open_tab("/plot")
+    expect tab.texts(css(".bar span")) == ["21", ""]
+    tab.press_in("Flag them for the crew", "shift+tab")
+    expect tab.is_focused(css(".bar .stage-5"))
   })
 }
 
