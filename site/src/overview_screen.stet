@@ -105,15 +105,18 @@ view YearBar(census: Census, most: Int) {
       for stage in all_stages if census.counts[stage - 1] > 0 {
         count = census.counts[stage - 1]
         label = "{census.year}: {count} in class {stage}"
+
+        // A sliver has no room for its number, so the keyboard has to reach its tooltip.
+        is_sliver = count * 20 < most
         <span
           class={stage_class(stage)}
           style.width="{100.0 * F64(count) / F64(most)}%"
           role="img"
           aria-label={label}
           data-tip={label}
+          tabindex={if is_sliver { "0" }}
         >
-          // A sliver has no room for its number.
-          if count * 20 >= most { "{count}" }
+          if not is_sliver { "{count}" }
         </span>
       }
     </span>
