@@ -48,6 +48,8 @@ fn mirror(stage: Stage) -> Stage { last_stage + 1 - stage }
 // Finds the nearest kept rating that contradicts the one at `at`. There can't be one on each side,
 // since the kept ratings would then fall.
 pub fn rival_of(ratings: [Stage], kept: [Bool], at: Size) -> Size? {
+  claim if result is some(rival) { kept[rival] and contradict(ratings, at, rival) }
+
   for i in reverse 0..at {
     if kept[i] and ratings[i] > ratings[at] { return i }
   }
@@ -88,6 +90,13 @@ pub spec fn never_falls(ratings: [Stage], kept: [Bool]) -> Bool {
       if kept[earlier] and kept[later] { ratings[earlier] <= ratings[later] }
     }
   }
+}
+
+// Whether the later of two ratings is the fresher.
+pub spec fn contradict(ratings: [Stage], one: Int, other: Int) -> Bool {
+  0 <= one < ratings.size
+    and 0 <= other < ratings.size
+    and ratings[min(one, other)] > ratings[max(one, other)]
 }
 
 // A choice is as good as another if it keeps more, or keeps as many and favors newer ones.

@@ -134,7 +134,7 @@ pub fn judged(as_saved: [Entry]) -> List<Entry> {
 
   claim every i in 1..result.size { result[i - 1].judgment.date <= result[i].judgment.date }
   claim if is_as_saved(as_saved) { is_oldest_first(result) }
-  claim keeps_the_best(result)
+  claim keeps_the_best(result) and has_true_rivals(result)
 
   // However the ratings arrive, a log is never shown as fresher on a later date.
   claim every a in result {
@@ -173,6 +173,17 @@ fn with_doubts(entries: [Entry], stages: [Stage], kept: [Bool]) -> List<Entry> {
   claim result.size == entries.size
   claim every i in 0..result.size {
     without_doubt(result[i]) == without_doubt(entries[i]) and (result[i].doubt is none) == kept[i]
+  }
+
+  claim every i in 0..result.size {
+    if result[i].doubt is some(doubt) {
+      any rival in 0..entries.size {
+        kept[rival]
+          and decay.contradict(stages, i, rival)
+          and doubt.rival_id == entries[rival].id
+          and doubt.rival == entries[rival].judgment
+      }
+    }
   }
 
   ties = decay.could_be_kept(stages)
@@ -221,6 +232,7 @@ pub spec fn History.is_true_to(self, db: State) -> Bool {
     and is_oldest_first(@entries)
     and is_as_saved(@withdrawn)
     and keeps_the_best(@entries)
+    and has_true_rivals(@entries)
 }
 
 // Whether this shows the rating and the review that are saved under its id.
@@ -280,5 +292,21 @@ spec fn keeps_the_best(entries: [Entry]) -> Bool {
   kept = entries.map(entry => entry.doubt is none)
   decay.never_falls(stages, kept) and every other: [Bool] {
     if decay.never_falls(stages, other) { decay.is_as_good(kept, other) }
+  }
+}
+
+// Whether each doubt's other side is a kept rating that contradicts it, so that nobody is blamed
+// for a disagreement that they had no part in.
+spec fn has_true_rivals(entries: [Entry]) -> Bool {
+  stages = entries.map(entry => entry.judgment.stage)
+  every i in 0..entries.size {
+    if entries[i].doubt is some(doubt) {
+      any rival in 0..entries.size {
+        entries[rival].doubt is none
+          and decay.contradict(stages, i, rival)
+          and doubt.rival_id == entries[rival].id
+          and doubt.rival == entries[rival].judgment
+      }
+    }
   }
 }
