@@ -1,8 +1,9 @@
 import calls { Seen }
+import tasks
 import test_tabs { css }
 import server/scenarios { TestClient }
 import ./account { joined, signed_in }
-import ./field { line_of, record }
+import ./field { line_of, rating_call, record }
 import ./logs { add_log }
 import ./main { play }
 import ./records { import_ratings }
@@ -68,5 +69,23 @@ test "a visit ends when it's canceled or its log is retired" with scenarios, tes
     expect leader.send(Server.visits.set_wanted(id, true)) fails e and e.message.contains("retired")
     tab.click("Bring back")
     expect wanted_tags(ann).is_empty()
+  })
+}
+
+test "when two people answer a visit at once and both withdraw, it's still wanted" with scenarios {
+  play(() => {
+    (leader, crew) = (signed_in("leader"), ["ann", "bo"].map(joined))
+    id = add_log(leader, "A1")
+    leader.send(Server.visits.set_wanted(id, true))
+    ratings = crew.map(person => rating_call(person, id, 3))
+    simulate(only: [], () => {
+      _ = tasks.map_index(crew.size, i => {
+        crew[i].send(ratings[i])
+        crew[i].send(Server.field.withdraw(Seen.of(line_of(crew[i], id))))
+      })
+
+      log = leader.send(Server.logs.one(id))
+      expect log.is_wanted and log.withdrawn.size == 2
+    })
   })
 }
