@@ -2,11 +2,15 @@
 
 ## Open questions about the spec
 
-- **Are two ratings of one year in order?** We say yes. Ratings go by the day that they were made, and within a day by when they were saved. So a 3 and then a 2 in one summer is a fall, while a 2 and then a 3 isn't.
+- **Are two ratings of one year in order?** We say yes. Ratings go by the day that they were made, and within a day by when they were saved. So a 3 and then a 2 in one summer is a fall, while a 2 and then a 3 isn't. So in an import, the order of two rows of one day decides whether one is set aside. The alternative is that a day's ratings never contradict each other.
 - **What does "ties favor newer ones" mean when several ratings differ?** Of two equally large choices, we take the one that keeps the newest rating on which they differ.
 - **Can a review overrule the app?** We say no, since the kept ratings have to be as numerous as possible. A review records the leader's finding. To settle a doubt, the leader asks the crew for another rating.
 - **Who is "involved" in a doubt?** Two people: whoever made the rating that's set aside, and whoever made the nearest kept rating that contradicts it. The two parts are also counted separately.
 - **May someone fix a slip of the thumb?** We say yes, within the year. The first rating stays on record as withdrawn, and is neither kept nor set aside.
+- **What date does a corrected class have?** We say the day of the correction, as if they had looked again. So a slip in May that's fixed to 2 in October comes after someone's 3 in September, which is then set aside. The alternatives are to keep the first date, or to ask which they mean.
+- **Is a former leader's rating blind?** We label it so, like any worker's, although they may have seen the history a minute before. The alternative is that nobody who has been a leader is ever labeled blind.
+- **May a request for a visit hint at a log's history?** We say yes. The crew may guess that a flagged log is in doubt, and can tell from the flags which logs someone has rated this year, though never the class. The alternatives are to leave a flag up until the leader clears it, or to have none.
+- **Who is an observer after a change of name?** Imported ratings go by name, so renaming someone parts them from theirs. Importing an older download then adds their field ratings again under the old name, as the preview shows. A log's change of tag does the same. The alternative is to remember former names and tags.
 - **What is "this year"?** The calendar year in the server's time zone. A field season that runs over New Year counts as two.
 
 ## Rules that must always hold
@@ -41,7 +45,6 @@ Histories:
 - A retired log leaves the field sheet and can't be rated there. Its history still counts.
 - A plot leader may rate logs in the field too.
 - Saving the same class again that year changes only the note, and the rating keeps its date, its place and its review. A leader sees the first note and the latest.
-- If a leader becomes a field worker, their later ratings are labeled blind like any worker's.
 - A person can save 20 ratings of one log in a year, counting those that they correct or withdraw.
 - An import adds the whole file or none of it, up to 5 MB, and can't take a log past 2,000 ratings. Its dates run from 1900 to today. A row is left out if the log already has a rating with that date, class and observer, or if a download marked it as withdrawn. The preview names each column that's left out, and a note with no rating is refused.
 - Imported ratings belong to an observer by name, whatever its case and the spaces between its words. They all count, even several by one person in a year, and can't be withdrawn.

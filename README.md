@@ -22,47 +22,52 @@ For something to look at, import the made-up sample/plot.csv at /records. Rating
 The proofs take Stet's store, accounts and time zones on trust, including that a later rating gets a later id. They say nothing of a call that panics.
 
 Of each history that's worked out for a leader, from any saved rows (src/history.stet and src/decay.stet):
-- It has every rating of the log once, with its own date, class, observer, note and review. The withdrawn ones are listed apart, and the rest go by date and then by when they were saved.
+- It has every rating of the log once, with its own date, class, observer, first and latest note, and review. The withdrawn ones are listed apart, and the rest go by date and then by when they were saved.
 - The kept ratings never decrease, even within a day.
 - No such choice keeps more, and of those that keep as many, this one favors the newer ratings.
+- Each doubt's other side is a kept rating that contradicts it.
 - What's kept depends only on the ratings and on which are withdrawn, so never on a review.
 
 Those proofs stop at the history that a log's page is sent. The figures that are made from histories are only tested.
 
 Of every mutation, including any that's added later (src/state.stet):
-- No rating is erased or changed, and no log is removed.
+- No rating is erased or changed, and no log is removed. Only its observer can reword a rating's note, while it counts.
 - A rating records who entered it. A worker's is labeled blind, and a leader's never is.
 - A new rating from the field counts, and only its observer can make it stop counting. Once withdrawn, it stays so.
 - A person only stands by their own rating from the field, and by at most one for a log in a year.
 - A change that saves a review adds and withdraws no rating.
-- Only a leader adds or edits a log, reviews a rating, asks for a visit or names someone else.
+- Only a leader adds or edits a log, reviews a rating, asks for a visit, cancels one or names someone else.
+- A request for a visit only stays answered while its answer is a rating that counts, by someone whom it doesn't list as having rated already. Making that list is only tested.
 
 Of today's mutations (src/field.stet, src/records.stet and src/reviews.stet):
-- Rating or withdrawing succeeds just when the log is in the survey and the caller's line on the sheet is up to date. It affects no rating but their own of that log, for this year.
+- Rating or withdrawing succeeds just when the log is in the survey and the caller's line on the sheet is up to date, unless the limit below refuses it. It affects no rating but their own of that log, for this year.
 - After rating, they stand by the class and note that they sent. A new rating has that day's date in the server's time zone.
+- Sending the same class again adds and withdraws no rating, so rewording a note can't change what's kept.
 - An import's ratings are marked as imported and aren't dated after today, and it withdraws none.
-- A review is saved as it was sent, under its writer and the rating that it's about.
+- A review is saved as it was sent, under its writer and the rating that it's about. If the other was off, it records which that was.
 
 Of what a worker can learn (src/access.stet, src/main.stet and src/secrecy.stet):
 - In any query or mutation, a saved rating can only be opened for a leader, or during its year for the person who made it in the field. A review can only be opened for a leader. The rules that check each change can open them too. This trusts a call to pass on the server's real time, which is proved only of the calls below.
-- The sheet, and each reply or refusal to rating and withdrawing, depend on no review and on no rating but the caller's own of this year.
+- The sheet, and each reply or refusal to rating and withdrawing, depend on no review and on no rating but the caller's own of this year. Nor do they depend on a request for a visit that lists the caller as having rated already.
 - When someone rates a log, all that others can notice there is that a request for a visit has ended, whatever the class or note.
 
-The last two cover just those three calls, and not how long they take. They treat the logs and the requests for visits as known to all, though a leader may ask for a visit because of a doubt. Any code can still count ratings, so a new call for workers needs a proof of its own.
+The last two cover just those three calls, and not how long they take, nor the checks below. They treat the logs and the other open requests for visits as known to all, though a leader may ask for a visit because of a doubt. Any code can still count ratings, so a new call for workers needs a proof of its own.
 
 ## What's checked on every change
 
 A class is from 1 to 5, and tags and names are unique. No rating is dated in the future, none from the field is dated in the past, and an earlier year's can't be corrected or withdrawn. Those three checks allow a day for time zones.
 
-A new release also checks, as it starts, that each saved rating's log exists and that everyone stands by their own ratings.
+A person saves at most 20 ratings of a log from the field in a year, and an import leaves a log with at most 2,000. The plot as a whole has no limit. Every screen loads with 1.8 million ratings, but the download has to fit in a request's 256 MB, which `memory` in `routes.config` would raise.
+
+A new release also checks, as it starts, that each saved rating's log exists, that everyone stands by their own ratings, and that each answered visit has its rating.
 
 ## What's only tested
 
-- That the sheet lists the right logs and shows a worker their own rating, and that an import saves what its file says.
+- That the sheet lists the right logs and shows a worker their own rating, and that an import saves what its file says or else tells the leader.
 - That visitors, and workers at a leader's routes, are refused. That includes managing people.
-- That no route tells a worker of someone else's rating or withdrawal, a review, an import, or their own rating from an earlier year.
-- Each doubt's other side, toss-ups, the overview, the review queue, the observers' figures, downloading and all that the page shows. src/model.tests compares the main counts with a plain list, over generated seasons.
-- Stale screens, races, lost replies, crashes and restarts. A script also runs 180,000 ratings through the built server.
+- That no route tells a worker of someone else's rating, note or withdrawal, a review, an import, or their own rating from an earlier year.
+- That a doubt's other side is the nearest, whom a review is shown to blame, toss-ups, the overview, the review queue, the observers' figures, downloading and all that the page shows. src/model.tests compares the main counts and the requests for visits with a plain list, over generated seasons.
+- Stale screens, races, lost replies, crashes and restarts. Scripts also run 540,000 ratings through the built server, and try to flood one log.
 
 ## The code
 
