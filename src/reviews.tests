@@ -70,7 +70,7 @@ test "a review doesn't blame someone whose rating came after it" with scenarios,
     id = add_log(leader, "A1")
     record(ann, id, 4)
     record(bo, id, 2)
-    leader.send(Server.reviews.decide(first_case(leader), :rival_misjudged, ""))
+    leader.send(Server.reviews.decide(first_case(leader), :rival_misjudged, "Bo was hasty"))
 
     // Bo takes his rating back, and then Cy contradicts Ann.
     bo.send(Server.field.withdraw(Seen.of(line_of(bo, id))))
@@ -79,6 +79,7 @@ test "a review doesn't blame someone whose rating came after it" with scenarios,
     expect tab.is_visible("To review (1)")
     expect tab.is_visible("Too rotten, since cy later rated it 3, on Mar 1, 2027.")
     expect tab.has_text(css(".verdict"), "The other was off (bo's 2 of Mar 1, 2027).")
+    expect tab.value("Note") == "" and not tab.is_checked("The other was off")
 
     for step in ["The other was off", "Save review", "Reviewed (1)"] { tab.click(step) }
     expect tab.has_text(css(".verdict"), "The other was off (cy's 3 of Mar 1, 2027).")

@@ -100,6 +100,9 @@ view Decision(case: Case) {
   live decision = calls.deciding_on(case)
   var is_changing = false
 
+  // A doubt that has reopened starts afresh, since its review was about another rating.
+  live settled = if case.is_open { none } else { case.entry.verdict }
+
   if case.entry.verdict is some(verdict) and not @is_changing {
     <p class="verdict">{wording.verdict(verdict)}</p>
   }
@@ -120,7 +123,7 @@ view Decision(case: Case) {
               type="radio"
               name="finding"
               value={finding.name}
-              checked={not case.is_open and case.entry.verdict?.finding == finding}
+              checked={@settled?.finding == finding}
               required
             />
             {finding.title}
@@ -133,7 +136,7 @@ view Decision(case: Case) {
             name="note"
             aria-label="Note"
             placeholder="Note (optional)"
-            value={case.entry.verdict?.note else ""}
+            value={@settled?.note else ""}
           />
         </div>
         <button>"Save review"</button>
