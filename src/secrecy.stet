@@ -55,6 +55,14 @@ pub fn sheet_tells_nothing(
 ) -> ProofOnly<Bool> fails nothing {
   claim if look_alike(one, other, user, zone.to_local(now).date.year) { result }
 
+  spec year = zone.to_local(now).date.year
+  prove if look_alike(one, other, user, year) {
+    every log_id: Int {
+      (one.wanted.row(log_id)?.waits_for((user.id, year)) == true)
+        == (other.wanted.row(log_id)?.waits_for((user.id, year)) == true)
+    }
+  }
+
   first = outcome(() => field.sheet(user, one, now, zone))
   second = outcome(() => field.sheet(user, other, now, zone))
   proof_only(identical(first, second))
