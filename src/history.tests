@@ -1,11 +1,12 @@
 import calls { Seen }
 import tasks
 import test_tabs { css }
-import server/scenarios { wait }
+import server/scenarios { TestClient, wait }
 import ./account { joined, signed_in }
 import ./field { line_of, rating_call, record }
 import ./logs { add_log }
 import ./main { play, skip_to }
+import ./observers
 
 test "a leader sees the older side of a fall set aside, and new ratings as they come"
     with scenarios, test_tabs {
@@ -76,6 +77,65 @@ test "a correction replaces this year's rating, and not last year's" with scenar
     log = signed_in("leader").send(Server.logs.one(id))
     expect log.entries.map(entry => entry.judgment.stage) == [1, 2]
     expect log.withdrawn.map(entry => entry.judgment.stage) == [5]
+  })
+}
+
+// A log's ratings that count, oldest first.
+pub fn history_of(leader: TestClient, log_id: Int) -> List<Text> {
+  leader.send(Server.logs.one(log_id)).entries.map(entry => {
+    made = entry.judgment
+    outcome = if entry.doubt is none { "kept" } else { "set aside" }
+    "{made.date} {made.observer} {made.stage} {outcome}"
+  })
+}
+
+// Ann rates a new log in May, Bo rates it 3 in September, and it's now October.
+fn rated_by_two(anns: Stage) -> Int {
+  (_, _, id) = (joined("ann"), joined("bo"), add_log(signed_in("leader"), "A1"))
+  skip_to("2027-05-10T12:00:00Z")
+  record(signed_in("ann"), id, anns)
+  skip_to("2027-09-10T12:00:00Z")
+  record(signed_in("bo"), id, 3)
+  skip_to("2027-10-10T12:00:00Z")
+  id
+}
+
+test "a slip that's corrected months later doesn't count against someone else" with scenarios {
+  play(() => {
+    id = rated_by_two(4)
+    (leader, ann) = (signed_in("leader"), signed_in("ann"))
+    record(ann, id, 2)
+    expect history_of(leader, id) == ["2027-05-10 ann 2 kept", "2027-09-10 bo 3 kept"]
+    expect leader.send(Server.logs.one(id)).withdrawn.map(entry => entry.judgment.stage) == [4]
+    expect line_of(ann, id).rating.map(it => "{it.date} {it.stage}") == "2027-05-10 2"
+    expect leader.send(Server.observers.report()).observers.map(it => it.involved) == [0, 0]
+  })
+}
+
+test "a class keeps its place within the day, however often it's corrected" with scenarios {
+  play(() => {
+    (leader, ann, bo) = (signed_in("leader"), joined("ann"), joined("bo"))
+    id = add_log(leader, "A1")
+    record(ann, id, 4)
+    record(bo, id, 3)
+    record(ann, id, 2)
+    expect history_of(leader, id) == ["2027-03-01 ann 2 kept", "2027-03-01 bo 3 kept"]
+
+    record(ann, id, 5)
+    expect history_of(leader, id) == ["2027-03-01 ann 5 set aside", "2027-03-01 bo 3 kept"]
+    log = leader.send(Server.logs.one(id))
+    expect log.entries[0].doubt?.is_tie == true
+    expect log.withdrawn.map(entry => entry.judgment.stage) == [4, 2]
+  })
+}
+
+test "someone who withdraws a rating and rates afresh has made a new one" with scenarios {
+  play(() => {
+    id = rated_by_two(2)
+    (leader, ann) = (signed_in("leader"), signed_in("ann"))
+    ann.send(Server.field.withdraw(Seen.of(line_of(ann, id))))
+    record(ann, id, 4)
+    expect history_of(leader, id) == ["2027-09-10 bo 3 kept", "2027-10-10 ann 4 kept"]
   })
 }
 
