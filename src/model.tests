@@ -43,6 +43,9 @@ type Model {
   rows: List<Row> = [],
   today: time.Date = time.Date { year: 2027, month: 12, day: 30 },
 
+  // The rows' positions, as if each corrected class had been entered in the first place.
+  as_entered: List<Int> = [],
+
   // Under each reviewed rating's position is that of the rival that the leader blamed, if they did.
   reviews: Map<Int, Int?> = Map(),
 
@@ -81,7 +84,20 @@ fn Model.positions(self, log_id: Int) -> List<Int> {
 
 // The positions of a log's ratings that count, oldest first.
 fn Model.counted(self, log_id: Int) -> List<Int> {
-  @positions(log_id).filter(i => not @rows[i].is_withdrawn).sorted_by(i => (@rows[i].date, i))
+  @as_entered
+    .filter(i => @rows[i].log_id == log_id and not @rows[i].is_withdrawn)
+    .sorted_by(i => @rows[i].date)
+}
+
+fn Model.add(edit self, row: Row) {
+  @as_entered.push(@rows.size)
+  @rows.push(row)
+}
+
+fn Model.correct(edit self, at: Int, stage: Stage) {
+  @as_entered = @as_entered.map(i => if i == at { Int(@rows.size) } else { i })
+  @rows.push(Row { ..@rows[at], stage })
+  @rows[at].is_withdrawn = true
 }
 
 // Tries every choice. A newer rating has a higher bit, so the last of the largest is the one.
@@ -129,11 +145,10 @@ fn take_step(edit model: Model, people: [TestClient], step: Step) {
       }
 
       if model.own(person, log_id) is some(at) {
-        if model.rows[at].stage == stage { return }
-        model.rows[at].is_withdrawn = true
+        if model.rows[at].stage != stage { model.correct(at, stage) }
+      } else {
+        model.add(Row { log_id, date: model.today, stage, observer: name_of(person) })
       }
-
-      model.rows.push(Row { log_id, date: model.today, stage, observer: name_of(person) })
     }
     :withdraw(person, log_id) => {
       client = people[Int(person)]
@@ -147,7 +162,7 @@ fn take_step(edit model: Model, people: [TestClient], step: Step) {
       date = model.today.plus_days(-days_ago) else panic("that's a date")
       import_ratings(leader, "A{log_id},{date},{stage},Tom")
       row = Row { log_id, date, stage, observer: "Tom" }
-      if not model.rows.has(row) { model.rows.push(row) }
+      if not model.rows.has(row) { model.add(row) }
     }
     :review_newest(blames_rival) => {
       page = leader.send(Server.reviews.list(false, none, 1))
@@ -279,5 +294,24 @@ test "they agree as a reviewed rating is kept, set aside again and withdrawn" wi
     :rate(:bo, 1, 1),
     :import_toms(1, 1, 1),
     :rate(:ann, 2, 5),
+  ])
+}
+
+test "they agree as corrections pass an import, a review and a change of day" with scenarios {
+  play_both([
+    :rate(:ann, 1, 4),
+    :import_toms(1, 3, 0),
+    :rate(:bo, 1, 2),
+    :rate(:leader, 1, 3),
+    :review_newest(true),
+    :next_day,
+    :rate(:bo, 1, 1),
+    :rate(:ann, 1, 2),
+    :rate(:bo, 1, 5),
+    :withdraw(:ann, 1),
+    :rate(:ann, 1, 4),
+    :rate(:ann, 1, 1),
+    :next_day,
+    :rate(:bo, 1, 3),
   ])
 }
