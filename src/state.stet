@@ -158,6 +158,18 @@ pub State is saved_state.Stored {
       }
     }
 
+    keeps_place = ratings.all_changes(before.ratings, ((log_id, _), _, row) => {
+      stored = row else return true
+      rating = look_inside(stored)
+      if not rating.is_from_field() { return true }
+      id = before.standing.get((stored.owner, rating.date.year, log_id)) else return true
+      corrected = look_inside(before.ratings.get((log_id, id)) else return true)
+      rating.date == corrected.date
+    })
+
+    kept_place = tx.keeps_rule("a correction takes the place of what it corrects", keeps_place)
+    proved require kept_place
+
     own_note = reworded.all_changes(before.reworded, ((log_id, id), _, row) => {
       (some(stored), some(first)) = (row, ratings.get((log_id, id))) else return false
       (rating, first_rating) = (look_inside(stored), look_inside(first))
