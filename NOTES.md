@@ -6,8 +6,6 @@
 - **What does "ties favor newer ones" mean when several ratings differ?** Of two equally large choices, we take the one that keeps the newest rating on which they differ.
 - **Can a review overrule the app?** We say no, since the kept ratings have to be as numerous as possible. A review records the leader's finding. To settle a doubt, the leader asks the crew for another rating.
 - **Who is "involved" in a doubt?** Two people: whoever made the rating that's set aside, and whoever made the nearest kept rating that contradicts it. The two parts are also counted separately.
-- **May someone fix a slip of the thumb?** We say yes, within the year. The first rating stays on record as withdrawn, and is neither kept nor set aside.
-- **What date does a corrected class have?** We say the day of the correction, as if they had looked again. So a slip in May that's fixed to 2 in October comes after someone's 3 in September, which is then set aside. The alternatives are to keep the first date, or to ask which they mean.
 - **Is a former leader's rating blind?** We label it so, like any worker's, although they may have seen the history a minute before. The alternative is that nobody who has been a leader is ever labeled blind.
 - **May a request for a visit hint at a log's history?** We say yes. The crew may guess that a flagged log is in doubt, and can tell from the flags which logs someone has rated this year, though never the class. The alternatives are to leave a flag up until the leader clears it, or to have none.
 - **Who is an observer after a change of name?** Imported ratings go by name, so renaming someone parts them from theirs. Importing an older download then adds their field ratings again under the old name, as the preview shows. A log's change of tag does the same. The alternative is to remember former names and tags.
@@ -29,7 +27,7 @@ Ratings:
 7. Nobody rates in someone else's name. An imported rating is marked as imported, and records who entered it.
 8. A rating that a plot leader makes is never passed off as blind.
 9. Each person has at most one rating from the field that counts for a log in a year. It counts until they correct or withdraw it, which only they can do, and only during that year. A withdrawn rating never counts again.
-10. No rating is dated in the future, and one from the field is dated the day that it's saved.
+10. No rating is dated in the future, and one from the field is dated the day that it's saved, unless it's a correction. That takes the date, and the place within that day, of the rating that it corrects, however often that's done.
 11. No two logs share a tag, and no two accounts share a name.
 
 Histories:
@@ -38,15 +36,18 @@ Histories:
 13. As many ratings as possible are kept.
 14. Where several choices keep as many, the newer ratings are kept.
 15. A review never changes which ratings are kept.
+16. Correcting a class leaves the same ratings kept as if that class had been entered in the first place.
 
 ## Other rules that a user would notice
 
 - Tags that differ only in case or spacing are the same tag.
 - A retired log leaves the field sheet and can't be rated there. Its history still counts.
 - A plot leader may rate logs in the field too.
+- Saving another class that year is a correction. The old class stays on record as withdrawn, with any review, and is neither kept nor set aside. Someone who has really looked again withdraws their rating and rates afresh.
+- Corrections that were saved before they took the first date keep the date and place that they were saved with, and aren't marked as corrections.
 - Saving the same class again that year changes only the note, and the rating keeps its date, its place and its review. A leader sees the first note and the latest.
 - A person can save 20 ratings of one log in a year, counting those that they correct or withdraw.
 - An import adds the whole file or none of it, up to 5 MB, and can't take a log past 2,000 ratings. Its dates run from 1900 to today. A row is left out if the log already has a rating with that date, class and observer, or if a download marked it as withdrawn. The preview names each column that's left out, and a note with no rating is refused.
 - Imported ratings belong to an observer by name, whatever its case and the spaces between its words. They all count, even several by one person in a year, and can't be withdrawn.
-- A rating has one review, which any leader may replace. It stays with the rating if that's later kept or withdrawn. A finding that the other was off names that rating, and if a different one becomes the doubt's other side, the doubt has to be reviewed again.
+- A rating has one review, which any leader may replace. It stays with the rating if that's later kept or withdrawn. A finding that the other was off names that rating, and if a different one becomes the doubt's other side, the doubt has to be reviewed again. One with the same observer, date and class counts as the same, as when a class is corrected and then corrected back.
 - A leader's request for a visit shows, with no reason, to everyone who hasn't rated that log this year. Someone who had rated it when the leader asked can't see or answer it that year, even by withdrawing. It ends when one of the others rates the log, or that's retired, and comes back if that rating is withdrawn.

@@ -22,7 +22,7 @@ For something to look at, import the made-up sample/plot.csv at /records. Rating
 The proofs take Stet's store, accounts and time zones on trust, including that a later rating gets a later id. They say nothing of a call that panics.
 
 Of each history that's worked out for a leader, from any saved rows (src/history.stet and src/decay.stet):
-- It has every rating of the log once, with its own date, class, observer, first and latest note, and review. The withdrawn ones are listed apart, and the rest go by date and then by when they were saved.
+- It has every rating of the log once, with its own date, class, observer, first and latest note, day of correction and review. The withdrawn ones are listed apart, and the rest go by date and then by when they were saved. A correction goes by when the first class was.
 - The kept ratings never decrease, even within a day.
 - No such choice keeps more, and of those that keep as many, this one favors the newer ratings.
 - Each doubt's other side is a kept rating that contradicts it.
@@ -34,6 +34,7 @@ Of every mutation, including any that's added later (src/state.stet):
 - No rating is erased or changed, and no log is removed. Only its observer can reword a rating's note, while it counts.
 - A rating records who entered it. A worker's is labeled blind, and a leader's never is.
 - A new rating from the field counts, and only its observer can make it stop counting. Once withdrawn, it stays so.
+- A correction has the date and the place of the rating that it corrects, and nothing else takes an earlier rating's place.
 - A person only stands by their own rating from the field, and by at most one for a log in a year.
 - A change that saves a review adds and withdraws no rating.
 - Only a leader adds or edits a log, reviews a rating, asks for a visit, cancels one or names someone else.
@@ -41,7 +42,7 @@ Of every mutation, including any that's added later (src/state.stet):
 
 Of today's mutations (src/field.stet, src/records.stet and src/reviews.stet):
 - Rating or withdrawing succeeds just when the log is in the survey and the caller's line on the sheet is up to date, unless the limit below refuses it. It affects no rating but their own of that log, for this year.
-- After rating, they stand by the class and note that they sent. A new rating has that day's date in the server's time zone.
+- After rating, they stand by the class and note that they sent. A fresh rating has that day's date in the server's time zone, and a correction records that as the day it was made.
 - Sending the same class again adds and withdraws no rating, so rewording a note can't change what's kept.
 - An import's ratings are marked as imported and aren't dated after today, and it withdraws none.
 - A review is saved as it was sent, under its writer and the rating that it's about. If the other was off, it records which that was.
@@ -55,7 +56,7 @@ The last two cover just those three calls, and not how long they take, nor the c
 
 ## What's checked on every change
 
-A class is from 1 to 5, and tags and names are unique. No rating is dated in the future, none from the field is dated in the past, and an earlier year's can't be corrected or withdrawn. Those three checks allow a day for time zones.
+A class is from 1 to 5, and tags and names are unique. No rating is dated in the future, none from the field claims to have been made in the past, and an earlier year's can't be corrected or withdrawn. Those three checks allow a day for time zones.
 
 A person saves at most 20 ratings of a log from the field in a year, and an import leaves a log with at most 2,000. The plot as a whole has no limit. Every screen loads with 1.8 million ratings, but the download has to fit in a request's 256 MB, which `memory` in `routes.config` would raise.
 

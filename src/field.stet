@@ -9,7 +9,7 @@ import ../share/plot { LogDetails, Note, Tag }
 import ../share/stages { Stage }
 import ./access
 import ./roles
-import ./state { Look, Rating, RatingKey, Source, State, TaggedLog, Visit }
+import ./state { Correction, Look, Rating, RatingKey, Source, State, TaggedLog, Visit }
 import ./today { Today }
 
 pub data OwnRating { stage: Stage, date: time.Date, note: Note }
@@ -46,7 +46,8 @@ fn line_for(db: State, user: User, today: Today, log_id: Int, log: TaggedLog) ->
 }
 
 // If the caller has already given the log another class this year, that rating stays on record as
-// withdrawn. If they gave it the same class, only the note changes, and the rating keeps its date.
+// withdrawn, and this one takes its date and place. If they gave it the same class, only the note
+// changes.
 export mutation rate(
   user: User,
   edit db: State,
@@ -62,12 +63,14 @@ export mutation rate(
   claim succeeds == is_current(old db, user, Today(now, zone), seen.value)
   claim db.standing.differs_only_at(old db.standing, (user.id, date.year, log_id))
 
-  // The caller then stands by what they sent.
+  // The caller then stands by what they sent. It's dated today, unless they already had a rating.
   claim if succeeds {
     db.standing.row((user.id, date.year, log_id)) is some(standing_id)
       and db.ratings.row((log_id, standing_id)) is some(stored)
-      and stored.owner == user.id
+      and is_theirs(stored, user, date.year)
+      and is_theirs(db.reworded.row((log_id, standing_id)) else stored, user, date.year)
       and state.inside(stored).stage == stage
+      and state.inside(stored).date == (seen.value.rating?.date else date)
       and db.note_on((log_id, standing_id)) == note
   }
 
@@ -76,10 +79,19 @@ export mutation rate(
     identical(db.ratings, old db.ratings) and identical(db.standing, old db.standing)
   }
 
-  // Whatever is added is of that log, and has the plot's date.
+  // A refusal changes nothing, and no other log's ratings or notes are touched.
+  claim if fails { identical(db, old db) }
+  claim every key: RatingKey {
+    if key.0 != log_id {
+      identical(db.ratings.row(key), (old db).ratings.row(key))
+        and identical(db.reworded.row(key), (old db).reworded.row(key))
+    }
+  }
+
+  // Whatever is added is of that log, and records the plot's date.
   claim every key: RatingKey {
     if (old db).ratings.row(key) is none and db.ratings.row(key) is some(stored) {
-      key.0 == log_id and state.inside(stored).date == date
+      key.0 == log_id and state.inside(stored).made_on() == date
     }
   }
 
@@ -88,9 +100,33 @@ export mutation rate(
   if line.rating?.stage == stage {
     reword(edit db, user, today, line.log_id, note)
   } else {
-    source: Source = if roles.is_leader(user.role) { :sighted } else { :blind }
-    stand_by(edit db, edit tx, user, line.log_id, Rating { stage, date: today.date, note, source })
+    rating = new_rating(db, user, today, line.log_id, stage, note)
+    stand_by(edit db, edit tx, user, line.log_id, rating)
     if line.rating is none { answer_visit(edit db, (user.id, line.year), line.log_id) }
+  }
+}
+
+fn new_rating(
+  db: State,
+  user: User,
+  today: Today,
+  log_id: Int,
+  stage: Stage,
+  note: Note,
+) -> Rating {
+  spec own = access.own_rating(db, user, today, log_id)
+  claim result.stage == stage and result.note == note and result.is_from_field()
+  claim result.date == (own?.date else today.date) and result.date.year == today.date.year
+
+  source: Source = if roles.is_leader(user.role) { :sighted } else { :blind }
+  rating = Rating { stage, date: today.date, note, source }
+  id = db.standing.get((user.id, today.year(), log_id)) else return rating
+  corrected = access.own_rating(db, user, today, log_id) else panic("they stand by it")
+  first_id = corrected.correction?.first_id else id
+  Rating {
+    ..rating,
+    date: corrected.date,
+    correction: Correction { first_id, made_on: today.date },
   }
 }
 
@@ -99,7 +135,8 @@ fn stand_by(edit db: State, edit tx: Tx, user: User, log_id: Int, rating: Rating
     and db.ratings.differs_only_at(old db.ratings, (log_id, new_id))
     and db.ratings.row((log_id, new_id)) is some(stored)
     and state.inside(stored) == rating
-    and db.note_on((log_id, new_id)) == rating.note
+    and stored.owner == user.id
+    and db.reworded.row((log_id, new_id)) is none
 
   id = tx.new_id()
   if db.reworded.has((log_id, id)) { panic("a new id isn't in use") }
@@ -121,7 +158,8 @@ fn reword(edit db: State, user: User, today: Today, log_id: Int, note: Note) {
   }
 }
 
-// This is for a rating that was given to the wrong log. A visit that it answered is wanted again.
+// This is for a rating that was given to the wrong log, or for someone who has looked again and
+// will rate it afresh. A visit that it answered is wanted again.
 export mutation withdraw(user: User, edit db: State, now: Now, zone: ServerZone, seen: Seen<Line>) {
   spec key = (user.id, zone.to_local(now).date.year, seen.value.log_id)
   claim succeeds == is_current(old db, user, Today(now, zone), seen.value)
@@ -155,4 +193,9 @@ spec fn is_current(db: State, user: User, today: Today, line: Line) -> Bool {
   db.logs.row(line.log_id) is some(log)
     and not log.is_retired
     and line == line_for(db, user, today, line.log_id, log)
+}
+
+spec fn is_theirs(stored: Private<Rating>, user: User, year: Int) -> Bool {
+  rating = state.inside(stored)
+  stored.owner == user.id and rating.is_from_field() and rating.date.year == year
 }

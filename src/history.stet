@@ -33,16 +33,22 @@ pub data Verdict {
 
 pub type Origin = blind | sighted | imported
 
-// If its observer has reworded the note, `first_note` is what the rating was saved with.
+// If its observer has reworded the note, `first_note` is what the rating was saved with. If it's a
+// correction, `first_id` is the rating that it began as.
 pub data Entry {
   key id: Text,
   judgment: Judgment,
   note: Text = "",
   first_note: Text? = none,
+  first_id: Text? = none,
+  corrected_on: time.Date? = none,
   origin: Origin = :blind,
   doubt: Doubt? = none,
   verdict: Verdict? = none,
 }
+
+// The id that gives this rating its place within its day.
+fn Entry.place(self) -> Str { @first_id else @id }
 
 // `entries` are the ratings that count, oldest first. Those with no doubt are kept.
 pub data History {
@@ -111,7 +117,14 @@ fn entry_for(db: State, filed: Filed) -> Entry {
   }
 
   judgment = Judgment { date: rating.date, stage: rating.stage, observer }
-  Entry { id: filed.id, judgment, note: rating.note, origin }
+  Entry {
+    id: filed.id,
+    judgment,
+    note: rating.note,
+    first_id: rating.correction?.first_id,
+    corrected_on: rating.correction?.made_on,
+    origin,
+  }
 }
 
 fn verdict_on(db: State, staff: Staff, key: RatingKey, on_file: [Filed]) -> Verdict? {
@@ -125,8 +138,8 @@ fn verdict_on(db: State, staff: Staff, key: RatingKey, on_file: [Filed]) -> Verd
   Verdict { finding: review.finding, blamed, note: review.note, date: review.date, reviewer }
 }
 
-// Sorts ratings by date, and gives a doubt to each that's set aside. Those of one day stay in the
-// order that they were saved.
+// Sorts ratings by date, and gives a doubt to each that's set aside. Those of one day go in the
+// order that they were saved, with a correction in the place of what it corrects.
 pub fn judged(as_saved: [Entry]) -> List<Entry> {
   // No rating is lost or repeated, and each keeps its own id, note and review.
   claim is_permutation(result.map(without_doubt), as_saved.map(without_doubt))
@@ -145,7 +158,7 @@ pub fn judged(as_saved: [Entry]) -> List<Entry> {
     }
   }
 
-  entries = as_saved.sorted_by(entry => entry.judgment.date)
+  entries = as_saved.sorted_by(entry => (entry.judgment.date, entry.place()))
   stages: List<Stage> = entries.map(entry => entry.judgment.stage)
   kept = decay.choose_kept(stages)
   marked = with_doubts(entries, stages, kept)
@@ -154,13 +167,18 @@ pub fn judged(as_saved: [Entry]) -> List<Entry> {
     every earlier in 0..later {
       (a, b) = (entries[earlier], entries[later])
       a.judgment.date < b.judgment.date
-        or (a.judgment.date == b.judgment.date and appears_before(as_saved, a, b))
+        or (a.judgment.date == b.judgment.date and a.place() < b.place())
+        or (a.judgment.date == b.judgment.date
+          and a.place() == b.place()
+          and appears_before(as_saved, a, b))
     }
   }
 
   prove if is_as_saved(as_saved) { is_oldest_first(entries) }
   prove every i in 0..marked.size {
-    marked[i].id == entries[i].id and marked[i].judgment == entries[i].judgment
+    marked[i].id == entries[i].id
+      and marked[i].first_id == entries[i].first_id
+      and marked[i].judgment == entries[i].judgment
   }
 
   prove marked.map(without_doubt) == entries.map(without_doubt)
@@ -260,6 +278,8 @@ spec fn Entry.is_true_to(self, db: State, log_id: Int) -> Bool {
     and @judgment.stage == rating.stage
     and db.note_on((log_id, @id)) == some(@note)
     and (@first_note else @note) == rating.note
+    and @first_id == rating.correction?.first_id
+    and @corrected_on == rating.correction?.made_on
     and is_credited
     and has_review
 }
@@ -279,7 +299,7 @@ spec fn is_oldest_first(entries: [Entry]) -> Bool {
   every later in 0..entries.size {
     every earlier in 0..later {
       (a, b) = (entries[earlier], entries[later])
-      a.judgment.date < b.judgment.date or (a.judgment.date == b.judgment.date and a.id < b.id)
+      (a.judgment.date, a.first_id else a.id, a.id) < (b.judgment.date, b.first_id else b.id, b.id)
     }
   }
 }

@@ -7,6 +7,7 @@ import ./field { line_of, rating_call, record }
 import ./logs { add_log }
 import ./main { play, skip_to }
 import ./observers
+import ./people { invited }
 
 test "a leader sees the older side of a fall set aside, and new ratings as they come"
     with scenarios, test_tabs {
@@ -106,7 +107,9 @@ test "a slip that's corrected months later doesn't count against someone else" w
     (leader, ann) = (signed_in("leader"), signed_in("ann"))
     record(ann, id, 2)
     expect history_of(leader, id) == ["2027-05-10 ann 2 kept", "2027-09-10 bo 3 kept"]
-    expect leader.send(Server.logs.one(id)).withdrawn.map(entry => entry.judgment.stage) == [4]
+    log = leader.send(Server.logs.one(id))
+    expect log.entries.map(entry => entry.corrected_on) == [time.Date.of(2027, 10, 10), none]
+    expect log.withdrawn.map(entry => entry.judgment.stage) == [4]
     expect line_of(ann, id).rating.map(it => "{it.date} {it.stage}") == "2027-05-10 2"
     expect leader.send(Server.observers.report()).observers.map(it => it.involved) == [0, 0]
   })
@@ -126,6 +129,21 @@ test "a class keeps its place within the day, however often it's corrected" with
     log = leader.send(Server.logs.one(id))
     expect log.entries[0].doubt?.is_tie == true
     expect log.withdrawn.map(entry => entry.judgment.stage) == [4, 2]
+  })
+}
+
+test "a correction is blind just if a field worker saves it, whoever made the first class"
+    with scenarios {
+  play(() => {
+    (leader, (ann, ann_id)) = (signed_in("leader"), invited("ann"))
+    id = add_log(leader, "A1")
+    record(ann, id, 1)
+    leader.send(Server.people.set_role(ann_id, :leader))
+    record(ann, id, 2)
+    leader.send(Server.people.set_role(ann_id, :worker))
+    record(ann, id, 3)
+    log = leader.send(Server.logs.one(id))
+    expect (log.withdrawn + log.entries).map(entry => entry.origin) == [:blind, :sighted, :blind]
   })
 }
 

@@ -37,10 +37,11 @@ proof fn has_all_of(db: State, log: History, other_db: State, other: History) {
   }
 }
 
-spec fn mark_of(entry: Entry) -> (time.Date, Text, Stage) {
-  (entry.judgment.date, entry.id, entry.judgment.stage)
+// A rating's date, its place within that day, its id and its class.
+type Mark = (time.Date, Text, Text, Stage)
+
+spec fn mark_of(entry: Entry) -> Mark {
+  (entry.judgment.date, entry.first_id else entry.id, entry.id, entry.judgment.stage)
 }
 
-spec fn is_before(a: (time.Date, Text, Stage), b: (time.Date, Text, Stage)) -> Bool {
-  a.0 < b.0 or (a.0 == b.0 and a.1 < b.1)
-}
+spec fn is_before(a: Mark, b: Mark) -> Bool { (a.0, a.1, a.2) < (b.0, b.1, b.2) }

@@ -46,6 +46,8 @@ type Model {
   // The rows' positions, as if each corrected class had been entered in the first place.
   as_entered: List<Int> = [],
 
+  corrected_on: Map<Int, time.Date> = Map(),  // by the correction's position
+
   // Under each reviewed rating's position is that of the rival that the leader blamed, if they did.
   reviews: Map<Int, Int?> = Map(),
 
@@ -96,6 +98,7 @@ fn Model.add(edit self, row: Row) {
 
 fn Model.correct(edit self, at: Int, stage: Stage) {
   @as_entered = @as_entered.map(i => if i == at { Int(@rows.size) } else { i })
+  @corrected_on[@rows.size] = @today
   @rows.push(Row { ..@rows[at], stage })
   @rows[at].is_withdrawn = true
 }
@@ -218,6 +221,8 @@ fn compare_log(model: Model, people: [TestClient], log_id: Int) {
   expect shown == (counted + withdrawn).map(i => model.rows[i])
   expect (log.entries + log.withdrawn).map(entry => entry.verdict is not none)
     == (counted + withdrawn).map(i => model.reviews.has(i))
+  expect (log.entries + log.withdrawn).map(entry => entry.corrected_on)
+    == (counted + withdrawn).map(i => model.corrected_on.get(i))
   expect log.entries.map(entry => entry.doubt is not none) == counted.map(i => set_aside.has(i))
 
   listed = leader.send(Server.logs.list())[log_id - 1]

@@ -3,7 +3,7 @@ import server/scenarios { TestClient }
 import ./account { joined, signed_in }
 import ./field { line_of, record }
 import ./logs { add_log }
-import ./main { play }
+import ./main { play, skip_to }
 import ./people { invited }
 import ./records { import_ratings }
 
@@ -83,6 +83,25 @@ test "a review doesn't blame someone whose rating came after it" with scenarios,
 
     for step in ["The other was off", "Save review", "Reviewed (1)"] { tab.click(step) }
     expect tab.has_text(css(".verdict"), "The other was off (cy's 3 of Mar 1, 2027).")
+  })
+}
+
+test "a review stays with a class that's corrected, and only blames the class that it saw"
+    with scenarios {
+  play(() => {
+    (leader, id) = (signed_in("leader"), add_log(signed_in("leader"), "A1"))
+    record(joined("ann"), id, 4)
+    record(joined("bo"), id, 2)
+    leader.send(Server.reviews.decide(first_case(leader), :rival_misjudged, ""))
+    skip_to("2027-03-02T12:00:00Z")
+    for (name, stage, open) in [("bo", 3, 1), ("bo", 2, 0), ("ann", 5, 1)] {
+      record(signed_in(name), id, stage)
+      expect signed_in("leader").send(Server.reviews.list(false, none, 1)).open == open
+    }
+
+    log = signed_in("leader").send(Server.logs.one(id))
+    reviewed = (log.entries + log.withdrawn).filter(entry => entry.verdict is not none)
+    expect reviewed.map(entry => entry.judgment.stage) == [4]
   })
 }
 

@@ -5,7 +5,7 @@ import server/backend { Now, ServerZone, Tx, User }
 import server/private_rows { Private }
 import ../share/plot { Note }
 import ../share/stages { Stage }
-import ./field { Line }
+import ./field { Line, OwnRating }
 import ./state { Rating, State }
 
 // Whether two plots agree on all that this user may know in `year`. Their reviews and their other
@@ -21,13 +21,12 @@ pub spec fn look_alike(one: State, other: State, user: User, year: Int) -> Bool 
 }
 
 // This doesn't call access.stet, or a mistake there would change the rule along with the code.
-spec fn own(db: State, user: User, year: Int, log_id: Int) -> Rating? {
+spec fn own(db: State, user: User, year: Int, log_id: Int) -> OwnRating? {
   id = db.standing.row((user.id, year, log_id)) else return none
   stored = db.ratings.row((log_id, id)) else return none
   rating = if_theirs(stored, user, year) else return none
-  reworded = db.reworded.row((log_id, id)) else return rating
-  latest = if_theirs(reworded, user, year) else return none
-  Rating { ..rating, note: latest.note }
+  latest = if_theirs(db.reworded.row((log_id, id)) else stored, user, year) else return none
+  OwnRating { stage: rating.stage, date: rating.date, note: latest.note }
 }
 
 spec fn if_theirs(stored: Private<Rating>, user: User, year: Int) -> Rating? {
@@ -88,6 +87,31 @@ pub fn rating_tells_nothing(
 
   first = outcome(() => field.rate(user, edit one, edit one_tx, now, zone, seen, stage, note))
   second = outcome(() => field.rate(user, edit other, edit other_tx, now, zone, seen, stage, note))
+
+  // Each plot's own line is then what was sent, and the others are as they were.
+  spec rated_id = seen.value.log_id
+  spec sent = OwnRating { stage, date: seen.value.rating?.date else zone.to_local(now).date, note }
+  prove if first is :replied(_) { own(one, user, year, rated_id) == some(sent) }
+  prove if second is :replied(_) { own(other, user, year, rated_id) == some(sent) }
+  prove every log_id: Int {
+    if log_id != rated_id or first is :refused(_) {
+      own(one, user, year, log_id) == own(old one, user, year, log_id)
+    }
+  }
+
+  prove every log_id: Int {
+    if log_id != rated_id or second is :refused(_) {
+      own(other, user, year, log_id) == own(old other, user, year, log_id)
+    }
+  }
+
+  prove if look_alike(old one, old other, user, year) { identical(first, second) }
+  prove if look_alike(old one, old other, user, year) {
+    every log_id: Int {
+      request(one, user, year, log_id) == request(other, user, year, log_id)
+    }
+  }
+
   proof_only(identical(first, second))
 }
 

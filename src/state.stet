@@ -31,9 +31,23 @@ pub LogIndexes is store.Indexes<Int, TaggedLog> {
 // the name of whoever made it, who may have no account.
 pub type Source = blind | sighted | imported(observer: UserName)
 
-pub data Rating { stage: Stage, date: time.Date, note: Note, source: Source }
+// However often a class is corrected, `first_id` is the rating that it began as.
+pub data Correction { first_id: Text, made_on: time.Date }
+
+// A correction has the date of the rating that it corrects. Those from the first releases aren't
+// marked, and have the date and the place that they were saved with.
+pub data Rating {
+  stage: Stage,
+  date: time.Date,
+  note: Note,
+  source: Source,
+  correction: Correction? = none,
+}
 
 pub fn Rating.is_from_field(self) -> Bool { @source is not :imported(_) }
+
+// The day that its observer chose this class.
+pub fn Rating.made_on(self) -> time.Date { @correction?.made_on else @date }
 
 // If the finding is that the other rating was off, `blamed_id` is that rating's id. Reviews from
 // the first release don't have it.
@@ -161,10 +175,14 @@ pub State is saved_state.Stored {
     keeps_place = ratings.all_changes(before.ratings, ((log_id, _), _, row) => {
       stored = row else return true
       rating = look_inside(stored)
-      if not rating.is_from_field() { return true }
-      id = before.standing.get((stored.owner, rating.date.year, log_id)) else return true
-      corrected = look_inside(before.ratings.get((log_id, id)) else return true)
-      rating.date == corrected.date
+      stood_by = before.standing.get((stored.owner, rating.date.year, log_id))
+      if rating.is_from_field() and stood_by is some(id) {
+        corrected = look_inside(before.ratings.get((log_id, id)) else return false)
+        rating.date == corrected.date
+          and rating.correction?.first_id == some(corrected.correction?.first_id else id)
+      } else {
+        rating.correction is none
+      }
     })
 
     kept_place = tx.keeps_rule("a correction takes the place of what it corrects", keeps_place)
@@ -216,14 +234,15 @@ pub State is saved_state.Stored {
     // can't rule out a zone that's further off. Each mutation's own claims have the exact day.
     (earliest, latest) = (time.date(tx.now - 24h), time.date(tx.now + 24h))
     is_past = ratings.all_changes(before.ratings, (_, _, row) => {
-      row is some(stored) and look_inside(stored).date <= latest
+      rating = look_inside(row else return false)
+      rating.date <= latest and rating.made_on() <= latest
     })
 
     tx.guard_rule("no rating is dated in the future", is_past)
 
     is_fresh = ratings.all_changes(before.ratings, (_, _, row) => {
       rating = look_inside(row else return true)
-      not rating.is_from_field() or rating.date >= earliest
+      not rating.is_from_field() or rating.made_on() >= earliest
     })
 
     tx.guard_rule("a rating from the field isn't dated in the past", is_fresh)

@@ -40,6 +40,14 @@ pub fn rating_by(
   Private(owner, Rating { stage, date, note: "", source })
 }
 
+fn correcting(first_id: Str, stored: Private<Rating>, day: Str = "2027-06-15") -> Private<Rating> {
+  made_on = time.Date.parse(day) else panic("that isn't a date")
+  Private(stored.owner, Rating {
+    ..look_inside(stored),
+    correction: Correction { first_id, made_on },
+  })
+}
+
 // Saves a rating as a mutation would.
 fn add(edit db: State, stored: Private<Rating>, log_id: Int = 1, id: Str = "new") {
   rating = look_inside(stored)
@@ -84,9 +92,10 @@ test "a rating records who entered it" {
 test "a worker's rating is blind, and a leader's isn't" {
   rule = "a worker's rating is blind, and a leader's isn't"
   source: Source = each(:sighted, :imported("Old Hand"))
-  expect broken_by_adding("lee", rating_by("lee", source: source)) is none
+  expect broken_by_adding("lee", rating_by("lee", source: source), log_id: 2) is none
   expect broken_by_adding("bo", rating_by("bo", source: source)) == rule
-  expect broken_by_adding("lee", rating_by("lee")) == rule
+  expect broken_by_adding("lee", rating_by("lee"), log_id: 2) == rule
+  expect broken_by_adding("lee", correcting("leader's", rating_by("lee"))) == rule
 }
 
 test "a rating from the field is dated today, give or take a day for time zones" {
@@ -119,12 +128,52 @@ test "only its observer withdraws a rating, and only during its year" {
 }
 
 test "a new rating from the field counts, even as a correction" {
-  (user_id, rule) = (each("ann", "bo"), "a new rating from the field counts")
-  expect broken_by_adding(user_id, rating_by(user_id)) is none
-  expect broken_by(user_id, db => db.ratings.insert((1, "new"), rating_by(user_id))) == rule
+  rating = each(correcting("first", rating_by("ann")), rating_by("bo"))
+  (user_id, rule) = (rating.owner, "a new rating from the field counts")
+  expect broken_by_adding(user_id, rating) is none
+  expect broken_by(user_id, db => db.ratings.insert((1, "new"), rating)) == rule
   expect broken_by(user_id, db => {
-    for id in ["one", "two"] { add(edit db, rating_by(user_id), id: id) }
+    for id in ["one", "two"] { add(edit db, rating, id: id) }
   }) == rule
+}
+
+// Ann rated the log in May, and has corrected that once.
+fn broken_by_correcting(rating: Private<Rating>) -> Text? {
+  var before = small_plot()
+  add(edit before, rating_by("ann", day: "2027-05-10"), log_id: 2, id: "first")
+  add(
+    edit before,
+    correcting("first", rating_by("ann", day: "2027-05-10")),
+    log_id: 2,
+    id: "second",
+  )
+  broken_from(before, rating.owner, db => add(edit db, rating, log_id: 2))
+}
+
+test "a correction takes the place of what it corrects" {
+  rule = "a correction takes the place of what it corrects"
+  in_may = rating_by("ann", day: "2027-05-10")
+  expect broken_by_correcting(correcting("first", in_may)) is none
+  expect broken_by_correcting(correcting("second", in_may)) == rule
+  expect broken_by_correcting(correcting("first", rating_by("ann"))) == rule
+  expect broken_by_correcting(each(in_may, rating_by("ann"))) == rule
+
+  // Nothing else may take an earlier place.
+  expect broken_by_correcting(correcting("first", rating_by("bo", day: "2027-05-10"))) == rule
+  expect broken_by_adding(
+    "lee",
+    correcting("leader's", rating_by("lee", source: :imported("Old Hand"))),
+  ) == rule
+}
+
+test "a correction records the day that it's made, and is only made during its year" {
+  in_may = rating_by("ann", day: "2027-05-10")
+  expect broken_by_correcting(correcting("first", in_may, day: "2027-06-17"))
+    == "no rating is dated in the future"
+  expect broken_by_correcting(correcting("first", in_may, day: "2027-06-13"))
+    == "a rating from the field isn't dated in the past"
+  expect broken_by_adding("ann", correcting("older", rating_by("ann", day: "2026-06-15")))
+    == "an earlier year's ratings can't be corrected or withdrawn"
 }
 
 // Gives the first rule that's broken by adding `rating` to a log that has `count` like `earlier`.
@@ -136,8 +185,10 @@ fn broken_after(count: Int, earlier: Private<Rating>, rating: Private<Rating>) -
 
 test "nobody floods a log from the field" {
   (ann, lee) = (rating_by("ann"), rating_by("lee", source: :sighted))
-  expect broken_after(19, ann, ann) is none
-  expect broken_after(20, ann, ann)?.starts_with("You've rated this log too many times") == true
+  expect broken_after(19, ann, correcting("18", ann)) is none
+  expect broken_after(20, ann, correcting("19", ann))
+      ?.starts_with("You've rated this log too many times")
+    == true
   expect broken_after(2000, each(lee, rating_by("ann", day: "2026-06-15")), ann) is none
   expect broken_after(2000, rating_by("lee", source: :imported("Old Hand")), lee) is none
 }
