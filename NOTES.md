@@ -43,7 +43,7 @@ Histories:
 - Tags that differ only in case or spacing are the same tag.
 - A retired log leaves the field sheet and can't be rated there. Its history still counts.
 - A plot leader may rate logs in the field too.
-- Saving another class that year is a correction. The old class stays on record as withdrawn, with any review, and is neither kept nor set aside. Someone who has really looked again withdraws their rating and rates afresh.
+- Saving another class that year is a correction. The old class stays on record as withdrawn, with any review, and is neither kept nor set aside. Someone who has really looked again withdraws their rating and rates afresh, and the form says so. The log's page shows a leader the day that each correction was made.
 - Corrections that were saved before they took the first date keep the date and place that they were saved with, and aren't marked as corrections.
 - Saving the same class again that year changes only the note, and the rating keeps its date, its place and its review. A leader sees the first note and the latest.
 - A person can save 20 ratings of one log in a year, counting those that they correct or withdraw.

@@ -124,8 +124,42 @@ test "a worker finds a log by its tag, rates it, corrects that and withdraws it"
     expect tab.is_checked("3, Softening") and tab.value("Note (optional)") == "Hollow at the base"
     for step in ["2, Loosening", "Save correction", "Rated (1)", "Rate A1"] { tab.click(step) }
     expect tab.is_visible("You rated this log 2 on Mar 1, 2027.")
-    for step in ["Wrong log? Withdraw it", "Withdraw", "Back to the sheet"] { tab.click(step) }
+    for step in ["Withdraw this rating", "Withdraw", "Back to the sheet"] { tab.click(step) }
     expect tab.is_visible("You've rated 0 of 3 logs.")
+  })
+}
+
+test "the form tells a correction from a second look, and each gets the date that it says"
+    with scenarios, test_tabs {
+  play(() => {
+    id = add_log(signed_in("leader"), "A1")
+    first_visit = joined("ann")
+    unrated = first_visit.open_tab("/field/{id}")
+    expect unrated.is_visible("Save rating") and unrated.count(css(".saved")) == 0
+    unrated.close()
+    record(first_visit, id, 4)
+    skip_to("2027-10-10T12:00:00Z")
+    tab = signed_in("ann").open_tab("/field/{id}")
+    for step in ["2, Loosening", "Save correction", "Rated (1)", "Rate A1"] { tab.click(step) }
+    expect tab.texts(css(".saved p")) == [
+      "You rated this log 2 on Mar 1, 2027.",
+      "Tapped the wrong class? Correct it below. The correction keeps this rating's date, Mar 1, 2027, and its place in that day.",
+      "Looked at the log again? Withdraw this rating and rate it afresh, which is dated today.",
+      "Wrong log? Just withdraw it.",
+    ]
+
+    for step in [
+      "Withdraw this rating",
+      "Withdraw",
+      "3, Softening",
+      "Save rating",
+      "Rated (1)",
+      "Rate A1",
+    ] {
+      tab.click(step)
+    }
+
+    expect tab.is_visible("You rated this log 3 on Oct 10, 2027.")
   })
 }
 

@@ -101,7 +101,8 @@ fn rated_by_two(anns: Stage) -> Int {
   id
 }
 
-test "a slip that's corrected months later doesn't count against someone else" with scenarios {
+test "a slip that's corrected months later doesn't count against someone else"
+    with scenarios, test_tabs {
   play(() => {
     id = rated_by_two(4)
     (leader, ann) = (signed_in("leader"), signed_in("ann"))
@@ -112,6 +113,13 @@ test "a slip that's corrected months later doesn't count against someone else" w
     expect log.withdrawn.map(entry => entry.judgment.stage) == [4]
     expect line_of(ann, id).rating.map(it => "{it.date} {it.stage}") == "2027-05-10 2"
     expect leader.send(Server.observers.report()).observers.map(it => it.involved) == [0, 0]
+
+    expect leader.open_tab("/logs/{id}").texts(css("tbody td")).chunks(5).map(row => row.join("|"))
+      == [
+        "Sep 10, 2027|3|bo|Kept|",
+        "May 10, 2027|2|ann|Kept|Entered as a correction on Oct 10, 2027.",
+        "May 10, 2027|4|ann|Withdrawn|",
+      ]
   })
 }
 

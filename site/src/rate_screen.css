@@ -1,5 +1,5 @@
 form { max-width: none }
-.saved { padding: .75rem 1rem; border-radius: var(--radius); background: var(--muted) }
+.saved { --gap: .5rem; padding: .75rem 1rem; border-radius: var(--radius); background: var(--muted) }
 .choices { display: grid; grid-template-columns: repeat(5, 1fr); gap: .6rem; width: 100% }
 
 .choice {

@@ -65,10 +65,22 @@ view RatingForm(line: Line) {
   }
 
   if line.rating is some(rating) {
-    <div class="row saved">
-      <StageChip stage={rating.stage}/>
-      <p>"You rated this log {rating.stage} on {locale.date(rating.date)}."</p>
-      <button class="link end" on.click={await withdraw()}>"Wrong log? Withdraw it"</button>
+    day = locale.date(rating.date)
+    <div class="stack saved">
+      <div class="row">
+        <StageChip stage={rating.stage}/>
+        <p>"You rated this log {rating.stage} on {day}."</p>
+      </div>
+      <p>
+        <strong>"Tapped the wrong class? "</strong>
+        "Correct it below. The correction keeps this rating's date, {day}, and its place in that day."
+      </p>
+      <p>
+        <strong>"Looked at the log again? "</strong>
+        "Withdraw this rating and rate it afresh, which is dated today."
+      </p>
+      <p><strong>"Wrong log? "</strong>"Just withdraw it."</p>
+      <div><button on.click={await withdraw()}>"Withdraw this rating"</button></div>
     </div>
   }
 
