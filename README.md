@@ -27,6 +27,7 @@ Of each history that's worked out for a leader, from any saved rows (src/history
 - No such choice keeps more, and of those that keep as many, this one favors the newer ratings.
 - Each doubt's other side is a kept rating that contradicts it.
 - What's kept depends only on the ratings and on which are withdrawn, so never on a review.
+- A correction that has its slip's date and place leaves the same ratings kept as if its class had been entered in the first place. This takes as given that no two ratings that count share a place, which today's mutations are only tested for.
 
 Those proofs stop at the history that a log's page is sent. The figures that are made from histories are only tested.
 

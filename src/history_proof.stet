@@ -1,4 +1,5 @@
-// Why a review can't change which ratings are kept. None of this runs.
+// What decides which ratings are kept, and so why a review can't, and why a correction does just
+// what its class would have done in the first place. None of this runs.
 part of history
 
 // Two states with the same ratings, and the same ones withdrawn, keep the same ones. Their reviews,
@@ -45,3 +46,76 @@ spec fn mark_of(entry: Entry) -> Mark {
 }
 
 spec fn is_before(a: Mark, b: Mark) -> Bool { (a.0, a.1, a.2) < (b.0, b.1, b.2) }
+
+// In `as_if`, the rating `slip_id` was given the right class at once. In `db`, it was corrected to
+// that class by `new_id`, as `State.rules` requires. The two keep the ratings in the same places.
+pub proof fn correcting_is_as_if_first(
+  db: State,
+  log: History,
+  as_if: State,
+  other: History,
+  slip_id: Text,
+  new_id: Text,
+) {
+  require log.is_true_to(db), other.is_true_to(as_if), log.id == other.id
+  require has_one_in_each_place(log.entries), has_one_in_each_place(other.entries)
+  require db.counts((log.id, new_id)), not db.counts((log.id, slip_id))
+  require as_if.counts((log.id, slip_id)), not as_if.counts((log.id, new_id))
+  require saved_spot(db, log.id, new_id) == saved_spot(as_if, log.id, slip_id)
+  require every id: Text {
+    if id != slip_id and id != new_id {
+      db.counts((log.id, id)) == as_if.counts((log.id, id))
+        and saved_spot(db, log.id, id) == saved_spot(as_if, log.id, id)
+    }
+  }
+
+  claim log.entries.map(spot_of) == other.entries.map(spot_of)
+  claim log.entries.map(entry => entry.doubt is none)
+    == other.entries.map(entry => entry.doubt is none)
+
+  prove every entry in log.entries {
+    any twin in other.entries { spot_of(twin) == spot_of(entry) }
+  } by {
+    has_spot(as_if, other, if entry.id == new_id { slip_id } else { entry.id })
+  }
+
+  prove every entry in other.entries {
+    any twin in log.entries { spot_of(twin) == spot_of(entry) }
+  } by {
+    has_spot(db, log, if entry.id == slip_id { new_id } else { entry.id })
+  }
+
+  same_members_sorted(log.entries.map(spot_of), other.entries.map(spot_of), is_earlier)
+  prove log.entries.map(entry => entry.judgment.stage)
+    == other.entries.map(entry => entry.judgment.stage)
+  decay.best_is_unique(
+    log.entries.map(entry => entry.doubt is none),
+    other.entries.map(entry => entry.doubt is none),
+  )
+}
+
+proof fn has_spot(db: State, log: History, id: Text) {
+  require log.is_true_to(db), db.counts((log.id, id))
+  claim any entry in log.entries { some(spot_of(entry)) == saved_spot(db, log.id, id) }
+}
+
+// A rating's date, its place within that day and its class.
+type Spot = (time.Date, Text, Stage)
+
+spec fn spot_of(entry: Entry) -> Spot {
+  (entry.judgment.date, entry.first_id else entry.id, entry.judgment.stage)
+}
+
+spec fn saved_spot(db: State, log_id: Int, id: Text) -> Spot? {
+  stored = db.ratings.row((log_id, id)) else return none
+  rating = state.inside(stored)
+  (rating.date, rating.correction?.first_id else id, rating.stage)
+}
+
+spec fn is_earlier(a: Spot, b: Spot) -> Bool { (a.0, a.1) < (b.0, b.1) }
+
+spec fn has_one_in_each_place(entries: [Entry]) -> Bool {
+  every later in 0..entries.size {
+    every earlier in 0..later { spot_of(entries[earlier]).1 != spot_of(entries[later]).1 }
+  }
+}

@@ -223,6 +223,7 @@ fn compare_log(model: Model, people: [TestClient], log_id: Int) {
     == (counted + withdrawn).map(i => model.reviews.has(i))
   expect (log.entries + log.withdrawn).map(entry => entry.corrected_on)
     == (counted + withdrawn).map(i => model.corrected_on.get(i))
+  expect Set.of(log.entries.map(entry => entry.first_id else entry.id)).size == counted.size
   expect log.entries.map(entry => entry.doubt is not none) == counted.map(i => set_aside.has(i))
 
   listed = leader.send(Server.logs.list())[log_id - 1]

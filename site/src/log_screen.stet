@@ -98,7 +98,10 @@ fn RatingRow.new(entry: Entry, outcome: Outcome) -> RatingRow {
 fn remarks_on(entry: Entry) -> List<Text> {
   var remarks = List<Text>()
   if entry.doubt is some(doubt) { remarks.push(wording.explain(entry.judgment, doubt)) }
-  if entry.corrected_on is some(day) { remarks.push("Entered as a correction on {locale.date(day)}.") }
+  if entry.corrected_on is some(day) {
+    remarks.push("Entered as a correction on {locale.date(day)}.")
+  }
+
   if not entry.note.is_blank() { remarks.push("“{entry.note}”") }
   if entry.first_note is some(first) and not first.is_blank() {
     remarks.push("The note first said “{first}”")
