@@ -1,3 +1,4 @@
+import calls { Edit }
 import test_tabs
 import time
 import server/scenarios
@@ -5,9 +6,10 @@ import ../share/stages { Stage }
 import ./account { joined, signed_in }
 import ./field { rating_call, record }
 import ./main { play }
+import ./logs { add_log }
+import ./people { invited }
 import ./records { csv_file, import_ratings }
 import ./reviews { first_case }
-import ./logs
 import ./spreadsheet { PastRating, Record }
 
 test "the download has every rating and its outcome, and importing it adds nothing"
@@ -35,6 +37,41 @@ test "the download has every rating and its outcome, and importing it adds nothi
     tab = leader.open_tab("/records")
     tab.click("Download CSV")
     expect tab.downloads().size == 1
+  })
+}
+
+test "a download adds nothing after its observer has changed their name" with scenarios {
+  play(() => {
+    (leader, (ann, ann_id), bo) = (signed_in("leader"), invited("ann"), joined("bo"))
+    (_, id) = (add_log(leader, "A1"), add_log(leader, "A2"))
+    import_ratings(leader, "A2,2025-07-01,3,Ann")
+    record(ann, id, 4)
+    record(bo, id, 2)
+    file = csv_file(leader.send(Server.download.everything()))
+    _ = leader.send(Server.people.rename(ann_id, Edit.of("ann", "Ann Lee")))
+    for call in [Server.records.preview(file), Server.records.import_file(file)] {
+      added = leader.send(call)
+      expect (added.ratings, added.repeats) == (0, 3) and added.observers.is_empty()
+    }
+
+    expect leader.send(Server.logs.one(id)).entries.size == 3
+  })
+}
+
+test "two people's like ratings both reach an empty plot, but only once" with scenarios {
+  var text = ""
+  play(() => {
+    leader = signed_in("leader")
+    (id, _) = (add_log(leader, "A1"), add_log(leader, "A2"))
+    for name in ["ann", "bo"] { record(joined(name), id, 3) }
+    text = leader.send(Server.download.everything())
+  })
+
+  play(() => {
+    (leader, call) = (signed_in("leader"), Server.records.import_file(csv_file(text)))
+    expect leader.send(Server.logs.list()).is_empty()
+    expect leader.send(call).ratings == 2
+    expect leader.send(call).ratings == 0
   })
 }
 
