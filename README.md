@@ -5,7 +5,9 @@ Each year, field workers rate a forest plot's fallen logs from 1, freshly fallen
 - **Field workers** get a sheet and a map for their phones, with a drawing of each class. They rate blind, and see only their own ratings of this year. Saving needs a connection.
 - **Plot leaders** see each history, review the doubts, ask for another visit, and learn which observers are most often involved. They invite the crew, and import and download records as CSV.
 
-NOTES.md has the rules, and how we settled what the brief left open.
+NOTES.md has the rules, and how we settled what the brief left open. Keep these limits in mind:
+
+- Imported ratings go by name, so renaming someone parts them from theirs. Their ratings from the field follow them, and an older download doesn't add those again.
 
 ## Starting it
 
@@ -66,6 +68,7 @@ A new release also checks, as it starts, that each saved rating's log exists, th
 ## What's only tested
 
 - That the sheet lists the right logs and shows a worker their own rating, and that an import saves what its file says or else tells the leader.
+- That a rename never makes a download add a rating. src/old_files.tests compares imports with a plain list, over generated renames.
 - That visitors, and workers at a leader's routes, are refused. That includes managing people.
 - That no route tells a worker of someone else's rating, note or withdrawal, a review, an import, or their own rating from an earlier year.
 - That a doubt's other side is the nearest, whom a review is shown to blame, toss-ups, the overview, the review queue, the observers' figures, downloading and all that the page shows. src/model.tests compares the main counts and the requests for visits with a plain list, over generated seasons.

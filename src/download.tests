@@ -42,7 +42,8 @@ test "the download has every rating and its outcome, and importing it adds nothi
 
 test "a download adds nothing after its observer has changed their name" with scenarios {
   play(() => {
-    (leader, (ann, ann_id), bo) = (signed_in("leader"), invited("ann"), joined("bo"))
+    (leader, (ann, ann_id)) = (signed_in("leader"), invited("ann", each(:worker, :leader)))
+    bo = joined("bo")
     (_, id) = (add_log(leader, "A1"), add_log(leader, "A2"))
     import_ratings(leader, "A2,2025-07-01,3,Ann")
     record(ann, id, 4)

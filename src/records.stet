@@ -4,6 +4,7 @@ import time
 import server/backend { Now, ServerZone, Staff, Tx }
 import server/private_rows { Private }
 import ../share/plot { name_key, tag_key }
+import ../share/stages { Stage }
 import ./access
 import ./history { Judgment }
 import ./logs
@@ -100,7 +101,9 @@ fn Plan.new(db: State, staff: Staff, file: Contents) -> Plan {
     if known.add_tag(record.log.tag) { plan.additions.tags.push(record.log.tag) }
     if record.rating is some(past) {
       judgment = Judgment { date: past.date, stage: past.stage, observer: past.observer }
-      if not known.add_rating(record.log.tag, judgment) {
+      is_repeat = not known.add_rating(record.log.tag, judgment)
+        or (past.is_from_field and known.from_field.has(nameless(record.log.tag, judgment)))
+      if is_repeat {
         plan.additions.repeats += 1
         continue
       }
@@ -122,7 +125,15 @@ type Known {
   tags: Set<Text> = Set(),
   observers: Set<Text> = Set(),
   ratings: Set<(Text, Judgment)> = Set(),
+  from_field: Set<Nameless> = Set(),
   counts: Map<Text, Int> = Map(),  // of each log's ratings
+}
+
+// A rating from the field shows its observer's present name, which an older download may not have.
+type Nameless = (Text, time.Date, Stage)
+
+fn nameless(tag: Str, judgment: Judgment) -> Nameless {
+  (tag_key(tag), judgment.date, judgment.stage)
 }
 
 fn Known.new(db: State, staff: Staff, records: [Record]) -> Known {
@@ -135,8 +146,12 @@ fn Known.new(db: State, staff: Staff, records: [Record]) -> Known {
     entries = log.entries + log.withdrawn
     if named.has(id) { known.counts[tag_key(log.details.tag)] = entries.size }
     for entry in entries {
-      if named.has(id) { _ = known.add_rating(log.details.tag, entry.judgment) }
       _ = known.add_observer(entry.judgment.observer)
+      if not named.has(id) { continue }
+      _ = known.add_rating(log.details.tag, entry.judgment)
+      if entry.origin is not :imported {
+        _ = known.from_field.add(nameless(log.details.tag, entry.judgment))
+      }
     }
   }
 

@@ -7,10 +7,19 @@ import ../share/plot { Coordinate, Label, LogDetails, Meters, Note, Tag }
 import ../share/stages { Stage }
 import ./state { UserName }
 
-pub data PastRating { date: time.Date, stage: Stage, observer: UserName, note: Note = "" }
+// `is_from_field` means that a download marked it as made in the field.
+pub data PastRating {
+  date: time.Date,
+  stage: Stage,
+  observer: UserName,
+  note: Note = "",
+  is_from_field: Bool = false,
+}
+
 pub data Record { log: LogDetails, rating: PastRating? = none }
 
-// `unread_columns` names those that have something in them, but mean nothing here.
+// `unread_columns` names those that have something in them that isn't saved. That includes
+// “origin”, which only helps to find repeats.
 pub data Contents { records: List<Record>, unread_columns: List<Text> }
 
 const known_columns: List<Text> = [
@@ -110,5 +119,6 @@ fn read_rating(row: csv.Reader, today: time.Date) -> PastRating? {
     stage: stage else fail needs("class", "from 1 to 5"),
     observer: UserName.of(cell(row, "observer")) else fail needs("observer", "someone's name"),
     note: read_note(row, "note"),
+    is_from_field: cell(row, "origin") is "blind" | "sighted",
   }
 }
