@@ -2,7 +2,7 @@ import test_tabs { BrowserTab, css }
 import server/scenarios { TestClient }
 import ./account { joined, signed_in }
 import ./field { line_of, record }
-import ./logs { add_log }
+import ./logs { add_log, retag_call }
 import ./main { play }
 import ./download
 import ./observers
@@ -72,6 +72,40 @@ test "a stray or non-breaking space doesn't make a second log or observer" with 
     file = csv_file("tag,date,class,observer\n{rows}")
     expect leader.send(Server.records.import_file(file)) == Additions { ratings: 1, repeats: 1 }
     expect leader.send(Server.observers.report()).observers.map(it => it.ratings) == [2]
+  })
+}
+
+test "a file with a log's former tag is refused, until it has the present one" with scenarios {
+  play(() => {
+    leader = signed_in("leader")
+    (first, id) = (add_log(leader, "A1"), add_log(leader, "A2"))
+    for tag in ["B7", "C9"] { _ = leader.send(retag_call(leader, id, tag)) }
+    rows = "tag,date,class,observer\nA1,2020-07-01,1,Di"
+    for tag in ["a2", "B7"] {
+      file = csv_file("{rows}\n{tag},2020-07-01,2,Di")
+      for call in [Server.records.preview(file), Server.records.import_file(file)] {
+        expect leader.send(call) fails e
+          and e.message
+            == "Line 3: the log that was tagged {tag} is now C9. Change its tag in the file."
+      }
+    }
+
+    expect leader.send(Server.logs.one(first)).entries.is_empty()
+    added = leader.send(Server.records.import_file(csv_file("{rows}\nC9,2020-07-01,2,Di")))
+    expect added.ratings == 2 and added.tags.is_empty()
+    expect leader.send(Server.logs.list()).map(log => log.stage) == [1, 2]
+  })
+}
+
+test "a former tag that's given to a new log by hand names that log" with scenarios {
+  play(() => {
+    leader = signed_in("leader")
+    (_, id) = (add_log(leader, "A1"), add_log(leader, "A2"))
+    _ = leader.send(retag_call(leader, id, "B7"))
+    _ = add_log(leader, "A2")
+    import_ratings(leader, "A2,2020-07-01,2,Di")
+    logs_now = leader.send(Server.logs.list()).map(log => "{log.details.tag} {log.marks.size}")
+    expect logs_now == ["A1 0", "B7 0", "A2 1"]
   })
 }
 
