@@ -8,7 +8,6 @@
 - **Who is "involved" in a doubt?** Two people: whoever made the rating that's set aside, and whoever made the nearest kept rating that contradicts it. The two parts are also counted separately.
 - **Is a former leader's rating blind?** We label it so, like any worker's, although they may have seen the history a minute before. The alternative is that nobody who has been a leader is ever labeled blind.
 - **May a request for a visit hint at a log's history?** We say yes. The crew may guess that a flagged log is in doubt, and can tell from the flags which logs someone has rated this year, though never the class. The alternatives are to leave a flag up until the leader clears it, or to have none.
-- **Which log does a former tag name?** None, so importing an older file adds a second log. The alternative is to remember former tags.
 - **What is "this year"?** The calendar year in the server's time zone. A field season that runs over New Year counts as two.
 
 ## Rules that must always hold
@@ -41,6 +40,7 @@ Histories:
 Imports:
 
 17. Renaming someone never makes the plot's own download add a rating.
+18. No import adds a log under a known former tag.
 
 ## Other rules that a user would notice
 
@@ -52,6 +52,7 @@ Imports:
 - Saving the same class again that year changes only the note, and the rating keeps its date, its place and its review. A leader sees the first note and the latest.
 - A person can save 20 ratings of one log in a year, counting those that they correct or withdraw.
 - An import adds the whole file or none of it, up to 5 MB, and can't take a log past 2,000 ratings. Its dates run from 1900 to today. A row is left out if the log already has a rating with that date, class and observer, or if a download marked it as withdrawn. One that a download marked as made in the field is also left out if the log has a rating from the field, counting or withdrawn, with that date and class, whoever made it. The preview names each column that isn't saved, such as a download's “origin”, and a note with no rating is refused.
+- A file is refused, in the preview too, if any row has a tag that no log has now but one had before, even a row that would be left out. The refusal gives the first such line, its tag, and the present tag of the log that had it last.
 - Imported ratings belong to an observer by name, whatever its case and the spaces between its words. They all count, even several by one person in a year, and can't be withdrawn.
 - A rating has one review, which any leader may replace. It stays with the rating if that's later kept or withdrawn. A finding that the other was off names that rating, and if a different one becomes the doubt's other side, the doubt has to be reviewed again. One with the same observer, date and class counts as the same, as when a class is corrected and then corrected back.
 - A leader's request for a visit shows, with no reason, to everyone who hasn't rated that log this year. Someone who had rated it when the leader asked can't see or answer it that year, even by withdrawing. It ends when one of the others rates the log, or that's retired, and comes back if that rating is withdrawn.

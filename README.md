@@ -8,6 +8,7 @@ Each year, field workers rate a forest plot's fallen logs from 1, freshly fallen
 NOTES.md has the rules, and how we settled what the brief left open. Keep these limits in mind:
 
 - Imported ratings go by name, so renaming someone parts them from theirs. Their ratings from the field follow them, and an older download doesn't add those again.
+- An import refuses a log's former tag, and gives the present one. But a leader may give a former tag to any log by hand, and rows with it then go to that log, even from an older file. Tags that were changed before the release of January 2027 that began to remember them aren't known.
 
 ## Starting it
 
@@ -40,6 +41,7 @@ Of every mutation, including any that's added later (src/state.stet):
 - A correction has the date and the place of the rating that it corrects, and nothing else takes an earlier rating's place.
 - A person only stands by their own rating from the field, and by at most one for a log in a year.
 - A change that saves a review adds and withdraws no rating.
+- When a log's tag changes, the old one is remembered. It's never forgotten, and leads to the log that had it last.
 - Only a leader adds or edits a log, reviews a rating, asks for a visit, cancels one or names someone else.
 - A request for a visit only stays answered while its answer is a rating that counts, by someone whom it doesn't list as having rated already. Making that list is only tested.
 

@@ -74,6 +74,7 @@ export mutation update(
   log = access.any_log(db, staff, id)
   details = checked(db, id, change.over(log.details))
   db.logs.put(id, TaggedLog { ..log, details })
+  if plot.tag_key(details.tag) != log.tag_key() { db.former_tags.put(log.tag_key(), id) }
   details
 }
 
@@ -86,6 +87,13 @@ export mutation set_retired(staff: Staff, edit db: State, id: Int, is_retired: B
 pub fn id_with_tag(db: State, tag: Str) -> Int? {
   (id, _) = try db.logs.find(it => it.tag, plot.tag_key(tag))
   id
+}
+
+// If no log has this tag now but one had it before, gives the last such log's present tag.
+pub fn replacement_for(db: State, tag: Str) -> Tag? {
+  if id_with_tag(db, tag) is not none { return none }
+  id = try db.former_tags.get(plot.tag_key(tag))
+  (db.logs.get(id) else panic("no log is ever removed")).details.tag
 }
 
 // Returns the details as they should be saved for the log `id`, or says what's wrong with them.

@@ -95,6 +95,7 @@ fn Plan.new(db: State, staff: Staff, file: Contents) -> Plan {
     every record in result.records { file.records.has(record) }
   }
 
+  refuse_former_tags(db, file)
   var plan = Plan { additions: Additions { unread_columns: file.unread_columns } }
   var known = Known(db, staff, file.records)
   for record in file.records {
@@ -117,6 +118,17 @@ fn Plan.new(db: State, staff: Staff, file: Contents) -> Plan {
   }
 
   plan
+}
+
+// A row with one would add a second log, whose ratings would never be compared with the first's.
+fn refuse_former_tags(db: State, file: Contents) {
+  for tag, line in file.tag_lines {
+    if logs.replacement_for(db, tag) is some(present) {
+      fail calls.invalid(
+        "Line {line}: the log that was tagged {tag} is now {present}. Change its tag in the file."
+      )
+    }
+  }
 }
 
 // What's in the plot so far, with the ratings of just the logs that a file names. Each of its

@@ -1,3 +1,4 @@
+import tasks
 import test_tabs { BrowserTab, css }
 import server/scenarios { TestClient }
 import ./account { joined, signed_in }
@@ -94,6 +95,43 @@ test "a file with a log's former tag is refused, until it has the present one" w
     added = leader.send(Server.records.import_file(csv_file("{rows}\nC9,2020-07-01,2,Di")))
     expect added.ratings == 2 and added.tags.is_empty()
     expect leader.send(Server.logs.list()).map(log => log.stage) == [1, 2]
+  })
+}
+
+test "a tag that's changed after the preview stops the import, and the page says why"
+    with scenarios, test_tabs {
+  play(() => {
+    leader = signed_in("leader")
+    id = add_log(leader, "A2")
+    tab = leader.open_tab("/records")
+    choose(tab, "old.csv", "A2,2020-07-01,2,Di")
+    expect tab.is_visible("This file adds 0 logs and 1 rating")
+    _ = leader.send(retag_call(leader, id, "B7"))
+    reason = "Line 2: the log that was tagged A2 is now B7. Change its tag in the file."
+    tab.click("Import")
+    expect tab.has_text(css("body"), reason)
+    tab.reload()
+    choose(tab, "again.csv", "A2,2020-07-01,2,Di")
+    expect tab.has_text(css("main .alert"), reason)
+  })
+}
+
+test "an import that races a change of tag never splits the log" with scenarios {
+  play(() => {
+    leader = signed_in("leader")
+    retag = retag_call(leader, add_log(leader, "A2"), "B7")
+    old_file = Server.records.import_file(csv_file("tag,date,class,observer\nA2,2020-07-01,2,Di"))
+    simulate(only: [], () => {
+      replies = tasks.map_index(2, i => if i == 0 {
+        leader.post_call(old_file)
+      } else {
+        leader.post_call(retag)
+      })
+
+      logs_now = leader.send(Server.logs.list()).map(log => "{log.details.tag} {log.marks.size}")
+      outcome = (replies[0].status(), logs_now.join(","))
+      expect outcome == (200, "B7 1") or outcome == (400, "B7 0")
+    })
   })
 }
 

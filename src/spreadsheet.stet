@@ -20,7 +20,13 @@ pub data Record { log: LogDetails, rating: PastRating? = none }
 
 // `unread_columns` names those that have something in them that isn't saved. That includes
 // “origin”, which only helps to find repeats.
-pub data Contents { records: List<Record>, unread_columns: List<Text> }
+pub data Contents {
+  records: List<Record>,
+  unread_columns: List<Text>,
+
+  // The first line that has each tag, even if that row is left out.
+  tag_lines: Map<Text, Int>,
+}
 
 const known_columns: List<Text> = [
   "tag", "species", "section", "east", "north", "directions", "date", "class", "observer", "note",
@@ -50,14 +56,18 @@ fn read_rows(text: Str, today: time.Date) -> Contents {
   separator = csv.guess_separator(text)
   repaired = csv.repair(text, separator)
   var row = csv.named_reader(repaired, separator), records = List<Record>(), unread = Set<Text>()
+  var tag_lines = Map<Text, Int>()
   row.rename_columns(name => name.trim().lower_ascii())
   if not row.names.has("tag") {
     fail calls.invalid("The first line has to name the columns, one of which is “tag”.")
   }
 
   while row.next() {
+    if row.row.all(value => value.is_blank()) { continue }
+    _ = tag_lines.get_or_insert(cell(row, "tag"), row.line)
+
     // The app's own download lists withdrawn ratings, which mustn't come back as ones that count.
-    if row.row.all(value => value.is_blank()) or cell(row, "outcome") == "withdrawn" { continue }
+    if cell(row, "outcome") == "withdrawn" { continue }
     record = (Record { log: read_log(row), rating: read_rating(row, today) }) catch bad {
       fail calls.invalid("Line {row.line}: {bad.reason}.")
     }
@@ -70,7 +80,7 @@ fn read_rows(text: Str, today: time.Date) -> Contents {
     }
   }
 
-  Contents { records, unread_columns: unread.into_list() }
+  Contents { records, unread_columns: unread.into_list(), tag_lines }
 }
 
 fn cell(row: csv.Reader, column: Str) -> Text {

@@ -21,6 +21,8 @@ pub NameIndexes is store.Indexes<Text, UserName> {
 
 pub data TaggedLog { details: LogDetails, is_retired: Bool = false }
 
+pub fn TaggedLog.tag_key(self) -> Text { tag_key(@details.tag) }
+
 pub data LogIndexes { tag: store.Index<Text> }
 
 pub LogIndexes is store.Indexes<Int, TaggedLog> {
@@ -82,6 +84,9 @@ pub type State {
   // Logs are numbered from 1, in the order that they were added.
   pub logs: store.Table<Int, TaggedLog, store.InMemory, LogIndexes> = store.Table(),
 
+  // The log that last gave up each tag, under the tag's key. A log may have that tag again by now.
+  pub former_tags: store.Table<Text, Int> = store.Table(),
+
   // A rating's owner is whoever entered it.
   pub ratings: store.Table<RatingKey, Private<Rating>> = store.Table(),
 
@@ -120,7 +125,7 @@ pub State is saved_state.Stored {
 
   // These are all tested after every change. Each `keeps_rule` is proved for every mutation too.
   fn rules(before: State, after: State, edit tx: saved_state.Tx) {
-    State { names, logs, ratings, standing, reworded, reviews, wanted } = after
+    State { names, logs, former_tags, ratings, standing, reworded, reviews, wanted } = after
     is_leader = tx.role >= Role.leader.rank()
 
     only_own_name = names.all_changes(before.names, (user_id, _, _) => user_id == tx.user_id)
@@ -134,6 +139,22 @@ pub State is saved_state.Stored {
     logs_stay = logs.all_changes(before.logs, (_, _, log) => log is not none)
     kept_logs_stay = tx.keeps_rule("no log is ever removed", logs_stay)
     proved require kept_logs_stay
+
+    is_remembered = logs.all_changes(before.logs, (id, old_log, new_log) => {
+      (some(was), some(log)) = (old_log, new_log) else return true
+      log.tag_key() == was.tag_key() or former_tags.get(was.tag_key()) == id
+    })
+
+    was_given_up = former_tags.all_changes(before.former_tags, (key, _, log_id) => {
+      id = log_id else return false
+      before.logs.get(id)?.tag_key() == key and logs.get(id)?.tag_key() != key
+    })
+
+    kept_former_tags = tx.keeps_rule(
+      "a former tag leads to the log that had it last",
+      is_remembered and was_given_up,
+    )
+    proved require kept_former_tags
 
     ratings_stay = ratings.all_old_rows(before.ratings, _ => false)
     kept_ratings_stay = tx.keeps_rule("no rating is ever erased or changed", ratings_stay)

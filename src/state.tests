@@ -69,9 +69,25 @@ test "only a leader names someone else" {
 
 test "only a leader adds or edits a log" {
   id = each(1, 3)
-  expect broken_by("lee", db => db.logs.put(id, tagged("B2"))) is none
-  expect broken_by("ann", db => db.logs.put(id, tagged("B2")))
-    == "only a leader adds or edits a log"
+  expect broken_by("lee", db => set_tag(edit db, id, "B2")) is none
+  expect broken_by("ann", db => set_tag(edit db, id, "B2")) == "only a leader adds or edits a log"
+}
+
+fn set_tag(edit db: State, id: Int, tag: Str) {
+  if db.logs.get(id) is some(log) { db.former_tags.put(log.tag_key(), id) }
+  db.logs.put(id, tagged(tag))
+}
+
+test "a former tag leads to the log that had it last" {
+  rule = "a former tag leads to the log that had it last"
+  expect broken_by("lee", db => db.logs.put(1, tagged("a 1"))) is none
+  expect broken_by("lee", db => db.logs.put(1, tagged("B2"))) == rule
+
+  var before = small_plot()
+  set_tag(edit before, 1, "B2")
+  key = tag_key(each("A1", "A2"))
+  expect broken_from(before, each("lee", "ann"), db => db.former_tags.put(key, 2)) == rule
+  expect broken_from(before, "lee", db => db.former_tags.remove(tag_key("A1"))) == rule
 }
 
 test "no log is ever removed" {
