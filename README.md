@@ -50,6 +50,7 @@ Of today's mutations (src/field.stet, src/records.stet and src/reviews.stet):
 - After rating, they stand by the class and note that they sent. A fresh rating has that day's date in the server's time zone, and a correction records that as the day it was made.
 - Sending the same class again adds and withdraws no rating, so rewording a note can't change what's kept.
 - An import's ratings are marked as imported and aren't dated after today, and it withdraws none.
+- An import never adds a log from a row whose tag is a known former one.
 - A review is saved as it was sent, under its writer and the rating that it's about. If the other was off, it records which that was.
 
 Of what a worker can learn (src/access.stet, src/main.stet and src/secrecy.stet):
@@ -70,7 +71,7 @@ A new release also checks, as it starts, that each saved rating's log exists, th
 ## What's only tested
 
 - That the sheet lists the right logs and shows a worker their own rating, and that an import saves what its file says or else tells the leader.
-- That a rename never makes a download add a rating. src/old_files.tests compares imports with a plain list, over generated renames.
+- That a rename never makes a download add a rating, and what the refusal of a former tag says. src/old_files.tests compares imports with a plain list, over generated changes of name and tag.
 - That visitors, and workers at a leader's routes, are refused. That includes managing people.
 - That no route tells a worker of someone else's rating, note or withdrawal, a review, an import, or their own rating from an earlier year.
 - That a doubt's other side is the nearest, whom a review is shown to blame, toss-ups, the overview, the review queue, the observers' figures, downloading and all that the page shows. src/model.tests compares the main counts and the requests for visits with a plain list, over generated seasons.

@@ -89,8 +89,15 @@ pub fn id_with_tag(db: State, tag: Str) -> Int? {
   id
 }
 
-// If no log has this tag now but one had it before, gives the last such log's present tag.
+// Whether no log has a tag with this key now, but one had it before.
+pub spec fn is_former(db: State, key: Text) -> Bool {
+  db.former_tags.row(key) is not none and db.logs.rows_with(it => it.tag, key).size() == 0
+}
+
+// For a former tag, gives the present tag of the log that had it last.
 pub fn replacement_for(db: State, tag: Str) -> Tag? {
+  claim (result is not none) == is_former(db, plot.tag_key(tag))
+
   if id_with_tag(db, tag) is not none { return none }
   id = try db.former_tags.get(plot.tag_key(tag))
   (db.logs.get(id) else panic("no log is ever removed")).details.tag

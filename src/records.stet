@@ -48,9 +48,17 @@ export mutation import_file(
   claim adds_only_imports(old db, db, today)
   claim identical(db.standing, old db.standing)
 
+  // No log is added under a known former tag.
+  claim before logs.register(_, details) { (old db).former_tags.row(tag_key(details.tag)) is none }
+
   plan = Plan(db, staff, spreadsheet.read_records(file.bytes, Today(now, zone).date))
   for record in plan.records {
     invariant adds_only_imports(old db, db, today)
+    invariant every key: Text {
+      if logs.is_former(db, key) { logs.is_former(old db, key) }
+    }
+
+    invariant identical(db.former_tags, (old db).former_tags)
 
     prove if record.rating is some(past) { past.date <= today }
     save(edit db, edit tx, record)
@@ -92,7 +100,10 @@ fn save(edit db: State, edit tx: Tx, record: Record) {
 
 fn Plan.new(db: State, staff: Staff, file: Contents) -> Plan {
   claim if succeeds {
-    every record in result.records { file.records.has(record) }
+    every record in result.records {
+      file.records.has(record)
+        and (if tag_key(record.log.tag) returns key { not logs.is_former(db, key) })
+    }
   }
 
   refuse_former_tags(db, file)
@@ -122,6 +133,16 @@ fn Plan.new(db: State, staff: Staff, file: Contents) -> Plan {
 
 // A row with one would add a second log, whose ratings would never be compared with the first's.
 fn refuse_former_tags(db: State, file: Contents) {
+  claim if succeeds {
+    every record in file.records {
+      (if tag_key(record.log.tag) returns key { not logs.is_former(db, key) })
+    }
+  }
+
+  claim succeeds == every tag, _ in file.tag_lines {
+    (if tag_key(tag) returns key { not logs.is_former(db, key) })
+  }
+
   for tag, line in file.tag_lines {
     if logs.replacement_for(db, tag) is some(present) {
       fail calls.invalid(

@@ -20,13 +20,14 @@ pub data Record { log: LogDetails, rating: PastRating? = none }
 
 // `unread_columns` names those that have something in them that isn't saved. That includes
 // “origin”, which only helps to find repeats.
-pub data Contents {
-  records: List<Record>,
-  unread_columns: List<Text>,
+pub type Contents {
+  pub readonly records: List<Record>,
+  pub readonly unread_columns: List<Text>,
 
   // The first line that has each tag, even if that row is left out.
-  tag_lines: Map<Text, Int>,
+  pub readonly tag_lines: Map<Text, Int>,
 }
+  claim every record in @records { @tag_lines.has(record.log.tag) }
 
 const known_columns: List<Text> = [
   "tag", "species", "section", "east", "north", "directions", "date", "class", "observer", "note",
