@@ -2,13 +2,7 @@
 
 ## Open questions about the spec
 
-- **Are two ratings of one year in order?** We say yes. Ratings go by the day that they were made, and within a day by when they were saved. So a 3 and then a 2 in one summer is a fall, while a 2 and then a 3 isn't. So in an import, the order of two rows of one day decides whether one is set aside. The alternative is that a day's ratings never contradict each other.
-- **What does "ties favor newer ones" mean when several ratings differ?** Of two equally large choices, we take the one that keeps the newest rating on which they differ.
-- **Can a review overrule the app?** We say no, since the kept ratings have to be as numerous as possible. A review records the leader's finding. To settle a doubt, the leader asks the crew for another rating.
-- **Who is "involved" in a doubt?** Two people: whoever made the rating that's set aside, and whoever made the nearest kept rating that contradicts it. The two parts are also counted separately.
-- **Is a former leader's rating blind?** We label it so, like any worker's, although they may have seen the history a minute before. The alternative is that nobody who has been a leader is ever labeled blind.
-- **May a request for a visit hint at a log's history?** We say yes. The crew may guess that a flagged log is in doubt, and can tell from the flags which logs someone has rated this year, though never the class. The alternatives are to leave a flag up until the leader clears it, or to have none.
-- **What is "this year"?** The calendar year in the server's time zone. A field season that runs over New Year counts as two.
+There are none.
 
 ## Rules that must always hold
 
@@ -24,7 +18,7 @@ Ratings:
 5. A rating is a whole number from 1, freshly fallen, to 5, nearly soil.
 6. No rating is ever erased or changed, though its observer may reword its note that year. No log is ever removed.
 7. Nobody rates in someone else's name. An imported rating is marked as imported, and records who entered it.
-8. A rating that a plot leader makes is never passed off as blind.
+8. A rating is blind just if a field worker saved it, even one who was once a leader. One that a plot leader saves, even as a correction, is never passed off as blind.
 9. Each person has at most one rating from the field that counts for a log in a year. It counts until they correct or withdraw it, which only they can do, and only during that year. A withdrawn rating never counts again.
 10. No rating is dated in the future, and one from the field is dated the day that it's saved, unless it's a correction. That takes the date, and the place within that day, of the rating that it corrects, however often that's done.
 11. No two logs share a tag, and no two accounts share a name.
@@ -33,8 +27,8 @@ Histories:
 
 12. A log's kept ratings never decrease over time.
 13. As many ratings as possible are kept.
-14. Where several choices keep as many, the newer ratings are kept.
-15. A review never changes which ratings are kept.
+14. Where several choices keep as many, the newer ratings are kept. Of two such choices, the better keeps the newest rating on which they differ.
+15. A review never changes which ratings are kept. It records a finding, and to settle a doubt the leader asks for another rating.
 16. Correcting a class leaves the same ratings kept as if that class had been entered in the first place.
 
 Imports:
@@ -44,15 +38,18 @@ Imports:
 
 ## Other rules that a user would notice
 
+- "This year" is the calendar year in the server's time zone, so a field season that runs over New Year counts as two.
+- Ratings go by their date, and within a day by when they were first saved. So a 3 and then a 2 in one summer, or one day, is a fall. Two imported rows of one log and day go in the file's order, as the import screen says.
+- Two people are involved in a doubt: whoever made the rating that's set aside, and whoever made the nearest kept rating that contradicts it. The two parts are also counted separately.
 - Tags that differ only in case or spacing are the same tag.
 - A retired log leaves the field sheet and can't be rated there. Its history still counts.
 - A plot leader may rate logs in the field too.
 - Saving another class that year is a correction. The old class stays on record as withdrawn, with any review, and is neither kept nor set aside. Someone who has really looked again withdraws their rating and rates afresh, and the form says so. The log's page shows a leader the day that each correction was made.
 - Corrections that were saved before they took the first date keep the date and place that they were saved with, and aren't marked as corrections.
 - Saving the same class again that year changes only the note, and the rating keeps its date, its place and its review. A leader sees the first note and the latest.
-- A person can save 20 ratings of one log in a year, counting those that they correct or withdraw.
+- A person can save 20 ratings of one log in a year, counting those that they correct or withdraw. The plot as a whole has no size limit.
 - An import adds the whole file or none of it, up to 5 MB, and can't take a log past 2,000 ratings. Its dates run from 1900 to today. A row is left out if the log already has a rating with that date, class and observer, or if a download marked it as withdrawn. One that a download marked as made in the field is also left out if the log has a rating from the field, counting or withdrawn, with that date and class, whoever made it. The preview names each column that isn't saved, such as a download's “origin”, and a note with no rating is refused.
 - A file is refused, in the preview too, if any row has a tag that no log has now but one had before, even a row that would be left out. The refusal gives the first such line, its tag, and the present tag of the log that had it last.
 - Imported ratings belong to an observer by name, whatever its case and the spaces between its words. They all count, even several by one person in a year, and can't be withdrawn.
 - A rating has one review, which any leader may replace. It stays with the rating if that's later kept or withdrawn. A finding that the other was off names that rating, and if a different one becomes the doubt's other side, the doubt has to be reviewed again. One with the same observer, date and class counts as the same, as when a class is corrected and then corrected back.
-- A leader's request for a visit shows, with no reason, to everyone who hasn't rated that log this year. Someone who had rated it when the leader asked can't see or answer it that year, even by withdrawing. It ends when one of the others rates the log, or that's retired, and comes back if that rating is withdrawn.
+- A leader's request for a visit shows, with no reason, to everyone who hasn't rated that log this year. Someone who had rated it when the leader asked can't see or answer it that year, even by withdrawing. It ends when one of the others rates the log, or that's retired, and comes back if that rating is withdrawn. So the crew may guess that a flagged log is in doubt, and can tell which logs someone has rated this year, though never the class.

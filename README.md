@@ -5,10 +5,12 @@ Each year, field workers rate a forest plot's fallen logs from 1, freshly fallen
 - **Field workers** get a sheet and a map for their phones, with a drawing of each class. They rate blind, and see only their own ratings of this year. Saving needs a connection.
 - **Plot leaders** see each history, review the doubts, ask for another visit, and learn which observers are most often involved. They invite the crew, and import and download records as CSV.
 
-NOTES.md has the rules, and how we settled what the brief left open. Keep these limits in mind:
+NOTES.md has the rules. Keep these limits in mind:
 
+- "Blind" means that a field worker saved the rating, even one who was once a leader and has seen the log's history.
+- The app can't tell a slip from a second look. A corrected class keeps the date and place of the rating that it corrects, so someone who has looked again should withdraw theirs and rate afresh.
 - Imported ratings go by name, so renaming someone parts them from theirs. Their ratings from the field follow them, and an older download doesn't add those again.
-- An import refuses a log's former tag, and gives the present one. But a leader may give a former tag to any log by hand, and rows with it then go to that log, even from an older file. Tags that were changed before the release of January 2027 that began to remember them aren't known.
+- An import refuses a log's former tag, and gives the present one. But a leader may give a former tag to any log by hand, and rows with it then go to that log, even from an older file. Tags that were changed before this release (January 2027) aren't known.
 
 ## Starting it
 
@@ -62,7 +64,7 @@ The last two cover just those three calls, and not how long they take, nor the c
 
 ## What's checked on every change
 
-A class is from 1 to 5, and tags and names are unique. No rating is dated in the future, none from the field claims to have been made in the past, and an earlier year's can't be corrected or withdrawn. Those three checks allow a day for time zones.
+A class is from 1 to 5, and tags and names are unique. No rating is dated in the future, none from the field but a correction is dated in the past, and an earlier year's can't be corrected or withdrawn. Those three checks allow a day for time zones.
 
 A person saves at most 20 ratings of a log from the field in a year, and an import leaves a log with at most 2,000. The plot as a whole has no limit. Every screen loads with 1.8 million ratings, but the download has to fit in a request's 256 MB, which `memory` in `routes.config` would raise.
 

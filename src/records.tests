@@ -3,6 +3,7 @@ import test_tabs { BrowserTab, css }
 import server/scenarios { TestClient }
 import ./account { joined, signed_in }
 import ./field { line_of, record }
+import ./history { history_of }
 import ./logs { add_log, retag_call }
 import ./main { play }
 import ./download
@@ -62,6 +63,20 @@ test "a second import of a file adds nothing, and nor does one with a bad row" w
     for _ in 0..2 { import_ratings(leader, "A1,2020-07-01,1,Tom") }
     expect import_ratings(leader, "A1,2021-07-01,2,Tom\nA1,2027-03-02,2,Tom") fails _
     expect leader.send(Server.logs.one(1)).entries.size == 1
+  })
+}
+
+test "two rows of one log and day go in the file's order, as the screen says"
+    with scenarios, test_tabs {
+  play(() => {
+    leader = signed_in("leader")
+    expect leader.open_tab("/records").has_text(css("main"), "on one day go in the file's order")
+    import_ratings(
+      leader,
+      "A1,2020-07-01,2,Zed\nA1,2020-07-01,3,Di\nA2,2020-07-01,3,Di\nA2,2020-07-01,2,Zed",
+    )
+    expect history_of(leader, 1) == ["2020-07-01 Zed 2 kept", "2020-07-01 Di 3 kept"]
+    expect history_of(leader, 2) == ["2020-07-01 Di 3 set aside", "2020-07-01 Zed 2 kept"]
   })
 }
 

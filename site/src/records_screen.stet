@@ -26,6 +26,9 @@ view RecordsScreen() at "/records" in Shell {
       <p class="muted">
         "Each row needs a tag, and a rating needs a date, a class and an observer. There may also be columns for section, directions and note. A new tag adds a log from its first row, and logs that are already here keep their details."
       </p>
+      <p class="muted">
+        "Two ratings of one log on one day go in the file's order, so put the earlier one first."
+      </p>
       <Importer/>
     </section>
     <section class="stack">
