@@ -135,12 +135,12 @@ fn Plan.new(db: State, staff: Staff, file: Contents) -> Plan {
 fn refuse_former_tags(db: State, file: Contents) {
   claim if succeeds {
     every record in file.records {
-      (if tag_key(record.log.tag) returns key { not logs.is_former(db, key) })
+      if tag_key(record.log.tag) returns key { not logs.is_former(db, key) }
     }
   }
 
   claim succeeds == every tag, _ in file.tag_lines {
-    (if tag_key(tag) returns key { not logs.is_former(db, key) })
+    if tag_key(tag) returns key { not logs.is_former(db, key) }
   }
 
   for tag, line in file.tag_lines {
