@@ -2,14 +2,14 @@
 
 ## Open questions about the spec
 
-There are none.
+- Where does a rating from paper go among others of its day that were saved late? The ticket says both that it follows those already saved, and that it's as if entered at the end of that day. Those differ if a row for that day was imported between the visit and the typing, or if the sheet is for today and someone rates the log later on. We go by when each was saved, so it follows that import and comes before that later rating.
 
 ## Rules that must always hold
 
 Who may see and do what:
 
 1. A visitor sees nothing of the plot. People join only when a plot leader invites them.
-2. A field worker sees the logs that are in the survey, and the ratings that they made in the field this year. They never see a rating from an earlier year, even their own, nor anyone else's, nor an imported one, even if they imported it as a leader. Nor do they learn whether theirs was set aside or reviewed.
+2. A field worker sees the logs that are in the survey, and the ratings that they made in the field this year, which include those from paper. They never see a rating from an earlier year, even their own, nor anyone else's, nor an imported one, even if they imported it as a leader. Nor do they learn whether theirs was set aside or reviewed.
 3. Only a plot leader sees histories, doubts, reviews and the figures on observers.
 4. Only a plot leader adds, edits or retires a log, asks for a visit or cancels one, reviews a rating, imports records or manages people.
 
@@ -17,10 +17,10 @@ Ratings:
 
 5. A rating is a whole number from 1, freshly fallen, to 5, nearly soil.
 6. No rating is ever erased or changed, though its observer may reword its note that year. No log is ever removed.
-7. Nobody rates in someone else's name. An imported rating is marked as imported, and records who entered it.
+7. Nobody rates, or enters a sheet, in someone else's name. An imported rating is marked as imported, and records who entered it.
 8. A rating is blind just if a field worker saved it, even one who was once a leader. One that a plot leader saves, even as a correction, is never passed off as blind.
 9. Each person has at most one rating from the field that counts for a log in a year. It counts until they correct or withdraw it, which only they can do, and only during that year. A withdrawn rating never counts again.
-10. No rating is dated in the future, and one from the field is dated the day that it's saved, unless it's a correction. That takes the date, and the place within that day, of the rating that it corrects, however often that's done.
+10. No rating is dated in the future, and one from the field is dated the day that it's saved, unless it's from paper or a correction. One from paper is dated the day of the visit, which is in the year that it's entered. A correction takes the date, and the place within that day, of the rating that it corrects, however often that's done.
 11. No two logs share a tag, and no two accounts share a name.
 
 Histories:
@@ -36,6 +36,12 @@ Imports:
 17. Renaming someone never makes the plot's own download add a rating.
 18. No import adds a log under a known former tag.
 
+Paper sheets:
+
+19. A sheet is saved whole and once, or not at all. It leaves the same ratings kept as if it had been entered at the end of the day of the visit, after that day's ratings that are already saved.
+20. Printing, entering and withdrawing a sheet, and their refusals, tell a field worker nothing of anyone else's ratings or sheets, or of earlier years'. A printout shows no rating at all.
+21. Only whoever entered a sheet can withdraw it, and only during that year. That withdraws its ratings that still count, including corrections of them and those of logs retired since, but none that was made afresh.
+
 ## Other rules that a user would notice
 
 - "This year" is the calendar year in the server's time zone, so a field season that runs over New Year counts as two.
@@ -48,6 +54,12 @@ Imports:
 - Corrections that were saved before they took the first date keep the date and place that they were saved with, and aren't marked as corrections.
 - Saving the same class again that year changes only the note, and the rating keeps its date, its place and its review. A leader sees the first note and the latest.
 - A person can save 20 ratings of one log in a year, counting those that they correct or withdraw. The plot as a whole has no size limit.
+- A printed sheet lists the surveyed logs of the plot or one section in tag order, with that person's flags for visits. The section that's chosen is the same on the field sheet, for printing and for entering.
+- A paper sheet has 1 to 500 ratings, from any sections, and no log twice. Its day has no default, and runs from January 1 to today. For an earlier year, the refusal says to give the paper to the leader to import. A blank class means not visited, and a note with no class is refused.
+- A sheet is refused, naming every such tag, if the person has a rating that counts for one of its logs this year or has saved 20 of it, or if a log has been retired or retagged since its line was typed. Such a line stays on the screen until they leave it out. What's typed survives a refusal, a lost connection and a change of section.
+- A rating from paper is otherwise an ordinary one from the field, and answers a request for a visit whatever its day. The log's page tells a leader that it came from paper and when the sheet was entered, and says so of its corrections too.
+- Each person sees the sheets that they've entered this year, newest entry first, with each one's day and how many of its ratings still count. A withdrawn sheet stays listed, and its ratings still count toward the limit of 20.
+- The download's last column, “entered”, has the day that each rating from the field was saved, which for a correction is the day that it was made. It's blank for an imported one.
 - An import adds the whole file or none of it, up to 5 MB, and can't take a log past 2,000 ratings. Its dates run from 1900 to today. A row is left out if the log already has a rating with that date, class and observer, or if a download marked it as withdrawn. One that a download marked as made in the field is also left out if the log has a rating from the field, counting or withdrawn, with that date and class, whoever made it. The preview names each column that isn't saved, such as a download's “origin”, and a note with no rating is refused.
 - A file is refused, in the preview too, if any row has a tag that no log has now but one had before, even a row that would be left out. The refusal gives the first such line, its tag, and the present tag of the log that had it last.
 - Imported ratings belong to an observer by name, whatever its case and the spaces between its words. They all count, even several by one person in a year, and can't be withdrawn.
