@@ -5,6 +5,7 @@ import server/scenarios { TestClient, anonymous, kill, start, wait }
 import ./account { joined, signed_in }
 import ./logs { add_log }
 import ./main { play, skip_to }
+import ./visits
 
 pub fn line_of(person: TestClient, log_id: Int) -> Line {
   logs = person.send(Server.field.sheet()).logs
@@ -216,5 +217,87 @@ test "a rating that's overtaken by the log's retirement is refused in words"
     leader.send(Server.logs.set_retired(id, true))
     wait(10s)
     expect tab.has_text(css("body"), "That log has been retired from the survey.")
+  })
+}
+
+// ## Printing
+
+// Adds A1, A2 and A10 in the North and B1 in the South, whose ids are 1 to 4.
+pub fn add_four_logs(leader: TestClient) {
+  for details in [
+    LogDetails { tag: "A1", section: "North", species: "Red oak", east: 12.50, north: 60.00 },
+    LogDetails { tag: "A2", section: "North", directions: "Past the creek" },
+    LogDetails { tag: "A10", section: "North" },
+    LogDetails { tag: "B1", section: "South" },
+  ] {
+    _ = leader.send(Server.logs.add(details))
+  }
+}
+
+test "a printout lists a section's logs with their flags, and has empty boxes"
+    with scenarios, test_tabs {
+  play(() => {
+    (leader, ann) = (signed_in("leader"), joined("ann"))
+    add_four_logs(leader)
+    ann.send(rating_call(ann, 1, 4, note: "soft"))
+    leader.send(Server.visits.set_wanted(2, true))
+    tab = each(ann, leader).open_tab("/field")
+    tab.click("Print a sheet")
+    expect tab.texts(css("td .tag")) == ["A1", "A2", "A10", "B1"]
+    tab.type("Section", "North")
+    expect tab.is_visible("North, 3 logs")
+    expect tab.texts(css("tbody td")).chunks(6).map(cells => cells.join("|"))
+      == ["A1|Red oak|12.50, 60.00|||", "A2 Visit wanted|||Past the creek||", "A10|||||"]
+
+    expect tab.count(css("td .box")) == 6
+    expect tab.texts(css(".blank")) == ["Name", "Day of the visit"]
+    expect tab.texts(css(".classes li"))
+      == stages.all_stages.map(it => "{it}, {stages.stage_title(it)}. {stages.stage_signs(it)}")
+  })
+}
+
+test "a printout is the same after rating a log, even while the page still says what was saved"
+    with scenarios, test_tabs {
+  play(() => {
+    add_four_logs(signed_in("leader"))
+    tab = each(joined("ann"), signed_in("leader")).open_tab("/field/print")
+    tab.set_printing(true)
+    unrated = tab.screen()
+    tab.set_printing(false)
+    for step in ["Back to the sheet", "Rate A1", "4, Collapsing"] { tab.click(step) }
+    tab.type("Note (optional)", "soft")
+    for step in ["Save rating", "Print a sheet"] { tab.click(step) }
+    expect tab.is_visible("Saved A1 as class 4.")
+    tab.set_printing(true)
+    expect not tab.is_visible("Saved A1 as class 4.")
+    expect tab.screen() == unrated
+  })
+}
+
+test "a printout leaves out retired logs, and flags only what's asked of that person"
+    with scenarios, test_tabs {
+  play(() => {
+    (leader, ann) = (signed_in("leader"), joined("ann"))
+    tab = ann.open_tab("/field/print")
+    expect tab.is_visible("There are no logs to rate yet.")
+    add_four_logs(leader)
+    record(ann, 1, 4)
+    for id in [1, 4] { leader.send(Server.visits.set_wanted(id, true)) }
+    leader.send(Server.logs.set_retired(2, true))
+    tab.reload()
+    expect tab.texts(css("tbody td:first-child")) == ["A1", "A10", "B1 Visit wanted"]
+  })
+}
+
+test "the longest details leave a log's boxes on the paper" with scenarios, test_tabs {
+  play(() => {
+    leader = signed_in("leader")
+    (tag, species, directions) = ("W".repeat(20), "W".repeat(60), "W".repeat(500))
+    _ = leader.send(Server.logs.add(LogDetails { tag, species, directions }))
+    tab = leader.open_tab("/field/print")
+    tab.resize(700, 1000)
+    tab.set_printing(true)
+    boxes = tab.bounding_boxes(css(".box"))
+    expect boxes.size == 2 and boxes.all(box => box.width >= 30.0 and box.x + box.width <= 700.0)
   })
 }

@@ -1,9 +1,9 @@
 // Scenes run the real main on a simulated network, disk and clock.
 import time
 import server/scenarios { kill, start, wait }
-import ./account { joined, signed_in }  // so that stet eval has them
-import ./field { record }               // so that stet eval has it
-import ./records { import_sample }      // so that stet eval has it
+import ./account { joined, signed_in }    // so that stet eval has them
+import ./field { add_four_logs, record }  // so that stet eval has it
+import ./records { import_sample }        // so that stet eval has it
 
 // Starts the server and runs a scene.
 pub fn play(scene: fn()) {

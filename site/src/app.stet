@@ -9,6 +9,7 @@ import ./logs_screen
 import ./observers_screen
 import ./overview_screen
 import ./people_screen
+import ./print_screen
 import ./rate_screen
 import ./records_screen
 import ./reset_screens

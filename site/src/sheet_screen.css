@@ -1,4 +1,3 @@
-select { width: auto }
 .tiles { display: grid; grid-template-columns: repeat(auto-fill, minmax(9.5rem, 1fr)); gap: .5rem; margin: 0; padding: 0; list-style: none }
 
 .tile {

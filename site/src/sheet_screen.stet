@@ -7,6 +7,7 @@ import ../../share/plot { tag_key }
 import ../../src/field { FieldLog }
 import ./layout { Shell }
 import ./plot_map { Pin, PlotMap }
+import ./sections { SectionPicker, section_of }
 import ./stage_views { StageChip, stage_class }
 
 table Pile | title: Str {
@@ -18,15 +19,9 @@ fn pile_of(log: FieldLog) -> Pile {
   if log.line.rating is none { :to_rate } else { :rated }
 }
 
-// This lasts from one log to the next, since a person works through a section. Blank means all.
-var chosen_section = ""
-
 view SheetScreen() at "/field" in Shell {
   live sheet = await Server.field.sheet()
-  live sections = sections_of(@sheet.logs)
-  live in_section = @sheet.logs.filter(
-    log => log.details.section == @chosen_section or not @sections.has(@chosen_section)
-  )
+  live section = section_of(@sheet.logs)
   live rated = @sheet.logs.count(log => pile_of(log) is :rated)
 
   <title>"Field sheet"</title>
@@ -36,19 +31,17 @@ view SheetScreen() at "/field" in Shell {
         <h1>"{@sheet.year} field sheet"</h1>
         <p>"You've rated {@rated} of {@sheet.logs.size.with_noun("log", "logs")}."</p>
       </hgroup>
-      if @sections.size > 1 {
-        <select aria-label="Section" value={edit @chosen_section}>
-          <option value="">"The whole plot"</option>
-          for section in @sections { <option value={section}>{section}</option> }
-        </select>
-      }
+      <div class="row">
+        <a class="button ghost" href="/field/print"><Icon name={icons.printer}/>"Print a sheet"</a>
+        <SectionPicker logs={@sheet.logs}/>
+      </div>
     </header>
     if @sheet.logs.is_empty() {
       <p class="empty">"There are no logs to rate yet. The plot leader adds them."</p>
     } else {
       <div class="halves">
-        <LogFinder logs={@in_section} whole_plot={@sheet.logs}/>
-        <PlotMap pins={@in_section.map(pin_for)}>
+        <LogFinder logs={@section.logs_in} whole_plot={@sheet.logs}/>
+        <PlotMap pins={@section.logs_in.map(pin_for)}>
           <small class="muted">
             "Only your own ratings of this year are shown, so that you judge each log afresh."
           </small>
@@ -56,16 +49,6 @@ view SheetScreen() at "/field" in Shell {
       </div>
     }
   </main>
-}
-
-fn sections_of(logs: [FieldLog]) -> List<Text> {
-  var sections = List<Text>()
-  for log in logs {
-    section = log.details.section
-    if not section.is_empty() and not sections.has(section) { sections.push(section) }
-  }
-
-  sections.sorted()
 }
 
 fn pin_for(log: FieldLog) -> Pin {

@@ -1,0 +1,114 @@
+// The field sheet on paper, for days with no signal. Paper gets passed around, so it has no rating.
+import fields
+import icons { Icon }
+import extra/data_table { Column }
+import ../../share/plot { LogDetails }
+import ../../share/stages { all_stages, stage_signs, stage_title }
+import ../../src/field
+import ./layout { Shell }
+import ./sections { SectionPicker, section_of }
+
+// This is all that's printed of a log.
+data PrintedLog { id: Int, details: LogDetails, is_wanted: Bool }
+
+PrintedLog is fields.Fields
+
+fn columns() -> List<Column> {
+  [
+    data_table.column("details.tag", "Log", sortable: false, width: 110),
+    data_table.column("details.species", "Species", sortable: false, cell_class: "wrap"),
+    data_table.column(
+      "position",
+      "East, north (m)",
+      width: 105,
+      cell_class: "wrap",
+      has_data: false,
+    ),
+    data_table.column("details.directions", "Directions", sortable: false, cell_class: "wrap"),
+    data_table.column("class", "Class", width: 56, has_data: false),
+    data_table.column("note", "Note", width: 170, has_data: false),
+  ]
+}
+
+view PrintScreen() at "/field/print" in Shell {
+  live sheet = await Server.field.sheet()
+  live section = section_of(@sheet.logs)
+  live logs = @section.logs_in.map(log => PrintedLog {
+    id: log.id,
+    details: log.details,
+    is_wanted: log.is_wanted,
+  })
+
+  <title>"Print a sheet"</title>
+  <main class="flow printout">
+    <a class="back screen-only" href="/field">
+      <Icon name={icons.arrow_left}/>"Back to the sheet"
+    </a>
+    <header>
+      <hgroup>
+        <h1>"{@sheet.year} paper sheet"</h1>
+        <p>"{@section.name else "The whole plot"}, {@logs.size.with_noun("log", "logs")}"</p>
+      </hgroup>
+      <div class="row screen-only">
+        <SectionPicker logs={@sheet.logs}/>
+        <button class="primary" on.click={Window.print()}>
+          <Icon name={icons.printer}/>"Print"
+        </button>
+      </div>
+    </header>
+    <div class="pair">
+      <p class="blank">"Name"</p>
+      <p class="blank">"Day of the visit"</p>
+    </div>
+    <ul class="classes">
+      for stage in all_stages {
+        <li><strong>"{stage}, {stage_title(stage)}. "</strong>{stage_signs(stage)}</li>
+      }
+    </ul>
+    <p class="muted">
+      "Use one sheet for each day, and leave a log blank if you didn't visit it."
+      if @logs.any(log => log.is_wanted) {
+        " The plot leader would like the flagged logs visited first."
+      }
+    </p>
+    <PrintedTable logs={@logs}/>
+  </main>
+}
+
+view PrintedTable(logs: List<PrintedLog>) {
+  live table = data_table.table(logs, log => "{log.id}", columns(), is_paged: false)
+
+  <data_table.Table
+    table={@table}
+    label="Logs"
+    empty="There are no logs to rate yet."
+    cards={false}
+  >
+    // The usual body only draws the rows that are in view, and prints no more than 10,000.
+    view body() {
+      for index, position in @table.positions key position {
+        row = @table.row_at(position) else continue
+        <data_table.TableRow table={@table} index={index} row={row} cell={PrintedCell}/>
+      }
+    }
+  </data_table.Table>
+}
+
+view PrintedCell(log: PrintedLog, field: Text) {
+  details = log.details
+
+  match field {
+    "details.tag" => {
+      <span class="tag">{details.tag}</span>
+      if log.is_wanted {
+        <small class="flag"><Icon name={icons.flag}/>"Visit wanted"</small>
+      }
+    }
+    "details.species" => "{details.species}"
+    "position" => if details.east is some(east) and details.north is some(north) {
+      "{east}, {north}"
+    }
+    "details.directions" => "{details.directions}"
+    else => <div class="box"></div>
+  }
+}
