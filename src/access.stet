@@ -30,6 +30,11 @@ pub fn own_rating(db: State, user: User, today: Today, log_id: Int) -> Rating? {
   Rating { ..rating, note: (try read_own(user, today, reworded)).note }
 }
 
+// How many ratings of a log the user has saved this year, including those that are withdrawn.
+pub fn count_own(db: State, user: User, today: Today, log_id: Int) -> Int {
+  db.ratings.all().under(log_id).values().count(stored => read_own(user, today, stored) is not none)
+}
+
 // This is the only way that a field worker can see inside a rating. A former leader still owns the
 // rows that they imported, but those are other people's ratings.
 pub fn read_own(user: User, today: Today, stored: Private<Rating>) -> Rating? {

@@ -1,15 +1,21 @@
 // What the crew sees and does in the field. Nothing here reads any rating but the caller's own from
 // this year.
+part paper
+
 import calls { Seen }
 import time
 import extra/text_order
 import server/backend { Now, ServerZone, Tx, User }
 import server/private_rows { Private }
-import ../share/plot { LogDetails, Note, Tag }
+import ../share/plot { LogDetails, Note, Tag, tag_key }
+import ../share/sheet_limit { max_sheet_ratings, too_many_ratings }
 import ../share/stages { Stage }
 import ./access
 import ./roles
-import ./state { Correction, Look, Rating, RatingKey, Source, State, TaggedLog, Visit }
+import ./state {
+  Correction, Look, Paper, PaperSheet, Rating, RatingKey, Source, State, TaggedLog, Visit,
+  max_field_ratings_a_year,
+}
 import ./today { Today }
 
 pub data OwnRating { stage: Stage, date: time.Date, note: Note }
@@ -118,8 +124,7 @@ fn new_rating(
   claim result.stage == stage and result.note == note and result.is_from_field()
   claim result.date == (own?.date else today.date) and result.date.year == today.date.year
 
-  source: Source = if roles.is_leader(user.role) { :sighted } else { :blind }
-  rating = Rating { stage, date: today.date, note, source }
+  rating = Rating { stage, date: today.date, note, source: source_for(user) }
   id = db.standing.get((user.id, today.year(), log_id)) else return rating
   corrected = access.own_rating(db, user, today, log_id) else panic("they stand by it")
   first_id = corrected.correction?.first_id else id
@@ -127,7 +132,12 @@ fn new_rating(
     ..rating,
     date: corrected.date,
     correction: Correction { first_id, made_on: today.date },
+    paper: corrected.paper,
   }
+}
+
+fn source_for(user: User) -> Source {
+  if roles.is_leader(user.role) { :sighted } else { :blind }
 }
 
 fn stand_by(edit db: State, edit tx: Tx, user: User, log_id: Int, rating: Rating) {

@@ -36,20 +36,30 @@ pub type Source = blind | sighted | imported(observer: UserName)
 // However often a class is corrected, `first_id` is the rating that it began as.
 pub data Correction { first_id: Text, made_on: time.Date }
 
-// A correction has the date of the rating that it corrects. Those from the first releases aren't
-// marked, and have the date and the place that they were saved with.
+// `sheet` is the number of the paper sheet, among its observer's of that year.
+pub data Paper { sheet: Int, entered_on: time.Date }
+
+// A correction has the date and the paper of the rating that it corrects. Those from the first
+// releases aren't marked, and have the date and the place that they were saved with.
 pub data Rating {
   stage: Stage,
   date: time.Date,
   note: Note,
   source: Source,
   correction: Correction? = none,
+  paper: Paper? = none,
 }
 
 pub fn Rating.is_from_field(self) -> Bool { @source is not :imported(_) }
 
-// The day that its observer chose this class.
-pub fn Rating.made_on(self) -> time.Date { @correction?.made_on else @date }
+// For a rating from the field, this is the day that it was saved.
+pub fn Rating.made_on(self) -> time.Date { @correction?.made_on else @paper?.entered_on else @date }
+
+// A person's id, the year, and a number that counts their own sheets of that year from 1.
+pub type SheetKey = (Text, Int, Int)
+
+// `day` is the day of the visit.
+pub data PaperSheet { day: time.Date, entered_on: time.Date, log_ids: List<Int> }
 
 // If the finding is that the other rating was off, `blamed_id` is that rating's id. Reviews from
 // the first release don't have it.
@@ -74,7 +84,7 @@ pub type RatingKey = (Int, Text)
 
 // No rating can be erased, and a log's whole history has to fit in one request. The first limit
 // includes those that are withdrawn. The second is enough for 15 a year since 1900.
-const max_field_ratings_a_year = 20
+pub const max_field_ratings_a_year = 20
 pub const max_ratings_after_import = 2000
 
 pub type State {
@@ -103,6 +113,9 @@ pub type State {
 
   // The latest request for a visit to each log, unless it has been canceled.
   pub wanted: store.Table<Int, Visit> = store.Table(),
+
+  // Every paper sheet that has been entered, even if it has since been withdrawn.
+  pub sheets: store.Table<SheetKey, PaperSheet> = store.Table(),
 }
 
 pub State is store.Tables
@@ -125,7 +138,7 @@ pub State is saved_state.Stored {
 
   // These are all tested after every change. Each `keeps_rule` is proved for every mutation too.
   fn rules(before: State, after: State, edit tx: saved_state.Tx) {
-    State { names, logs, former_tags, ratings, standing, reworded, reviews, wanted } = after
+    State { names, logs, former_tags, ratings, standing, reworded, reviews, wanted, sheets } = after
     is_leader = tx.role >= Role.leader.rank()
 
     only_own_name = names.all_changes(before.names, (user_id, _, _) => user_id == tx.user_id)
@@ -200,6 +213,7 @@ pub State is saved_state.Stored {
       if rating.is_from_field() and stood_by is some(id) {
         corrected = look_inside(before.ratings.get((log_id, id)) else return false)
         rating.date == corrected.date
+          and rating.paper == corrected.paper
           and rating.correction?.first_id == some(corrected.correction?.first_id else id)
       } else {
         rating.correction is none
@@ -208,6 +222,36 @@ pub State is saved_state.Stored {
 
     kept_place = tx.keeps_rule("a correction takes the place of what it corrects", keeps_place)
     proved require kept_place
+
+    only_added = sheets.all_changes(before.sheets, (key, old_sheet, _) => {
+      old_sheet is none and key.0 == tx.user_id
+    })
+
+    kept_only_added = tx.keeps_rule("a sheet is entered in one's own name, and stays", only_added)
+    proved require kept_only_added
+
+    is_whole = sheets.all_changes(before.sheets, ((user_id, year, number), _, row) => {
+      sheet = row else return true
+      sheet.log_ids.all(log_id => {
+        id = standing.get((user_id, year, log_id)) else return false
+        look_inside(ratings.get((log_id, id)) else return false).paper?.sheet == number
+      })
+    })
+
+    is_on_sheet = ratings.all_changes(before.ratings, ((log_id, _), _, row) => {
+      stored = row else return true
+      rating = look_inside(stored)
+      (some(paper), none) = (rating.paper, rating.correction) else return true
+      key: SheetKey = (stored.owner, rating.date.year, paper.sheet)
+      sheet = sheets.get(key) else return false
+      rating.is_from_field()
+        and not before.sheets.has(key)
+        and sheet.log_ids.has(log_id)
+        and (rating.date, paper.entered_on) == (sheet.day, sheet.entered_on)
+    })
+
+    kept_whole = tx.keeps_rule("a sheet is saved whole, with one day", is_whole and is_on_sheet)
+    proved require kept_whole
 
     own_note = reworded.all_changes(before.reworded, ((log_id, id), _, row) => {
       (some(stored), some(first)) = (row, ratings.get((log_id, id))) else return false

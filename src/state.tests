@@ -298,3 +298,75 @@ test "a visit is only answered by someone new, whose rating counts" {
   expect broken_by("cy", db => set_answer(edit db, 2, ("cy", 2027))) == rule
   expect broken_by("lee", db => db.standing.remove(("lee", 2027, 1))) == rule
 }
+
+fn on_paper(stored: Private<Rating>, sheet: Int = 1, day: Str = "2027-06-15") -> Private<Rating> {
+  entered_on = time.Date.parse(day) else panic("that isn't a date")
+  Private(stored.owner, Rating { ..look_inside(stored), paper: Paper { sheet, entered_on } })
+}
+
+// Saves a sheet that lists both logs, and gives `stored` to those in `rated`.
+fn add_sheet(edit db: State, stored: Private<Rating>, rated: [Int] = [1, 2]) {
+  rating = look_inside(stored)
+  sheet = PaperSheet { day: rating.date, entered_on: rating.made_on(), log_ids: [1, 2] }
+  db.sheets.put((stored.owner, rating.date.year, 1), sheet)
+  for log_id in rated { add(edit db, stored, log_id: log_id, id: "paper") }
+}
+
+fn cys_paper(day: Str = "2027-05-10") -> Private<Rating> { on_paper(rating_by("cy", day: day)) }
+
+fn plot_with_sheet() -> State {
+  var db = small_plot()
+  add_sheet(edit db, cys_paper())
+  db
+}
+
+test "a rating from paper may be dated earlier this year, and records the day that it's entered" {
+  expect broken_by("cy", db => add_sheet(edit db, cys_paper(day: "2027-01-01"))) is none
+  expect broken_by("cy", db => add_sheet(edit db, cys_paper(day: "2026-12-31")))
+    == "an earlier year's ratings can't be corrected or withdrawn"
+  expect broken_by("cy", db => add_sheet(edit db, cys_paper(day: "2027-06-17")))
+    == "no rating is dated in the future"
+  expect broken_by("cy", db => add_sheet(edit db, on_paper(cys_paper(), day: "2027-06-13")))
+    == "a rating from the field isn't dated in the past"
+}
+
+test "a sheet is entered in one's own name, and stays" {
+  (rule, before) = ("a sheet is entered in one's own name, and stays", plot_with_sheet())
+  sheet = before.sheets.get(("cy", 2027, 1)) else panic("it was added")
+  emptied = PaperSheet { ..sheet, log_ids: [] }
+  expect broken_by(each("bo", "lee"), db => db.sheets.put(("cy", 2027, 1), emptied)) == rule
+  expect broken_from(before, "cy", db => db.sheets.put(("cy", 2027, 1), emptied)) == rule
+  expect broken_from(before, "cy", db => db.sheets.remove(("cy", 2027, 1))) == rule
+}
+
+test "a sheet is saved whole, with one day" {
+  rule = "a sheet is saved whole, with one day"
+  expect broken_by("cy", db => add_sheet(edit db, cys_paper(), rated: [1])) == rule
+  expect broken_by_adding("cy", cys_paper()) == rule
+  odd = each(
+    cys_paper(day: "2027-05-11"),
+    on_paper(cys_paper(), day: "2027-06-14"),
+    rating_by("cy"),
+  )
+  expect broken_by("cy", db => {
+    add_sheet(edit db, cys_paper(), rated: [1])
+    add(edit db, odd, log_id: 2)
+  }) == rule
+
+  // No rating joins a sheet that doesn't list its log, or one that's already saved.
+  expect broken_by("cy", db => {
+    add_sheet(edit db, cys_paper())
+    add(edit db, cys_paper(), log_id: 3)
+  }) == rule
+
+  var before = plot_with_sheet()
+  before.standing.remove(("cy", 2027, 1))
+  expect broken_from(before, "cy", db => add(edit db, cys_paper())) == rule
+}
+
+test "a correction stays with the sheet of what it corrects" {
+  (rule, before) = ("a correction takes the place of what it corrects", plot_with_sheet())
+  expect broken_from(before, "cy", db => add(edit db, correcting("paper", cys_paper()))) is none
+  other = each(rating_by("cy", day: "2027-05-10"), on_paper(cys_paper(), sheet: 2))
+  expect broken_from(before, "cy", db => add(edit db, correcting("paper", other))) == rule
+}

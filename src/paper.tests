@@ -1,0 +1,183 @@
+import calls { ExportCall }
+import tasks
+import server/scenarios { TestClient, anonymous }
+import ./account { joined, signed_in }
+import ./history { history_of }
+import ./logs { retag_call }
+import ./main { play, skip_to }
+import ./visits
+
+// Ann, Bo and the leader on the given day, with the logs of `add_four_logs`.
+pub fn crew_on(day: Str) -> (TestClient, TestClient, TestClient) {
+  for name in ["ann", "bo"] { _ = joined(name) }
+  add_four_logs(signed_in("leader"))
+  crew_later(day)
+}
+
+pub fn crew_later(day: Str) -> (TestClient, TestClient, TestClient) {
+  skip_to("{day}T12:00:00Z")
+  (signed_in("ann"), signed_in("bo"), signed_in("leader"))
+}
+
+const four_tags: List<Text> = ["A1", "A2", "A10", "B1"]
+
+pub fn paper_line(tag: Str, stage: Stage, note: Str = "") -> PaperLine {
+  PaperLine {
+    log_id: (four_tags.find(tag) else panic("there's no such log")) + 1,
+    tag,
+    stage,
+    note,
+  }
+}
+
+pub fn sheet_call(day: Str, lines: List<PaperLine>) -> ExportCall<()> {
+  Server.field.enter_sheet(time.Date.parse(day) else panic("that isn't a date"), lines)
+}
+
+fn count_saved(leader: TestClient) -> Int {
+  [1, 2, 3, 4].sum(id => {
+    log = leader.send(Server.logs.one(id))
+    log.entries.size + log.withdrawn.size
+  })
+}
+
+// ## Entering
+
+test "a rating from paper is dated the day of the visit, so a later one is kept" with scenarios {
+  play(() => {
+    record(crew_on("2027-09-10").1, 1, 3)
+    (ann, _, leader) = crew_later("2027-10-10")
+    ann.send(sheet_call("2027-05-10", [paper_line("A1", 2), paper_line("A10", 5, note: "hollow")]))
+    expect count_saved(leader) == 3
+    expect history_of(leader, 1) == ["2027-05-10 ann 2 kept", "2027-09-10 bo 3 kept"]
+    expect leader.send(Server.logs.one(1)).entries.all(entry => entry.origin is :blind)
+    expect line_of(ann, 3).rating.map(it => ("{it.date}", it.stage, it.note))
+      == some(("2027-05-10", 5, "hollow"))
+  })
+}
+
+test "a rating from paper follows those already saved for its day" with scenarios {
+  play(() => {
+    record(crew_on("2027-09-10").1, 1, 3)
+    (ann, _, leader) = crew_later("2027-10-10")
+    ann.send(sheet_call("2027-09-10", [paper_line("A1", 2), paper_line("A10", 5, note: "hollow")]))
+    expect history_of(leader, 1) == ["2027-09-10 bo 3 set aside", "2027-09-10 ann 2 kept"]
+    expect leader.send(Server.logs.one(1)).entries[0].doubt?.is_tie == true
+  })
+}
+
+test "a sheet's day runs from January 1 to today" with scenarios {
+  play(() => {
+    (ann, _, leader) = crew_on("2027-10-10")
+    lines = [paper_line("A1", 2)]
+    expect ann.send(sheet_call("2027-10-11", lines)) fails e and e.message.contains("after today")
+    expect ann.send(sheet_call("2026-12-31", lines)) fails e and e.message.contains("to import")
+    day = each("2027-01-01", "2027-10-10")
+    ann.send(sheet_call(day, lines))
+    expect history_of(leader, 1) == ["{day} ann 2 kept"]
+
+    expect crew_later("2028-01-02").1.send(sheet_call("2027-12-30", lines)) fails e
+      and e.message.ends_with("Give an earlier year's paper to the plot leader to import.")
+  })
+}
+
+test "a sheet's day goes by the plot's midnight" with scenarios {
+  play(() => {
+    _ = crew_on("2027-12-31")
+    skip_to("2027-12-31T16:00:00Z")
+    scenarios.kill()
+    scenarios.start(["TZ=JST-9"])
+    (ann, lines) = (signed_in("ann"), [paper_line("A1", 2)])
+    expect ann.send(sheet_call("2027-12-31", lines)) fails e and e.message.contains("to import")
+    ann.send(sheet_call("2028-01-01", lines))
+  })
+}
+
+test "a sheet needs a day, a class from 1 to 5 on each line, and no log twice" with scenarios {
+  play(() => {
+    (ann, _, leader) = crew_on("2027-10-10")
+    expect ann.send(sheet_call("2027-05-10", [])) fails e
+      and e.message == "Enter a class for at least one log."
+    twice = [paper_line("A1", 2), paper_line("A2", 2), paper_line("A1", each(2, 3))]
+    expect ann.send(sheet_call("2027-05-10", twice)) fails e
+      and e.message == "Log A1 is on the sheet twice."
+    expect anonymous().send(sheet_call("2027-05-10", twice[..1])) fails e and e.kind is :signed_out
+
+    good = `{"day": "2027-05-10", "lines": [{"log_id": 1, "tag": "A1", "stage": 2, "note": "x"}]}`
+    for (part, mistake) in [(`"2027-05-10"`, "null"), (": 2,", ": 6,"), (": 2,", ": null,")] {
+      expect ann.post("/_calls/field/enter_sheet", good.replace(part, mistake)).status() == 400
+    }
+
+    expect count_saved(leader) == 0
+    expect ann.post("/_calls/field/enter_sheet", good).status() == 200
+  })
+}
+
+test "a refusal names every log that has been rated, retired or retagged" with scenarios {
+  play(() => {
+    (ann, bo, leader) = crew_on("2027-10-10")
+    call = sheet_call("2027-05-10", four_tags.map(tag => paper_line(tag, 3)))
+    record(bo, 2, 5)
+    for id in [1, 4] { record(ann, id, 1) }
+    leader.send(Server.logs.set_retired(3, true))
+    _ = leader.send(retag_call(leader, 2, "a 2"))
+    refusal =
+      "Nothing was saved. You've already rated this year: A1, B1. No longer in the survey: A10."
+    expect ann.send(call) fails e and e.message == refusal
+
+    // Nor does it help that another log has taken the tag.
+    for (id, tag) in [(2, "C7"), (3, "A2")] { _ = leader.send(retag_call(leader, id, tag)) }
+    expect ann.send(call) fails e and e.message == "{refusal} Retagged since you typed: A2."
+    expect count_saved(leader) == 3
+  })
+}
+
+test "a sheet can't take a log past someone's 20 ratings in a year" with scenarios {
+  play(() => {
+    (ann, bo, leader) = crew_on("2027-10-10")
+    for (id, count) in [(1, 20), (2, 19)] {
+      for i in 0..count { record(ann, id, 1 + i % 2) }
+      ann.send(Server.field.withdraw(Seen.of(line_of(ann, id))))
+    }
+
+    lines = [paper_line("A1", 2), paper_line("A2", 3)]
+    bo.send(sheet_call("2027-05-10", lines))
+    expect ann.send(sheet_call("2027-05-10", lines)) fails e
+      and e.message == "Nothing was saved. You've rated too many times this year: A1."
+    expect count_saved(leader) == 41
+    ann.send(sheet_call("2027-05-10", lines[1..]))
+    crew_later("2028-01-02").0.send(sheet_call("2028-01-01", lines))
+  })
+}
+
+test "a rating from paper answers a request for a visit, unless it's a second try" with scenarios {
+  play(() => {
+    (ann, _, leader) = crew_on("2027-08-01")
+    record(ann, 1, 4)
+    for id in [1, 2] { leader.send(Server.visits.set_wanted(id, true)) }
+    ann.send(Server.field.withdraw(Seen.of(line_of(ann, 1))))
+    ann.send(sheet_call("2027-05-10", [paper_line("A1", 2), paper_line("A2", 3)]))
+    expect [1, 2].map(id => leader.send(Server.logs.one(id)).is_wanted) == [true, false]
+  })
+}
+
+test "when overlapping sheets are sent at once, one is saved whole and the rest not at all"
+    with scenarios {
+  play(() => {
+    (ann, bo, leader) = crew_on("2027-10-10")
+    sheets: List<List<Text>> = [["A1", "A2"], ["A2", "A10"], ["A10", "A1"]]
+    racing = sheets.map(tags => sheet_call("2027-05-10", tags.map(tag => paper_line(tag, 2))))
+    simulate(only: [], () => {
+      replies = tasks.map_index(4, i => if i < 3 {
+        ann.post_call(racing[i])
+      } else {
+        bo.post_call(racing[0])
+      })
+
+      [winner] = [0, 1, 2].filter(i => replies[i].status() == 200) else panic("just one is saved")
+      rated = ann.send(Server.field.sheet()).logs.filter(log => log.line.rating is not none)
+      expect rated.map(log => Text(log.details.tag)).sorted() == sheets[winner].sorted()
+      expect replies[3].status() == 200 and count_saved(leader) == 4
+    })
+  })
+}
