@@ -10,6 +10,7 @@ const log_columns: List<Text> = ["tag", "species", "section", "east", "north", "
 
 const rating_columns: List<Text> = [
   "date", "class", "observer", "note", "origin", "outcome", "finding", "review note", "first note",
+  "entered",
 ]
 
 // There's a row for each rating, and one for each log that has none.
@@ -54,5 +55,11 @@ fn rating_cells(entry: Entry, outcome: Str) -> List<Text> {
     entry.verdict?.finding.title else "",
     entry.verdict?.note else "",
     entry.first_note else "",
+    day_saved(entry),
   ]
+}
+
+fn day_saved(entry: Entry) -> Text {
+  if entry.origin is :imported { return "" }
+  "{entry.corrected_on else entry.sheet_entered_on else entry.judgment.date}"
 }

@@ -24,14 +24,14 @@ test "the download has every rating and its outcome, and importing it adds nothi
 
     text = leader.send(Server.download.everything())
     expect csv.rows(text, ',')[1..].map(cells => cells.join("|")) == [
-      "A1||||||2020-07-01|4|Tom||imported|set aside|Can't tell|Long ago|",
-      "A1||||||2027-03-01|3|ann|'=soft, wet|blind|kept|||soft",
-      "A1||||||2027-03-01|1|ann||blind|withdrawn|||",
-      "'007|||-1.50|2.00||||||||||",
+      "A1||||||2020-07-01|4|Tom||imported|set aside|Can't tell|Long ago||",
+      "A1||||||2027-03-01|3|ann|'=soft, wet|blind|kept|||soft|2027-03-01",
+      "A1||||||2027-03-01|1|ann||blind|withdrawn||||2027-03-01",
+      "'007|||-1.50|2.00|||||||||||",
     ]
     expect leader.send(Server.records.preview(csv_file(text))) == records.Additions {
       repeats: 2,
-      unread_columns: ["origin", "finding", "review note", "first note"],
+      unread_columns: ["origin", "finding", "review note", "first note", "entered"],
     }
 
     tab = leader.open_tab("/records")

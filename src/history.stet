@@ -34,7 +34,8 @@ pub data Verdict {
 pub type Origin = blind | sighted | imported
 
 // If its observer has reworded the note, `first_note` is what the rating was saved with. If it's a
-// correction, `first_id` is the rating that it began as.
+// correction, `first_id` is the rating that it began as. `sheet_entered_on` is for one that began
+// on paper.
 pub data Entry {
   key id: Text,
   judgment: Judgment,
@@ -42,6 +43,7 @@ pub data Entry {
   first_note: Text? = none,
   first_id: Text? = none,
   corrected_on: time.Date? = none,
+  sheet_entered_on: time.Date? = none,
   origin: Origin = :blind,
   doubt: Doubt? = none,
   verdict: Verdict? = none,
@@ -123,6 +125,7 @@ fn entry_for(db: State, filed: Filed) -> Entry {
     note: rating.note,
     first_id: rating.correction?.first_id,
     corrected_on: rating.correction?.made_on,
+    sheet_entered_on: rating.paper?.entered_on,
     origin,
   }
 }
@@ -280,6 +283,7 @@ spec fn Entry.is_true_to(self, db: State, log_id: Int) -> Bool {
     and (@first_note else @note) == rating.note
     and @first_id == rating.correction?.first_id
     and @corrected_on == rating.correction?.made_on
+    and @sheet_entered_on == rating.paper?.entered_on
     and is_credited
     and has_review
 }

@@ -1,10 +1,14 @@
 import calls { ExportCall }
+import csv
 import tasks
+import test_tabs { css }
 import server/scenarios { TestClient, anonymous }
 import ./account { joined, signed_in }
+import ./download
 import ./history { history_of }
 import ./logs { retag_call }
 import ./main { play, skip_to }
+import ./records { csv_file }
 import ./visits
 
 // Ann, Bo and the leader on the given day, with the logs of `add_four_logs`.
@@ -179,5 +183,46 @@ test "when overlapping sheets are sent at once, one is saved whole and the rest 
       expect rated.map(log => Text(log.details.tag)).sorted() == sheets[winner].sorted()
       expect replies[3].status() == 200 and count_saved(leader) == 4
     })
+  })
+}
+
+// ## In the history
+
+// Gives the date, class, observer and day of entry of each of A1's rows in the download.
+fn downloaded(leader: TestClient) -> List<Text> {
+  rows = csv.rows(leader.send(Server.download.everything()), ',')
+  expect rows[0].last() == "entered"
+  rows.filter(row => row[0] == "A1").map(row => "{row[6..9].join(" ")} {row[row.size - 1]}")
+}
+
+test "a leader sees that a rating came from paper, and when it was entered"
+    with scenarios, test_tabs {
+  play(() => {
+    record(crew_on("2027-09-10").1, 1, 3)
+    (ann, _, leader) = crew_later("2027-10-10")
+    ann.send(sheet_call("2027-05-10", [paper_line("A1", 2), paper_line("A10", 5, note: "hollow")]))
+    expect leader.open_tab("/logs/1").texts(css("tbody td")).chunks(5).map(it => it.join("|")) == [
+      "Sep 10, 2027|3|bo|Kept|",
+      "May 10, 2027|2|ann|Kept|From a paper sheet that was entered on Oct 10, 2027.",
+    ]
+
+    expect downloaded(leader) == ["2027-05-10 2 ann 2027-10-10", "2027-09-10 3 bo 2027-09-10"]
+    added =
+      leader.send(Server.records.import_file(csv_file(leader.send(Server.download.everything()))))
+    expect (added.ratings, added.repeats) == (0, 3) and added.tags.is_empty()
+  })
+}
+
+test "a rating from paper is corrected and reworded like any other" with scenarios, test_tabs {
+  play(() => {
+    crew_on("2027-10-10").0.send(sheet_call("2027-05-10", [paper_line("A1", 2)]))
+    record(crew_later("2027-10-12").0, 1, 1)
+    (ann, _, leader) = crew_later("2027-10-14")
+    ann.send(rating_call(ann, 1, 1, note: "firm"))
+    expect downloaded(leader) == ["2027-05-10 1 ann 2027-10-12", "2027-05-10 2 ann 2027-10-10"]
+    expect leader.open_tab("/logs/1").texts(css("tbody td:last-child")) == [
+      "From a paper sheet that was entered on Oct 10, 2027. Entered as a correction on Oct 12, 2027. “firm”",
+      "From a paper sheet that was entered on Oct 10, 2027.",
+    ]
   })
 }

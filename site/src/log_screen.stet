@@ -98,6 +98,10 @@ fn RatingRow.new(entry: Entry, outcome: Outcome) -> RatingRow {
 fn remarks_on(entry: Entry) -> List<Text> {
   var remarks = List<Text>()
   if entry.doubt is some(doubt) { remarks.push(wording.explain(entry.judgment, doubt)) }
+  if entry.sheet_entered_on is some(day) {
+    remarks.push("From a paper sheet that was entered on {locale.date(day)}.")
+  }
+
   if entry.corrected_on is some(day) {
     remarks.push("Entered as a correction on {locale.date(day)}.")
   }
