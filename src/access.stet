@@ -4,7 +4,7 @@ import server/backend { Staff, User }
 import server/private_rows { Private }
 import ../share/plot { Note }
 import ./roles { Role }
-import ./state { Rating, RatingKey, Review, State, TaggedLog }
+import ./state { PaperSheet, Rating, RatingKey, Review, SheetKey, State, TaggedLog }
 import ./today { Today }
 
 // ## Everyone in the crew
@@ -33,6 +33,20 @@ pub fn own_rating(db: State, user: User, today: Today, log_id: Int) -> Rating? {
 // How many ratings of a log the user has saved this year, including those that are withdrawn.
 pub fn count_own(db: State, user: User, today: Today, log_id: Int) -> Int {
   db.ratings.all().under(log_id).values().count(stored => read_own(user, today, stored) is not none)
+}
+
+// The paper sheets that the user has entered this year, oldest first.
+pub fn own_sheets(db: State, user: User, today: Today) -> List<(SheetKey, PaperSheet)> {
+  db.sheets.all().under((user.id, today.year())).to_list()
+}
+
+// The refusal is the same whether or not someone else has such a sheet.
+pub fn own_sheet(db: State, user: User, today: Today, key: SheetKey) -> PaperSheet {
+  if key.0 == user.id and key.1 == today.year() and db.sheets.get(key) is some(sheet) {
+    return sheet
+  }
+
+  fail calls.not_found("You can only withdraw a sheet that you've entered this year.")
 }
 
 // This is the only way that a field worker can see inside a rating. A former leader still owns the

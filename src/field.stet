@@ -13,7 +13,7 @@ import ../share/stages { Stage }
 import ./access
 import ./roles
 import ./state {
-  Correction, Look, Paper, PaperSheet, Rating, RatingKey, Source, State, TaggedLog, Visit,
+  Correction, Look, Paper, PaperSheet, Rating, RatingKey, SheetKey, Source, State, TaggedLog, Visit,
   max_field_ratings_a_year,
 }
 import ./today { Today }
@@ -177,11 +177,13 @@ export mutation withdraw(user: User, edit db: State, now: Now, zone: ServerZone,
   claim if succeeds { db.standing.row(key) is none }
 
   line = unchanged_line(db, user, Today(now, zone), seen)
-  db.standing.remove((user.id, line.year, line.log_id))
+  take_back(edit db, (user.id, line.year), line.log_id)
+}
 
-  look: Look = (user.id, line.year)
-  if db.wanted.get(line.log_id) is some(visit) and visit.answer == look {
-    db.wanted.put(line.log_id, Visit { ..visit, answer: none })
+fn take_back(edit db: State, look: Look, log_id: Int) {
+  db.standing.remove((look.0, look.1, log_id))
+  if db.wanted.get(log_id) is some(visit) and visit.answer == look {
+    db.wanted.put(log_id, Visit { ..visit, answer: none })
   }
 }
 

@@ -41,6 +41,53 @@ export mutation enter_sheet(
   }
 }
 
+// `counting` is how many of its ratings still count, as they were entered or as corrected.
+pub data EnteredSheet { key id: SheetKey, day: time.Date, entered_on: time.Date, counting: Int }
+
+// Gives the caller's own of this year, with the newest entry first.
+export query entered_sheets(
+  user: User,
+  db: State,
+  now: Now,
+  zone: ServerZone,
+) -> List<EnteredSheet> {
+  today = Today(now, zone)
+  access.own_sheets(db, user, today).reversed().map(((id, entered)) => EnteredSheet {
+    id,
+    day: entered.day,
+    entered_on: entered.entered_on,
+    counting: still_counting(db, user, today, id.2, entered).size,
+  })
+}
+
+// This takes no Seen, since all that can change about a sheet is that fewer of its ratings count.
+export mutation withdraw_sheet(
+  user: User,
+  edit db: State,
+  now: Now,
+  zone: ServerZone,
+  id: SheetKey,
+) {
+  today = Today(now, zone)
+  entered = access.own_sheet(db, user, today, id)
+  for log_id in still_counting(db, user, today, id.2, entered) {
+    take_back(edit db, (user.id, today.year()), log_id)
+  }
+}
+
+// The logs for which the user still stands by this sheet's rating, or by a correction of that.
+fn still_counting(
+  db: State,
+  user: User,
+  today: Today,
+  number: Int,
+  entered: PaperSheet,
+) -> List<Int> {
+  entered.log_ids.filter(
+    log_id => access.own_rating(db, user, today, log_id)?.paper?.sheet == number
+  )
+}
+
 fn check_day(day: time.Date, today: time.Date) {
   if day > today {
     fail calls.invalid("The day of the visit can't be after today.", field: "day")

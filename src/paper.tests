@@ -182,6 +182,7 @@ test "when overlapping sheets are sent at once, one is saved whole and the rest 
       rated = ann.send(Server.field.sheet()).logs.filter(log => log.line.rating is not none)
       expect rated.map(log => Text(log.details.tag)).sorted() == sheets[winner].sorted()
       expect replies[3].status() == 200 and count_saved(leader) == 4
+      expect sheets_of(ann) == ["2027-05-10: 2"]
     })
   })
 }
@@ -224,5 +225,75 @@ test "a rating from paper is corrected and reworded like any other" with scenari
       "From a paper sheet that was entered on Oct 10, 2027. Entered as a correction on Oct 12, 2027. “firm”",
       "From a paper sheet that was entered on Oct 10, 2027.",
     ]
+  })
+}
+
+// ## Taking a sheet back
+
+// Gives each one's day, and how many of its ratings count.
+fn sheets_of(person: TestClient) -> List<Text> {
+  person.send(Server.field.entered_sheets()).map(entered => "{entered.day}: {entered.counting}")
+}
+
+pub fn withdrawing_newest(person: TestClient) -> ExportCall<()> {
+  Server.field.withdraw_sheet(person.send(Server.field.entered_sheets())[0].id)
+}
+
+test "withdrawing a sheet takes its corrections, leaves a fresh rating and brings a request back"
+    with scenarios {
+  play(() => {
+    crew_on("2027-08-01").2.send(Server.visits.set_wanted(2, true))
+    (ann, _, leader) = crew_later("2027-10-10")
+    lines = [paper_line("A1", 2), paper_line("A2", 3), paper_line("A10", 4)]
+    ann.send(sheet_call("2027-05-10", lines))
+    expect not leader.send(Server.logs.one(2)).is_wanted
+    record(ann, 1, 1)
+    expect history_of(leader, 1) == ["2027-05-10 ann 1 kept"]
+    ann.send(Server.field.withdraw(Seen.of(line_of(ann, 3))))
+    record(ann, 3, 5)
+    expect sheets_of(ann) == ["2027-05-10: 2"]
+
+    mistaken = withdrawing_newest(ann)
+    ann.send(mistaken)
+    expect [1, 2, 3].flat_map(id => history_of(leader, id)) == ["2027-10-10 ann 5 kept"]
+    expect leader.send(Server.logs.one(1)).withdrawn.size == 2
+    expect leader.send(Server.logs.one(2)).is_wanted
+
+    // A late repeat of the withdrawal leaves the new sheet alone.
+    ann.send(sheet_call("2027-05-11", lines[..2]))
+    ann.send(mistaken)
+    expect [1, 2].flat_map(id => history_of(leader, id))
+      == ["2027-05-11 ann 2 kept", "2027-05-11 ann 3 kept"]
+    expect sheets_of(ann) == ["2027-05-11: 2", "2027-05-10: 0"]
+  })
+}
+
+test "sheets are listed by entry, and one is withdrawn alone, even from a retired log"
+    with scenarios {
+  play(() => {
+    (ann, _, leader) = crew_on("2027-10-10")
+    ann.send(sheet_call("2027-06-01", [paper_line("B1", 1)]))
+    ann.send(sheet_call("2027-05-10", [paper_line("A1", 2), paper_line("A2", 3)]))
+    leader.send(Server.logs.set_retired(2, true))
+    expect sheets_of(ann) == ["2027-05-10: 2", "2027-06-01: 1"]
+    ann.send(withdrawing_newest(ann))
+    expect [1, 2, 4].flat_map(id => history_of(leader, id)) == ["2027-06-01 ann 1 kept"]
+  })
+}
+
+test "only its owner sees or withdraws a sheet, and only during its year" with scenarios {
+  play(() => {
+    (ann, bo, leader) = crew_on("2027-10-10")
+    for person in [leader, ann] { person.send(sheet_call("2027-05-10", [paper_line("B1", 2)])) }
+    expect leader.send(Server.logs.one(4)).entries.map(entry => entry.origin) == [:sighted, :blind]
+    expect sheets_of(bo).is_empty()
+    anns = withdrawing_newest(ann)
+    for other in [bo, leader] { expect other.send(anns) fails e and e.kind is :not_found }
+
+    (next_year, _, next_leader) = crew_later("2028-01-02")
+    expect sheets_of(next_year).is_empty()
+    next_year.send(sheet_call("2028-01-01", [paper_line("B1", 2)]))
+    expect next_year.send(anns) fails e and e.kind is :not_found
+    expect history_of(next_leader, 4).size == 3
   })
 }
