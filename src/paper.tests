@@ -297,3 +297,28 @@ test "only its owner sees or withdraws a sheet, and only during its year" with s
     expect history_of(next_leader, 4).size == 3
   })
 }
+
+test "someone sees their sheets, and withdraws one after confirming" with scenarios, test_tabs {
+  play(() => {
+    (ann, _, leader) = crew_on("2027-10-10")
+    tab = ann.open_tab("/field")
+    tab.click("Your paper sheets")
+    expect tab.is_visible("You haven't entered a sheet this year.")
+    ann.send(sheet_call("2027-06-01", [paper_line("B1", 1)]))
+    ann.send(sheet_call("2027-05-10", [paper_line("A1", 2), paper_line("A2", 3)]))
+    tab.reload()
+    for step in ["Withdraw sheet 2, of May 10, 2027", "Cancel"] { tab.click(step) }
+    expect tab.texts(css(".list strong")) == ["Visit of May 10, 2027", "Visit of Jun 1, 2027"]
+    expect tab.texts(css(".list small")) == [
+      "Sheet 2, entered on Oct 10, 2027. 2 ratings still count.",
+      "Sheet 1, entered on Oct 10, 2027. 1 rating still counts.",
+    ]
+
+    for step in ["Withdraw sheet 2, of May 10, 2027", css("dialog button", text: "Withdraw")] {
+      tab.click(step)
+    }
+
+    expect tab.is_visible("Sheet 2, entered on Oct 10, 2027. 0 ratings still count.")
+    expect tab.count(css(".list button")) == 1 and history_of(leader, 1).is_empty()
+  })
+}

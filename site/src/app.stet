@@ -15,6 +15,7 @@ import ./records_screen
 import ./reset_screens
 import ./review_screen
 import ./sheet_screen
+import ./sheets_screen
 import ./sign_in { SignInForm }
 import ../../src/account
 

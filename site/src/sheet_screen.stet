@@ -33,6 +33,7 @@ view SheetScreen() at "/field" in Shell {
       </hgroup>
       <div class="row">
         <a class="button ghost" href="/field/print"><Icon name={icons.printer}/>"Print a sheet"</a>
+        <a class="button ghost" href="/field/sheets">"Your paper sheets"</a>
         <SectionPicker logs={@sheet.logs}/>
       </div>
     </header>
