@@ -1,49 +1,18 @@
-import calls { ExportCall }
 import csv
 import tasks
 import test_tabs { css }
 import server/scenarios { TestClient, anonymous }
-import ./account { joined, signed_in }
+import ./account { signed_in }
 import ./download
 import ./history { history_of }
 import ./logs { retag_call }
 import ./main { play, skip_to }
+import ./paper_helpers {
+  count_saved, crew_later, crew_on, four_tags, paper_line, sheet_call, sheets_of,
+  withdrawing_newest,
+}
 import ./records { csv_file }
 import ./visits
-
-// Ann, Bo and the leader on the given day, with the logs of `add_four_logs`.
-pub fn crew_on(day: Str) -> (TestClient, TestClient, TestClient) {
-  for name in ["ann", "bo"] { _ = joined(name) }
-  add_four_logs(signed_in("leader"))
-  crew_later(day)
-}
-
-pub fn crew_later(day: Str) -> (TestClient, TestClient, TestClient) {
-  skip_to("{day}T12:00:00Z")
-  (signed_in("ann"), signed_in("bo"), signed_in("leader"))
-}
-
-const four_tags: List<Text> = ["A1", "A2", "A10", "B1"]
-
-pub fn paper_line(tag: Str, stage: Stage, note: Str = "") -> PaperLine {
-  PaperLine {
-    log_id: (four_tags.find(tag) else panic("there's no such log")) + 1,
-    tag,
-    stage,
-    note,
-  }
-}
-
-pub fn sheet_call(day: Str, lines: List<PaperLine>) -> ExportCall<()> {
-  Server.field.enter_sheet(time.Date.parse(day) else panic("that isn't a date"), lines)
-}
-
-fn count_saved(leader: TestClient) -> Int {
-  [1, 2, 3, 4].sum(id => {
-    log = leader.send(Server.logs.one(id))
-    log.entries.size + log.withdrawn.size
-  })
-}
 
 // ## Entering
 
@@ -230,15 +199,6 @@ test "a rating from paper is corrected and reworded like any other" with scenari
 
 // ## Taking a sheet back
 
-// Gives each one's day, and how many of its ratings count.
-fn sheets_of(person: TestClient) -> List<Text> {
-  person.send(Server.field.entered_sheets()).map(entered => "{entered.day}: {entered.counting}")
-}
-
-pub fn withdrawing_newest(person: TestClient) -> ExportCall<()> {
-  Server.field.withdraw_sheet(person.send(Server.field.entered_sheets())[0].id)
-}
-
 test "withdrawing a sheet takes its corrections, leaves a fresh rating and brings a request back"
     with scenarios {
   play(() => {
@@ -302,7 +262,7 @@ test "someone sees their sheets, and withdraws one after confirming" with scenar
   play(() => {
     (ann, _, leader) = crew_on("2027-10-10")
     tab = ann.open_tab("/field")
-    tab.click("Your paper sheets")
+    tab.click("Your sheets")
     expect tab.is_visible("You haven't entered a sheet this year.")
     ann.send(sheet_call("2027-06-01", [paper_line("B1", 1)]))
     ann.send(sheet_call("2027-05-10", [paper_line("A1", 2), paper_line("A2", 3)]))

@@ -4,6 +4,7 @@ import router
 import site
 import ./layout { Layout, Shell }
 import ./account_screen
+import ./enter_screen
 import ./log_screen
 import ./logs_screen
 import ./observers_screen

@@ -31,12 +31,13 @@ view SheetScreen() at "/field" in Shell {
         <h1>"{@sheet.year} field sheet"</h1>
         <p>"You've rated {@rated} of {@sheet.logs.size.with_noun("log", "logs")}."</p>
       </hgroup>
-      <div class="row">
-        <a class="button ghost" href="/field/print"><Icon name={icons.printer}/>"Print a sheet"</a>
-        <a class="button ghost" href="/field/sheets">"Your paper sheets"</a>
-        <SectionPicker logs={@sheet.logs}/>
-      </div>
+      <SectionPicker logs={@sheet.logs}/>
     </header>
+    <div class="row">
+      <a class="button small" href="/field/print">"Print a sheet"</a>
+      <a class="button small" href="/field/enter">"Enter a sheet"</a>
+      <a class="button small" href="/field/sheets">"Your sheets"</a>
+    </div>
     if @sheet.logs.is_empty() {
       <p class="empty">"There are no logs to rate yet. The plot leader adds them."</p>
     } else {

@@ -16,6 +16,7 @@ view SheetsScreen() at "/field/sheets" in Shell {
         <h1>"Your paper sheets"</h1>
         <p>"If you gave one the wrong day, withdraw it and enter it again."</p>
       </hgroup>
+      <a class="button" href="/field/enter">"Enter a sheet"</a>
     </header>
     if @sheets.is_empty() {
       <p class="empty">"You haven't entered a sheet this year."</p>

@@ -1,0 +1,1 @@
+.list small { white-space: normal }
