@@ -6,9 +6,10 @@ import server/scenarios { TestClient, anonymous }
 import server/two_worlds
 import ../share/plot { LogDetails }
 import ./account { joined, signed_in }
-import ./field { Line, OwnRating, line_of, record, rating_call }
+import ./field { Line, OwnRating, PaperLine, line_of, record, rating_call }
 import ./logs { add_log }
 import ./main { play, skip_to }
+import ./paper_helpers { paper_line, sheet_call, withdrawing_newest }
 import ./people { invited }
 import ./records { csv_file }
 import ./reviews { first_case }
@@ -140,6 +141,42 @@ test "a worker can't tell that someone else withdrew a rating" with scenarios {
   })
 }
 
+test "a worker can't tell that someone else entered a sheet, or withdrew one" with scenarios {
+  set_time_limit(5m)
+  two_worlds.run(play, worlds => {
+    (ann, bo, id) = (joined("ann"), joined("bo"), add_log(signed_in("leader"), "A1"))
+    ann.send(sheet_call("2027-02-01", [paper_line("A1", 4)]))
+    (withdrawal, again) = (withdrawing_newest(ann), sheet_call("2027-02-02", [paper_line("A1", 2)]))
+    _ = worlds.secretly(owner: ann, outsiders: [bo], () => {
+      ann.send(withdrawal)
+      ann.post_call(again)
+    })
+
+    expect bo.send(withdrawal) fails _
+    pry(bo, id)
+  })
+}
+
+test "after New Year, a worker can't tell whether they entered a sheet" with scenarios {
+  set_time_limit(5m)
+  two_worlds.run(play, worlds => {
+    ((_, bo_id), id) = (invited("bo"), add_log(signed_in("leader"), "A1"))
+    skip_to("2027-12-31T23:50:00Z")
+    (leader, bo) = (signed_in("leader"), signed_in("bo"))
+    (saved, refused) =
+      (sheet_call("2027-02-01", [paper_line("A1", 4)]), sheet_call("2027-02-01", []))
+    _ = worlds.secretly_either(
+      owner: leader,
+      outsiders: [bo],
+      () => bo.post_call(saved),
+      () => bo.post_call(refused),
+    )
+    skip_to("2028-01-01T00:01:00Z")
+    expect bo.send(Server.field.withdraw_sheet((bo_id, 2027, 1))) fails _
+    pry(bo, id)
+  })
+}
+
 test "a former leader can't tell what they imported for this year" with scenarios {
   set_time_limit(5m)
   two_worlds.run(play, worlds => {
@@ -163,6 +200,13 @@ const this_year = "tag,date,observer,class\nA1,2027-02-01,Tom"
 fn pry(outsider: TestClient, log_id: Int) {
   for stage in [3, 5] { record(outsider, log_id, stage) }
   outsider.send(Server.field.withdraw(Seen.of(line_of(outsider, log_id))))
+  tag = line_of(outsider, log_id).tag
+  sheet = Server.field.enter_sheet(time.date(Clock.now()), [
+    PaperLine { log_id, tag, stage: 2, note: "" },
+  ])
+  outsider.send(sheet)
+  expect outsider.send(sheet) fails _
+  outsider.send(withdrawing_newest(outsider))
   guess = csv_file("{last_year},1")
   for call in [Server.records.preview(guess), Server.records.import_file(guess)] {
     expect outsider.send(call) fails e and e.kind is :forbidden

@@ -7,7 +7,7 @@ import ../share/findings { Finding }
 import ../share/stages { Stage }
 import ./account { joined, signed_in }
 import ./download
-import ./field { line_of, record }
+import ./field { PaperLine, line_of, record }
 import ./logs { add_log }
 import ./main { play, skip_to }
 import ./observers
@@ -26,6 +26,8 @@ type Step =
   | import_toms(LogId, Stage, DaysAgo)
   | review_newest(blames_rival: Bool)
   | set_wanted(LogId, Bool)
+  | enter_sheet(Person, first: Stage?, second: Stage?, days_ago: DaysAgo)
+  | withdraw_sheet(Person, is_newest: Bool)
   | next_day
 
 type Steps = List<Step> where it.size <= 14
@@ -38,12 +40,16 @@ type Look = (Person, Int)
 // `earlier` had rated the log when the leader asked, and `answer` is who then went.
 data Request { earlier: List<Look>, answer: Look? = none }
 
+// `rows` has the positions of its ratings, and of their corrections.
+data Typed { by: Person, day: time.Date, entered_on: time.Date, rows: List<Int> }
+
 // The rows are in the order that they were saved. The year turns on the third day.
 type Model {
   rows: List<Row> = [],
   today: time.Date = time.Date { year: 2027, month: 12, day: 30 },
 
-  // The rows' positions, as if each corrected class had been entered in the first place.
+  // The rows' positions, as if each corrected class had been entered in the first place, and each
+  // sheet at the end of its day.
   as_entered: List<Int> = [],
 
   corrected_on: Map<Int, time.Date> = Map(),  // by the correction's position
@@ -52,6 +58,7 @@ type Model {
   reviews: Map<Int, Int?> = Map(),
 
   requests: Map<Int, Request> = Map(),  // by log
+  sheets: List<Typed> = [],
 }
 
 table name_of(person: Person) -> Str {
@@ -99,8 +106,41 @@ fn Model.add(edit self, row: Row) {
 fn Model.correct(edit self, at: Int, stage: Stage) {
   @as_entered = @as_entered.map(i => if i == at { Int(@rows.size) } else { i })
   @corrected_on[@rows.size] = @today
+  for edit sheet in @sheets {
+    if sheet.rows.has(at) { sheet.rows.push(@rows.size) }
+  }
+
   @rows.push(Row { ..@rows[at], stage })
   @rows[at].is_withdrawn = true
+}
+
+fn Model.withdraw(edit self, person: Person, at: Int) {
+  @rows[at].is_withdrawn = true
+  if edit @requests.get(@rows[at].log_id) is some(request) {
+    if request.answer == (person, @today.year) { request.answer = none }
+  }
+}
+
+// Returns false if the sheet is refused.
+fn Model.enter(edit self, person: Person, day: time.Date, lines: [PaperLine]) -> Bool {
+  if lines.is_empty() or day.year != @today.year { return false }
+  if lines.any(line => @own(person, line.log_id) is not none) { return false }
+  var rows = List<Int>()
+  for line in lines {
+    if @is_asked(person, line.log_id) { @requests[line.log_id].answer = (person, @today.year) }
+    end_of_day = (@as_entered.find_last_where(i => @rows[i].date <= day) else -1) + 1
+    @as_entered.insert(end_of_day, @rows.size)
+    rows.push(@rows.size)
+    @rows.push(Row { log_id: line.log_id, date: day, stage: line.stage, observer: name_of(person) })
+  }
+
+  @sheets.push(Typed { by: person, day, entered_on: @today, rows })
+  true
+}
+
+// Newest entry first.
+fn Model.sheets_of(self, person: Person) -> List<Typed> {
+  @sheets.filter(sheet => sheet.by == person and sheet.entered_on.year == @today.year).reversed()
 }
 
 // Tries every choice. A newer rating has a higher bit, so the last of the largest is the one.
@@ -156,9 +196,29 @@ fn take_step(edit model: Model, people: [TestClient], step: Step) {
     :withdraw(person, log_id) => {
       client = people[Int(person)]
       client.send(Server.field.withdraw(Seen.of(line_of(client, log_id))))
-      if model.own(person, log_id) is some(at) { model.rows[at].is_withdrawn = true }
-      if edit model.requests.get(log_id) is some(request) {
-        if request.answer == (person, model.today.year) { request.answer = none }
+      if model.own(person, log_id) is some(at) { model.withdraw(person, at) }
+    }
+    :enter_sheet(person, first, second, days_ago) => {
+      day = model.today.plus_days(-days_ago) else panic("that's a date")
+      lines = [(1, first), (2, second)].filter_map(((log_id, stage)) => PaperLine {
+        log_id,
+        tag: "A{log_id}",
+        stage: try stage,
+        note: "",
+      })
+
+      reply = people[Int(person)].post_call(Server.field.enter_sheet(day, lines))
+      expect reply.status() == if model.enter(person, day, lines) { 200 } else { 400 }
+    }
+    :withdraw_sheet(person, is_newest) => {
+      (client, sheets) = (people[Int(person)], model.sheets_of(person))
+      if sheets.is_empty() { return }
+      chosen = if is_newest { 0 } else { sheets.size - 1 }
+      client.send(
+        Server.field.withdraw_sheet(client.send(Server.field.entered_sheets())[chosen].id)
+      )
+      for at in sheets[chosen].rows {
+        if not model.rows[at].is_withdrawn { model.withdraw(person, at) }
       }
     }
     :import_toms(log_id, stage, days_ago) => {
@@ -223,6 +283,8 @@ fn compare_log(model: Model, people: [TestClient], log_id: Int) {
     == (counted + withdrawn).map(i => model.reviews.has(i))
   expect (log.entries + log.withdrawn).map(entry => entry.corrected_on)
     == (counted + withdrawn).map(i => model.corrected_on.get(i))
+  expect (log.entries + log.withdrawn).map(entry => entry.sheet_entered_on)
+    == (counted + withdrawn).map(i => model.sheets.first_where(it => it.rows.has(i))?.entered_on)
   expect Set.of(log.entries.map(entry => entry.first_id else entry.id)).size == counted.size
   expect log.entries.map(entry => entry.doubt is not none) == counted.map(i => set_aside.has(i))
 
@@ -262,6 +324,13 @@ fn compare_totals(model: Model, leader: TestClient) {
   expect lines.count(line => line.contains(",withdrawn,")) == model.rows.size - counted.size
 }
 
+fn compare_sheets(model: Model, person: Person, client: TestClient) {
+  expect client.send(Server.field.entered_sheets()).map(it => (it.day, it.entered_on, it.counting))
+    == model.sheets_of(person).map(sheet => {
+      (sheet.day, sheet.entered_on, Int(sheet.rows.count(i => not model.rows[i].is_withdrawn)))
+    })
+}
+
 fn play_both(steps: [Step]) {
   play(() => {
     var model = Model {}
@@ -275,6 +344,7 @@ fn play_both(steps: [Step]) {
       take_step(edit model, people, step)
       for log_id in [1, 2] { compare_log(model, people, log_id) }
       compare_totals(model, leader)
+      for person in Person.all { compare_sheets(model, person, people[Int(person)]) }
     }
   })
 }
@@ -319,5 +389,26 @@ test "they agree as corrections pass an import, a review and a change of day" wi
     :rate(:ann, 1, 1),
     :next_day,
     :rate(:bo, 1, 3),
+  ])
+}
+
+test "they agree as sheets are entered late, corrected, withdrawn and left behind by the year"
+    with scenarios {
+  play_both([
+    :rate(:bo, 1, 3),
+    :set_wanted(2, true),
+    :next_day,
+    :rate(:leader, 1, 3),
+    :enter_sheet(:ann, 2, 4, 1),
+    :enter_sheet(:bo, 1, 1, 2),
+    :enter_sheet(:bo, none, 5, 2),
+    :rate(:ann, 1, 4),
+    :withdraw(:ann, 2),
+    :enter_sheet(:ann, none, 1, 0),
+    :withdraw_sheet(:ann, false),
+    :withdraw_sheet(:ann, true),
+    :next_day,
+    :enter_sheet(:ann, 5, 5, 1),
+    :withdraw_sheet(:bo, true),
   ])
 }
