@@ -32,7 +32,13 @@ pub fn own_rating(db: State, user: User, today: Today, log_id: Int) -> Rating? {
 
 // How many ratings of a log the user has saved this year, including those that are withdrawn.
 pub fn count_own(db: State, user: User, today: Today, log_id: Int) -> Int {
-  db.ratings.all().under(log_id).values().count(stored => read_own(user, today, stored) is not none)
+  claim result == db.count_saved(user.id, today.date.year, log_id)
+
+  rows = db.ratings.all().under(log_id).to_list()
+  spec of_log = db.ratings.entries().filter(row => row.0.0 == log_id)
+  proof same_members_sorted(rows, of_log, (a, b) => a.0 < b.0)
+  prove identical(rows[..], of_log[..])
+  rows.count(((_, stored)) => read_own(user, today, stored) is not none)
 }
 
 // The paper sheets that the user has entered this year, oldest first.

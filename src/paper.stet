@@ -14,30 +14,65 @@ export mutation enter_sheet(
   day: time.Date,
   lines: List<PaperLine>,
 ) {
+  spec date = zone.to_local(now).date
+  claim succeeds
+    == (day.year == date.year
+      and day <= date
+      and 1 <= lines.size <= 500
+      and has_no_repeats(lines)
+      and every line in lines { is_open(old db, user, date.year, line) })
+
+  // It's saved whole or not at all.
+  claim if fails { identical(db, old db) }
+  claim if succeeds {
+    has_saved(old db, db, user, day, next_paper(old db, user, date), lines)
+  }
+
+  // It's saved once, since none of its lines can be sent again while that rating counts.
+  claim if succeeds {
+    every line in lines { not is_open(db, user, date.year, line) }
+  }
+
   today = Today(now, zone)
   check_day(day, today.date)
   check_lines(lines)
   check_obstacles(lines, lines.map(line => obstacle_to(db, user, today, line)))
 
-  look: Look = (user.id, today.year())
-  paper = Paper { sheet: db.sheets.count_under(look) + 1, entered_on: today.date }
+  paper = next_paper(db, user, today.date)
   db.sheets.insert((user.id, today.year(), paper.sheet), PaperSheet {
     day,
     entered_on: today.date,
     log_ids: lines.map(line => line.log_id),
   })
 
-  for line in lines {
-    rating = Rating {
-      stage: line.stage,
-      date: day,
-      note: line.note,
-      source: source_for(user),
-      paper,
-    }
+  save_lines(edit db, edit tx, user, day, paper, lines)
+}
 
+fn next_paper(db: State, user: User, today: time.Date) -> Paper {
+  claim result.entered_on == today
+
+  Paper { sheet: db.sheets.count_under((user.id, today.year)) + 1, entered_on: today }
+}
+
+fn save_lines(
+  edit db: State,
+  edit tx: Tx,
+  user: User,
+  day: time.Date,
+  paper: Paper,
+  lines: [PaperLine],
+) {
+  proved require has_no_repeats(lines)
+  proved require every line in lines { db.standing.row((user.id, day.year, line.log_id)) is none }
+  claim has_saved(old db, db, user, day, paper, lines)
+
+  for done, line in lines {
+    invariant has_saved(old db, db, user, day, paper, lines[..done])
+
+    source = source_for(user)
+    rating = Rating { stage: line.stage, date: day, note: line.note, source, paper }
     stand_by(edit db, edit tx, user, line.log_id, rating)
-    answer_visit(edit db, look, line.log_id)
+    answer_visit(edit db, (user.id, day.year), line.log_id)
   }
 }
 
@@ -68,9 +103,24 @@ export mutation withdraw_sheet(
   zone: ServerZone,
   id: SheetKey,
 ) {
+  spec year = zone.to_local(now).date.year
+  claim succeeds == (id.0 == user.id and id.1 == year and db.sheets.row(id) is not none)
+  claim if fails { identical(db, old db) }
+  claim identical(db, State { ..old db, standing: db.standing, wanted: db.wanted })
+  claim if succeeds {
+    every log_id: Int {
+      is_taken_back(old db, db, (user.id, year), log_id, is_from_sheet(old db, user, id, log_id))
+    }
+  }
+
   today = Today(now, zone)
   entered = access.own_sheet(db, user, today, id)
-  for log_id in still_counting(db, user, today, id.2, entered) {
+  log_ids = still_counting(db, user, today, id.2, entered)
+  for done, log_id in log_ids {
+    invariant every other: Int {
+      is_taken_back(old db, db, (user.id, year), other, log_ids[..done].has(other))
+    }
+
     take_back(edit db, (user.id, today.year()), log_id)
   }
 }
@@ -102,6 +152,8 @@ fn check_day(day: time.Date, today: time.Date) {
 }
 
 fn check_lines(lines: [PaperLine]) {
+  claim succeeds == (1 <= lines.size <= 500 and has_no_repeats(lines))
+
   if lines.is_empty() { fail calls.invalid("Enter a class for at least one log.") }
   if lines.size > max_sheet_ratings { fail calls.invalid(too_many_ratings(lines.size)) }
   var log_ids = Set<Int>()
@@ -119,15 +171,19 @@ table Obstacle | heading: Str {
 
 // A retired log comes first, since a field worker may not see what has become of one.
 fn obstacle_to(db: State, user: User, today: Today, line: PaperLine) -> Obstacle? {
+  claim (result is none) == is_open(db, user, today.date.year, line)
+
   log = access.surveyed_log(db, user, line.log_id) catch _ { return :retired }
   if log.tag_key() != tag_key(line.tag) { return :retagged }
-  if access.own_rating(db, user, today, line.log_id) is not none { return :rated }
+  if db.standing.has((user.id, today.year(), line.log_id)) { return :rated }
   if access.count_own(db, user, today, line.log_id) >= max_field_ratings_a_year { return :at_limit }
   none
 }
 
 // Names every line that has an obstacle, so that one round of changes is enough.
 fn check_obstacles(lines: [PaperLine], obstacles: [Obstacle?]) {
+  claim succeeds == every obstacle in obstacles { obstacle is none }
+
   if obstacles.all(obstacle => obstacle is none) { return }
   var message = "Nothing was saved."
   for obstacle in Obstacle.all {
@@ -140,4 +196,74 @@ fn check_obstacles(lines: [PaperLine], obstacles: [Obstacle?]) {
   }
 
   fail calls.invalid(message)
+}
+
+// ## What entering and withdrawing have to do
+
+spec fn has_no_repeats(lines: [PaperLine]) -> Bool {
+  every later in 0..lines.size {
+    every earlier in 0..later { lines[earlier].log_id != lines[later].log_id }
+  }
+}
+
+// Whether the line's log is in the survey under that tag, and the user may rate it afresh.
+spec fn is_open(db: State, user: User, year: Int, line: PaperLine) -> Bool {
+  db.logs.row(line.log_id) is some(log)
+    and not log.is_retired
+    and tag_key(log.details.tag) == tag_key(line.tag)
+    and db.standing.row((user.id, year, line.log_id)) is none
+    and db.count_saved(user.id, year, line.log_id) < 20
+}
+
+// Whether the user now stands by a new rating for each line, and no other was added or withdrawn.
+spec fn has_saved(
+  before: State,
+  after: State,
+  user: User,
+  day: time.Date,
+  paper: Paper,
+  lines: [PaperLine],
+) -> Bool {
+  (every line in lines {
+    after.standing.row((user.id, day.year, line.log_id)) is some(id)
+      and before.ratings.row((line.log_id, id)) is none
+      and after.ratings.row((line.log_id, id)) is some(stored)
+      and after.reworded.row((line.log_id, id)) is none
+      and stored.owner == user.id
+      and state.inside(stored)
+        == Rating { stage: line.stage, date: day, note: line.note, source: source_for(user), paper }
+  })
+    and (every key: RatingKey {
+      identical(after.ratings.row(key), before.ratings.row(key))
+        or (after.standing.row((user.id, day.year, key.0)) == key.1
+          and any line in lines { line.log_id == key.0 })
+    })
+    and every key: (Text, Int, Int) {
+      after.standing.row(key) == before.standing.row(key)
+        or (key.0 == user.id and key.1 == day.year and any line in lines { line.log_id == key.2 })
+    }
+}
+
+// Whether the sheet lists this log, and the user stands by its rating or by a correction of that.
+spec fn is_from_sheet(db: State, user: User, id: SheetKey, log_id: Int) -> Bool {
+  db.sheets.row(id) is some(entered)
+    and entered.log_ids.has(log_id)
+    and db.standing.row((user.id, id.1, log_id)) is some(rating_id)
+    and db.ratings.row((log_id, rating_id)) is some(stored)
+    and is_theirs(stored, user, id.1)
+    and is_theirs(db.reworded.row((log_id, rating_id)) else stored, user, id.1)
+    and state.inside(stored).paper?.sheet == id.2
+}
+
+// Whether a person's rating of a log is withdrawn, and a request that it answered is back. If
+// `is_due` is false, both have to be as they were.
+spec fn is_taken_back(before: State, after: State, look: Look, log_id: Int, is_due: Bool) -> Bool {
+  key = (look.0, look.1, log_id)
+  request = before.wanted.row(log_id)
+  after.standing.row(key) == (if is_due { none } else { before.standing.row(key) })
+    and if is_due and request is some(visit) and visit.answer == look {
+      after.wanted.row(log_id) == some(Visit { ..visit, answer: none })
+    } else {
+      after.wanted.row(log_id) == request
+    }
 }

@@ -67,13 +67,15 @@ export mutation import_file(
   plan.additions
 }
 
-// Whether each new rating is marked as imported, corrects none, and is dated no later than `today`.
+// Whether each new rating is marked as imported, corrects none, is on no sheet, and is dated no
+// later than `today`.
 spec fn adds_only_imports(before: State, after: State, today: time.Date) -> Bool {
   every key: RatingKey {
     identical(after.ratings.row(key), before.ratings.row(key))
       or (after.ratings.row(key) is some(stored)
         and state.inside(stored).source is :imported(_)
         and state.inside(stored).correction is none
+        and state.inside(stored).paper is none
         and state.inside(stored).date <= today)
   }
 }

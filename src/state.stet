@@ -396,6 +396,16 @@ pub spec fn State.note_on(self, key: RatingKey) -> Note? {
   inside(stored).note
 }
 
+// How many ratings of a log that person saved from the field in that year, even if withdrawn.
+pub spec fn State.count_saved(self, user_id: Text, year: Int, log_id: Int) -> Int {
+  @ratings.entries().count(((key, stored)) => {
+    key.0 == log_id
+      and stored.owner == user_id
+      and inside(stored).source is :blind | :sighted
+      and inside(stored).date.year == year
+  })
+}
+
 // Nobody has two ratings from the field that count for one log in a year.
 pub proof fn one_counts_each_year(db: State, log_id: Int, id: Text, other_id: Text) {
   require db.counts((log_id, id)), db.counts((log_id, other_id))
