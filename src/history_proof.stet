@@ -1,5 +1,5 @@
-// What decides which ratings are kept, and so why a review can't, and why a correction does just
-// what its class would have done in the first place. None of this runs.
+// What decides which ratings are kept, and so why a review can't, and why a correction or a late
+// sheet does just what it would have done in the first place. None of this runs.
 part of history
 
 // Two states with the same ratings, and the same ones withdrawn, keep the same ones. Their reviews,
@@ -94,9 +94,98 @@ pub proof fn correcting_is_as_if_first(
   )
 }
 
+// In `db`, a rating was entered from paper as `late_id`. In `as_if`, it was saved as `timely_id` at
+// the end of its day. Either way it follows that day's other ratings, so the two keep the same
+// ones.
+pub proof fn paper_is_as_if_on_the_day(
+  db: State,
+  log: History,
+  as_if: State,
+  other: History,
+  late_id: Text,
+  timely_id: Text,
+) {
+  require log.is_true_to(db), other.is_true_to(as_if), log.id == other.id
+  require has_one_in_each_place(log.entries), has_one_in_each_place(other.entries)
+  require db.counts((log.id, late_id)), not db.counts((log.id, timely_id))
+  require as_if.counts((log.id, timely_id)), not as_if.counts((log.id, late_id))
+  require saved_spot(db, log.id, late_id).map(spot => (spot.0, spot.2))
+    == saved_spot(as_if, log.id, timely_id).map(spot => (spot.0, spot.2))
+  require ends_its_day(log.entries, late_id), ends_its_day(other.entries, timely_id)
+  require every id: Text {
+    if id != late_id and id != timely_id {
+      db.counts((log.id, id)) == as_if.counts((log.id, id))
+        and saved_spot(db, log.id, id) == saved_spot(as_if, log.id, id)
+    }
+  }
+
+  claim log.entries.map(entry => turn_of(entry, late_id))
+    == other.entries.map(entry => turn_of(entry, timely_id))
+  claim log.entries.map(entry => entry.doubt is none)
+    == other.entries.map(entry => entry.doubt is none)
+
+  prove every entry in log.entries {
+    any twin in other.entries { turn_of(twin, timely_id) == turn_of(entry, late_id) }
+  } by {
+    has_spot(as_if, other, if entry.id == late_id { timely_id } else { entry.id })
+  }
+
+  prove every entry in other.entries {
+    any twin in log.entries { turn_of(twin, late_id) == turn_of(entry, timely_id) }
+  } by {
+    has_spot(db, log, if entry.id == timely_id { late_id } else { entry.id })
+  }
+
+  turns_are_sorted(log.entries, late_id)
+  turns_are_sorted(other.entries, timely_id)
+  same_members_sorted(
+    log.entries.map(entry => turn_of(entry, late_id)),
+    other.entries.map(entry => turn_of(entry, timely_id)),
+    comes_first,
+  )
+  prove log.entries.map(entry => entry.judgment.stage)
+    == other.entries.map(entry => entry.judgment.stage)
+  decay.best_is_unique(
+    log.entries.map(entry => entry.doubt is none),
+    other.entries.map(entry => entry.doubt is none),
+  )
+}
+
+// Whether the rating with this id has a later place than every other of its day.
+spec fn ends_its_day(entries: [Entry], id: Text) -> Bool {
+  every last in entries {
+    every entry in entries {
+      if last.id == id and entry.id != id and entry.judgment.date == last.judgment.date {
+        spot_of(entry).1 < spot_of(last).1
+      }
+    }
+  }
+}
+
+// A Spot that says only of the rating from paper that it ends its day, and not which id it has.
+type Turn = (time.Date, Bool, Text, Stage)
+
+spec fn turn_of(entry: Entry, paper_id: Text) -> Turn {
+  (date, place, stage) = spot_of(entry)
+  if entry.id == paper_id { (date, true, "", stage) } else { (date, false, place, stage) }
+}
+
+spec fn comes_first(a: Turn, b: Turn) -> Bool { (a.0, a.1, a.2) < (b.0, b.1, b.2) }
+
+proof fn turns_are_sorted(entries: [Entry], paper_id: Text) {
+  require is_oldest_first(entries), has_one_in_each_place(entries), ends_its_day(entries, paper_id)
+  require every a in entries {
+    every b in entries { a.id != b.id or spot_of(a) == spot_of(b) }
+  }
+
+  claim entries.map(entry => turn_of(entry, paper_id)).strictly_sorted(comes_first)
+}
+
 proof fn has_spot(db: State, log: History, id: Text) {
   require log.is_true_to(db), db.counts((log.id, id))
-  claim any entry in log.entries { some(spot_of(entry)) == saved_spot(db, log.id, id) }
+  claim any entry in log.entries {
+    entry.id == id and some(spot_of(entry)) == saved_spot(db, log.id, id)
+  }
 }
 
 // A rating's date, its place within that day and its class.
