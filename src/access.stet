@@ -43,7 +43,11 @@ pub fn count_own(db: State, user: User, today: Today, log_id: Int) -> Int {
 
 // The paper sheets that the user has entered this year, oldest first.
 pub fn own_sheets(db: State, user: User, today: Today) -> List<(SheetKey, PaperSheet)> {
-  db.sheets.all().under((user.id, today.year())).to_list()
+  claim result == db.sheets_of(user.id, today.date.year)
+
+  sheets = db.sheets.all().under((user.id, today.year())).to_list()
+  proof same_members_sorted(sheets, db.sheets_of(user.id, today.date.year), (a, b) => a.0 < b.0)
+  sheets
 }
 
 // The refusal is the same whether or not someone else has such a sheet.

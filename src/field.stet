@@ -147,6 +147,11 @@ fn stand_by(edit db: State, edit tx: Tx, user: User, log_id: Int, rating: Rating
     and state.inside(stored) == rating
     and stored.owner == user.id
     and db.reworded.row((log_id, new_id)) is none
+  claim every other: Int {
+    db.count_saved(user.id, rating.date.year, other)
+      == (old db).count_saved(user.id, rating.date.year, other)
+        + Int(other == log_id and rating.is_from_field())
+  }
 
   id = tx.new_id()
   if db.reworded.has((log_id, id)) { panic("a new id isn't in use") }

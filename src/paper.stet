@@ -15,6 +15,7 @@ export mutation enter_sheet(
   lines: List<PaperLine>,
 ) {
   spec date = zone.to_local(now).date
+  spec number = (old db).sheets_of(user.id, date.year).size + 1
   claim succeeds
     == (day.year == date.year
       and day <= date
@@ -25,7 +26,20 @@ export mutation enter_sheet(
   // It's saved whole or not at all.
   claim if fails { identical(db, old db) }
   claim if succeeds {
-    has_saved(old db, db, user, day, next_paper(old db, user, date), lines)
+    has_saved(old db, db, user, day, Paper { sheet: number, entered_on: date }, lines)
+      and db.sheets.differs_only_at(old db.sheets, (user.id, date.year, number))
+      and db.sheets.row((user.id, date.year, number))
+        == some(PaperSheet { day, entered_on: date, log_ids: lines.map(line => line.log_id) })
+      and every log_id: Int {
+        is_answered(old db, db, (user.id, date.year), log_id, has_log(lines, log_id))
+      }
+  }
+
+  claim if succeeds {
+    every log_id: Int {
+      db.count_saved(user.id, date.year, log_id)
+        == (old db).count_saved(user.id, date.year, log_id) + Int(has_log(lines, log_id))
+    }
   }
 
   // It's saved once, since none of its lines can be sent again while that rating counts.
@@ -38,7 +52,7 @@ export mutation enter_sheet(
   check_lines(lines)
   check_obstacles(lines, lines.map(line => obstacle_to(db, user, today, line)))
 
-  paper = next_paper(db, user, today.date)
+  paper = Paper { sheet: access.own_sheets(db, user, today).size + 1, entered_on: today.date }
   db.sheets.insert((user.id, today.year(), paper.sheet), PaperSheet {
     day,
     entered_on: today.date,
@@ -46,12 +60,6 @@ export mutation enter_sheet(
   })
 
   save_lines(edit db, edit tx, user, day, paper, lines)
-}
-
-fn next_paper(db: State, user: User, today: time.Date) -> Paper {
-  claim result.entered_on == today
-
-  Paper { sheet: db.sheets.count_under((user.id, today.year)) + 1, entered_on: today }
 }
 
 fn save_lines(
@@ -65,9 +73,25 @@ fn save_lines(
   proved require has_no_repeats(lines)
   proved require every line in lines { db.standing.row((user.id, day.year, line.log_id)) is none }
   claim has_saved(old db, db, user, day, paper, lines)
+  claim every log_id: Int {
+    db.count_saved(user.id, day.year, log_id)
+      == (old db).count_saved(user.id, day.year, log_id) + Int(has_log(lines, log_id))
+  }
+
+  claim every log_id: Int {
+    is_answered(old db, db, (user.id, day.year), log_id, has_log(lines, log_id))
+  }
 
   for done, line in lines {
+    invariant every log_id: Int {
+      db.count_saved(user.id, day.year, log_id)
+        == (old db).count_saved(user.id, day.year, log_id) + Int(has_log(lines[..done], log_id))
+    }
+
     invariant has_saved(old db, db, user, day, paper, lines[..done])
+    invariant every log_id: Int {
+      is_answered(old db, db, (user.id, day.year), log_id, has_log(lines[..done], log_id))
+    }
 
     source = source_for(user)
     rating = Rating { stage: line.stage, date: day, note: line.note, source, paper }
@@ -86,6 +110,16 @@ export query entered_sheets(
   now: Now,
   zone: ServerZone,
 ) -> List<EnteredSheet> {
+  spec year = zone.to_local(now).date.year
+  spec theirs = db.sheets_of(user.id, year)
+  claim succeeds and result.size == theirs.size
+  claim succeeds and every i, shown in result {
+    (id, entered) = theirs[theirs.size - 1 - i]
+    (shown.id, shown.day, shown.entered_on) == (id, entered.day, entered.entered_on)
+      and shown.counting
+        == entered.log_ids.count(log_id => is_from_sheet(db, user, year, id.2, log_id))
+  }
+
   today = Today(now, zone)
   access.own_sheets(db, user, today).reversed().map(((id, entered)) => EnteredSheet {
     id,
@@ -109,7 +143,14 @@ export mutation withdraw_sheet(
   claim identical(db, State { ..old db, standing: db.standing, wanted: db.wanted })
   claim if succeeds {
     every log_id: Int {
-      is_taken_back(old db, db, (user.id, year), log_id, is_from_sheet(old db, user, id, log_id))
+      is_taken_back(
+        old db,
+        db,
+        (user.id, year),
+        log_id,
+        db.sheets.row(id)?.log_ids.has(log_id) == true
+          and is_from_sheet(old db, user, year, id.2, log_id),
+      )
     }
   }
 
@@ -133,6 +174,9 @@ fn still_counting(
   number: Int,
   entered: PaperSheet,
 ) -> List<Int> {
+  claim result
+    == entered.log_ids.filter(log_id => is_from_sheet(db, user, today.date.year, number, log_id))
+
   entered.log_ids.filter(
     log_id => access.own_rating(db, user, today, log_id)?.paper?.sheet == number
   )
@@ -235,24 +279,35 @@ spec fn has_saved(
   })
     and (every key: RatingKey {
       identical(after.ratings.row(key), before.ratings.row(key))
-        or (after.standing.row((user.id, day.year, key.0)) == key.1
-          and any line in lines { line.log_id == key.0 })
+        or (after.standing.row((user.id, day.year, key.0)) == key.1 and has_log(lines, key.0))
     })
     and every key: (Text, Int, Int) {
       after.standing.row(key) == before.standing.row(key)
-        or (key.0 == user.id and key.1 == day.year and any line in lines { line.log_id == key.2 })
+        or (key.0 == user.id and key.1 == day.year and has_log(lines, key.2))
     }
 }
 
-// Whether the sheet lists this log, and the user stands by its rating or by a correction of that.
-spec fn is_from_sheet(db: State, user: User, id: SheetKey, log_id: Int) -> Bool {
-  db.sheets.row(id) is some(entered)
-    and entered.log_ids.has(log_id)
-    and db.standing.row((user.id, id.1, log_id)) is some(rating_id)
+pub spec fn has_log(lines: [PaperLine], log_id: Int) -> Bool {
+  any line in lines { line.log_id == log_id }
+}
+
+// Whether a log's request for a visit is as it was, unless it was waiting for this person's rating.
+spec fn is_answered(before: State, after: State, look: Look, log_id: Int, is_rated: Bool) -> Bool {
+  request = before.wanted.row(log_id)
+  if is_rated and request is some(visit) and visit.answer is none and not visit.earlier.has(look) {
+    after.wanted.row(log_id) == some(Visit { ..visit, answer: look })
+  } else {
+    after.wanted.row(log_id) == request
+  }
+}
+
+// Whether the user stands by this sheet's rating of the log, or by a correction of that.
+pub spec fn is_from_sheet(db: State, user: User, year: Int, number: Int, log_id: Int) -> Bool {
+  db.standing.row((user.id, year, log_id)) is some(rating_id)
     and db.ratings.row((log_id, rating_id)) is some(stored)
-    and is_theirs(stored, user, id.1)
-    and is_theirs(db.reworded.row((log_id, rating_id)) else stored, user, id.1)
-    and state.inside(stored).paper?.sheet == id.2
+    and is_theirs(stored, user, year)
+    and is_theirs(db.reworded.row((log_id, rating_id)) else stored, user, year)
+    and state.inside(stored).paper?.sheet == number
 }
 
 // Whether a person's rating of a log is withdrawn, and a request that it answered is back. If

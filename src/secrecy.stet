@@ -1,12 +1,13 @@
 // Proves that nothing in src/field.stet tells someone about a rating that they may not see, even by
 // a count or a refusal. Nothing calls this code. Add a proof here for each new export in that file.
 import calls { Seen }
+import time
 import server/backend { Now, ServerZone, Tx, User }
 import server/private_rows { Private }
 import ../share/plot { Note }
 import ../share/stages { Stage }
-import ./field { Line, OwnRating }
-import ./state { Rating, State }
+import ./field { Line, OwnRating, PaperLine }
+import ./state { Rating, SheetKey, State }
 
 // Whether two plots agree on all that this user may know in `year`. Their reviews and their other
 // ratings may differ in any way, and so may which of those are withdrawn.
@@ -169,6 +170,160 @@ pub fn others_learn_nothing(
       other_found.1,
     )
   )
+}
+
+// ## Paper sheets
+
+// Someone also knows their own sheets of this year, which of their ratings came from those, and how
+// many they've saved. Other people's sheets may differ in any way, and so may earlier years'.
+spec fn alike_on_paper(one: State, other: State, user: User, year: Int) -> Bool {
+  look_alike(one, other, user, year)
+    and (every number: Int {
+      one.sheets.row((user.id, year, number)) == other.sheets.row((user.id, year, number))
+    })
+    and (every log_id: Int {
+      (one.standing.row((user.id, year, log_id)) is none)
+        == (other.standing.row((user.id, year, log_id)) is none)
+    })
+    and (every log_id: Int {
+      own_sheet(one, user, year, log_id) == own_sheet(other, user, year, log_id)
+    })
+    and every log_id: Int {
+      one.count_saved(user.id, year, log_id) == other.count_saved(user.id, year, log_id)
+    }
+}
+
+spec fn own_sheet(db: State, user: User, year: Int, log_id: Int) -> Int? {
+  id = db.standing.row((user.id, year, log_id)) else return none
+  stored = db.ratings.row((log_id, id)) else return none
+  if_theirs(stored, user, year)?.paper?.sheet
+}
+
+proof fn same_sheets(one: State, other: State, user: User, year: Int) {
+  claim if alike_on_paper(one, other, user, year) {
+    one.sheets_of(user.id, year) == other.sheets_of(user.id, year)
+  }
+
+  if alike_on_paper(one, other, user, year) {
+    same_members_sorted(
+      one.sheets_of(user.id, year),
+      other.sheets_of(user.id, year),
+      (a, b) => a.0 < b.0,
+    )
+  }
+}
+
+pub fn list_of_sheets_tells_nothing(
+  one: State,
+  other: State,
+  user: User,
+  now: Now,
+  zone: ServerZone,
+) -> ProofOnly<Bool> fails nothing {
+  spec year = zone.to_local(now).date.year
+  claim if alike_on_paper(one, other, user, year) { result }
+
+  proof same_sheets(one, other, user, year)
+  prove if alike_on_paper(one, other, user, year) {
+    every number: Int {
+      every log_id: Int {
+        field.is_from_sheet(one, user, year, number, log_id)
+          == field.is_from_sheet(other, user, year, number, log_id)
+      }
+    }
+  }
+
+  first = outcome(() => field.entered_sheets(user, one, now, zone))
+  second = outcome(() => field.entered_sheets(user, other, now, zone))
+  proof_only(identical(first, second))
+}
+
+pub fn entering_tells_nothing(
+  edit one: State,
+  edit other: State,
+  edit one_tx: Tx,
+  edit other_tx: Tx,
+  user: User,
+  now: Now,
+  zone: ServerZone,
+  day: time.Date,
+  lines: List<PaperLine>,
+) -> ProofOnly<Bool> fails nothing {
+  spec year = zone.to_local(now).date.year
+  claim if alike_on_paper(old one, old other, user, year) {
+    result and alike_on_paper(one, other, user, year)
+  }
+
+  proof same_sheets(one, other, user, year)
+  first = outcome(() => field.enter_sheet(user, edit one, edit one_tx, now, zone, day, lines))
+  second = outcome(() => field.enter_sheet(user, edit other, edit other_tx, now, zone, day, lines))
+
+  // The two agree on the reply, and then on each thing that the sheet changes.
+  spec were_alike = alike_on_paper(old one, old other, user, year)
+  prove if were_alike { identical(first, second) }
+  prove if were_alike { look_alike(one, other, user, year) }
+  prove if were_alike {
+    every number: Int {
+      one.sheets.row((user.id, year, number)) == other.sheets.row((user.id, year, number))
+    }
+  }
+
+  prove if were_alike {
+    every log_id: Int {
+      own_sheet(one, user, year, log_id) == own_sheet(other, user, year, log_id)
+    }
+  }
+
+  prove if were_alike {
+    every log_id: Int {
+      one.count_saved(user.id, year, log_id) == other.count_saved(user.id, year, log_id)
+    }
+  }
+
+  proof_only(identical(first, second))
+}
+
+pub fn withdrawing_a_sheet_tells_nothing(
+  edit one: State,
+  edit other: State,
+  user: User,
+  now: Now,
+  zone: ServerZone,
+  id: SheetKey,
+) -> ProofOnly<Bool> fails nothing {
+  spec year = zone.to_local(now).date.year
+  claim if alike_on_paper(old one, old other, user, year) {
+    result and alike_on_paper(one, other, user, year)
+  }
+
+  first = outcome(() => field.withdraw_sheet(user, edit one, now, zone, id))
+  second = outcome(() => field.withdraw_sheet(user, edit other, now, zone, id))
+  proof_only(identical(first, second))
+}
+
+// All that others may notice of a sheet is that visits to its logs are no longer wanted.
+pub fn others_learn_nothing_from_paper(
+  edit db: State,
+  edit tx: Tx,
+  observer: User,
+  outsider: User,
+  now: Now,
+  zone: ServerZone,
+  day: time.Date,
+  lines: List<PaperLine>,
+) fails nothing {
+  claim if outsider.id != observer.id {
+    every year: Int {
+      look_alike(old db, State { ..db, wanted: (old db).wanted }, outsider, year)
+        and every log_id: Int {
+          (was, now_is) =
+            (request(old db, outsider, year, log_id), request(db, outsider, year, log_id))
+          now_is == was or (was is :open and now_is is :hidden)
+        }
+    }
+  }
+
+  _ = outcome(() => field.enter_sheet(observer, edit db, edit tx, now, zone, day, lines))
 }
 
 type Outcome<T, E> = replied(T) | refused(E)

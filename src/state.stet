@@ -406,6 +406,10 @@ pub spec fn State.count_saved(self, user_id: Text, year: Int, log_id: Int) -> In
   })
 }
 
+pub spec fn State.sheets_of(self, user_id: Text, year: Int) -> [(SheetKey, PaperSheet)] {
+  @sheets.entries().filter(((key, _)) => key.0 == user_id and key.1 == year)
+}
+
 // Nobody has two ratings from the field that count for one log in a year.
 pub proof fn one_counts_each_year(db: State, log_id: Int, id: Text, other_id: Text) {
   require db.counts((log_id, id)), db.counts((log_id, other_id))
