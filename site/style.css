@@ -38,6 +38,11 @@
 .pair { display: grid; grid-template-columns: 1fr 1fr; gap: 1rem }
 .tag { font-weight: 650; font-variant-numeric: tabular-nums; white-space: nowrap }
 
+/* A paper sheet has no rating, but a message that's still showing may, as in "Saved A1 as class 4." */
+@media print {
+  .toasts, #notices, .shell > header:has(~ .printout) { display: none }
+}
+
 /* Signing in */
 .lobby { padding: 10vh 1rem 2rem }
 .sign-in { width: 100%; max-width: 26rem; margin-inline: auto }

@@ -156,6 +156,24 @@ test "when overlapping sheets are sent at once, one is saved whole and the rest 
   })
 }
 
+test "a sheet is saved whole and once, even if the server crashes or its disk fails"
+    with scenarios {
+  play(() => {
+    (ann, _, leader) = crew_on("2027-10-10")
+    call = sheet_call("2027-05-10", four_tags.map(tag => paper_line(tag, 2)))
+    same_try = ann.with_header("idempotency-key", "first")
+    _ = simulate(() => same_try.post_call(call))
+    expect (count_saved(leader), sheets_of(ann).size) is (0, 0) | (4, 1)
+    same_try.send(call)
+    expect count_saved(leader) == 4 and sheets_of(ann) == ["2027-05-10: 4"]
+
+    // A very late repeat doesn't bring it back either.
+    ann.send(withdrawing_newest(ann))
+    same_try.send(call)
+    expect sheets_of(ann) == ["2027-05-10: 0"]
+  })
+}
+
 // ## In the history
 
 // Gives the date, class, observer and day of entry of each of A1's rows in the download.

@@ -7,7 +7,7 @@ import ./history { history_of }
 import ./logs { retag_call }
 import ./main { play }
 import ./paper_helpers { count_saved, crew_on, sheet_call, sheets_of, withdrawing_newest }
-import ./records { import_ratings }
+import ./records { csv_file, import_ratings }
 
 fn begin_sheet(person: TestClient, classes: [(Str, Str)], day: Str = "2027-05-10") -> BrowserTab {
   tab = person.open_tab("/field/enter")
@@ -168,7 +168,7 @@ test "a line doesn't follow its log to a new tag until the person says so"
 test "what's typed survives a lost connection and a reload" with scenarios, test_tabs {
   play(() => {
     (ann, _, leader) = crew_on("2027-10-10")
-    tab = begin_sheet(ann, [("A1", "2"), ("B1", "4")])
+    tab = begin_sheet(ann, [("A1", "5"), ("B1", "4"), ("A1", ""), ("A1", "2")])
     show_section(tab, "North")
     tab.set_network(:offline)
     tab.click("Save sheet")
@@ -223,5 +223,18 @@ test "the keyboard reaches a log that's far down a long list" with scenarios, te
     press_all(tab, ["escape", "enter"])
     expect sheets_of(leader)[0] == "2027-02-01: 42"
     expect [1, 2, 203, 242].map(id => line_of(leader, id).rating?.stage else 0) == [1, 2, 3, 3]
+  })
+}
+
+test "another section's list begins at its top" with scenarios, test_tabs {
+  play(() => {
+    leader = signed_in("leader")
+    rows = List.filled_by(200, i => if i < 100 { "N{i},North" } else { "S{i},South" })
+    _ = leader.send(Server.records.import_file(csv_file("tag,section\n{rows.join("\n")}")))
+    tab = leader.open_tab("/field/enter")
+    show_section(tab, "North")
+    tab.scroll_by(css("#lines"), 0.0, 3000.0)
+    show_section(tab, "South")
+    expect tab.bounding_box("Class of S100").overlaps(tab.bounding_box(css("#lines")))
   })
 }

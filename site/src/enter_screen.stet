@@ -29,11 +29,11 @@ view EnterScreen() at "/field/enter" in Shell {
       </hgroup>
       <SectionPicker logs={@sheet.logs}/>
     </header>
-    <SheetForm logs={@section.logs_in} whole_plot={@sheet.logs}/>
+    <SheetForm section={@section.name else ""} logs={@section.logs_in} whole_plot={@sheet.logs}/>
   </main>
 }
 
-view SheetForm(logs: List<FieldLog>, whole_plot: List<FieldLog>) {
+view SheetForm(section: Text, logs: List<FieldLog>, whole_plot: List<FieldLog>) {
   // This has only the lines that aren't blank, from every section.
   var draft = Draft<TypedSheet>.blank()
   var is_saving = false
@@ -94,7 +94,7 @@ view SheetForm(logs: List<FieldLog>, whole_plot: List<FieldLog>) {
     <small class="muted">
       "Enter or ↓ goes to the next log, ↑ to the one before, Tab to the note and Escape to “Save sheet”."
     </small>
-    <LineTable logs={logs} typed={@typed} on.change={set_line(value)}/>
+    <LineTable key={section} logs={logs} typed={@typed} on.change={set_line(value)}/>
   </div>
 }
 

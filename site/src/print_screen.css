@@ -11,7 +11,4 @@
   /* However long a log's details are, its boxes have to stay on the paper. */
   .printout :global(table) { table-layout: fixed; width: 100%; min-width: 0; font-size: .85rem }
   .printout :global(td) { min-width: 0; overflow-wrap: anywhere }
-
-  /* A message that's still showing may give a class, as in "Saved A1 as class 4." */
-  :global(body:has(.printout) :is(.toasts, #notices, .shell > header)) { display: none }
 }
