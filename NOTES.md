@@ -56,7 +56,7 @@ Paper sheets:
 - A person can save 20 ratings of one log in a year, counting those that they correct or withdraw. The plot as a whole has no size limit.
 - A printed sheet lists the surveyed logs of the plot or one section in tag order, with that person's flags for visits. The section that's chosen is the same on the field sheet, for printing and for entering.
 - A paper sheet has 1 to 500 ratings, from any sections, and no log twice. Its day has no default, and runs from January 1 to today. For an earlier year, the refusal says to give the paper to the leader to import. A blank class means not visited, and a note with no class is refused.
-- A sheet is refused, naming every such tag, if the person has a rating that counts for one of its logs this year or has saved 20 of it, or if a log has been retired or retagged since its line was typed. Such a line stays on the screen until they leave it out. What's typed survives a refusal, a lost connection and a change of section.
+- A sheet is refused, naming every such tag, if the person has a rating that counts for one of its logs this year or has saved 20 of it, or if a log has been retired or retagged since its line was typed. Such a line stays on the screen until they leave it out, or keep it under its new tag. What's typed survives a refusal, a lost connection, a reload and a change of section.
 - A rating from paper is otherwise an ordinary one from the field, and answers a request for a visit whatever its day. The log's page tells a leader that it came from paper and when the sheet was entered, and says so of its corrections too.
 - Each person sees the sheets that they've entered this year, newest entry first, with each one's day and how many of its ratings still count. A withdrawn sheet stays listed, and its ratings still count toward the limit of 20.
 - The download's last column, “entered”, has the day that each rating from the field was saved, which for a correction is the day that it was made. It's blank for an imported one.
