@@ -94,6 +94,14 @@ export mutation rate(
     }
   }
 
+  // Nor are anyone else's.
+  claim every key: RatingKey {
+    (identical(db.ratings.row(key), (old db).ratings.row(key))
+        and identical(db.reworded.row(key), (old db).reworded.row(key)))
+      or (db.ratings.row(key)?.owner == user.id
+        and ((old db).ratings.row(key) is not some(was) or was.owner == user.id))
+  }
+
   // Whatever is added is of that log, and records the plot's date.
   claim every key: RatingKey {
     if (old db).ratings.row(key) is none and db.ratings.row(key) is some(stored) {
@@ -166,6 +174,12 @@ fn answer_visit(edit db: State, look: Look, log_id: Int) {
 }
 
 fn reword(edit db: State, user: User, today: Today, log_id: Int, note: Note) {
+  claim db.standing.row((user.id, today.date.year, log_id)) is some(standing_id)
+    and db.ratings.row((log_id, standing_id)) is some(stored)
+    and is_theirs(stored, user, today.date.year)
+    and is_theirs(db.reworded.row((log_id, standing_id)) else stored, user, today.date.year)
+    and db.note_on((log_id, standing_id)) == note
+
   rating = access.own_rating(db, user, today, log_id) else panic("it's on their line")
   id = db.standing.get((user.id, today.year(), log_id)) else panic("they stand by it")
   if rating.note != note {

@@ -170,6 +170,25 @@ pub fn others_learn_nothing(
       other_found.1,
     )
   )
+
+  // The outsider's own ratings are as they were, and a request ends in both plots or in neither.
+  spec is_fair = outsider.id != observer.id and identical(old one, old other)
+  prove if is_fair {
+    every year: Int {
+      every log_id: Int {
+        own(one, outsider, year, log_id) == own(old one, outsider, year, log_id)
+          and own(other, outsider, year, log_id) == own(old other, outsider, year, log_id)
+      }
+    }
+  }
+
+  prove if is_fair {
+    every year: Int {
+      every log_id: Int {
+        request(one, outsider, year, log_id) == request(other, outsider, year, log_id)
+      }
+    }
+  }
 }
 
 // ## Paper sheets

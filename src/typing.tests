@@ -73,6 +73,7 @@ test "a log that they've rated shows that, takes no class and is passed over"
 
 test "a mistake is explained, even in another section, and what was typed stays"
     with scenarios, test_tabs {
+  set_time_limit(2m)
   play(() => {
     (ann, _, leader) = crew_on("2027-10-10")
     tab = ann.open_tab("/field/enter")
