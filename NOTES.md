@@ -2,7 +2,7 @@
 
 ## Open questions about the spec
 
-- Where does a rating from paper go among others of its day that were saved late? The ticket says both that it follows those already saved, and that it's as if entered at the end of that day. Those differ if a row for that day was imported between the visit and the typing, or if the sheet is for today and someone rates the log later on. We go by when each was saved, so it follows that import and comes before that later rating.
+- Should a field worker's printout leave off logs that others have rated? The ticket leaves off any log with a rating this year, but that would tell a worker of other people's ratings and of imports, which rule 20 forbids and the ticket doesn't mention. We kept rule 20. So a worker's printout goes by their own ratings alone, and still lists a log that only someone else has rated. A plot leader's goes by everyone's, so a leader can print what's left for the whole crew.
 
 ## Rules that must always hold
 
@@ -38,9 +38,10 @@ Imports:
 
 Paper sheets:
 
-19. A sheet is saved whole and once, or not at all. It leaves the same ratings kept as if it had been entered at the end of the day of the visit, after that day's ratings that are already saved.
+19. A sheet is saved whole and once, or not at all. Within the day of the visit, each of its ratings goes by when it was saved. So it follows a row for that day that was imported before the sheet was entered, and comes before a rating that's saved afterward.
 20. Printing, entering and withdrawing a sheet, and their refusals, tell a field worker nothing of anyone else's ratings or sheets, or of earlier years'. A printout shows no rating at all.
 21. Only whoever entered a sheet can withdraw it, and only during that year. That withdraws its ratings that still count, including corrections of them and those of logs retired since, but none that was made afresh.
+22. A printout never leaves off a surveyed log of its section that has no rating this year, or that's flagged for that person. With “Only logs left to rate” unticked, it leaves off none.
 
 ## Other rules that a user would notice
 
@@ -54,7 +55,9 @@ Paper sheets:
 - Corrections that were saved before they took the first date keep the date and place that they were saved with, and aren't marked as corrections.
 - Saving the same class again that year changes only the note, and the rating keeps its date, its place and its review. A leader sees the first note and the latest.
 - A person can save 20 ratings of one log in a year, counting those that they correct or withdraw. The plot as a whole has no size limit.
-- A printed sheet lists the surveyed logs of the plot or one section in tag order, with that person's flags for visits. The section that's chosen is the same on the field sheet, for printing and for entering.
+- A printed sheet lists the surveyed logs of the plot or one section in tag order, with that person's flags for visits. The section that's chosen is the same on the field sheet, for printing and for entering. Each position is printed on one line.
+- “Only logs left to rate” is unticked whenever the screen for printing opens, isn't printed, and affects no other screen. It leaves off each unflagged log with a rating that counts and is dated this year, whether that's kept or set aside. For a plot leader that's anyone's rating, from a phone, from paper or imported. For a field worker it's only their own from the field, and the screen says so.
+- With that box ticked, the line under the title says how many of the surveyed logs there are listed, as in “North, 1 of 3 logs”. If there are none, “No logs are left to rate here.” takes the list's place.
 - A paper sheet has 1 to 500 ratings, from any sections, and no log twice. Its day has no default, and runs from January 1 to today. For an earlier year, the refusal says to give the paper to the leader to import. A blank class means not visited, and a note with no class is refused.
 - A sheet is refused, naming every such tag, if the person has a rating that counts for one of its logs this year or has saved 20 of it, or if a log has been retired or retagged since its line was typed. Such a line stays on the screen until they leave it out, or keep it under its new tag. What's typed survives a refusal, a lost connection, a reload and a change of section.
 - A rating from paper is otherwise an ordinary one from the field, and answers a request for a visit whatever its day. The log's page tells a leader that it came from paper and when the sheet was entered, and says so of its corrections too.
