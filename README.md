@@ -37,7 +37,7 @@ Of each history that's worked out for a leader, from any saved rows (src/history
 - Each doubt's other side is a kept rating that contradicts it.
 - What's kept depends only on the ratings and on which are withdrawn, so never on a review.
 - A correction that has its slip's date and place leaves the same ratings kept as if its class had been entered in the first place. This takes as given that no two ratings that count share a place, which today's mutations are only tested for.
-- A rating from paper leaves the same ratings kept as if it had been saved at the end of its day. This takes the same as given, and also that it follows that day's other ratings, which comes from its later id and is only tested.
+- A rating from paper that's the last of its day leaves the same ratings kept as if it had been saved at the end of that day. This takes the same as given. That it follows the day's ratings that were saved before it, and no later one, comes from its id and is only tested.
 
 Those proofs stop at the history that a log's page is sent. The figures that are made from histories are only tested.
 

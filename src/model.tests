@@ -48,8 +48,7 @@ type Model {
   rows: List<Row> = [],
   today: time.Date = time.Date { year: 2027, month: 12, day: 30 },
 
-  // The rows' positions, as if each corrected class had been entered in the first place, and each
-  // sheet at the end of its day.
+  // The rows' positions, as if each corrected class had been entered in the first place.
   as_entered: List<Int> = [],
 
   corrected_on: Map<Int, time.Date> = Map(),  // by the correction's position
@@ -128,10 +127,8 @@ fn Model.enter(edit self, person: Person, day: time.Date, lines: [PaperLine]) ->
   var rows = List<Int>()
   for line in lines {
     if @is_asked(person, line.log_id) { @requests[line.log_id].answer = (person, @today.year) }
-    end_of_day = (@as_entered.find_last_where(i => @rows[i].date <= day) else -1) + 1
-    @as_entered.insert(end_of_day, @rows.size)
     rows.push(@rows.size)
-    @rows.push(Row { log_id: line.log_id, date: day, stage: line.stage, observer: name_of(person) })
+    @add(Row { log_id: line.log_id, date: day, stage: line.stage, observer: name_of(person) })
   }
 
   @sheets.push(Typed { by: person, day, entered_on: @today, rows })

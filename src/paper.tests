@@ -11,7 +11,7 @@ import ./paper_helpers {
   count_saved, crew_later, crew_on, four_tags, paper_line, sheet_call, sheets_of,
   withdrawing_newest,
 }
-import ./records { csv_file }
+import ./records { csv_file, import_ratings }
 import ./visits
 
 // ## Entering
@@ -36,6 +36,19 @@ test "a rating from paper follows those already saved for its day" with scenario
     ann.send(sheet_call("2027-09-10", [paper_line("A1", 2), paper_line("A10", 5, note: "hollow")]))
     expect history_of(leader, 1) == ["2027-09-10 bo 3 set aside", "2027-09-10 ann 2 kept"]
     expect leader.send(Server.logs.one(1)).entries[0].doubt?.is_tie == true
+  })
+}
+
+test "within its day, a rating from paper goes by when it was saved" with scenarios {
+  play(() => {
+    (ann, bo, leader) = crew_on("2027-10-10")
+    day = each("2027-05-10", "2027-10-10")
+    import_ratings(leader, "A1,{day},1,Tom")
+    ann.send(sheet_call(day, [paper_line("A1", 2)]))
+    import_ratings(leader, "A1,{day},3,Eve")
+    record(bo, 1, 4)
+    expect history_of(leader, 1)
+      == ["{day} Tom 1 kept", "{day} ann 2 kept", "{day} Eve 3 kept", "2027-10-10 bo 4 kept"]
   })
 }
 
