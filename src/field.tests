@@ -293,11 +293,29 @@ test "the longest details leave a log's boxes on the paper" with scenarios, test
   play(() => {
     leader = signed_in("leader")
     (tag, species, directions) = ("W".repeat(20), "W".repeat(60), "W".repeat(500))
-    _ = leader.send(Server.logs.add(LogDetails { tag, species, directions }))
+    far: plot.Coordinate? = each(none, some(-10_000_000))
+    _ = leader.send(Server.logs.add(LogDetails { tag, species, directions, east: far, north: far }))
     tab = leader.open_tab("/field/print")
     tab.resize(700, 1000)
     tab.set_printing(true)
     boxes = tab.bounding_boxes(css(".box"))
     expect boxes.size == 2 and boxes.all(box => box.width >= 30.0 and box.x + box.width <= 700.0)
+  })
+}
+
+test "a position takes one line, and stays out of the next column" with scenarios, test_tabs {
+  play(() => {
+    leader = signed_in("leader")
+    (east, north): (plot.Coordinate, plot.Coordinate) =
+      each((30.20, 10.10), (130.25, 210.75), (-10_000_000, -10_000_000))
+    _ = leader.send(Server.logs.add(LogDetails { tag: "A1", east, north, directions: "Uphill" }))
+    tab = leader.open_tab("/field/print")
+    for (width, is_printing) in [(1280, false), (390, false), (700, true)] {
+      tab.resize(width, 1000)
+      tab.set_printing(is_printing)
+      position = tab.bounding_box(css(".position", text: "{east}, {north}"))
+      expect position.height < 1.5 * tab.bounding_box(css("td .tag")).height
+      expect position.x + position.width < tab.bounding_box(css("td", text: "Uphill")).x
+    }
   })
 }

@@ -2,6 +2,7 @@
 .classes { padding: 0; list-style: none; font-size: .85rem }
 .classes li { margin: 0 }
 .tag { white-space: normal; overflow-wrap: anywhere }
+.position { white-space: nowrap }
 .flag { display: flex; align-items: center; gap: .25rem }
 .box { height: 2rem; border: 1px solid var(--foreground) }
 

@@ -13,17 +13,20 @@ data PrintedLog { id: Int, details: LogDetails, is_wanted: Bool }
 
 PrintedLog is fields.Fields
 
-fn columns() -> List<Column> {
+fn position_of(details: LogDetails) -> Text {
+  (some(east), some(north)) = (details.east, details.north) else return ""
+  "{east}, {north}"
+}
+
+fn columns(logs: [PrintedLog]) -> List<Column> {
+  // On paper, a column doesn't grow to fit what's in it. A digit is about 8 pixels wide there.
+  longest_position = logs.map(log => position_of(log.details).size).max() else 0
+  position_width = max(105, 16 + 8 * longest_position)
+
   [
     data_table.column("details.tag", "Log", sortable: false, width: 110),
     data_table.column("details.species", "Species", sortable: false, cell_class: "wrap"),
-    data_table.column(
-      "position",
-      "East, north (m)",
-      width: 105,
-      cell_class: "wrap",
-      has_data: false,
-    ),
+    data_table.column("position", "East, north (m)", width: position_width, has_data: false),
     data_table.column("details.directions", "Directions", sortable: false, cell_class: "wrap"),
     data_table.column("class", "Class", width: 56, has_data: false),
     data_table.column("note", "Note", width: 170, has_data: false),
@@ -76,7 +79,7 @@ view PrintScreen() at "/field/print" in Shell {
 }
 
 view PrintedTable(logs: List<PrintedLog>) {
-  live table = data_table.table(logs, log => "{log.id}", columns(), is_paged: false)
+  live table = data_table.table(logs, log => "{log.id}", columns(logs), is_paged: false)
 
   <data_table.Table
     table={@table}
@@ -105,9 +108,7 @@ view PrintedCell(log: PrintedLog, field: Text) {
       }
     }
     "details.species" => "{details.species}"
-    "position" => if details.east is some(east) and details.north is some(north) {
-      "{east}, {north}"
-    }
+    "position" => <span class="position">{position_of(details)}</span>
     "details.directions" => "{details.directions}"
     else => <div class="box"></div>
   }
