@@ -297,6 +297,11 @@ fn compare_totals(model: Model, leader: TestClient) {
   plot = leader.send(Server.overview.of_plot())
   expect plot.ratings == counted.size and plot.set_aside == doubts.size and plot.to_review == open
 
+  for year in [2027, 2028] {
+    expect leader.send(Server.overview.rated_in(year))
+      == [1, 2].filter(id => counted.any(row => row.log_id == id and row.date.year == year))
+  }
+
   queue = leader.send(Server.reviews.list(false, none, 1))
   expect queue.open == open and queue.reviewed == doubts.size - open
 

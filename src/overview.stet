@@ -43,6 +43,11 @@ export query of_plot(staff: Staff, db: State, now: Now, zone: ServerZone) -> Ove
   Overview { ..plot, years: years.values().sorted_by(census => census.year) }
 }
 
+// The ids of the logs that have a rating that counts and is dated in `year`, whoever made it.
+export query rated_in(staff: Staff, db: State, year: Int) -> List<Int> {
+  access.log_ids(db, staff).filter(id => history.of_log(db, staff, id).is_rated_in(year))
+}
+
 fn SurveyedLog.new(log: History, year: Int) -> SurveyedLog {
   SurveyedLog {
     id: log.id,

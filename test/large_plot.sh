@@ -35,6 +35,10 @@ call records/preview -F 'arguments={"file": 1}' -F file=@plot.csv
 grep -q '"repeats":180000,' reply
 call overview/of_plot --json '{}'
 grep -q '"set_aside":18000,' reply
+call overview/rated_in --json '{"year": 2019}'
+[ "$(grep -o '[0-9][0-9]*' reply | wc -l)" -eq 18000 ]
+call overview/rated_in --json '{"year": 2020}'
+grep -qF '[]' reply
 call reviews/list --json '{"is_reviewed": false, "observer": null, "page": 1}'
 grep -q '"open":18000,' reply
 for name in logs/list observers/report visits/ask_for_unrated field/sheet download/everything; do
