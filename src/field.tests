@@ -310,6 +310,7 @@ test "a position takes one line, and stays out of the next column" with scenario
       each((30.20, 10.10), (130.25, 210.75), (-10_000_000, -10_000_000))
     _ = leader.send(Server.logs.add(LogDetails { tag: "A1", east, north, directions: "Uphill" }))
     tab = leader.open_tab("/field/print")
+    if each(false, true) { tab.click("Only logs left to rate") }
     for (width, is_printing) in [(1280, false), (390, false), (700, true)] {
       tab.resize(width, 1000)
       tab.set_printing(is_printing)

@@ -4,7 +4,9 @@ import icons { Icon }
 import extra/data_table { Column }
 import ../../share/plot { LogDetails }
 import ../../share/stages { all_stages, stage_signs, stage_title }
-import ../../src/field
+import ../../src/account
+import ../../src/field { FieldLog, Sheet }
+import ../../src/overview
 import ./layout { Shell }
 import ./sections { SectionPicker, section_of }
 
@@ -33,14 +35,44 @@ fn columns(logs: [PrintedLog]) -> List<Column> {
   ]
 }
 
+// Leaves off each log whose id is in `rated`, unless it's flagged.
+fn to_print(logs: [FieldLog], rated: [Int]) -> List<PrintedLog> {
+  rated_ids = Set.of(rated)
+  logs
+    .filter(log => log.is_wanted or not rated_ids.has(log.id))
+    .map(log => PrintedLog { id: log.id, details: log.details, is_wanted: log.is_wanted })
+}
+
+fn rated_by_self(logs: [FieldLog]) -> List<Int> {
+  logs.filter(log => log.line.rating is not none).map(log => log.id)
+}
+
+// A field worker may not know what anyone else has rated, so their printout goes by their own.
 view PrintScreen() at "/field/print" in Shell {
   live sheet = await Server.field.sheet()
-  live section = section_of(@sheet.logs)
-  live logs = @section.logs_in.map(log => PrintedLog {
-    id: log.id,
-    details: log.details,
-    is_wanted: log.is_wanted,
-  })
+  live is_leader = await Server.account.is_leader()
+
+  if @is_leader {
+    <LeadersPrintout sheet={@sheet}/>
+  } else {
+    <Printout sheet={@sheet} rated={rated_by_self(@sheet.logs)} is_only_own={true}/>
+  }
+}
+
+view LeadersPrintout(sheet: Sheet) {
+  live rated = Server.overview.rated_in(sheet.year)
+
+  <Printout sheet={sheet} rated={@rated} is_only_own={false}/>
+}
+
+// `rated` has the ids of the logs that have been rated this year, or is none until they've come.
+view Printout(sheet: Sheet, rated: List<Int>?, is_only_own: Bool) {
+  var is_only_left = false
+  live section = section_of(sheet.logs)
+  live is_waiting = @is_only_left and rated is none
+  live logs = to_print(@section.logs_in, if @is_only_left { rated else [] } else { [] })
+  live total = @section.logs_in.size.with_noun("log", "logs")
+  live count = if @is_only_left and not @is_waiting { "{@logs.size} of {@total}" } else { @total }
 
   <title>"Print a sheet"</title>
   <main class="flow printout">
@@ -49,16 +81,25 @@ view PrintScreen() at "/field/print" in Shell {
     </a>
     <header>
       <hgroup>
-        <h1>"{@sheet.year} paper sheet"</h1>
-        <p>"{@section.name else "The whole plot"}, {@logs.size.with_noun("log", "logs")}"</p>
+        <h1>"{sheet.year} paper sheet"</h1>
+        <p>"{@section.name else "The whole plot"}, {@count}"</p>
       </hgroup>
       <div class="row screen-only">
-        <SectionPicker logs={@sheet.logs}/>
-        <button class="primary" on.click={Window.print()}>
+        <SectionPicker logs={sheet.logs}/>
+        <label>
+          <input type="checkbox" data-never-store="" checked={edit @is_only_left}/>
+          "Only logs left to rate"
+        </label>
+        <button class="primary" disabled={@is_waiting} on.click={Window.print()}>
           <Icon name={icons.printer}/>"Print"
         </button>
       </div>
     </header>
+    if @is_only_left and is_only_own {
+      <p class="muted screen-only">
+        "This goes by your own ratings. The plot leader can print what's left for the whole crew."
+      </p>
+    }
     <div class="pair">
       <p class="blank">"Name"</p>
       <p class="blank">"Day of the visit"</p>
@@ -74,7 +115,13 @@ view PrintScreen() at "/field/print" in Shell {
         " The plot leader would like the flagged logs visited first."
       }
     </p>
-    <PrintedTable logs={@logs}/>
+    if @is_waiting {
+      <p class="empty">"Finding the logs that are left…"</p>
+    } else if @is_only_left and @logs.is_empty() {
+      <p class="empty">"No logs are left to rate here."</p>
+    } else {
+      <PrintedTable logs={@logs}/>
+    }
   </main>
 }
 
