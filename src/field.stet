@@ -30,6 +30,13 @@ pub data Sheet { year: Int, logs: List<FieldLog> }
 
 // Gives the logs in the order of their tags.
 export query sheet(user: User, db: State, now: Now, zone: ServerZone) -> Sheet {
+  // A printout may leave off a log whose line has a rating.
+  claim if succeeds {
+    every log in result.logs {
+      if log.line.rating is not none { db.is_rated_in(log.id, zone.to_local(now).date.year) }
+    }
+  }
+
   today = Today(now, zone)
   var logs = access.surveyed_logs(db, user).map(((id, log)) => {
     line = line_for(db, user, today, id, log)

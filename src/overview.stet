@@ -4,6 +4,7 @@ import ../share/plot { LogDetails }
 import ../share/stages { Stage, last_stage }
 import ./access
 import ./history { History }
+import ./roles { Role }
 import ./state { State }
 import ./today { Today }
 
@@ -45,7 +46,24 @@ export query of_plot(staff: Staff, db: State, now: Now, zone: ServerZone) -> Ove
 
 // The ids of the logs that have a rating that counts and is dated in `year`, whoever made it.
 export query rated_in(staff: Staff, db: State, year: Int) -> List<Int> {
-  access.log_ids(db, staff).filter(id => history.of_log(db, staff, id).is_rated_in(year))
+  claim if staff.role >= Role.leader.rank() { succeeds }
+  claim if succeeds {
+    every id: Int {
+      result.has(id) == (db.logs.row(id) is not none and db.is_rated_in(id, year))
+    }
+  }
+
+  ids = access.log_ids(db, staff)
+  var rated = List<Int>()
+  for done, id in ids {
+    invariant every other: Int {
+      rated.has(other) == (ids[..done].has(other) and db.is_rated_in(other, year))
+    }
+
+    if history.of_log(db, staff, id).is_rated_in(year) { rated.push(id) }
+  }
+
+  rated
 }
 
 fn SurveyedLog.new(log: History, year: Int) -> SurveyedLog {

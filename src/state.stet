@@ -389,6 +389,15 @@ pub spec fn State.counts(self, key: RatingKey) -> Bool {
   }
 }
 
+// Whether the log has a rating that counts and is dated in that year.
+pub spec fn State.is_rated_in(self, log_id: Int, year: Int) -> Bool {
+  any id: Text {
+    @counts((log_id, id))
+      and @ratings.row((log_id, id)) is some(stored)
+      and inside(stored).date.year == year
+  }
+}
+
 // The note that a rating's observer last gave it.
 pub spec fn State.note_on(self, key: RatingKey) -> Note? {
   if @reworded.row(key) is some(latest) { return inside(latest).note }

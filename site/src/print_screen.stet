@@ -37,6 +37,17 @@ fn columns(logs: [PrintedLog]) -> List<Column> {
 
 // Leaves off each log whose id is in `rated`, unless it's flagged.
 fn to_print(logs: [FieldLog], rated: [Int]) -> List<PrintedLog> {
+  spec listed = result.map(log => log.id)
+  claim listed == logs.filter(log => log.is_wanted or not rated.has(log.id)).map(log => log.id)
+
+  // No log that needs a visit is missed, and none loses its flag.
+  claim if rated.is_empty() { listed == logs.map(log => log.id) }
+  claim every log in logs {
+    if log.is_wanted or not rated.has(log.id) {
+      any printed in result { printed.id == log.id and printed.is_wanted == log.is_wanted }
+    }
+  }
+
   rated_ids = Set.of(rated)
   logs
     .filter(log => log.is_wanted or not rated_ids.has(log.id))
@@ -44,6 +55,10 @@ fn to_print(logs: [FieldLog], rated: [Int]) -> List<PrintedLog> {
 }
 
 fn rated_by_self(logs: [FieldLog]) -> List<Int> {
+  claim every id: Int {
+    result.has(id) == any log in logs { log.id == id and log.line.rating is not none }
+  }
+
   logs.filter(log => log.line.rating is not none).map(log => log.id)
 }
 
