@@ -9,6 +9,7 @@ NOTES.md has the rules. Keep these limits in mind:
 
 - "Blind" means that a field worker saved the rating, even one who was once a leader and has seen the log's history.
 - The day of a visit on a paper sheet is taken on trust. A leader can see when each sheet's ratings were entered, and its owner can withdraw one that has the wrong day.
+- “Only logs left to rate” goes by everyone's ratings on a leader's printout, but only by their own on a field worker's. So a leader prints what's left for the whole crew, and whoever is handed that can tell which logs have been rated, though never the class.
 - A sheet is typed in against the logs' present tags. A change of tag is noticed once a line has been typed, but not between printing and typing.
 - Print a very large plot by section. Chromium lays out 3,000 logs in seconds, but hadn't finished 18,000 after four minutes.
 - A sheet that's being typed is kept on that device, for that account, until it's saved or discarded.
@@ -39,7 +40,12 @@ Of each history that's worked out for a leader, from any saved rows (src/history
 - A correction that has its slip's date and place leaves the same ratings kept as if its class had been entered in the first place. This takes as given that no two ratings that count share a place, which today's mutations are only tested for.
 - A rating from paper that's the last of its day leaves the same ratings kept as if it had been saved at the end of that day. This takes the same as given. That it follows the day's ratings that were saved before it, and no later one, comes from its id and is only tested.
 
-Those proofs stop at the history that a log's page is sent. The figures that are made from histories are only tested.
+Those proofs stop at the history that a log's page is sent. Apart from the list of rated logs below, what's made from histories is only tested.
+
+Of printing only the logs that are left (src/overview.stet, src/field.stet and site/src/print_screen.stet):
+- A leader is sent just the logs that have a rating that counts and is dated in the year that's asked for.
+- A log that someone's own sheet shows as rated has such a rating this year. That the sheet shows all of theirs is only tested.
+- Given a list of rated logs, the printout leaves off just those that aren't flagged, and keeps the rest in order with their flags. Given an empty list, it leaves off none. That the screen passes the right list for the person, the year and the box is only tested.
 
 Of every mutation, including any that's added later (src/state.stet):
 - No rating is erased or changed, and no log is removed. Only its observer can reword a rating's note, while it counts.
@@ -85,7 +91,7 @@ A new release also checks, as it starts, that each saved rating's log exists, th
 ## What's only tested
 
 - That the sheet lists the right logs and shows a worker their own rating, and that an import saves what its file says or else tells the leader.
-- That a printout shows no rating, that the page sends a sheet as it was typed, and that typing survives a refusal, a lost connection, a reload and a change of section.
+- That a printout shows no rating, counts its logs rightly and keeps each position on one line, that the page sends a sheet as it was typed, and that typing survives a refusal, a lost connection, a reload and a change of section.
 - That a rename never makes a download add a rating, and what the refusal of a former tag says. src/old_files.tests compares imports with a plain list, over generated changes of name and tag.
 - That visitors, and workers at a leader's routes, are refused. That includes managing people.
 - That no route tells a worker of someone else's rating, note, sheet or withdrawal, a review, an import, or their own rating or sheet from an earlier year.
