@@ -181,3 +181,13 @@ test "a leader can't print what's left until it's known, but can print every log
     expect tab.is_enabled("Print")
   })
 }
+
+test "a large plot's counts are both written with commas" with scenarios, test_tabs {
+  set_time_limit(2m)
+  play(() => {
+    (ann, _, leader) = crew_on("2027-10-10")
+    import_ratings(leader, List.filled_by(997, i => "C{i},,,").join("\n"))
+    record(ann, 1, 2)
+    expect open_ticked(ann).texts(css("hgroup p")) == ["The whole plot, 1,000 of 1,001 logs"]
+  })
+}
