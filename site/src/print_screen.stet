@@ -87,7 +87,11 @@ view Printout(sheet: Sheet, rated: List<Int>?, is_only_own: Bool) {
   live is_waiting = @is_only_left and rated is none
   live logs = to_print(@section.logs_in, if @is_only_left { rated else [] } else { [] })
   live total = @section.logs_in.size.with_noun("log", "logs")
-  live count = if @is_only_left and not @is_waiting { "{@logs.size.with_commas()} of {@total}" } else { @total }
+  live count = if @is_only_left and not @is_waiting {
+    "{@logs.size.with_commas()} of {@total}"
+  } else {
+    @total
+  }
 
   <title>"Print a sheet"</title>
   <main class="flow printout">
