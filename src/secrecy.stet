@@ -6,8 +6,10 @@ import server/backend { Now, ServerZone, Tx, User }
 import server/private_rows { Private }
 import ../share/plot { Note }
 import ../share/stages { Stage }
+import ./access
 import ./field { Line, OwnRating, PaperLine }
 import ./state { Rating, SheetKey, State }
+import ./today { Today }
 
 // Whether two plots agree on all that this user may know in `year`. Their reviews and their other
 // ratings may differ in any way, and so may which of those are withdrawn.
@@ -46,6 +48,11 @@ spec fn request(db: State, user: User, year: Int, log_id: Int) -> Request {
   if look.0 == user.id and look.1 == year { :answered_by_them } else { :hidden }
 }
 
+spec fn as_shown(db: State, user: User, today: Today, log_id: Int) -> OwnRating? {
+  rating = access.own_rating(db, user, today, log_id)
+  rating.map(it => OwnRating { stage: it.stage, date: it.date, note: it.note })
+}
+
 pub fn sheet_tells_nothing(
   one: State,
   other: State,
@@ -61,6 +68,11 @@ pub fn sheet_tells_nothing(
       (one.wanted.row(log_id)?.waits_for((user.id, year)) == true)
         == (other.wanted.row(log_id)?.waits_for((user.id, year)) == true)
     }
+  }
+
+  prove every log_id: Int {
+    own(one, user, year, log_id) == as_shown(one, user, Today(now, zone), log_id)
+      and own(other, user, year, log_id) == as_shown(other, user, Today(now, zone), log_id)
   }
 
   first = outcome(() => field.sheet(user, one, now, zone))
