@@ -9,10 +9,10 @@ NOTES.md has the rules. Keep these limits in mind:
 
 - "Blind" means that a field worker saved the rating, even one who was once a leader and has seen the log's history.
 - The day of a visit on a paper sheet is taken on trust. A leader can see when each sheet's ratings were entered, and its owner can withdraw one that has the wrong day.
-- “Only logs left to rate” goes by everyone's ratings on a leader's printout, but only by their own on a field worker's. So a leader prints what's left for the whole crew, and whoever is handed that can tell which logs have been rated, though never the class.
+- “Only logs left to rate” goes by everyone's ratings on a leader's printout, but only by their own on a field worker's. So a leader prints what's left for the whole crew, and whoever is handed that can tell which logs have been rated, though never the class. It has the leader's own flags, so it leaves off a log that the leader rated before asking for a visit.
 - A sheet is typed in against the logs' present tags. A change of tag is noticed once a line has been typed, but not between printing and typing.
 - Print a very large plot by section. Chromium lays out 3,000 logs in seconds, but hadn't finished 18,000 after four minutes.
-- A sheet that's being typed is kept on that device, for that account, until it's saved or discarded.
+- A sheet that's being typed is kept on that device, for that account, until it's saved or discarded, or has gone unopened for six months.
 - The app can't tell a slip from a second look. A corrected class keeps the date and place of the rating that it corrects, so someone who has looked again should withdraw theirs and rate afresh.
 - Imported ratings go by name, so renaming someone parts them from theirs. Their ratings from the field follow them, and an older download doesn't add those again.
 - An import refuses a log's former tag, and gives the present one. But a leader may give a former tag to any log by hand, and rows with it then go to that log, even from an older file. Tags that were changed before this release (January 2027) aren't known.
@@ -29,56 +29,65 @@ For something to look at, import the made-up sample/plot.csv at /records. Rating
 
 ## What's proved
 
-The proofs take Stet's store, accounts and time zones on trust, including that a later rating gets a later id. They say nothing of a call that panics.
+The proofs take Stet's store, accounts and time zones on trust, including that the store knows which of two ratings was saved first. They say nothing of a call that panics. They cover the server, and nothing that the page shows or sends, apart from the part of printing that's named below.
 
-Of each history that's worked out for a leader, from any saved rows (src/history.stet and src/decay.stet):
-- It has every rating of the log once, with its own date, class, observer, first and latest note, day of correction, day of entry from paper and review. The withdrawn ones are listed apart, and the rest go by date and then by when they were saved. A correction goes by when the first class was.
+A rating *counts* unless it has been withdrawn, or replaced by a correction. One that counts is either kept or set aside.
+
+Each log's history (src/history.stet and src/decay.stet):
+- It has every rating of the log once, with its own date, class, observer, notes and review, and the days on which it was corrected or entered from paper.
+- Ratings that count go by date, and then by when they were first saved. The others are listed apart.
 - The kept ratings never decrease, even within a day.
-- No such choice keeps more, and of those that keep as many, this one favors the newer ratings.
+- As many as possible are kept, and ties favor the newer ones.
 - Each doubt's other side is a kept rating that contradicts it.
-- What's kept depends only on the ratings and on which are withdrawn, so never on a review.
-- A correction that has its slip's date and place leaves the same ratings kept as if its class had been entered in the first place. This takes as given that no two ratings that count share a place, which today's mutations are only tested for.
-- A rating from paper that's the last of its day leaves the same ratings kept as if it had been saved at the end of that day. This takes the same as given. That it follows the day's ratings that were saved before it, and no later one, comes from its id and is only tested.
+- A review never changes what's kept.
+- Correcting a class leaves the same ratings kept as if that class had been entered in the first place.
+- A rating from paper that comes last in its day leaves the same ratings kept as if it had been saved at the end of that day. Where it comes within its day is only tested.
 
-Those proofs stop at the history that a log's page is sent. Apart from the list of rated logs below, what's made from histories is only tested.
+The last two assume that no two ratings that count have the same place in the order, which is only tested. So are the figures that are worked out from histories, such as the overview and the observers' counts.
 
-Of printing only the logs that are left (src/overview.stet, src/field.stet and site/src/print_screen.stet):
-- A leader is sent just the logs that have a rating that counts and is dated in the year that's asked for.
-- A log that someone's own sheet shows as rated has such a rating this year. That the sheet shows all of theirs is only tested.
-- Given a list of rated logs, the printout leaves off just those that aren't flagged, and keeps the rest in order with their flags. Given an empty list, it leaves off none. That the screen passes the right list for the person, the year and the box is only tested.
+Printing only the logs that are left (src/overview.stet, src/field.stet and site/src/print_screen.stet):
+- A leader's screen is sent exactly the logs that have a rating that counts in the year that it asks about.
+- If someone's field sheet shows a log as rated, that log has a rating that counts this year.
+- The step that shortens the list drops exactly the logs that it's told are rated and unflagged. The rest keep their order and their flags.
 
-Of every mutation, including any that's added later (src/state.stet):
+What that step is told is only tested: which logs are in the section, which are flagged, and whose ratings to go by. Drawing the list is only tested too. So it isn't proved that the paper has every log that it should.
+
+Every change to the data, even by code that's added later (src/state.stet):
 - No rating is erased or changed, and no log is removed. Only its observer can reword a rating's note, while it counts.
 - A rating records who entered it. A worker's is labeled blind, and a leader's never is.
-- A new rating from the field counts, and only its observer can make it stop counting. Once withdrawn, it stays so.
-- A correction has the date, the place and any paper sheet of the rating that it corrects, and nothing else takes an earlier rating's place.
-- A paper sheet is saved in its owner's name, with a rating for each log that it lists, and is never changed or removed. Apart from corrections, a rating from paper is only added along with its sheet, and has that sheet's day.
-- A person only stands by their own rating from the field, and by at most one for a log in a year.
-- A change that saves a review adds and withdraws no rating.
-- When a log's tag changes, the old one is remembered. It's never forgotten, and leads to the log that had it last.
+- A new rating from the field counts until its own observer corrects or withdraws it, and then never counts again.
+- A person has at most one rating from the field that counts for a log in a year.
+- A correction takes the date, the place within that day and any paper sheet of the rating that it corrects. Nothing else takes an earlier rating's place.
+- A paper sheet is saved in its owner's name, with a rating for each log that it lists, and is never changed or removed. Its ratings have its day, and none is added later except as a correction.
+- Saving a review adds and withdraws no rating.
+- When a log's tag changes, the old one is remembered for good, and leads to the log that had it last.
 - Only a leader adds or edits a log, reviews a rating, asks for a visit, cancels one or names someone else.
-- A request for a visit only stays answered while its answer is a rating that counts, by someone whom it doesn't list as having rated already. Making that list is only tested.
+- A request for a visit stays answered only while the rating that answered it, or a correction of that, counts. It can't be answered by anyone whom it lists as having rated the log already. Making that list is only tested.
 
-Of today's mutations (src/field.stet, src/paper.stet, src/records.stet and src/reviews.stet):
-- Rating or withdrawing succeeds just when the log is in the survey and the caller's line on the sheet is up to date, unless the limit below refuses it. It affects no rating but their own of that log, for this year.
-- After rating, they stand by the class and note that they sent. A fresh rating has that day's date in the server's time zone, and a correction records that as the day it was made.
+What each action does (src/field.stet, src/paper.stet, src/records.stet and src/reviews.stet):
+- Rating or withdrawing succeeds exactly when the log is in the survey and the person's screen is up to date, unless they're at the limit of 20 below. It affects only their own rating of that log for this year.
+- After rating, their rating that counts has the class and note that they sent. A fresh one is dated today in the server's time zone, and a correction records today as the day that it was made.
 - Sending the same class again adds and withdraws no rating, so rewording a note can't change what's kept.
-- A sheet is accepted just when its day is from January 1 to today, it has 1 to 500 lines and no log twice, and each log is in the survey under that tag, has no rating of theirs that counts this year, and is under their limit of 20. Otherwise nothing changes. Which tags the refusal names is only tested.
-- They then stand by each line's class and note, dated that day and marked as entered today. No other rating is added or withdrawn, and the requests for visits that were waiting for those are answered. None of its lines can be saved again while that rating counts.
-- Withdrawing a sheet succeeds just for the caller's own of this year. It withdraws those of its ratings that still count, including corrections, and no other of theirs that year, and brings back the requests that they answered.
-- Someone's list has each of their sheets of this year, from the highest number down, with its days and how many of its ratings count.
-- An import's ratings are marked as imported and aren't dated after today, and it withdraws none.
-- An import never adds a log from a row whose tag is a known former one.
-- A review is saved as it was sent, under its writer and the rating that it's about. If the other was off, it records which that was.
+- A paper sheet is accepted exactly when all of these hold. Otherwise nothing changes.
+  - Its day is from January 1 to today, and it has 1 to 500 lines, with no log twice.
+  - Each log is in the survey under that tag.
+  - For each log, the person has no rating from the field that counts this year, and is under the limit of 20.
+- Each line of that sheet becomes a rating that counts, dated the day of the visit and marked as entered today. It answers any request for a visit that was waiting for that person. No other rating is added or withdrawn, and a line can't be saved again while its rating counts.
+- A person can withdraw any sheet of their own from this year, and no other. That withdraws just the sheet's ratings that still count, including corrections of them, and brings back the requests that they answered.
+- A person's list of sheets has each of theirs from this year, last entered first, with its dates and how many of its ratings count.
+- An import's ratings are marked as imported and aren't dated after today. It withdraws none, and never adds a log under a known former tag.
+- A review is saved as it was sent, under its writer and the rating that it's about. If it finds that the other rating was off, it records which that was.
 
-Of what a worker can learn (src/access.stet, src/main.stet and src/secrecy.stet):
-- In any query or mutation, a saved rating can only be opened for a leader, or during its year for the person who made it in the field. A review can only be opened for a leader. The rules that check each change can open them too. This trusts a call to pass on the server's real time, which is proved only of the calls below.
-- The sheet, and each reply or refusal to rating and withdrawing, depend on no review and on no rating but the caller's own of this year. Nor do they depend on a request for a visit that lists the caller as having rated already.
-- When someone rates a log, all that others can notice there is that a request for a visit has ended, whatever the class or note.
-- The list of sheets, and each reply or refusal to entering or withdrawing one, depend on no more than that and the caller's own sheets and withdrawn ratings of this year.
-- When someone enters a sheet, all that changes on other people's field sheets is that requests for visits have ended.
+What a field worker can learn (src/access.stet, src/main.stet and src/secrecy.stet):
+- The server only reads out a saved rating for a leader, or during its year for the person who made it in the field. It only reads out a review for a leader.
+- A worker's field sheet, and the replies when they rate, withdraw, or enter, list or withdraw paper sheets, are the same whatever anyone else has rated or entered. Nor do they depend on any review, any imported rating, or the worker's own ratings and sheets of earlier years.
+- A request for a visit that lists them as having rated the log already makes no difference to those replies either.
+- When someone rates a log or enters a sheet, all that changes on other people's field sheets is that requests for visits end, whatever the class or note.
 
-The last four cover just those six calls, and not how long they take, nor the checks below. They treat the logs and the other open requests for visits as known to all, though a leader may ask for a visit because of a doubt. Any code can still count ratings, and read a sheet's day and logs, so a new call for workers needs a proof of its own.
+These have three gaps:
+- The logs and their flags are treated as known to all. A flag can hint that a log is in doubt, or show whether someone has rated it this year.
+- They don't cover how long a call takes, nor a refusal by the checks below, which can read any rating.
+- They don't make a new call safe. Its code could still count ratings, see who entered them, test a guess at one, read a sheet's day and logs, or pass the wrong year. So each new call for workers needs a proof of its own.
 
 ## What's checked on every change
 
@@ -86,12 +95,12 @@ A class is from 1 to 5, and tags and names are unique. No rating is dated in the
 
 A person saves at most 20 ratings of a log from the field in a year, and an import leaves a log with at most 2,000. The plot as a whole has no limit. Every screen loads with 1.8 million ratings, but the download has to fit in a request's 256 MB, which `memory` in `routes.config` would raise.
 
-A new release also checks, as it starts, that each saved rating's log exists, that everyone stands by their own ratings, and that each answered visit has its rating.
+A new release also checks, as it starts, that each saved rating's log exists, that each rating that counts as someone's is their own, and that each answered visit has its rating.
 
 ## What's only tested
 
 - That the sheet lists the right logs and shows a worker their own rating, and that an import saves what its file says or else tells the leader.
-- That a printout shows no rating, counts its logs rightly and keeps each position on one line, that the page sends a sheet as it was typed, and that typing survives a refusal, a lost connection, a reload and a change of section.
+- That a printout shows no rating, counts its logs rightly and keeps each position on one line, that the page sends a sheet as it was typed, that a refusal names the right tags, and that typing survives a refusal, a lost connection, a reload and a change of section.
 - That a rename never makes a download add a rating, and what the refusal of a former tag says. src/old_files.tests compares imports with a plain list, over generated changes of name and tag.
 - That visitors, and workers at a leader's routes, are refused. That includes managing people.
 - That no route tells a worker of someone else's rating, note, sheet or withdrawal, a review, an import, or their own rating or sheet from an earlier year.
