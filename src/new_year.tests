@@ -1,8 +1,9 @@
 // What someone has typed ends with the year, whatever became of it and of their tab.
 import test_tabs { BrowserTab, css }
-import server/scenarios { wait }
+import server/scenarios { TestClient, wait }
 import ./account { signed_in }
 import ./history { history_of }
+import ./logs
 import ./main { play, skip_to }
 import ./paper_helpers { crew_later, crew_on, sheets_of }
 import ./typing { begin_sheet }
@@ -56,5 +57,121 @@ test "a sheet that was never sent lasts to the end of the year, and no longer"
 
     tab.close()
     expect is_blank_sheet(crew_later("2028-01-02").0.open_tab("/field/enter"))
+  })
+}
+
+// ## Every way that typing could come back
+
+table Form | address: Str   | note_box: Str     | save: Str {
+  paper    | "/field/enter" | "Note on A1"      | "Save sheet"
+  phone    | "/field/1"     | "Note (optional)" | "Save rating"
+}
+
+type Fate = unsent | reply_lost | saved | log_retired
+
+// What the tab does as the year turns.
+type Midnight = stays | offline | hidden | closed | elsewhere_then_back | elsewhere_then_link
+
+fn fill_in(tab: BrowserTab, form: Form, note: Str) {
+  match form {
+    :paper => {
+      tab.type("Day of the visit", "2027-12-31")
+      tab.type("Class of A1", "4")
+    }
+    :phone => tab.click("4, Collapsing")
+  }
+
+  tab.type(form.note_box, note)
+}
+
+// Gives each way in which the screen shows the class 4 or the note “punky”.
+fn traces(tab: BrowserTab) -> List<Text> {
+  signs: List<Text> = [
+    "punky", "\"4\"", "Collapsing, on", "class 4", "ou rated", "ou typed", "had typed", "Rated (1)",
+    "It wasn't saved", "Continue here",
+  ]
+  screen = tab.screen()
+  signs.filter(sign => screen.contains(sign))
+}
+
+fn late_on_new_years_eve() -> (TestClient, TestClient) {
+  _ = crew_on("2027-12-31")
+  skip_to("2027-12-31T23:59:00Z")
+  (signed_in("ann"), signed_in("leader"))
+}
+
+fn play_new_year(form: Form, fate: Fate, midnight: Midnight) {
+  (ann, leader) = late_on_new_years_eve()
+  var tab = ann.open_tab(form.address)
+  fill_in(tab, form, "punky")
+  expect not traces(tab).is_empty()
+  match fate {
+    :unsent => {}
+    :reply_lost => {
+      tab.set_network(:lost_reply(100))
+      tab.click(form.save)
+      wait(45s)
+      tab.set_network(:ok)
+    }
+    :saved => tab.click(form.save)
+    :log_retired => {
+      leader.send(Server.logs.set_retired(1, true))
+      wait(5s)
+    }
+  }
+
+  match midnight {
+    :stays => {}
+    :offline => tab.set_network(:offline)
+    :hidden => tab.hide()
+    :closed => tab.close()
+    :elsewhere_then_back | :elsewhere_then_link => {
+      for step in ["Menu for ann", "Your account"] { tab.click(step) }
+    }
+  }
+
+  wait(65s)
+  if midnight is :hidden { tab.show() }
+  if midnight is :closed { tab = ann.open_tab(form.address) }
+  expect traces(tab) == []
+
+  if midnight is :offline {
+    tab.set_network(:ok)
+    wait(1m)
+  }
+
+  leader.send(Server.logs.set_retired(1, false))
+  if midnight is :elsewhere_then_back { tab.back() }
+  wait(5s)
+  expect traces(tab) == []
+
+  // The new year's forms are there to be used.
+  tab.click("Logs Don't Get Fresher")
+  for link in ["Rate A1", "Enter a sheet", "Your sheets"] {
+    expect tab.is_visible("2028 field sheet") and traces(tab) == []
+    tab.click(link)
+    expect traces(tab) == []
+    tab.click("Back to the sheet")
+  }
+}
+
+test "no screen shows what was typed last year, whatever became of it" with scenarios, test_tabs {
+  set_time_limit(5m)
+  play(() => play_new_year(each(Form.all), each(Fate.all), each(Midnight.all)))
+}
+
+test "what's typed in the new year is kept as usual" with scenarios, test_tabs {
+  play(() => {
+    (ann, leader) = late_on_new_years_eve()
+    form = each(Form.all)
+    tab = ann.open_tab(form.address)
+    fill_in(tab, form, "punky")
+    wait(65s)
+    fill_in(tab, form, "mossy")
+    tab.reload()
+    expect tab.value(form.note_box) == "mossy"
+    leader.send(Server.logs.set_retired(1, true))
+    wait(5s)
+    expect tab.screen().contains("“mossy”")
   })
 }

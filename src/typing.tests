@@ -9,7 +9,11 @@ import ./main { play }
 import ./paper_helpers { count_saved, crew_on, sheet_call, sheets_of, withdrawing_newest }
 import ./records { csv_file, import_ratings }
 
-pub fn begin_sheet(person: TestClient, classes: [(Str, Str)], day: Str = "2027-05-10") -> BrowserTab {
+pub fn begin_sheet(
+  person: TestClient,
+  classes: [(Str, Str)],
+  day: Str = "2027-05-10",
+) -> BrowserTab {
   tab = person.open_tab("/field/enter")
   tab.type("Day of the visit", day)
   for (tag, class) in classes { tab.type("Class of {tag}", class) }
