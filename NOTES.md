@@ -42,6 +42,7 @@ Paper sheets:
 20. Printing, entering and withdrawing a sheet, and their refusals, tell a field worker nothing of anyone else's ratings or sheets, or of earlier years'. A printout shows no rating at all.
 21. Only whoever entered a sheet can withdraw it, and only during that year. That withdraws its ratings that still count, including corrections of them and those of logs retired since, but none that was made afresh.
 22. A printout never leaves off a surveyed log of its section that has no rating this year, or that's flagged for that person. With “Only logs left to rate” unticked, it leaves off none.
+23. Once the year turns, no screen shows anyone a class or note that they typed on a sheet in an earlier year, whether or not it was saved. That includes the form for rating one log. The exception is a plot leader's view of the saved records, which has everyone's ratings.
 
 ## Other rules that a user would notice
 
@@ -59,7 +60,8 @@ Paper sheets:
 - “Only logs left to rate” is unticked whenever the screen for printing opens, isn't printed, and affects no other screen. It leaves off each unflagged log with a rating that counts and is dated this year, whether that's kept or set aside. For a plot leader that's anyone's rating, from a phone, from paper or imported. For a field worker it's only their own from the field, and the screen says so.
 - With that box ticked, the line under the title says how many of the surveyed logs there are listed, as in “North, 1 of 3 logs”. If there are none, “No logs are left to rate here.” takes the list's place.
 - A paper sheet has 1 to 500 ratings, from any sections, and no log twice. Its day has no default, and runs from January 1 to today. For an earlier year, the refusal says to give the paper to the leader to import. A blank class means not visited, and a note with no class is refused.
-- A sheet is refused, naming every such tag, if the person has a rating that counts for one of its logs this year or has saved 20 of it, or if a log has been retired or retagged since its line was typed. Such a line stays on the screen until they leave it out, or keep it under its new tag. What's typed survives a refusal, a lost connection, a reload and a change of section.
+- A sheet is refused, naming every such tag, if the person has a rating that counts for one of its logs this year or has saved 20 of it, or if a log has been retired or retagged since its line was typed. Such a line stays on the screen until they leave it out, or keep it under its new tag. What's typed survives a refusal, a lost connection, a reload and a change of section, until the year turns.
+- A tab that can't reach the server at the plot's New Year goes by its own clock. Its field screens then say that the year has ended, until it has a connection.
 - A rating from paper is otherwise an ordinary one from the field, and answers a request for a visit whatever its day. The log's page tells a leader that it came from paper and when the sheet was entered, and says so of its corrections too.
 - Each person sees the sheets that they've entered this year, newest entry first, with each one's day and how many of its ratings still count. A withdrawn sheet stays listed, and its ratings still count toward the limit of 20.
 - The download's last column, “entered”, has the day that each rating from the field was saved, which for a correction is the day that it was made. It's blank for an imported one.

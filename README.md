@@ -12,7 +12,7 @@ NOTES.md has the rules. Keep these limits in mind:
 - “Only logs left to rate” goes by everyone's ratings on a leader's printout, but only by their own on a field worker's. So a leader prints what's left for the whole crew, and whoever is handed that can tell which logs have been rated, though never the class. It has the leader's own flags, so it leaves off a log that the leader rated before asking for a visit.
 - A sheet is typed in against the logs' present tags. A change of tag is noticed once a line has been typed, but not between printing and typing.
 - Print a very large plot by section. Chromium lays out 3,000 logs in seconds, but hadn't finished 18,000 after four minutes.
-- A sheet that's being typed is kept on that device, for that account, until it's saved or discarded, or has gone unopened for six months.
+- Unsaved typing ends with the year, on a paper sheet and in the form for one log. Until then, a sheet that's being typed is kept on that device, for that account, until it's saved or discarded. After six months unopened it's erased with no message. Last year's stays in the browser's storage that long, though no screen shows it.
 - The app can't tell a slip from a second look. A corrected class keeps the date and place of the rating that it corrects, so someone who has looked again should withdraw theirs and rate afresh.
 - Imported ratings go by name, so renaming someone parts them from theirs. Their ratings from the field follow them, and an older download doesn't add those again.
 - An import refuses a log's former tag, and gives the present one. But a leader may give a former tag to any log by hand, and rows with it then go to that log, even from an older file. Tags that were changed before this release (January 2027) aren't known.
@@ -101,6 +101,7 @@ A new release also checks, as it starts, that each saved rating's log exists, th
 
 - That the sheet lists the right logs and shows a worker their own rating, and that an import saves what its file says or else tells the leader.
 - That a printout shows no rating, counts its logs rightly and keeps each position on one line, that the page sends a sheet as it was typed, that a refusal names the right tags, and that typing survives a refusal, a lost connection, a reload and a change of section.
+- That typing isn't shown after the year turns. src/new_year.tests tries both forms, whether or not they were saved, in tabs that are open, hidden, offline or closed.
 - That a rename never makes a download add a rating, and what the refusal of a former tag says. src/old_files.tests compares imports with a plain list, over generated changes of name and tag.
 - That visitors, and workers at a leader's routes, are refused. That includes managing people.
 - That no route tells a worker of someone else's rating, note, sheet or withdrawal, a review, an import, or their own rating or sheet from an earlier year.

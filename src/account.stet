@@ -1,10 +1,12 @@
 // Joining, signing in, and a user's own account.
 import calls
-import server/backend { Password, Session, User }
+import time
+import server/backend { Now, Password, ServerZone, Session, User }
 import ../share/joining { anyone_may_join }
 import ./account_mail
 import ./roles
 import ./state { database, State }
+import ./today { Today }
 
 pub type UserName = state.UserName
 
@@ -13,6 +15,14 @@ pub fn name_of(db: State, user_id: Str) -> Text { db.names.get(user_id) else "" 
 export query my_name(user: User, db: State) -> Text { name_of(db, user.id) }
 
 export query is_leader(user: User) -> Bool { roles.is_leader(user.role) }
+
+pub data Year { number: Int, ends_at: Moment }
+
+export query this_year(_: User, now: Now, zone: ServerZone) -> Year {
+  number = Today(now, zone).year()
+  new_years_day = time.Date.of(number + 1, 1, 1) else panic("every year has a first day")
+  Year { number, ends_at: zone.start_of_day(new_years_day) }
+}
 
 // The page calls this twice: the first call mails a code, and the second brings it. Without that, a
 // stranger could take someone's address, and be given their records by staff who go by it. The

@@ -1,7 +1,8 @@
 // What someone has typed ends with the year, whatever became of it and of their tab.
 import test_tabs { BrowserTab, css }
-import server/scenarios { TestClient, wait }
+import server/scenarios { TestClient, kill, start, wait }
 import ./account { signed_in }
+import ./field { record }
 import ./history { history_of }
 import ./logs
 import ./main { play, skip_to }
@@ -173,5 +174,42 @@ test "what's typed in the new year is kept as usual" with scenarios, test_tabs {
     leader.send(Server.logs.set_retired(1, true))
     wait(5s)
     expect tab.screen().contains("“mossy”")
+  })
+}
+
+test "within a year, a note that can't go back in a later tab is still quoted"
+    with scenarios, test_tabs {
+  play(() => {
+    ann = crew_on("2027-10-10").0
+    tab = ann.open_tab("/field/1")
+    fill_in(tab, :phone, "punky")
+    tab.close()
+    record(ann, 1, 2)
+    expect ann.open_tab("/field/1").screen().contains("You had typed: “punky”")
+  })
+}
+
+test "a sheet of 2027 is stored where the release before looked for it" with scenarios, test_tabs {
+  play(() => {
+    tab = begin_sheet(crew_on("2027-10-10").0, [("A1", "4")])
+    wait(5s)
+    expect tab.stored_keys(:unsent).any(key => {
+      tab.stored(:unsent, key)?.contains(`"place":"/field/enter#paper sheet",`) == true
+    })
+  })
+}
+
+test "a tab with no connection goes by the plot's midnight" with scenarios, test_tabs {
+  play(() => {
+    _ = crew_on("2027-12-31")
+    skip_to("2027-12-31T14:59:00Z")
+    kill()
+    start(["TZ=JST-9"])
+    tab = begin_sheet(signed_in("ann"), [("A1", "4")])
+    tab.set_network(:offline)
+    wait(45s)
+    expect tab.value("Class of A1") == "4"
+    wait(20s)
+    expect tab.has_text(css("main"), "2027 has ended.") and traces(tab) == []
   })
 }

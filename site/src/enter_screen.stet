@@ -29,11 +29,22 @@ view EnterScreen() at "/field/enter" in Shell {
       </hgroup>
       <SectionPicker logs={@sheet.logs}/>
     </header>
-    <SheetForm section={@section.name else ""} logs={@section.logs_in} whole_plot={@sheet.logs}/>
+    <SheetForm
+      key={@sheet.year}
+      year={@sheet.year}
+      section={@section.name else ""}
+      logs={@section.logs_in}
+      whole_plot={@sheet.logs}
+    />
   </main>
 }
 
-view SheetForm(section: Text, logs: List<FieldLog>, whole_plot: List<FieldLog>) {
+// Each year has its own draft. Those of 2027, the first, were stored with no year in their name.
+fn draft_name(year: Int) -> Text {
+  if year == 2027 { "paper sheet" } else { "paper sheet {year}" }
+}
+
+view SheetForm(year: Int, section: Text, logs: List<FieldLog>, whole_plot: List<FieldLog>) {
   // This has only the lines that aren't blank, from every section.
   var draft = Draft<TypedSheet>.blank()
   var is_saving = false
@@ -84,7 +95,7 @@ view SheetForm(section: Text, logs: List<FieldLog>, whole_plot: List<FieldLog>) 
       <span class="muted end">"{@typed.size.with_noun("log", "logs")} filled in"</span>
       <button id="save-sheet" class="primary">"Save sheet"</button>
     </div>
-    <drafts.Autosave name="paper sheet"/>
+    <drafts.Autosave name={draft_name(year)}/>
   </form>
 
   // Inside the form, a row that left the screen after a refusal would be reported as lost typing.

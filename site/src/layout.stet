@@ -7,6 +7,7 @@ import widgets/menus
 import widgets/toasts
 import widgets/tooltips
 import ../../src/account
+import ./new_year { UntilNewYear, note_typing }
 import ./sign_in { SignInAgain }
 
 // Goes around every screen, including those for signing in.
@@ -25,16 +26,17 @@ pub view Layout(children: view()) {
 pub view Shell(children: view()) in Layout {
   live name = await Server.account.my_name()
   live is_leader = await Server.account.is_leader()
+  live year = await Server.account.this_year()
 
   task live { await Server.follow_changes() }
 
-  <div class="shell">
+  <div class="shell" on.input={note_typing(@year)}>
     <header>
       <a class="brand" href="/"><Icon name={icons.trees}/>"Logs Don't Get Fresher"</a>
       if @is_leader { <LeaderNav/> }
       <div class="row end"><AccountMenu name={@name} is_leader={@is_leader}/></div>
     </header>
-    children()
+    <UntilNewYear year={@year}>children()</UntilNewYear>
   </div>
   <dialog.ConfirmDialog/>
   <toasts.ToastList/>
