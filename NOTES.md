@@ -57,6 +57,7 @@ Paper sheets:
 - Saving the same class again that year changes only the note, and the rating keeps its date, its place and its review. A leader sees the first note and the latest.
 - A person can save 20 ratings of one log in a year, counting those that they correct or withdraw. The plot as a whole has no size limit.
 - A printed sheet lists the surveyed logs of the plot or one section in tag order, with that person's flags for visits. The section that's chosen is the same on the field sheet, for printing and for entering. Each position is printed on one line.
+- While a section is in force, each of those three screens offers the choice, even if it's the only section. One that has no logs left isn't in force, and the whole plot is shown.
 - “Only logs left to rate” is unticked whenever the screen for printing opens, isn't printed, and affects no other screen. It leaves off each unflagged log with a rating that counts and is dated this year, whether that's kept or set aside. For a plot leader that's anyone's rating, from a phone, from paper or imported. For a field worker it's only their own from the field, and the screen says so.
 - With that box ticked, the line under the title says how many of the surveyed logs there are listed, as in “North, 1 of 3 logs”. If there are none, “No logs are left to rate here.” takes the list's place.
 - A paper sheet has 1 to 500 ratings, from any sections, and no log twice. Its day has no default, and runs from January 1 to today. For an earlier year, the refusal says to give the paper to the leader to import. A blank class means not visited, and a note with no class is refused.
