@@ -57,6 +57,23 @@ test "a leader is told of notes that an import would drop" with scenarios, test_
   })
 }
 
+test "a leader is told that an outcome isn't saved, and “Withdrawn” leaves its row out"
+    with scenarios, test_tabs {
+  play(() => {
+    leader = signed_in("leader")
+    for tag in ["A1", "A2"] { _ = add_log(leader, tag) }
+    tab = leader.open_tab("/records")
+    rows = "A1,2022-07-01,3,Tom,sampled for fungi\nA2,2022-07-01,4,Tom,Withdrawn"
+    tab.add_file("own.csv", "text/csv", "tag,date,class,observer,outcome\n{rows}")
+    tab.type(css("input[type=file]"), "own.csv")
+    expect tab.is_visible("This file adds 0 logs and 1 rating")
+    expect tab.is_visible("It leaves out these columns: outcome.")
+    expect tab.has_text(css("main"), "A row whose outcome is “withdrawn” is left out")
+    tab.click("Import")
+    expect history_of(leader, 1) == ["2022-07-01 Tom 3 kept"] and history_of(leader, 2).is_empty()
+  })
+}
+
 test "a second import of a file adds nothing, and nor does one with a bad row" with scenarios {
   play(() => {
     leader = signed_in("leader")
