@@ -1,3 +1,4 @@
+import csv
 import tasks
 import test_tabs { BrowserTab, css }
 import server/scenarios { TestClient }
@@ -233,6 +234,25 @@ test "each cell is saved, or else the leader is told" (drawn: List<Columns>) wit
     for column in columns {
       expect saved.contains(column.cells) != preview.contains("\"{column.headings}\"")
     }
+  })
+}
+
+// The download has every heading that the app gives a meaning to, including any that's added later.
+test "whatever is written under one of the app's own headings is saved, named or refused"
+    with scenarios {
+  play(() => {
+    leader = signed_in("leader")
+    headings = csv.rows(leader.send(Server.download.everything()), ',')[0]
+    heading = headings[1..][each(0..headings.size - 1)]
+    if ["date", "class", "observer"].has(heading) { return }
+    file = csv_file("tag,date,class,observer,{heading}\nA1,2020-07-01,3,Tom,for fungi")
+    added = leader.send(Server.records.import_file(file)) catch refusal {
+      expect refusal.message.starts_with("Line 2: “east” has to be")
+      return
+    }
+
+    is_saved = leader.send(Server.download.everything()).contains("for fungi")
+    expect is_saved != added.unread_columns.has(heading)
   })
 }
 

@@ -26,6 +26,19 @@ test "a row that's wrong is named, with the reason" {
     and e.message == "Line 3: {reason}."
 }
 
+test "“withdrawn” in any capitals leaves its row out, and its columns are named" (
+  capitals: [Bool; 9],
+) {
+  outcome = List.filled_by(9, i => {
+    letter = "withdrawn"[i..i + 1]
+    if capitals[i] { letter.upper_ascii() } else { Text(letter) }
+  })
+
+  text = "tag,date,class,observer,outcome,girth\nA1,2020-07-01,3,Tom,{outcome.join("")},77"
+  file = read_records(text, time.Date { year: 2027, month: 3, day: 1 })
+  expect file.records.is_empty() and file.unread_columns == ["outcome", "girth"]
+}
+
 expect read_text("") fails e and e.message.starts_with("The first line")
 expect read_text("tag,class\nA1\n") fails e and e.message.starts_with("Line 2 isn't valid CSV")
 
