@@ -66,7 +66,7 @@ Paper sheets:
 - A rating from paper is otherwise an ordinary one from the field, and answers a request for a visit whatever its day. The log's page tells a leader that it came from paper and when the sheet was entered, and says so of its corrections too.
 - Each person sees the sheets that they've entered this year, newest entry first, with each one's day and how many of its ratings still count. A withdrawn sheet stays listed, and its ratings still count toward the limit of 20.
 - The download's last column, “entered”, has the day that each rating from the field was saved, which for a correction is the day that it was made. It's blank for an imported one.
-- An import adds the whole file or none of it, up to 5 MB, and can't take a log past 2,000 ratings. Its dates run from 1900 to today. A row is left out if the log already has a rating with that date, class and observer, or if a download marked it as withdrawn. One that a download marked as made in the field is also left out if the log has a rating from the field, counting or withdrawn, with that date and class, whoever made it. The preview names each column that isn't saved, such as a download's “origin”, and a note with no rating is refused.
+- An import adds the whole file or none of it, up to 5 MB, and can't take a log past 2,000 ratings. Its dates run from 1900 to today. A row is left out if the log already has a rating with that date, class and observer, or if its “outcome” is “withdrawn”, in any capitals. One that a download marked as made in the field is also left out if the log has a rating from the field, counting or withdrawn, with that date and class, whoever made it. The preview names each column that isn't saved if any row has something there, such as a download's “origin” and “outcome”, and a note with no rating is refused.
 - A file is refused, in the preview too, if any row has a tag that no log has now but one had before, even a row that would be left out. The refusal gives the first such line, its tag, and the present tag of the log that had it last.
 - Imported ratings belong to an observer by name, whatever its case and the spaces between its words. They all count, even several by one person in a year, and can't be withdrawn.
 - A rating has one review, which any leader may replace. It stays with the rating if that's later kept or withdrawn. A finding that the other was off names that rating, and if a different one becomes the doubt's other side, the doubt has to be reviewed again. One with the same observer, date and class counts as the same, as when a class is corrected and then corrected back.

@@ -31,7 +31,7 @@ test "the download has every rating and its outcome, and importing it adds nothi
     ]
     expect leader.send(Server.records.preview(csv_file(text))) == records.Additions {
       repeats: 2,
-      unread_columns: ["origin", "finding", "review note", "first note", "entered"],
+      unread_columns: ["origin", "outcome", "finding", "review note", "first note", "entered"],
     }
 
     tab = leader.open_tab("/records")

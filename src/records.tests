@@ -75,6 +75,16 @@ test "a leader is told that an outcome isn't saved, and “Withdrawn” leaves i
   })
 }
 
+test "the preview names an outcome however many columns come first" with scenarios, test_tabs {
+  play(() => {
+    tab = signed_in("leader").open_tab("/records")
+    headings = List.filled_by(40, i => "ring {i}").join(",")
+    tab.add_file("wide.csv", "text/csv", "tag,{headings},outcome\nA1{",7".repeat(41)}")
+    tab.type(css("input[type=file]"), "wide.csv")
+    expect tab.has_text(css(".card"), "ring 38, ring 39, outcome.")
+  })
+}
+
 test "a second import of a file adds nothing, and nor does one with a bad row" with scenarios {
   play(() => {
     leader = signed_in("leader")

@@ -19,7 +19,7 @@ pub data PastRating {
 pub data Record { log: LogDetails, rating: PastRating? = none }
 
 // `unread_columns` names those that have something in them that isn't saved. That includes
-// “origin”, which only helps to find repeats.
+// “origin” and “outcome”, which only help to decide which rows are left out.
 pub type Contents {
   pub readonly records: List<Record>,
   pub readonly unread_columns: List<Text>,
@@ -29,9 +29,8 @@ pub type Contents {
 }
   claim every record in @records { @tag_lines.has(record.log.tag) }
 
-const known_columns: List<Text> = [
+const saved_columns: List<Text> = [
   "tag", "species", "section", "east", "north", "directions", "date", "class", "observer", "note",
-  "outcome",
 ]
 
 type BadRow { reason: Text }
@@ -66,19 +65,19 @@ fn read_rows(text: Str, today: time.Date) -> Contents {
   while row.next() {
     if row.row.all(value => value.is_blank()) { continue }
     _ = tag_lines.get_or_insert(cell(row, "tag"), row.line)
+    for i, name in row.names {
+      if not row.row[i].is_blank() and not saved_columns.has(name) {
+        _ = unread.add(if name.is_empty() { "one with no name" } else { name })
+      }
+    }
 
     // The app's own download lists withdrawn ratings, which mustn't come back as ones that count.
-    if cell(row, "outcome") == "withdrawn" { continue }
+    if cell(row, "outcome").lower_ascii() == "withdrawn" { continue }
     record = (Record { log: read_log(row), rating: read_rating(row, today) }) catch bad {
       fail calls.invalid("Line {row.line}: {bad.reason}.")
     }
 
     records.push(record)
-    for i, name in row.names {
-      if not row.row[i].is_blank() and not known_columns.has(name) {
-        _ = unread.add(if name.is_empty() { "one with no name" } else { name })
-      }
-    }
   }
 
   Contents { records, unread_columns: unread.into_list(), tag_lines }

@@ -29,6 +29,9 @@ view RecordsScreen() at "/records" in Shell {
       <p class="muted">
         "Two ratings of one log on one day go in the file's order, so put the earlier one first."
       </p>
+      <p class="muted">
+        "A row whose outcome is “withdrawn” is left out, whatever its capitals. Nothing else in a column called “outcome” is used or saved."
+      </p>
       <Importer/>
     </section>
     <section class="stack">
@@ -107,7 +110,7 @@ view Preview(additions: Additions) {
     <p>"It leaves out {additions.repeats.with_noun("repeated rating", "repeated ratings")}."</p>
   }
   if not additions.unread_columns.is_empty() {
-    <p>"It leaves out these columns: {first_few(additions.unread_columns)}."</p>
+    <p>"It leaves out these columns: {additions.unread_columns.join(", ")}."</p>
   }
   <p class="muted">"Check it first, since a rating can never be erased."</p>
 }
