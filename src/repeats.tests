@@ -1,0 +1,60 @@
+// An imported rating doesn't count while the same one from the field does.
+import csv
+import test_tabs { css }
+import server/scenarios { TestClient }
+import ./account { signed_in }
+import ./download
+import ./field { record }
+import ./history { history_of }
+import ./main { play }
+import ./observers
+import ./paper_helpers { crew_on, paper_line, sheet_call, withdrawing_newest }
+import ./records { csv_file, import_ratings }
+
+// The leader imports Ann's 4 and Tom's 2, and Ann then enters the same 4 from her paper.
+fn entered_after_import() -> (TestClient, TestClient) {
+  (ann, _, leader) = crew_on("2027-11-10")
+  import_ratings(leader, "A1,2027-02-01,4,Ann\nA1,2027-02-10,2,Tom")
+  ann.send(sheet_call("2027-02-01", [paper_line("A1", 4)]))
+  (ann, leader)
+}
+
+fn outcomes(download: Str) -> List<Text> {
+  csv.rows(download, ',').filter(cells => cells[0] == "A1").map(cells => cells[11])
+}
+
+test "a rating that's imported and then entered from paper counts once" with scenarios, test_tabs {
+  var download = ""
+  play(() => {
+    (_, leader) = entered_after_import()
+    expect history_of(leader, 1) == ["2027-02-01 ann 4 set aside", "2027-02-10 Tom 2 kept"]
+    expect leader.send(Server.observers.report()).observers
+        .map(it => "{it.name} {it.set_aside} of {it.ratings}")
+      == ["ann 1 of 1", "Tom 0 of 1"]
+
+    tab = leader.open_tab("/logs/1")
+    expect tab.texts(css("dd")) == ["2, loosening", "1", "1"]
+    expect tab.texts(css("td .badge")) == ["Kept", "Set aside", "Repeat"]
+    expect tab.texts(css("tbody td"))[10..].join("|")
+      == "Feb 1, 2027|4|Ann|Repeat|Imported. The same rating from the field counts in its place."
+
+    download = leader.send(Server.download.everything())
+    expect outcomes(download) == ["set aside", "kept", "repeat"]
+    expect leader.send(Server.records.import_file(csv_file(download))).ratings == 0
+  })
+
+  play(() => {
+    expect signed_in("leader").send(Server.records.import_file(csv_file(download))).ratings == 2
+  })
+}
+
+test "a repeat counts again once nothing matches it" with scenarios {
+  play(() => {
+    (ann, leader) = entered_after_import()
+    record(ann, 1, 3)
+    expect history_of(leader, 1)
+      == ["2027-02-01 Ann 4 set aside", "2027-02-01 ann 3 set aside", "2027-02-10 Tom 2 kept"]
+    ann.send(withdrawing_newest(ann))
+    expect history_of(leader, 1) == ["2027-02-01 Ann 4 set aside", "2027-02-10 Tom 2 kept"]
+  })
+}
