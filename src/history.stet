@@ -66,6 +66,7 @@ pub data History {
 pub fn of_log(db: State, staff: Staff, id: Int) -> History {
   claim if staff.role >= Role.leader.rank() { succeeds == (db.logs.row(id) is not none) }
   claim if succeeds { result.id == id and result.is_true_to(db) }
+  claim if succeeds { counts_none_twice(result.entries) }
 
   History(db, staff, id, access.any_log(db, staff, id))
 }
@@ -286,6 +287,19 @@ spec fn Entry.is_true_to(self, db: State, log_id: Int) -> Bool {
     and @sheet_entered_on == rating.paper?.entered_on
     and is_credited
     and has_review
+}
+
+// Whether nobody's rating, on one day and with one class, is both from the field and imported.
+spec fn counts_none_twice(entries: [Entry]) -> Bool {
+  every made in entries {
+    every copied in entries {
+      if made.origin is not :imported and copied.origin is :imported {
+        made.judgment.date != copied.judgment.date
+          or made.judgment.stage != copied.judgment.stage
+          or not made.judgment.is_by(copied.judgment.observer)
+      }
+    }
+  }
 }
 
 spec fn has_id(entries: [Entry], id: Str) -> Bool {
