@@ -15,7 +15,12 @@ pub view SectionPicker(logs: List<FieldLog>) {
   live in_force = section_of(logs)
 
   if @sections.size > 1 or @in_force.name is not none {
-    <select aria-label="Section" style.width="auto" value={@in_force.name else ""} on.change={@chosen = value}>
+    <select
+      aria-label="Section"
+      style.width="auto"
+      value={@in_force.name else ""}
+      on.change={@chosen = value}
+    >
       <option value="">"The whole plot"</option>
       for section in @sections { <option value={section}>{section}</option> }
     </select>
