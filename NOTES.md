@@ -44,6 +44,10 @@ Paper sheets:
 22. A printout never leaves off a surveyed log of its section that has no rating this year, or that's flagged for that person. With “Only logs left to rate” unticked, it leaves off none.
 23. Once the year turns, no screen shows anyone a class or note that they typed on a sheet in an earlier year, whether or not it was saved. That includes the form for rating one log. The exception is a plot leader's view of the saved records, which has everyone's ratings.
 
+Repeats:
+
+24. One person's rating of a log, on one day and with one class, never counts both from the field and from an import. While the one from the field counts, the imported one is a repeat, and a field worker is told nothing of it.
+
 ## Other rules that a user would notice
 
 - "This year" is the calendar year in the server's time zone, so a field season that runs over New Year counts as two.
@@ -68,6 +72,7 @@ Paper sheets:
 - The download's last column, “entered”, has the day that each rating from the field was saved, which for a correction is the day that it was made. It's blank for an imported one.
 - An import adds the whole file or none of it, up to 5 MB, and can't take a log past 2,000 ratings. Its dates run from 1900 to today. A row is left out if the log already has a rating with that date, class and observer, or if its “outcome” is “withdrawn”, in any capitals. One that a download marked as made in the field is also left out if the log has a rating from the field, counting or withdrawn, with that date and class, whoever made it. The preview names each column that isn't saved if any row has something there, such as a download's “origin” and “outcome”, and a note with no rating is refused.
 - A file is refused, in the preview too, if any row has a tag that no log has now but one had before, even a row that would be left out. The refusal gives the first such line, its tag, and the present tag of the log that had it last.
-- Imported ratings belong to an observer by name, whatever its case and the spaces between its words. They all count, even several by one person in a year, and can't be withdrawn.
-- A rating has one review, which any leader may replace. It stays with the rating if that's later kept or withdrawn. A finding that the other was off names that rating, and if a different one becomes the doubt's other side, the doubt has to be reviewed again. One with the same observer, date and class counts as the same, as when a class is corrected and then corrected back.
+- Imported ratings belong to an observer by name, whatever its case and the spaces between its words. They all count unless they're repeats, even several by one person in a year, and can't be withdrawn.
+- A repeat goes by the person's present name, matched in the same way, whenever the two ratings were saved. It stays on record with any review, but is neither kept nor set aside, and is in no figure. The log's page lists it after those that count, and the download gives its outcome as “repeat”. It counts again once nothing matches it, as after a correction, a withdrawal or a rename.
+- A rating has one review, which any leader may replace. It stays with the rating if that's later kept or withdrawn. A finding that the other was off names that rating, and if a different one becomes the doubt's other side, the doubt has to be reviewed again. One with the same observer, date and class counts as the same, as when a class is corrected and then corrected back, or an imported rating becomes a repeat.
 - A leader's request for a visit shows, with no reason, to everyone who hasn't rated that log this year. Someone who had rated it when the leader asked can't see or answer it that year, even by withdrawing. It ends when one of the others rates the log, or that's retired, and comes back if that rating is withdrawn. So the crew may guess that a flagged log is in doubt, and can tell which logs someone has rated this year, though never the class.

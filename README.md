@@ -14,7 +14,7 @@ NOTES.md has the rules. Keep these limits in mind:
 - Print a very large plot by section. Chromium lays out 3,000 logs in seconds, but hadn't finished 18,000 after four minutes.
 - Unsaved typing ends with the year, on a paper sheet and in the form for one log. Until then, a sheet that's being typed is kept on that device, for that account, until it's saved or discarded. After six months unopened it's erased with no message. Last year's stays in the browser's storage that long, though no screen shows it.
 - The app can't tell a slip from a second look. A corrected class keeps the date and place of the rating that it corrects, so someone who has looked again should withdraw theirs and rate afresh.
-- Imported ratings go by name, so renaming someone parts them from theirs. Their ratings from the field follow them, and an older download doesn't add those again.
+- Imported ratings go by name, so renaming someone parts them from theirs, which splits their figures and makes any repeats count again. Their ratings from the field follow them, and an older download doesn't add those again.
 - An import refuses a log's former tag, and gives the present one. But a leader may give a former tag to any log by hand, and rows with it then go to that log, even from an older file. Tags that were changed before this release (January 2027) aren't known.
 
 ## Starting it
@@ -31,11 +31,12 @@ For something to look at, import the made-up sample/plot.csv at /records. Rating
 
 The proofs take Stet's store, accounts and time zones on trust, including that the store knows which of two ratings was saved first. They say nothing of a call that panics. They cover the server, and nothing that the page shows or sends, apart from the part of printing that's named below.
 
-A rating *counts* unless it has been withdrawn, or replaced by a correction. One that counts is either kept or set aside.
+A rating *counts* unless it has been withdrawn, or replaced by a correction, or is a *repeat*. That's an imported rating with the log, date, class and observer of one from the field that counts. One that counts is either kept or set aside.
 
 Each log's history (src/history.stet and src/decay.stet):
 - It has every rating of the log once, with its own date, class, observer, notes and review, and the days on which it was corrected or entered from paper.
-- Ratings that count go by date, and then by when they were first saved. The others are listed apart.
+- Ratings that count go by date, and then by when they were first saved. Repeats and withdrawn ratings are each listed apart.
+- Nobody's rating counts both from the field and from an import. An imported rating is left out just when it's a repeat, going by people's present names. Which spellings are the same name is only tested.
 - The kept ratings never decrease, even within a day.
 - As many as possible are kept, and ties favor the newer ones.
 - Each doubt's other side is a kept rating that contradicts it.
@@ -59,7 +60,7 @@ Every change to the data, even by code that's added later (src/state.stet):
 - A person has at most one rating from the field that counts for a log in a year.
 - A correction takes the date, the place within that day and any paper sheet of the rating that it corrects. Nothing else takes an earlier rating's place.
 - A paper sheet is saved in its owner's name, with a rating for each log that it lists, and is never changed or removed. Its ratings have its day, and none is added later except as a correction.
-- Saving a review adds and withdraws no rating.
+- Saving a review adds and withdraws no rating, and renames nobody.
 - When a log's tag changes, the old one is remembered for good, and leads to the log that had it last.
 - Only a leader adds or edits a log, reviews a rating, asks for a visit, cancels one or names someone else.
 - A request for a visit stays answered only while the rating that answered it, or a correction of that, counts. It can't be answered by anyone whom it lists as having rated the log already. Making that list is only tested.

@@ -96,7 +96,7 @@ pub fn ratings_of(db: State, staff: Staff, log_id: Int) -> List<Filed> {
       db.ratings.row((log_id, filed.id)) is some(stored)
         and filed.rating == state.inside(stored)
         and filed.entered_by == stored.owner
-        and filed.is_withdrawn == not db.counts((log_id, filed.id))
+        and filed.is_withdrawn == not db.stands((log_id, filed.id))
     }
   }
 

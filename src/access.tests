@@ -9,7 +9,7 @@ import ./account { joined, signed_in }
 import ./field { Line, OwnRating, PaperLine, line_of, record, rating_call }
 import ./logs { add_log }
 import ./main { play, skip_to }
-import ./paper_helpers { paper_line, sheet_call, withdrawing_newest }
+import ./paper_helpers { paper_line, sheet_call, sheets_of, withdrawing_newest }
 import ./people { invited }
 import ./records { csv_file }
 import ./reviews { first_case }
@@ -174,6 +174,19 @@ test "after New Year, a worker can't tell whether they entered a sheet" with sce
     skip_to("2028-01-01T00:01:00Z")
     expect bo.send(Server.field.withdraw_sheet((bo_id, 2027, 1))) fails _
     pry(bo, id)
+  })
+}
+
+test "a worker can't tell that their sheet repeats an imported rating" with scenarios {
+  set_time_limit(5m)
+  two_worlds.run(play, worlds => {
+    (leader, ann) = (signed_in("leader"), joined("ann"))
+    id = add_log(leader, "A1")
+    secret = Server.records.import_file(csv_file("tag,date,observer,class\nA1,2027-02-01,Ann,4"))
+    _ = worlds.secretly(owner: leader, outsiders: [ann], () => leader.post_call(secret))
+    ann.send(sheet_call("2027-02-01", [paper_line("A1", 4)]))
+    expect line_of(ann, id).rating?.stage == 4 and sheets_of(ann) == ["2027-02-01: 1"]
+    pry(ann, id)
   })
 }
 

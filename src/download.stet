@@ -26,6 +26,10 @@ export query everything(staff: Staff, db: State) -> Text {
       )
     }
 
+    for entry in log.repeats {
+      sheet.write_row(log_cells(log.details) + rating_cells(entry, "repeat"))
+    }
+
     for entry in log.withdrawn {
       sheet.write_row(log_cells(log.details) + rating_cells(entry, "withdrawn"))
     }

@@ -38,6 +38,13 @@ export query sheet(user: User, db: State, now: Now, zone: ServerZone) -> Sheet {
   }
 
   today = Today(now, zone)
+  prove every id: Int {
+    if db.standing.row((user.id, today.year(), id)) is some(rating_id)
+        and access.own_rating(db, user, today, id) is not none {
+      db.counts((id, rating_id))
+    }
+  }
+
   var logs = access.surveyed_logs(db, user).map(((id, log)) => {
     line = line_for(db, user, today, id, log)
     FieldLog {

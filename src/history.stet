@@ -18,6 +18,10 @@ pub data Judgment { date: time.Date, stage: Stage, observer: Text }
 
 pub fn Judgment.is_by(self, name: Str) -> Bool { name_key(@observer) == name_key(name) }
 
+fn Judgment.is_same_as(self, other: Judgment) -> Bool {
+  @date == other.date and @stage == other.stage and @is_by(other.observer)
+}
+
 // Why a rating is set aside. `rival` is the nearest kept rating that contradicts it. In a tie, as
 // many ratings could have been kept with this one among them.
 pub data Doubt { rival_id: Text, rival: Judgment, is_tie: Bool }
@@ -52,13 +56,15 @@ pub data Entry {
 // The id that gives this rating its place within its day.
 fn Entry.place(self) -> Str { @first_id else @id }
 
-// `entries` are the ratings that count, oldest first. Those with no doubt are kept.
+// `entries` are the ratings that count, oldest first. Those with no doubt are kept. `repeats` are
+// imported ones that don't count, since the same rating from the field does.
 pub data History {
   key id: Int,
   details: LogDetails,
   is_retired: Bool,
   is_wanted: Bool,
   entries: List<Entry>,
+  repeats: List<Entry>,
   withdrawn: List<Entry>,
 }
 
@@ -74,18 +80,18 @@ pub fn of_log(db: State, staff: Staff, id: Int) -> History {
 fn History.new(db: State, staff: Staff, id: Int, log: TaggedLog) -> History {
   claim if succeeds { result.id == id and result.is_true_to(db) }
 
-  var counted = List<Entry>(), withdrawn = List<Entry>()
+  var standing = List<Entry>(), withdrawn = List<Entry>()
   on_file = access.ratings_of(db, staff, id)
   for at, filed in on_file {
-    invariant every one in counted { db.counts((id, one.id)) and one.is_true_to(db, id) }
-    invariant every one in withdrawn { not db.counts((id, one.id)) and one.is_true_to(db, id) }
+    invariant every one in standing { db.stands((id, one.id)) and one.is_true_to(db, id) }
+    invariant every one in withdrawn { not db.stands((id, one.id)) and one.is_true_to(db, id) }
     invariant every i in 0..at {
-      has_id(counted, on_file[i].id) or has_id(withdrawn, on_file[i].id)
+      has_id(standing, on_file[i].id) or has_id(withdrawn, on_file[i].id)
     }
 
-    invariant is_as_saved(counted) and is_as_saved(withdrawn)
+    invariant is_as_saved(standing) and is_as_saved(withdrawn)
     invariant every i in at..on_file.size {
-      every one in counted { one.id < on_file[i].id }
+      every one in standing { one.id < on_file[i].id }
     }
 
     invariant every i in at..on_file.size {
@@ -98,17 +104,43 @@ fn History.new(db: State, staff: Staff, id: Int, log: TaggedLog) -> History {
       (entry.note, entry.first_note) = (note, filed.rating.note)
     }
 
-    if filed.is_withdrawn { withdrawn.push(entry) } else { counted.push(entry) }
+    if filed.is_withdrawn { withdrawn.push(entry) } else { standing.push(entry) }
   }
+
+  proof twins_are_repeats(db, id, standing)
+  repeats = remove_repeats(edit standing)
 
   History {
     id,
     details: log.details,
     is_retired: log.is_retired,
     is_wanted: db.wanted.get(id) is some(visit) and visit.answer is none,
-    entries: judged(counted),
+    entries: judged(standing),
+    repeats,
     withdrawn,
   }
+}
+
+fn remove_repeats(edit entries: List<Entry>) -> List<Entry> {
+  claim every entry in result {
+    (old entries).has(entry) and has_field_twin(old entries, entry)
+  }
+
+  claim every entry in entries {
+    (old entries).has(entry) and not has_field_twin(old entries, entry)
+  }
+
+  claim every entry in old entries { has_id(result, entry.id) or has_id(entries, entry.id) }
+  claim if is_as_saved(old entries) { is_as_saved(result) and is_as_saved(entries) }
+
+  from_field = entries.filter(entry => entry.origin is not :imported).map(entry => entry.judgment)
+  repeats = entries.filter(entry => entry.repeats_any(from_field))
+  entries.retain(entry => not entry.repeats_any(from_field))
+  repeats
+}
+
+fn Entry.repeats_any(self, from_field: [Judgment]) -> Bool {
+  @origin is :imported and from_field.any(made => made.is_same_as(@judgment))
 }
 
 fn entry_for(db: State, filed: Filed) -> Entry {
@@ -232,7 +264,7 @@ pub fn History.is_rated_in(self, year: Int) -> Bool {
 pub fn Entry.needs_review(self) -> Bool {
   doubt = @doubt else return false
   verdict = @verdict else return true
-  verdict.blamed is some(blamed) and blamed != doubt.rival
+  verdict.blamed is some(blamed) and not blamed.is_same_as(doubt.rival)
 }
 
 // Whether this rating is in doubt, and `observer` made either it or its rival.
@@ -245,13 +277,15 @@ pub fn Entry.involves(self, observer: Str) -> Bool {
 // Whether this has each of the log's saved ratings once, and keeps the best of those that count.
 pub spec fn History.is_true_to(self, db: State) -> Bool {
   (every entry in @entries { db.counts((@id, entry.id)) and entry.is_true_to(db, @id) })
-    and (every entry in @withdrawn { not db.counts((@id, entry.id)) and entry.is_true_to(db, @id) })
+    and (every entry in @repeats { db.is_repeat((@id, entry.id)) and entry.is_true_to(db, @id) })
+    and (every entry in @withdrawn { not db.stands((@id, entry.id)) and entry.is_true_to(db, @id) })
     and (every rating_id: Text {
       if db.ratings.row((@id, rating_id)) is not none {
-        has_id(@entries, rating_id) or has_id(@withdrawn, rating_id)
+        has_id(@entries, rating_id) or has_id(@repeats, rating_id) or has_id(@withdrawn, rating_id)
       }
     })
     and is_oldest_first(@entries)
+    and is_as_saved(@repeats)
     and is_as_saved(@withdrawn)
     and keeps_the_best(@entries)
     and has_true_rivals(@entries)
@@ -299,6 +333,12 @@ spec fn counts_none_twice(entries: [Entry]) -> Bool {
           or not made.judgment.is_by(copied.judgment.observer)
       }
     }
+  }
+}
+
+spec fn has_field_twin(entries: [Entry], entry: Entry) -> Bool {
+  entry.origin is :imported and any made in entries {
+    made.origin is not :imported and made.judgment.is_same_as(entry.judgment)
   }
 }
 

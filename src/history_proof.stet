@@ -2,12 +2,28 @@
 // sheet does just what it would have done in the first place. None of this runs.
 part of history
 
-// Two states with the same ratings, and the same ones withdrawn, keep the same ones. Their reviews,
-// names and visits may differ in any way.
+// A log's ratings that haven't been withdrawn are enough to tell which of them are repeats.
+proof fn twins_are_repeats(db: State, log_id: Int, entries: [Entry]) {
+  require every entry in entries {
+    db.stands((log_id, entry.id)) and entry.is_true_to(db, log_id)
+  }
+
+  require every id: Text {
+    if db.stands((log_id, id)) { has_id(entries, id) }
+  }
+
+  claim every entry in entries {
+    has_field_twin(entries, entry) == db.is_repeat((log_id, entry.id))
+  }
+}
+
+// Two states with the same ratings and names, and the same ratings withdrawn, keep the same ones.
+// Their reviews and visits may differ in any way.
 pub proof fn only_ratings_decide(db: State, log: History, other_db: State, other: History) {
   require log.is_true_to(db), other.is_true_to(other_db), log.id == other.id
   require identical(db.ratings.contents(), other_db.ratings.contents())
   require identical(db.standing.contents(), other_db.standing.contents())
+  require identical(db.names.contents(), other_db.names.contents())
   claim log.entries.map(entry => entry.id) == other.entries.map(entry => entry.id)
   claim log.entries.map(entry => entry.doubt is none)
     == other.entries.map(entry => entry.doubt is none)
@@ -27,6 +43,7 @@ proof fn has_all_of(db: State, log: History, other_db: State, other: History) {
   require log.is_true_to(db), other.is_true_to(other_db), log.id == other.id
   require identical(db.ratings.contents(), other_db.ratings.contents())
   require identical(db.standing.contents(), other_db.standing.contents())
+  require identical(db.names.contents(), other_db.names.contents())
   claim every entry in other.entries {
     any twin in log.entries { mark_of(twin) == mark_of(entry) }
   }
@@ -35,6 +52,9 @@ proof fn has_all_of(db: State, log: History, other_db: State, other: History) {
     any twin in log.entries { mark_of(twin) == mark_of(entry) }
   } by {
     prove identical(db.ratings.row((log.id, entry.id)), other_db.ratings.row((log.id, entry.id)))
+    prove every field_id: Text {
+      db.repeats((log.id, entry.id), field_id) == other_db.repeats((log.id, entry.id), field_id)
+    }
   }
 }
 
@@ -59,12 +79,14 @@ pub proof fn correcting_is_as_if_first(
 ) {
   require log.is_true_to(db), other.is_true_to(as_if), log.id == other.id
   require has_one_in_each_place(log.entries), has_one_in_each_place(other.entries)
-  require db.counts((log.id, new_id)), not db.counts((log.id, slip_id))
-  require as_if.counts((log.id, slip_id)), not as_if.counts((log.id, new_id))
+  require db.counts((log.id, new_id)), not db.stands((log.id, slip_id))
+  require as_if.counts((log.id, slip_id)), not as_if.stands((log.id, new_id))
+  require maker_of(db, log.id, new_id) == maker_of(as_if, log.id, slip_id)
   require saved_spot(db, log.id, new_id) == saved_spot(as_if, log.id, slip_id)
   require every id: Text {
     if id != slip_id and id != new_id {
-      db.counts((log.id, id)) == as_if.counts((log.id, id))
+      db.stands((log.id, id)) == as_if.stands((log.id, id))
+        and maker_of(db, log.id, id) == maker_of(as_if, log.id, id)
         and saved_spot(db, log.id, id) == saved_spot(as_if, log.id, id)
     }
   }
@@ -73,6 +95,8 @@ pub proof fn correcting_is_as_if_first(
   claim log.entries.map(entry => entry.doubt is none)
     == other.entries.map(entry => entry.doubt is none)
 
+  repeats_remain(db, as_if, log.id, new_id, slip_id)
+  repeats_remain(as_if, db, log.id, slip_id, new_id)
   prove every entry in log.entries {
     any twin in other.entries { spot_of(twin) == spot_of(entry) }
   } by {
@@ -107,14 +131,16 @@ pub proof fn paper_is_as_if_on_the_day(
 ) {
   require log.is_true_to(db), other.is_true_to(as_if), log.id == other.id
   require has_one_in_each_place(log.entries), has_one_in_each_place(other.entries)
-  require db.counts((log.id, late_id)), not db.counts((log.id, timely_id))
-  require as_if.counts((log.id, timely_id)), not as_if.counts((log.id, late_id))
+  require db.counts((log.id, late_id)), not db.stands((log.id, timely_id))
+  require as_if.counts((log.id, timely_id)), not as_if.stands((log.id, late_id))
+  require maker_of(db, log.id, late_id) == maker_of(as_if, log.id, timely_id)
   require saved_spot(db, log.id, late_id).map(spot => (spot.0, spot.2))
     == saved_spot(as_if, log.id, timely_id).map(spot => (spot.0, spot.2))
   require ends_its_day(log.entries, late_id), ends_its_day(other.entries, timely_id)
   require every id: Text {
     if id != late_id and id != timely_id {
-      db.counts((log.id, id)) == as_if.counts((log.id, id))
+      db.stands((log.id, id)) == as_if.stands((log.id, id))
+        and maker_of(db, log.id, id) == maker_of(as_if, log.id, id)
         and saved_spot(db, log.id, id) == saved_spot(as_if, log.id, id)
     }
   }
@@ -124,6 +150,8 @@ pub proof fn paper_is_as_if_on_the_day(
   claim log.entries.map(entry => entry.doubt is none)
     == other.entries.map(entry => entry.doubt is none)
 
+  repeats_remain(db, as_if, log.id, late_id, timely_id)
+  repeats_remain(as_if, db, log.id, timely_id, late_id)
   prove every entry in log.entries {
     any twin in other.entries { turn_of(twin, timely_id) == turn_of(entry, late_id) }
   } by {
@@ -149,6 +177,67 @@ pub proof fn paper_is_as_if_on_the_day(
     log.entries.map(entry => entry.doubt is none),
     other.entries.map(entry => entry.doubt is none),
   )
+}
+
+// Whether a rating is from the field, and its observer's present name.
+spec fn maker_of(db: State, log_id: Int, id: Text) -> (Bool, Text)? {
+  stored = db.ratings.row((log_id, id)) else return none
+  match state.inside(stored).source {
+    :imported(observer) => (false, observer)
+    :blind | :sighted => (true, db.names.row(stored.owner) else "")
+  }
+}
+
+// A repeat is still one if a rating is swapped for another with the same maker, date and class.
+proof fn repeats_remain(db: State, as_if: State, log_id: Int, one_id: Text, other_id: Text) {
+  require db.stands((log_id, one_id)), not db.stands((log_id, other_id))
+  require as_if.stands((log_id, other_id)), not as_if.stands((log_id, one_id))
+  require maker_of(db, log_id, one_id) == maker_of(as_if, log_id, other_id)
+  require saved_spot(db, log_id, one_id).map(spot => (spot.0, spot.2))
+    == saved_spot(as_if, log_id, other_id).map(spot => (spot.0, spot.2))
+  require every id: Text {
+    if id != one_id and id != other_id {
+      db.stands((log_id, id)) == as_if.stands((log_id, id))
+        and maker_of(db, log_id, id) == maker_of(as_if, log_id, id)
+        and saved_spot(db, log_id, id) == saved_spot(as_if, log_id, id)
+    }
+  }
+
+  claim every id: Text {
+    if id != one_id and id != other_id and db.is_repeat((log_id, id)) {
+      as_if.is_repeat((log_id, id))
+    }
+  }
+
+  prove every id: Text {
+    every field_id: Text {
+      if id != one_id and id != other_id and db.repeats((log_id, id), field_id) {
+        as_if.is_repeat((log_id, id))
+      }
+    }
+  } by {
+    if id != one_id and id != other_id and db.repeats((log_id, id), field_id) {
+      repeat_remains(
+        db,
+        as_if,
+        (log_id, id),
+        field_id,
+        if field_id == one_id { other_id } else { field_id },
+      )
+    }
+  }
+}
+
+proof fn repeat_remains(db: State, as_if: State, key: RatingKey, field_id: Text, twin_id: Text) {
+  require db.repeats(key, field_id), as_if.stands((key.0, twin_id))
+  require maker_of(db, key.0, key.1) == maker_of(as_if, key.0, key.1)
+  require saved_spot(db, key.0, key.1) == saved_spot(as_if, key.0, key.1)
+  require maker_of(db, key.0, field_id) == maker_of(as_if, key.0, twin_id)
+  require saved_spot(db, key.0, field_id).map(spot => (spot.0, spot.2))
+    == saved_spot(as_if, key.0, twin_id).map(spot => (spot.0, spot.2))
+  claim as_if.is_repeat(key)
+
+  prove as_if.repeats(key, twin_id)
 }
 
 // Whether the rating with this id has a later place than every other of its day.

@@ -178,7 +178,7 @@ fn Known.new(db: State, staff: Staff, records: [Record]) -> Known {
   for id in access.log_ids(db, staff) {
     log = history.of_log(db, staff, id)
     _ = known.add_tag(log.details.tag)
-    entries = log.entries + log.withdrawn
+    entries = log.entries + log.repeats + log.withdrawn
     if named.has(id) { known.counts[tag_key(log.details.tag)] = entries.size }
     for entry in entries {
       _ = known.add_observer(entry.judgment.observer)

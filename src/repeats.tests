@@ -1,4 +1,5 @@
 // An imported rating doesn't count while the same one from the field does.
+import calls { Edit }
 import csv
 import test_tabs { css }
 import server/scenarios { TestClient }
@@ -6,10 +7,12 @@ import ./account { signed_in }
 import ./download
 import ./field { record }
 import ./history { history_of }
-import ./main { play }
+import ./main { play, skip_to }
 import ./observers
 import ./paper_helpers { crew_on, paper_line, sheet_call, withdrawing_newest }
+import ./people { invited }
 import ./records { csv_file, import_ratings }
+import ./reviews { first_case }
 
 // The leader imports Ann's 4 and Tom's 2, and Ann then enters the same 4 from her paper.
 fn entered_after_import() -> (TestClient, TestClient) {
@@ -56,5 +59,44 @@ test "a repeat counts again once nothing matches it" with scenarios {
       == ["2027-02-01 Ann 4 set aside", "2027-02-01 ann 3 set aside", "2027-02-10 Tom 2 kept"]
     ann.send(withdrawing_newest(ann))
     expect history_of(leader, 1) == ["2027-02-01 Ann 4 set aside", "2027-02-10 Tom 2 kept"]
+  })
+}
+
+test "a repeat goes by the person's present name, and lasts beyond the year" with scenarios {
+  play(() => {
+    (leader, (ann, ann_id)) = (signed_in("leader"), invited("ann"))
+    import_ratings(leader, "A1,2027-03-01,4,ANN  lee")
+    record(ann, 1, 4)
+    expect history_of(leader, 1).size == 2
+    _ = leader.send(Server.people.rename(ann_id, Edit.of("ann", "Ann Lee")))
+    skip_to("2028-06-01T12:00:00Z")
+    later = signed_in("leader")
+    expect history_of(later, 1) == ["2027-03-01 Ann Lee 4 kept"]
+    download = csv_file(later.send(Server.download.everything()))
+    _ = later.send(Server.people.rename(ann_id, Edit.of("Ann Lee", "Ann Roe")))
+    expect later.send(Server.records.import_file(download)).ratings == 0
+    expect history_of(later, 1) == ["2027-03-01 ANN  lee 4 kept", "2027-03-01 Ann Roe 4 kept"]
+  })
+}
+
+test "a review that blames an imported rating holds for the same one from paper" with scenarios {
+  play(() => {
+    (ann, _, leader) = crew_on("2027-11-10")
+    import_ratings(leader, "A1,2027-02-01,4,Tom\nA1,2027-02-10,2,ANN")
+    leader.send(Server.reviews.decide(first_case(leader), :rival_misjudged, ""))
+    ann.send(sheet_call("2027-02-10", [paper_line("A1", 2)]))
+    queue = leader.send(Server.reviews.list(true, none, 1))
+    expect (queue.open, queue.reviewed) == (0, 1)
+  })
+}
+
+test "a repeat takes up room in a log that's nearly full" with scenarios {
+  play(() => {
+    (ann, _, leader) = crew_on("2027-11-10")
+    import_ratings(leader, List.filled_by(1998, i => "A1,2020-07-01,1,Crew {i}").join("\n"))
+    import_ratings(leader, "A1,2027-11-10,4,ann")
+    record(ann, 1, 4)
+    expect import_ratings(leader, "A1,2021-07-01,1,Tom") fails e
+      and e.message.starts_with("Log A1 would have more than 2,000 ratings.")
   })
 }

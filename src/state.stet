@@ -200,7 +200,7 @@ pub State is saved_state.Stored {
     // This is the harm that those rules are there to prevent.
     if not tx.skips_proof {
       proved require every key: RatingKey {
-        if before.counts(key) and not after.counts(key) {
+        if before.stands(key) and not after.stands(key) {
           before.ratings.row(key)?.owner == tx.user_id
         }
       }
@@ -268,12 +268,16 @@ pub State is saved_state.Stored {
     kept_reviews = tx.keeps_rule("only a leader reviews a rating", is_leader or same_reviews)
     proved require kept_reviews
 
-    // These two tables alone decide what's kept, as `history.only_ratings_decide` proves.
+    // These three tables alone decide what's kept, as `history.only_ratings_decide` proves.
     same_ratings = ratings.all_changes(before.ratings, (_, _, _) => false)
       and standing.all_changes(before.standing, (_, _, _) => false)
     kept_same_ratings =
       tx.keeps_rule("a review adds and withdraws no rating", same_reviews or same_ratings)
     proved require kept_same_ratings
+
+    same_names = names.all_changes(before.names, (_, _, _) => false)
+    kept_same_names = tx.keeps_rule("a review renames nobody", same_reviews or same_names)
+    proved require kept_same_names
 
     only_answers = wanted.all_changes(before.wanted, (_, old_visit, new_visit) => {
       old_visit is some(was)
@@ -381,13 +385,32 @@ pub State is saved_state.Stored {
 }
 
 // Whether there's such a rating, and it's either imported or one that its observer stands by.
-pub spec fn State.counts(self, key: RatingKey) -> Bool {
+pub spec fn State.stands(self, key: RatingKey) -> Bool {
   stored = @ratings.row(key) else return false
   match inside(stored).source {
     :imported(_) => true
     :blind | :sighted => @standing.row((stored.owner, inside(stored).date.year, key.0)) == key.1
   }
 }
+
+pub spec fn State.is_repeat(self, key: RatingKey) -> Bool {
+  any field_id: Text { @repeats(key, field_id) }
+}
+
+// Whether this is an imported rating, and `field_id` is one from the field that counts, with the
+// same log, date and class, by someone who now has its observer's name.
+pub spec fn State.repeats(self, key: RatingKey, field_id: Text) -> Bool {
+  @ratings.row(key) is some(copied)
+    and inside(copied).source is :imported(observer)
+    and @ratings.row((key.0, field_id)) is some(made)
+    and inside(made).source is :blind | :sighted
+    and @stands((key.0, field_id))
+    and inside(made).date == inside(copied).date
+    and inside(made).stage == inside(copied).stage
+    and name_key(@names.row(made.owner) else "") == name_key(observer)
+}
+
+pub spec fn State.counts(self, key: RatingKey) -> Bool { @stands(key) and not @is_repeat(key) }
 
 // Whether the log has a rating that counts and is dated in that year.
 pub spec fn State.is_rated_in(self, log_id: Int, year: Int) -> Bool {

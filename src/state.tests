@@ -271,6 +271,13 @@ test "a review adds and withdraws no rating" {
   }) == rule
 }
 
+test "a review renames nobody" {
+  expect broken_by("lee", db => {
+    add_review(edit db, "lee")
+    db.names.put("ann", "Old Hand")
+  }) == "a review renames nobody"
+}
+
 test "only a leader asks for a visit or cancels one" {
   rule = "only a leader asks for a visit or cancels one"
   expect broken_by("lee", db => db.wanted.put(3, Visit { asked_by: "lee" })) is none

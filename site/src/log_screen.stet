@@ -69,6 +69,7 @@ view Figures(entries: List<Entry>) {
 table Outcome | title: Str  | tone: Literal {
   kept        | "Kept"      | "success"
   set_aside   | "Set aside" | "danger"
+  repeat      | "Repeat"    | "muted"
   withdrawn   | "Withdrawn" | "muted"
 }
 
@@ -91,11 +92,11 @@ fn RatingRow.new(entry: Entry, outcome: Outcome) -> RatingRow {
     stage: judgment.stage,
     observer: judgment.observer,
     outcome,
-    remarks: remarks_on(entry),
+    remarks: remarks_on(entry, outcome),
   }
 }
 
-fn remarks_on(entry: Entry) -> List<Text> {
+fn remarks_on(entry: Entry, outcome: Outcome) -> List<Text> {
   var remarks = List<Text>()
   if entry.doubt is some(doubt) { remarks.push(wording.explain(entry.judgment, doubt)) }
   if entry.sheet_entered_on is some(day) {
@@ -117,15 +118,20 @@ fn remarks_on(entry: Entry) -> List<Text> {
     :imported => remarks.push("Imported.")
   }
 
+  if outcome is :repeat {
+    remarks.push("The same rating from the field counts in its place.")
+  }
+
   if entry.verdict is some(verdict) { remarks.push(wording.verdict(verdict)) }
   remarks
 }
 
-// The newest is first, and those that were withdrawn come after the rest.
+// The newest is first, and the repeats and then those that were withdrawn come after the rest.
 fn rows_of(log: History) -> List<RatingRow> {
   counted =
     log.entries.map(entry => RatingRow(entry, if entry.doubt is none { :kept } else { :set_aside }))
-  (log.withdrawn.map(entry => RatingRow(entry, :withdrawn)) + counted).reversed()
+  repeats = log.repeats.map(entry => RatingRow(entry, :repeat))
+  (log.withdrawn.map(entry => RatingRow(entry, :withdrawn)) + repeats + counted).reversed()
 }
 
 view RatingTable(log: History) {

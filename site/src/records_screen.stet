@@ -37,7 +37,7 @@ view RecordsScreen() at "/records" in Shell {
     <section class="stack">
       <h2>"Download everything"</h2>
       <p>
-        "The file has a row for each rating, which says whether it's kept, set aside or withdrawn. Keep it from the crew, so that their ratings stay blind."
+        "The file has a row for each rating, which says whether it's kept, set aside, a repeat or withdrawn. Keep it from the crew, so that their ratings stay blind."
       </p>
       <div>
         <button on.click={await save_download()}>
