@@ -24,6 +24,7 @@ type Step =
   | rate(Person, LogId, Stage)
   | withdraw(Person, LogId)
   | import_toms(LogId, Stage, DaysAgo)
+  | import_anns(LogId, Stage, DaysAgo)
   | review_newest(blames_rival: Bool)
   | set_wanted(LogId, Bool)
   | enter_sheet(Person, first: Stage?, second: Stage?, days_ago: DaysAgo)
@@ -32,7 +33,18 @@ type Step =
 
 type Steps = List<Step> where it.size <= 14
 
-data Row { log_id: Int, date: time.Date, stage: Stage, observer: Text, is_withdrawn: Bool = false }
+data Row {
+  log_id: Int,
+  date: time.Date,
+  stage: Stage,
+  observer: Text,
+  is_imported: Bool = false,
+  is_withdrawn: Bool = false,
+}
+
+fn Row.is_like(self, other: Row) -> Bool {
+  (@log_id, @date, @stage, @observer) == (other.log_id, other.date, other.stage, other.observer)
+}
 
 // A person in a year.
 type Look = (Person, Int)
@@ -72,6 +84,7 @@ fn Model.own(self, person: Person, log_id: Int) -> Size? {
     row.observer == name_of(person)
       and row.log_id == log_id
       and row.date.year == @today.year
+      and not row.is_imported
       and not row.is_withdrawn
   })
 }
@@ -90,10 +103,17 @@ fn Model.positions(self, log_id: Int) -> List<Int> {
   List.filled_by(@rows.size, i => Int(i)).filter(i => @rows[i].log_id == log_id)
 }
 
+fn Model.is_repeat(self, row: Row) -> Bool {
+  row.is_imported
+    and @rows.any(it => not it.is_imported and not it.is_withdrawn and it.is_like(row))
+}
+
+fn Model.counts(self, row: Row) -> Bool { not row.is_withdrawn and not @is_repeat(row) }
+
 // The positions of a log's ratings that count, oldest first.
 fn Model.counted(self, log_id: Int) -> List<Int> {
   @as_entered
-    .filter(i => @rows[i].log_id == log_id and not @rows[i].is_withdrawn)
+    .filter(i => @rows[i].log_id == log_id and @counts(@rows[i]))
     .sorted_by(i => @rows[i].date)
 }
 
@@ -172,7 +192,7 @@ fn Model.rival(self, at: Int) -> Int {
 // A review that blames one rating says nothing of another's disagreement.
 fn Model.needs_review(self, at: Int) -> Bool {
   blamed = @reviews.get(at) else return true
-  blamed is some(other) and Row { ..@rows[other], is_withdrawn: false } != @rows[@rival(at)]
+  blamed is some(other) and not @rows[other].is_like(@rows[@rival(at)])
 }
 
 fn take_step(edit model: Model, people: [TestClient], step: Step) {
@@ -218,11 +238,12 @@ fn take_step(edit model: Model, people: [TestClient], step: Step) {
         if not model.rows[at].is_withdrawn { model.withdraw(person, at) }
       }
     }
-    :import_toms(log_id, stage, days_ago) => {
+    :import_toms(log_id, stage, days_ago) | :import_anns(log_id, stage, days_ago) => {
+      observer = if step is :import_toms(..) { "Tom" } else { "ann" }
       date = model.today.plus_days(-days_ago) else panic("that's a date")
-      import_ratings(leader, "A{log_id},{date},{stage},Tom")
-      row = Row { log_id, date, stage, observer: "Tom" }
-      if not model.rows.has(row) { model.add(row) }
+      import_ratings(leader, "A{log_id},{date},{stage},{observer}")
+      row = Row { log_id, date, stage, observer, is_imported: true }
+      if not model.rows.any(it => it.is_like(row)) { model.add(row) }
     }
     :review_newest(blames_rival) => {
       page = leader.send(Server.reviews.list(false, none, 1))
@@ -266,22 +287,25 @@ fn compare_log(model: Model, people: [TestClient], log_id: Int) {
   expect log.is_wanted == model.is_wanted(log_id)
 
   (counted, set_aside) = (model.counted(log_id), model.set_aside(log_id))
-  shown = (log.entries + log.withdrawn).map(entry => Row {
+  entries = log.entries + log.repeats + log.withdrawn
+  shown = entries.map(entry => Row {
     log_id,
     date: entry.judgment.date,
     stage: entry.judgment.stage,
     observer: entry.judgment.observer,
+    is_imported: entry.origin is :imported,
     is_withdrawn: log.withdrawn.has(entry),
   })
 
   withdrawn = model.positions(log_id).filter(i => model.rows[i].is_withdrawn)
-  expect shown == (counted + withdrawn).map(i => model.rows[i])
-  expect (log.entries + log.withdrawn).map(entry => entry.verdict is not none)
-    == (counted + withdrawn).map(i => model.reviews.has(i))
-  expect (log.entries + log.withdrawn).map(entry => entry.corrected_on)
-    == (counted + withdrawn).map(i => model.corrected_on.get(i))
-  expect (log.entries + log.withdrawn).map(entry => entry.sheet_entered_on)
-    == (counted + withdrawn).map(i => model.sheets.first_where(it => it.rows.has(i))?.entered_on)
+  repeats = model.positions(log_id).filter(i => model.is_repeat(model.rows[i]))
+  listed_rows = counted + repeats + withdrawn
+  expect shown == listed_rows.map(i => model.rows[i])
+  expect entries.map(entry => entry.verdict is not none)
+    == listed_rows.map(i => model.reviews.has(i))
+  expect entries.map(entry => entry.corrected_on) == listed_rows.map(i => model.corrected_on.get(i))
+  expect entries.map(entry => entry.sheet_entered_on)
+    == listed_rows.map(i => model.sheets.first_where(it => it.rows.has(i))?.entered_on)
   expect Set.of(log.entries.map(entry => entry.first_id else entry.id)).size == counted.size
   expect log.entries.map(entry => entry.doubt is not none) == counted.map(i => set_aside.has(i))
 
@@ -292,7 +316,7 @@ fn compare_log(model: Model, people: [TestClient], log_id: Int) {
 }
 
 fn compare_totals(model: Model, leader: TestClient) {
-  (counted, doubts) = (model.rows.filter(row => not row.is_withdrawn), model.doubts())
+  (counted, doubts) = (model.rows.filter(row => model.counts(row)), model.doubts())
   open = doubts.count(i => model.needs_review(i))
   plot = leader.send(Server.overview.of_plot())
   expect plot.ratings == counted.size and plot.set_aside == doubts.size and plot.to_review == open
@@ -323,7 +347,10 @@ fn compare_totals(model: Model, leader: TestClient) {
   lines = leader.send(Server.download.everything()).lines().map(line => Text(line))
   expect lines.count(line => line.contains(",kept,")) == counted.size - doubts.size
   expect lines.count(line => line.contains(",set aside,")) == doubts.size
-  expect lines.count(line => line.contains(",withdrawn,")) == model.rows.size - counted.size
+  expect lines.count(line => line.contains(",withdrawn,"))
+    == model.rows.count(row => row.is_withdrawn)
+  expect lines.count(line => line.contains(",repeat,"))
+    == model.rows.count(row => model.is_repeat(row))
 }
 
 fn compare_sheets(model: Model, person: Person, client: TestClient) {
@@ -412,5 +439,26 @@ test "they agree as sheets are entered late, corrected, withdrawn and left behin
     :next_day,
     :enter_sheet(:ann, 5, 5, 1),
     :withdraw_sheet(:bo, true),
+  ])
+}
+
+test "they agree as an imported rating becomes a repeat, counts again and is left one by the year"
+    with scenarios {
+  play_both([
+    :import_anns(1, 4, 1),
+    :import_anns(2, 3, 0),
+    :import_toms(1, 2, 0),
+    :review_newest(true),
+    :enter_sheet(:ann, 4, 2, 1),
+    :rate(:bo, 2, 3),
+    :rate(:ann, 1, 3),
+    :rate(:ann, 1, 4),
+    :withdraw_sheet(:ann, true),
+    :rate(:ann, 2, 1),
+    :next_day,
+    :rate(:ann, 2, 3),
+    :import_anns(2, 1, 1),
+    :next_day,
+    :rate(:ann, 2, 3),
   ])
 }
