@@ -76,3 +76,71 @@ test "a log is marked among 3,000, even if another has its position" with scenar
     expect_uncovered(joined("ann").open_tab("/field/{id}"), "A{id}")
   })
 }
+
+// ## Any crowd
+
+// In meters from a corner of the plot.
+type Offset = Int where 0 <= it <= 3
+
+data Lying { east: Offset, north: Offset, has_long_tag: Bool }
+
+type Crowd = List<Lying> where 1 <= it.size <= 5
+
+// The plot is 40 m square, at 12 units to a meter. With 100 more logs, its pins are drawn small.
+fn play_crowd(crowd: [Lying], is_northeast: Bool, is_large: Bool) {
+  tags = List.filled_by(crowd.size, i => {
+    if crowd[i].has_long_tag { "{i}{"W".repeat(19)}" } else { "{i}" }
+  })
+
+  spots = crowd.map(log => if is_northeast {
+    (40 - log.east, 40 - log.north)
+  } else {
+    (Int(log.east), Int(log.north))
+  })
+
+  rows = List.filled_by(crowd.size, i => "{tags[i]},{spots[i].0},{spots[i].1}")
+    + ["NW,0,40", "SE,40,0"]
+    + List.filled_by(if is_large { 100 } else { 0 }, i => "F{i},20,20")
+  play(() => {
+    _ = plot_of(rows.join("\n"))
+    tab = joined("ann").open_tab("/field")
+    pin_width = if is_large { 10 } else { 22 }
+    for i, (east, north) in spots {
+      tab.visit("/field/{i + 1}")
+      expect_uncovered(tab, tags[i])
+
+      tab.visit("/field")
+      click_at(tab, F64(12 * east), F64(480 - 12 * north))
+      touching = List.filled_by(spots.size, j => j).filter(j => {
+        (12 * (spots[j].0 - east)).pow(2) + (12 * (spots[j].1 - north)).pow(2) < pin_width.pow(2)
+      })
+
+      if touching.size == 1 {
+        expect tab.address() == "/field/{i + 1}"
+      } else {
+        expect tab.address() == "/field"
+          and tab.texts(role(:menuitem)) == touching.map(j => tags[j])
+        tab.click(role(:menuitem, tags[i]))
+        expect tab.address() == "/field/{i + 1}"
+      }
+    }
+  })
+}
+
+test "each log of a crowd can be marked, and opened by a click where it lies" (
+  crowd: Crowd,
+  is_northeast: Bool,
+  is_large: Bool,
+) with scenarios, test_tabs {
+  set_time_limit(5m)
+  play_crowd(crowd, is_northeast, is_large)
+}
+
+test "that holds in a corner, with the longest tags lying over other pins"
+    with scenarios, test_tabs {
+  set_time_limit(2m)
+  crowd = [(0, 2, false), (0, 0, true), (0, 0, false), (1, 1, true), (3, 3, true)].map(
+    ((east, north, has_long_tag)) => Lying { east, north, has_long_tag }
+  )
+  play_crowd(crowd, each(false, true), each(false, true))
+}
