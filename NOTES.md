@@ -48,12 +48,17 @@ Repeats:
 
 24. One person's rating of a log, on one day and with one class, never counts both from the field and from an import. While the one from the field counts, the imported one is a repeat, and a field worker is told nothing of it.
 
+Finding a log:
+
+25. A log in the survey is never hidden from someone who's looking for it. “Show it on the map” shows its mark and its tag, uncovered, however crowded the plot. No screen is narrowed to a section without showing that, and offering the whole plot.
+
 ## Other rules that a user would notice
 
 - "This year" is the calendar year in the server's time zone, so a field season that runs over New Year counts as two.
 - Ratings go by their date, and within a day by when they were first saved. So a 3 and then a 2 in one summer, or one day, is a fall. Two imported rows of one log and day go in the file's order, as the import screen says.
 - Two people are involved in a doubt: whoever made the rating that's set aside, and whoever made the nearest kept rating that contradicts it. The two parts are also counted separately.
 - Tags that differ only in case or spacing are the same tag.
+- On every map, a click on a pin that touches others offers all their tags, in tag order, and a pin that's alone opens its log. A click on the marked log also offers any that lie under its tag. A tag goes below its pin, or above if another tag is in the way, and is left off if both places are taken.
 - A retired log leaves the field sheet and can't be rated there. Its history still counts.
 - A plot leader may rate logs in the field too.
 - Saving another class that year is a correction. The old class stays on record as withdrawn, with any review, and is neither kept nor set aside. Someone who has really looked again withdraws their rating and rates afresh, and the form says so. The log's page shows a leader the day that each correction was made.

@@ -103,6 +103,7 @@ A new release also checks, as it starts, that each saved rating's log exists, th
 - That the sheet lists the right logs and shows a worker their own rating, and that an import saves what its file says or else tells the leader.
 - That a printout shows no rating, counts its logs rightly and keeps each position on one line, that the page sends a sheet as it was typed, that a refusal names the right tags, and that typing survives a refusal, a lost connection, a reload and a change of section.
 - That typing isn't shown after the year turns. src/new_year.tests tries both forms, whether or not they were saved, in tabs that are open, hidden, offline or closed.
+- That the map marks a log and offers each one under a click, over generated crowds, and that the choice of section stays while one is in force.
 - That a rename never makes a download add a rating, and what the refusal of a former tag says. src/old_files.tests compares imports with a plain list, over generated changes of name and tag.
 - That visitors, and workers at a leader's routes, are refused. That includes managing people.
 - That no route tells a worker of someone else's rating, note, sheet or withdrawal, a review, an import, or their own rating or sheet from an earlier year.

@@ -67,6 +67,18 @@ test "a click on two crossed logs offers both, and one on a lone log opens it"
   })
 }
 
+test "a tap on the marked log's tag offers the logs that lie under it" with scenarios, test_tabs {
+  play(() => {
+    _ = plot_of("A1,50,50\nA2,50,39\nA3,0,0\nA4,200,200")
+    tab = joined("ann").open_tab("/field/1")
+    tab.click("Show it on the map")
+    tab.tap(css(".highlighted .name"))
+    expect tab.texts(role(:menuitem)) == ["A1", "A2"]
+    tab.tap(role(:menuitem, "A2"))
+    expect tab.texts(css("h1")) == ["Log A2"] and tab.count(role(:menu)) == 0
+  })
+}
+
 test "a log is marked among 3,000, even if another has its position" with scenarios, test_tabs {
   set_time_limit(2m)
   play(() => {

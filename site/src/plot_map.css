@@ -8,5 +8,11 @@ text { text-anchor: middle }
 .pin:hover circle { stroke: var(--foreground); stroke-width: 2.5 }
 circle { fill: var(--stage, var(--card)); stroke: var(--stage-edge); stroke-width: 1.2 }
 .mark { fill: var(--on-stage, var(--foreground)); font-size: 13px; font-weight: 700 }
-.name { fill: var(--muted-foreground); font-size: 10.5px }
+.name { fill: var(--muted-foreground); font-size: 10.5px; dominant-baseline: central }
+.plate { fill: var(--card); stroke: var(--primary); stroke-width: 1.5 }
+.sought .name { fill: var(--foreground); font-size: 16px; font-weight: 700 }
+
+/* A click goes through to the pin, which can still be seen. */
+.pin:not(.sought) .over-pin { pointer-events: none }
+
 .ring { fill: none; stroke: var(--doubt); stroke-width: 1.8; stroke-dasharray: 4 2.8 }

@@ -41,7 +41,11 @@ view RateScreen(id: Int) at "/field/{id}" in Shell {
 fn locating_pin(log: FieldLog, wanted_id: Int) -> Pin {
   pin = Pin { id: log.id, details: log.details, link: "/field/{log.id}", status: "another log" }
 
-  if log.id == wanted_id { Pin { ..pin, status: "this log", class: "highlighted" } } else { pin }
+  if log.id == wanted_id {
+    Pin { ..pin, status: "this log", class: "highlighted", is_sought: true }
+  } else {
+    pin
+  }
 }
 
 view RatingForm(line: Line) {
