@@ -2,7 +2,7 @@
 
 ## Open questions about the spec
 
-- Should a field worker's printout leave off logs that others have rated? The ticket leaves off any log with a rating this year, but that would tell a worker of other people's ratings and of imports, which rule 20 forbids and the ticket doesn't mention. We kept rule 20. So a worker's printout goes by their own ratings alone, and still lists a log that only someone else has rated. A plot leader's goes by everyone's, so a leader can print what's left for the whole crew.
+- Does the end of the year also hide a plot leader's own paper ratings from them? The ticket says that no screen may show “anyone” what they typed on a sheet in an earlier year, but also that the leader still sees the saved ratings. We take it to mean the field screens. So a leader's typing ends with the year as a worker's does, and their histories, reviews and download still have every saved rating, including their own.
 
 ## Rules that must always hold
 

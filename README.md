@@ -10,12 +10,21 @@ NOTES.md has the rules. Keep these limits in mind:
 - "Blind" means that a field worker saved the rating, even one who was once a leader and has seen the log's history.
 - The day of a visit on a paper sheet is taken on trust. A leader can see when each sheet's ratings were entered, and its owner can withdraw one that has the wrong day.
 - “Only logs left to rate” goes by everyone's ratings on a leader's printout, but only by their own on a field worker's. So a leader prints what's left for the whole crew, and whoever is handed that can tell which logs have been rated, though never the class. It has the leader's own flags, so it leaves off a log that the leader rated before asking for a visit.
-- A sheet is typed in against the logs' present tags. A change of tag is noticed once a line has been typed, but not between printing and typing.
+- A sheet is typed in against the logs' present tags. A change of tag is noticed once a line has been typed, but not between printing and typing. So if two logs have swapped tags, its ratings go to the wrong ones with no warning.
+- On the field sheet, Enter opens the log with the tag that's typed, or else the only log that matches. So if A1 is retired, “A1” may open A10, and only the form's heading says so.
+- Sections that are spelled differently, such as “North” and “north”, are two, so a printout of one leaves off the other's logs.
 - Print a very large plot by section. Chromium lays out 3,000 logs in seconds, but hadn't finished 18,000 after four minutes.
 - Unsaved typing ends with the year, on a paper sheet and in the form for one log. Until then, a sheet that's being typed is kept on that device, for that account, until it's saved or discarded. After six months unopened it's erased with no message. Last year's stays in the browser's storage that long, though no screen shows it.
 - The app can't tell a slip from a second look. A corrected class keeps the date and place of the rating that it corrects, so someone who has looked again should withdraw theirs and rate afresh.
 - Imported ratings go by name, so renaming someone parts them from theirs, which splits their figures and makes any repeats count again. Their ratings from the field follow them, and an older download doesn't add those again.
-- An import refuses a log's former tag, and gives the present one. But a leader may give a former tag to any log by hand, and rows with it then go to that log, even from an older file. Tags that were changed before this release (January 2027) aren't known.
+- An import refuses a log's former tag, and gives the present one. But a leader may give a former tag to any log by hand, and rows with it then go to that log, even from an older file. The preview gives no warning, so after two logs swap tags, an older download gives each the other's ratings for good. Tags that were changed before this release (January 2027) aren't known.
+- An import never fills in the details of a log that's already here, even blank ones. Import the list of logs before their ratings, or each has to be edited by hand.
+- A withdrawn rating keeps the same one out of an import. So an import can't put back one that was withdrawn by mistake.
+- The download doesn't say which logs are retired, so reading it into an empty plot puts them back in the survey.
+- The download can't be had in parts, and fails with “Something went wrong.” if it's too large. With 18,000 logs that each had 200 characters of directions, it worked at 450,000 ratings but not at 540,000.
+- A request for a visit can end with no second look. Paper from before the request answers it. And “Flag them for the crew” renews the request on every unrated log, so someone who rated one and then withdrew can answer it.
+- A leader isn't told when nobody can see a request for a visit, as when everyone has already rated that log this year.
+- Disabling a leader doesn't end the invitations that they sent, even one to be a leader. Look under People for anyone who's marked “Invited”, and withdraw those.
 
 ## Starting it
 

@@ -1,5 +1,7 @@
 # Reviews
 
+The four bugs below have since been fixed, and an imported rating no longer counts beside the same one from the field. The owner has settled the other questions as the program answers them, and README.md or NOTES.md gives each.
+
 ## 2027-01-09, of commit 4060599
 
 I found two small bugs. Neither affects which ratings are kept, or shows a field worker a rating that isn't theirs.
