@@ -109,13 +109,14 @@ fn History.new(db: State, staff: Staff, id: Int, log: TaggedLog) -> History {
 
   proof twins_are_repeats(db, id, standing)
   repeats = remove_repeats(edit standing)
-
+  entries = judged(standing)
+  proof judging_changes_no_rating(db, id, standing, entries)
   History {
     id,
     details: log.details,
     is_retired: log.is_retired,
     is_wanted: db.wanted.get(id) is some(visit) and visit.answer is none,
-    entries: judged(standing),
+    entries,
     repeats,
     withdrawn,
   }

@@ -17,6 +17,17 @@ proof fn twins_are_repeats(db: State, log_id: Int, entries: [Entry]) {
   }
 }
 
+proof fn judging_changes_no_rating(db: State, log_id: Int, as_saved: [Entry], entries: [Entry]) {
+  require every entry in as_saved {
+    db.counts((log_id, entry.id)) and entry.is_true_to(db, log_id)
+  }
+
+  require is_permutation(entries.map(without_doubt), as_saved.map(without_doubt))
+  claim every entry in entries {
+    db.counts((log_id, entry.id)) and entry.is_true_to(db, log_id)
+  }
+}
+
 // Two states with the same ratings and names, and the same ratings withdrawn, keep the same ones.
 // Their reviews and visits may differ in any way.
 pub proof fn only_ratings_decide(db: State, log: History, other_db: State, other: History) {
