@@ -80,3 +80,11 @@ test "nobody joins without the code that was mailed to their address" with scena
     expect anonymous().send(Server.account.sign_in("bo@example.com", "a-password")) fails _
   })
 }
+
+test "a visitor who calls to join is refused, with a code or without" with scenarios {
+  play(() => {
+    reply = post_join("ann", each(none, some(Text("k7qm-2x9d-ht4b"))))
+    expect reply.status() == 403 and reply.contains("You need an invitation to join.")
+    expect anonymous().send(Server.account.sign_in("ann@example.com", "a-password")) fails _
+  })
+}

@@ -1,10 +1,10 @@
-import calls { Edit }
+import calls { Edit, Seen }
 import test_tabs
 import time
 import server/scenarios
 import ../share/stages { Stage }
 import ./account { joined, signed_in }
-import ./field { rating_call, record }
+import ./field { line_of, rating_call, record }
 import ./main { play }
 import ./logs { add_log }
 import ./people { invited }
@@ -37,6 +37,28 @@ test "the download has every rating and its outcome, and importing it adds nothi
     tab = leader.open_tab("/records")
     tab.click("Download CSV")
     expect tab.downloads().size == 1
+  })
+}
+
+test "a log whose only rating is withdrawn also has a bare row, so an empty plot gets it"
+    with scenarios {
+  var text = ""
+  play(() => {
+    (leader, ann) = (signed_in("leader"), joined("ann"))
+    (id, _) = (add_log(leader, "A1"), add_log(leader, "A2"))
+    record(ann, id, 2)
+    ann.send(Server.field.withdraw(Seen.of(line_of(ann, id))))
+    text = leader.send(Server.download.everything())
+    expect csv.rows(text, ',')[1..].map(cells => cells.join("|")) == [
+      "A1||||||2027-03-01|2|ann||blind|withdrawn||||2027-03-01",
+      "A1|||||||||||||||",
+      "A2|||||||||||||||",
+    ]
+  })
+
+  play(() => {
+    added = signed_in("leader").send(Server.records.import_file(csv_file(text)))
+    expect added.tags == ["A1", "A2"] and added.ratings == 0
   })
 }
 

@@ -3,6 +3,7 @@ import test_tabs { css }
 import server/scenarios { TestClient }
 import ./account { joined, signed_in }
 import ./main { play }
+import ./records { import_ratings }
 
 pub fn add_log(leader: TestClient, tag: Str) -> Int {
   leader.send(Server.logs.add(LogDetails { tag }))
@@ -71,5 +72,19 @@ test "a leader edits a log and retires it, which a worker can't" with scenarios,
     expect tab.is_visible("B7") and tab.is_visible("(retired)")
     expect ann.send(Server.logs.set_retired(id, false)) fails e and e.kind is :forbidden
     expect ann.open_tab("/logs/{id}").texts(css("h1")) == ["Only a plot leader can see that."]
+  })
+}
+
+test "the table shows a log's latest twelve ratings, but counts them all"
+    with scenarios, test_tabs {
+  play(() => {
+    leader = signed_in("leader")
+    rows = List.filled_by(13, i => "A1,{2010 + i}-07-01,{if i == 0 { 5 } else { 2 }},Tom")
+    import_ratings(leader, rows.join("\n"))
+    tab = leader.open_tab("/logs")
+    expect tab.texts(css(".strip .stage-chip")) == List.filled(12, Text("2"))
+    expect tab.texts(css("tbody td"))[4..] == ["2", "1", "Jul 1, 2022"]
+    tab.click("A1")
+    expect tab.count(css("tbody tr")) == 13
   })
 }

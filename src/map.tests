@@ -67,6 +67,20 @@ test "a click on two crossed logs offers both, and one on a lone log opens it"
   })
 }
 
+test "of three logs in one place, two have tags, and a click offers all in tag order"
+    with scenarios, test_tabs {
+  play(() => {
+    leader = plot_of("A10,50,50\nA2,50,50\nA1,50,50\nA3,0,0\nA4,200,200")
+    tab = each(leader, joined("ann")).open_tab("/")
+    home = tab.address()
+    expect tab.texts(css(".name")).count(tag => tag is "A1" | "A2" | "A10") == 2
+    click_at(tab, 120.0, 360.0)
+    expect tab.texts(role(:menuitem)) == ["A1", "A2", "A10"]
+    tab.press("escape")
+    expect tab.count(role(:menu)) == 0 and tab.address() == home
+  })
+}
+
 test "a tap on the marked log's tag offers the logs that lie under it" with scenarios, test_tabs {
   play(() => {
     _ = plot_of("A1,50,50\nA2,50,39\nA3,0,0\nA4,200,200")

@@ -61,6 +61,22 @@ test "a sheet that was never sent lasts to the end of the year, and no longer"
   })
 }
 
+test "a sheet that's typed in a later year also lasts until that year ends"
+    with scenarios, test_tabs {
+  play(() => {
+    first = begin_sheet(crew_on("2028-11-10").0, [("A1", "4")], day: "2028-11-10")
+    first.type("Note on A1", "punky")
+    first.close()
+
+    in_december = crew_later("2028-12-10").0.open_tab("/field/enter")
+    expect in_december.value("Note on A1") == "punky"
+    in_december.close()
+
+    in_january = crew_later("2029-01-10").0.open_tab("/field/enter")
+    expect is_blank_sheet(in_january) and traces(in_january) == []
+  })
+}
+
 // ## Every way that typing could come back
 
 table Form | address: Str   | note_box: Str     | save: Str {

@@ -1,4 +1,4 @@
-import test_tabs { open_tab }
+import test_tabs { css, open_tab }
 import server/scenarios { TestClient, anonymous, checkpoint, kill, start }
 import ./account { mailed_code, signed_in }
 import ./main { play }
@@ -36,6 +36,22 @@ test "a leader invites someone, promotes them, demotes them and disables them"
     expect ann.send(Server.people.list()) fails e and e.kind is :forbidden
     for step in ["Change ann", "Disable"] { office.click(step) }
     expect ann.send(Server.people.list()) fails e and e.kind is :signed_out
+  })
+}
+
+test "withdrawing an invitation ends its link, and frees its name" with scenarios, test_tabs {
+  play(() => {
+    (leader, since) = (signed_in("leader"), checkpoint())
+    leader.send(Server.people.invite("Di", "di@example.com", :worker))
+    code = mailed_code("di", since)
+    office = leader.open_tab("/people")
+    for step in ["Change Di", "Withdraw invitation"] { office.click(step) }
+    expect office.texts(css("tbody td:first-child")) == ["Plot leader"]
+    expect anonymous().send(Server.reset.set_password(code, "a-password")) fails e
+      and e.message == "This link has been used or has expired."
+
+    leader.send(Server.people.invite("Di", "diana@example.com", :worker))
+    expect leader.send(Server.people.list()).any(it => it.name == "Di" and it.is_invited)
   })
 }
 

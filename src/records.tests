@@ -45,6 +45,22 @@ test "a leader is told what's wrong with a file, sees what the next adds, and im
   })
 }
 
+test "a log that's here keeps its details, and a new one takes its first row's" with scenarios {
+  play(() => {
+    leader = signed_in("leader")
+    for tag in ["A1", "A2"] { _ = add_log(leader, tag) }
+    file = csv_file("""
+      tag,species,date,class,observer
+      A1,Red oak,2020-07-01,2,Tom
+      B1,Ash,2020-07-01,1,Tom
+      B1,Elm,2021-07-01,2,Tom
+      """)
+    added = leader.send(Server.records.import_file(file))
+    expect added.tags == ["B1"] and added.ratings == 3
+    expect leader.send(Server.logs.list()).map(row => row.details.species) == ["", "", "Ash"]
+  })
+}
+
 test "a leader is told of notes that an import would drop" with scenarios, test_tabs {
   play(() => {
     tab = signed_in("leader").open_tab("/records")
@@ -280,5 +296,21 @@ test "the sample plot has 28 ratings set aside, most of them Tom's" with scenari
     observers = leader.send(Server.observers.report()).observers
     expect observers.sum(it => it.ratings) == 252 and observers.sum(it => it.set_aside) == 28
     expect observers[0].name == "Tom Hale" and observers[0].set_aside == 17
+  })
+}
+
+test "README.md's example shows the figures that it gives" with scenarios, test_tabs {
+  play(() => {
+    tab = signed_in("leader").open_tab("/")
+    tab.click("import them")
+    tab.add_file("plot.csv", "text/csv", sample_plot.utf8_lossy())
+    tab.type(css("input[type=file]"), "plot.csv")
+    expect tab.is_visible("This file adds 36 logs and 252 ratings")
+    for step in ["Import", "Plot"] { tab.click(step) }
+    expect tab.texts(css("dd")) == ["0 of 36", "224", "28", "28"]
+    tab.click("Review the doubts")
+    expect tab.is_visible("To review (28)") and tab.texts(css("article h2"))[0] == "Log C10"
+    tab.click("Observers")
+    expect tab.texts(css("tbody td"))[..4] == ["Tom Hale", "18", "45", "17 (38%)"]
   })
 }

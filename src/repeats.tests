@@ -51,6 +51,26 @@ test "a rating that's imported and then entered from paper counts once" with sce
   })
 }
 
+test "a log's page and the download list those that count, then repeats, then the withdrawn"
+    with scenarios, test_tabs {
+  play(() => {
+    (ann, bo, leader) = crew_on("2027-11-10")
+    import_ratings(leader, "A1,2027-02-01,4,Ann\nA1,2027-11-10,3,Bo\nA1,2027-01-05,1,Tom")
+    for stage in [1, 2, 3] { record(bo, 1, stage) }
+    ann.send(sheet_call("2027-02-01", [paper_line("A1", 4)]))
+    expect csv.rows(leader.send(Server.download.everything()), ',')[1..8]
+        .map(cells => "{cells[7]} {cells[11]}")
+      == ["1 kept", "4 set aside", "3 kept", "4 repeat", "3 repeat", "1 withdrawn", "2 withdrawn"]
+
+    // The page has the newest of each group first.
+    expect leader.open_tab("/logs/1")
+        .texts(css("tbody td"))
+        .chunks(5)
+        .map(cells => "{cells[1]} {cells[3]}")
+      == ["3 Kept", "4 Set aside", "1 Kept", "3 Repeat", "4 Repeat", "2 Withdrawn", "1 Withdrawn"]
+  })
+}
+
 test "a repeat counts again once nothing matches it" with scenarios {
   play(() => {
     (ann, leader) = entered_after_import()
@@ -87,6 +107,25 @@ test "a review that blames an imported rating holds for the same one from paper"
     ann.send(sheet_call("2027-02-10", [paper_line("A1", 2)]))
     queue = leader.send(Server.reviews.list(true, none, 1))
     expect (queue.open, queue.reviewed) == (0, 1)
+  })
+}
+
+test "a review stays with the imported rating, and settles its doubt again once that counts"
+    with scenarios {
+  play(() => {
+    (ann, _, leader) = crew_on("2027-11-10")
+    import_ratings(leader, "A1,2027-02-01,4,Ann\nA1,2027-02-10,2,Tom")
+    leader.send(Server.reviews.decide(first_case(leader), :unsure, "Long ago"))
+    ann.send(sheet_call("2027-02-01", [paper_line("A1", 4)]))
+    queue = leader.send(Server.reviews.list(false, none, 1))
+    expect (queue.open, queue.reviewed) == (1, 0)
+    expect csv.rows(leader.send(Server.download.everything()), ',')[1..4]
+        .map(cells => cells[11..14].join("|"))
+      == ["set aside||", "kept||", "repeat|Can't tell|Long ago"]
+
+    ann.send(withdrawing_newest(ann))
+    later = leader.send(Server.reviews.list(false, none, 1))
+    expect (later.open, later.reviewed) == (0, 1)
   })
 }
 
