@@ -5,14 +5,16 @@ import server/access_test { Customer }
 import server/scenarios { TestClient, anonymous }
 import server/two_worlds
 import ../share/plot { LogDetails }
-import ./account { joined, signed_in }
-import ./field { Line, OwnRating, PaperLine, line_of, record, rating_call }
-import ./logs { add_log }
+import ./field { Line, OwnRating, PaperLine }
+import ./helpers {
+  add_log, csv_file, first_case, invited, joined, line_of, paper_line, rating_call, record,
+  sheet_call, sheets_of, signed_in, withdrawing_newest,
+}
+import ./logs
 import ./main { play, skip_to }
-import ./paper_helpers { paper_line, sheet_call, sheets_of, withdrawing_newest }
-import ./people { invited }
-import ./records { csv_file }
-import ./reviews { first_case }
+import ./people
+import ./records
+import ./reviews
 import ./state { rating_by }
 
 // This fails if a field worker can see or change what's another's, or use what's only for leaders.

@@ -3,13 +3,16 @@ import test_tabs
 import time
 import server/scenarios
 import ../share/stages { Stage }
-import ./account { joined, signed_in }
-import ./field { line_of, rating_call, record }
+import ./field
+import ./helpers {
+  add_log, csv_file, first_case, import_ratings, invited, joined, line_of, rating_call, record,
+  signed_in,
+}
 import ./main { play }
-import ./logs { add_log }
-import ./people { invited }
-import ./records { csv_file, import_ratings }
-import ./reviews { first_case }
+import ./logs
+import ./people
+import ./records
+import ./reviews
 import ./spreadsheet { PastRating, Record }
 
 test "the download has every rating and its outcome, and importing it adds nothing"

@@ -2,28 +2,10 @@ import calls { ExportCall }
 import tasks
 import test_tabs { css }
 import server/scenarios { TestClient, anonymous, kill, start, wait }
-import ./account { joined, signed_in }
-import ./logs { add_log }
+import ./helpers { add_four_logs, add_log, joined, line_of, rating_call, record, signed_in }
+import ./logs
 import ./main { play, skip_to }
 import ./visits
-
-pub fn line_of(person: TestClient, log_id: Int) -> Line {
-  logs = person.send(Server.field.sheet()).logs
-  (logs.first_where(log => log.id == log_id) else panic("it isn't on the sheet")).line
-}
-
-pub fn rating_call(
-  person: TestClient,
-  log_id: Int,
-  stage: Stage,
-  note: Str = "",
-) -> ExportCall<()> {
-  Server.field.rate(Seen.of(line_of(person, log_id)), stage, note)
-}
-
-pub fn record(person: TestClient, log_id: Int, stage: Stage) {
-  person.send(rating_call(person, log_id, stage))
-}
 
 test "a worker's sheet has their own rating, and nobody else's" with scenarios {
   play(() => {
@@ -221,18 +203,6 @@ test "a rating that's overtaken by the log's retirement is refused in words"
 }
 
 // ## Printing
-
-// Adds A1, A2 and A10 in the North and B1 in the South, whose ids are 1 to 4.
-pub fn add_four_logs(leader: TestClient) {
-  for details in [
-    LogDetails { tag: "A1", section: "North", species: "Red oak", east: 12.50, north: 60.00 },
-    LogDetails { tag: "A2", section: "North", directions: "Past the creek" },
-    LogDetails { tag: "A10", section: "North" },
-    LogDetails { tag: "B1", section: "South" },
-  ] {
-    _ = leader.send(Server.logs.add(details))
-  }
-}
 
 test "a printout lists a section's logs with their flags, and has empty boxes"
     with scenarios, test_tabs {

@@ -2,12 +2,12 @@ import calls { Seen }
 import tasks
 import test_tabs { css }
 import server/scenarios { TestClient, wait }
-import ./account { joined, signed_in }
-import ./field { line_of, rating_call, record }
-import ./logs { add_log }
+import ./field
+import ./helpers { add_log, history_of, invited, joined, line_of, rating_call, record, signed_in }
+import ./logs
 import ./main { play, skip_to }
 import ./observers
-import ./people { invited }
+import ./people
 
 test "a leader sees the older side of a fall set aside, and new ratings as they come"
     with scenarios, test_tabs {
@@ -78,15 +78,6 @@ test "a correction replaces this year's rating, and not last year's" with scenar
     log = signed_in("leader").send(Server.logs.one(id))
     expect log.entries.map(entry => entry.judgment.stage) == [1, 2]
     expect log.withdrawn.map(entry => entry.judgment.stage) == [5]
-  })
-}
-
-// A log's ratings that count, oldest first.
-pub fn history_of(leader: TestClient, log_id: Int) -> List<Text> {
-  leader.send(Server.logs.one(log_id)).entries.map(entry => {
-    made = entry.judgment
-    outcome = if entry.doubt is none { "kept" } else { "set aside" }
-    "{made.date} {made.observer} {made.stage} {outcome}"
   })
 }
 

@@ -1,18 +1,8 @@
 import calls { ExportCall }
 import test_tabs { css }
 import server/scenarios { TestClient }
-import ./account { joined, signed_in }
+import ./helpers { add_log, import_ratings, joined, signed_in }
 import ./main { play }
-import ./records { import_ratings }
-
-pub fn add_log(leader: TestClient, tag: Str) -> Int {
-  leader.send(Server.logs.add(LogDetails { tag }))
-}
-
-pub fn retag_call(leader: TestClient, id: Int, tag: Str) -> ExportCall<LogDetails> {
-  seen = leader.send(Server.logs.one(id)).details
-  Server.logs.update(id, Edit.of(seen, LogDetails { ..seen, tag }))
-}
 
 test "a leader adds logs, which are listed in the order of their tags" with scenarios, test_tabs {
   play(() => {

@@ -1,9 +1,7 @@
 // Scenes run the real main on a simulated network, disk and clock.
 import time
 import server/scenarios { kill, start, wait }
-import ./account { joined, signed_in }    // so that stet eval has them
-import ./field { add_four_logs, record }  // so that stet eval has it
-import ./records { import_sample }        // so that stet eval has it
+import ./helpers { add_four_logs, import_sample, joined, record, signed_in }  // for stet eval
 
 // Starts the server and runs a scene.
 pub fn play(scene: fn()) {

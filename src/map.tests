@@ -1,9 +1,9 @@
 // Finding a log on the map, where others lie close to it.
 import test_tabs { BrowserTab, css, role }
 import server/scenarios { TestClient }
-import ./account { joined, signed_in }
+import ./helpers { csv_file, joined, signed_in }
 import ./main { play }
-import ./records { csv_file }
+import ./records
 
 // Each line of `rows` has a tag, and how far east and north it lies.
 fn plot_of(rows: Str) -> TestClient {

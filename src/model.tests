@@ -5,14 +5,13 @@ import time
 import server/scenarios { TestClient }
 import ../share/findings { Finding }
 import ../share/stages { Stage }
-import ./account { joined, signed_in }
 import ./download
-import ./field { PaperLine, line_of, record }
-import ./logs { add_log }
+import ./field { PaperLine }
+import ./helpers { add_log, import_ratings, joined, line_of, record, signed_in }
+import ./logs
 import ./main { play, skip_to }
 import ./observers
 import ./overview
-import ./records { import_ratings }
 import ./reviews
 import ./visits
 

@@ -1,13 +1,9 @@
 // What someone has typed ends with the year, whatever became of it and of their tab.
 import test_tabs { BrowserTab, css }
 import server/scenarios { TestClient, kill, start, wait }
-import ./account { signed_in }
-import ./field { record }
-import ./history { history_of }
+import ./helpers { begin_sheet, crew_later, crew_on, history_of, record, sheets_of, signed_in }
 import ./logs
 import ./main { play, skip_to }
-import ./paper_helpers { crew_later, crew_on, sheets_of }
-import ./typing { begin_sheet }
 
 fn is_blank_sheet(tab: BrowserTab) -> Bool {
   ["Class of A1", "Note on A1", "Class of A2"].all(box => tab.value(box) == "")

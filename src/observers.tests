@@ -1,9 +1,7 @@
 import test_tabs { css }
 import server/scenarios
-import ./account { joined, signed_in }
-import ./field { record }
+import ./helpers { import_ratings, joined, record, signed_in }
 import ./main { play }
-import ./records { import_ratings }
 
 // There are four doubts. On A, Tom is too rotten, against Ann. On B he's too fresh, against Ann
 // again. On C he loses a toss-up to Eve, and on D Eve loses one to herself.

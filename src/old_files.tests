@@ -2,13 +2,13 @@
 // compare what each file adds with a plain list, which is written from NOTES.md alone.
 import calls { Edit, Seen }
 import server/scenarios { TestClient }
-import ./account { signed_in }
 import ./download
-import ./field { line_of, record }
-import ./logs { add_log, retag_call }
+import ./field
+import ./helpers { add_log, csv_file, invited, line_of, record, retag_call, signed_in }
+import ./logs
 import ./main { play }
-import ./people { invited }
-import ./records { csv_file }
+import ./people
+import ./records
 
 // ## Names
 

@@ -1,10 +1,9 @@
 import test_tabs { css }
 import server/scenarios
-import ./account { joined, signed_in }
-import ./field { record }
+import ./helpers { csv_file, first_case, import_ratings, joined, record, signed_in }
 import ./main { play }
-import ./records { csv_file, import_ratings }
-import ./reviews { first_case }
+import ./records
+import ./reviews
 import ./logs
 
 // A's 5 and B's 1 are set aside. C will be retired, and D has never been rated.

@@ -2,16 +2,14 @@ import csv
 import tasks
 import test_tabs { css }
 import server/scenarios { TestClient, anonymous }
-import ./account { signed_in }
 import ./download
-import ./history { history_of }
-import ./logs { retag_call }
-import ./main { play, skip_to }
-import ./paper_helpers {
-  count_saved, crew_later, crew_on, four_tags, paper_line, sheet_call, sheets_of,
-  withdrawing_newest,
+import ./helpers {
+  count_saved, crew_later, crew_on, csv_file, four_tags, history_of, import_ratings, line_of,
+  paper_line, rating_call, record, retag_call, sheet_call, sheets_of, signed_in, withdrawing_newest,
 }
-import ./records { csv_file, import_ratings }
+import ./logs
+import ./main { play, skip_to }
+import ./records
 import ./visits
 
 // ## Entering

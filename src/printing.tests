@@ -3,13 +3,14 @@ import calls { Seen }
 import test_server
 import test_tabs { BrowserTab, becomes_true, css }
 import server/scenarios { TestClient }
-import ./field { line_of, record }
-import ./history { history_of }
+import ./field
+import ./helpers {
+  crew_later, crew_on, history_of, import_ratings, invited, line_of, paper_line, record, sheet_call,
+  withdrawing_newest,
+}
 import ./logs
 import ./main { play }
-import ./paper_helpers { crew_later, crew_on, paper_line, sheet_call, withdrawing_newest }
-import ./people { invited }
-import ./records { import_ratings }
+import ./people
 import ./visits
 import ./overview
 

@@ -2,23 +2,15 @@ import csv
 import tasks
 import test_tabs { BrowserTab, css }
 import server/scenarios { TestClient }
-import ./account { joined, signed_in }
-import ./field { line_of, record }
-import ./history { history_of }
-import ./logs { add_log, retag_call }
+import ./helpers {
+  add_log, csv_file, first_case, history_of, import_ratings, import_sample, joined, line_of, record,
+  retag_call, sample_plot, signed_in,
+}
+import ./logs
 import ./main { play }
 import ./download
 import ./observers
-import ./reviews { first_case }
-
-pub fn csv_file(text: Str) -> calls.Upload<5_000_000> {
-  calls.Upload { client_file_name: "plot.csv", client_content_type: "text/csv", bytes: text.bytes }
-}
-
-// Each line of `rows` has a tag, a date, a class and an observer.
-pub fn import_ratings(leader: TestClient, rows: Str) {
-  _ = leader.send(Server.records.import_file(csv_file("tag,date,class,observer\n{rows}")))
-}
+import ./reviews
 
 fn choose(tab: BrowserTab, name: Str, rows: Str) {
   tab.add_file(name, "text/csv", "tag,date,class,observer\n{rows}")
@@ -280,12 +272,6 @@ test "whatever is written under one of the app's own headings is saved, named or
     is_saved = leader.send(Server.download.everything()).contains("for fungi")
     expect is_saved != added.unread_columns.has(heading)
   })
-}
-
-const sample_plot: [u8] = embed "../sample/plot.csv"
-
-pub fn import_sample(leader: TestClient) {
-  _ = leader.send(Server.records.import_file(csv_file(sample_plot.utf8_lossy())))
 }
 
 // These figures came from a separate program, which tried every choice for each log.

@@ -3,16 +3,16 @@ import calls { Edit }
 import csv
 import test_tabs { css }
 import server/scenarios { TestClient }
-import ./account { signed_in }
 import ./download
-import ./field { record }
-import ./history { history_of }
+import ./helpers {
+  crew_on, csv_file, first_case, history_of, import_ratings, invited, paper_line, record,
+  sheet_call, signed_in, withdrawing_newest,
+}
 import ./main { play, skip_to }
 import ./observers
-import ./paper_helpers { crew_on, paper_line, sheet_call, withdrawing_newest }
-import ./people { invited }
-import ./records { csv_file, import_ratings }
-import ./reviews { first_case }
+import ./people
+import ./records
+import ./reviews
 
 // The leader imports Ann's 4 and Tom's 2, and Ann then enters the same 4 from her paper.
 fn entered_after_import() -> (TestClient, TestClient) {

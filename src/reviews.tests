@@ -1,15 +1,11 @@
 import test_tabs { css }
 import server/scenarios { TestClient }
-import ./account { joined, signed_in }
-import ./field { line_of, record }
-import ./logs { add_log }
-import ./main { play, skip_to }
-import ./people { invited }
-import ./records { import_ratings }
-
-pub fn first_case(leader: TestClient) -> Seen<Case> {
-  Seen.of(copy leader.send(Server.reviews.list(false, none, 1)).cases[0].case)
+import ./field
+import ./helpers {
+  add_log, first_case, import_ratings, invited, joined, line_of, record, signed_in,
 }
+import ./logs
+import ./main { play, skip_to }
 
 test "a leader reviews a toss-up and changes their mind, and it stays set aside"
     with scenarios, test_tabs {

@@ -3,7 +3,7 @@ import calls { Edit }
 import test_tabs { BrowserTab, css }
 import server/scenarios { TestClient, wait }
 import ../share/plot { LogDetails }
-import ./account { joined, signed_in }
+import ./helpers { joined, signed_in }
 import ./logs
 import ./main { play }
 

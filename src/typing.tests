@@ -1,24 +1,14 @@
 // Types paper sheets in through the page.
 import test_tabs { BrowserTab, css }
 import server/scenarios { TestClient, wait }
-import ./account { signed_in }
-import ./field { line_of, record }
-import ./history { history_of }
-import ./logs { retag_call }
-import ./main { play }
-import ./paper_helpers { count_saved, crew_on, sheet_call, sheets_of, withdrawing_newest }
-import ./records { csv_file, import_ratings }
-
-pub fn begin_sheet(
-  person: TestClient,
-  classes: [(Str, Str)],
-  day: Str = "2027-05-10",
-) -> BrowserTab {
-  tab = person.open_tab("/field/enter")
-  tab.type("Day of the visit", day)
-  for (tag, class) in classes { tab.type("Class of {tag}", class) }
-  tab
+import ./field
+import ./helpers {
+  begin_sheet, count_saved, crew_on, csv_file, history_of, import_ratings, line_of, record,
+  retag_call, sheet_call, sheets_of, signed_in, withdrawing_newest,
 }
+import ./logs
+import ./main { play }
+import ./records
 
 // Someone can't choose a section without leaving the box that they were in.
 fn show_section(tab: BrowserTab, name: Str) {

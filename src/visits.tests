@@ -2,11 +2,10 @@ import calls { Seen }
 import tasks
 import test_tabs { css }
 import server/scenarios { TestClient }
-import ./account { joined, signed_in }
-import ./field { line_of, rating_call, record }
-import ./logs { add_log }
+import ./field
+import ./helpers { add_log, import_ratings, joined, line_of, rating_call, record, signed_in }
+import ./logs
 import ./main { play }
-import ./records { import_ratings }
 
 fn wanted_tags(person: TestClient) -> List<Text> {
   person.send(Server.field.sheet()).logs.filter(log => log.is_wanted).map(log => log.details.tag)
