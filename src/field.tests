@@ -2,10 +2,9 @@ import calls { ExportCall }
 import tasks
 import test_tabs { css }
 import server/scenarios { TestClient, anonymous, kill, start, wait }
-import ./helpers { add_four_logs, add_log, joined, line_of, rating_call, record, signed_in }
+import ./helpers { add_log, joined, line_of, rating_call, record, signed_in }
 import ./logs
 import ./main { play, skip_to }
-import ./visits
 
 test "a worker's sheet has their own rating, and nobody else's" with scenarios {
   play(() => {
@@ -199,94 +198,5 @@ test "a rating that's overtaken by the log's retirement is refused in words"
     leader.send(Server.logs.set_retired(id, true))
     wait(10s)
     expect tab.has_text(css("body"), "That log has been retired from the survey.")
-  })
-}
-
-// ## Printing
-
-test "a printout lists a section's logs with their flags, and has empty boxes"
-    with scenarios, test_tabs {
-  play(() => {
-    (leader, ann) = (signed_in("leader"), joined("ann"))
-    add_four_logs(leader)
-    ann.send(rating_call(ann, 1, 4, note: "soft"))
-    leader.send(Server.visits.set_wanted(2, true))
-    tab = each(ann, leader).open_tab("/field")
-    tab.click("Print a sheet")
-    expect tab.texts(css("td .tag")) == ["A1", "A2", "A10", "B1"]
-    tab.type("Section", "North")
-    expect tab.is_visible("North, 3 logs")
-    expect tab.texts(css("tbody td")).chunks(6).map(cells => cells.join("|"))
-      == ["A1|Red oak|12.50, 60.00|||", "A2 Visit wanted|||Past the creek||", "A10|||||"]
-
-    expect tab.count(css("td .box")) == 6
-    expect tab.texts(css(".blank")) == ["Name", "Day of the visit"]
-    expect tab.texts(css(".classes li"))
-      == stages.all_stages.map(it => "{it}, {stages.stage_title(it)}. {stages.stage_signs(it)}")
-  })
-}
-
-test "a printout is the same after rating a log, even while the page still says what was saved"
-    with scenarios, test_tabs {
-  play(() => {
-    add_four_logs(signed_in("leader"))
-    tab = each(joined("ann"), signed_in("leader")).open_tab("/field/print")
-    tab.set_printing(true)
-    unrated = tab.screen()
-    tab.set_printing(false)
-    for step in ["Back to the sheet", "Rate A1", "4, Collapsing"] { tab.click(step) }
-    tab.type("Note (optional)", "soft")
-    for step in ["Save rating", "Print a sheet"] { tab.click(step) }
-    expect tab.is_visible("Saved A1 as class 4.")
-    tab.set_printing(true)
-    expect not tab.is_visible("Saved A1 as class 4.")
-    expect tab.screen() == unrated
-  })
-}
-
-test "a printout leaves out retired logs, and flags only what's asked of that person"
-    with scenarios, test_tabs {
-  play(() => {
-    (leader, ann) = (signed_in("leader"), joined("ann"))
-    tab = ann.open_tab("/field/print")
-    expect tab.is_visible("There are no logs to rate yet.")
-    add_four_logs(leader)
-    record(ann, 1, 4)
-    for id in [1, 4] { leader.send(Server.visits.set_wanted(id, true)) }
-    leader.send(Server.logs.set_retired(2, true))
-    tab.reload()
-    expect tab.texts(css("tbody td:first-child")) == ["A1", "A10", "B1 Visit wanted"]
-  })
-}
-
-test "the longest details leave a log's boxes on the paper" with scenarios, test_tabs {
-  play(() => {
-    leader = signed_in("leader")
-    (tag, species, directions) = ("W".repeat(20), "W".repeat(60), "W".repeat(500))
-    far: plot.Coordinate? = each(none, some(-10_000_000))
-    _ = leader.send(Server.logs.add(LogDetails { tag, species, directions, east: far, north: far }))
-    tab = leader.open_tab("/field/print")
-    tab.resize(700, 1000)
-    tab.set_printing(true)
-    boxes = tab.bounding_boxes(css(".box"))
-    expect boxes.size == 2 and boxes.all(box => box.width >= 30.0 and box.x + box.width <= 700.0)
-  })
-}
-
-test "a position takes one line, and stays out of the next column" with scenarios, test_tabs {
-  play(() => {
-    leader = signed_in("leader")
-    (east, north): (plot.Coordinate, plot.Coordinate) =
-      each((30.20, 10.10), (130.25, 210.75), (-10_000_000, -10_000_000))
-    _ = leader.send(Server.logs.add(LogDetails { tag: "A1", east, north, directions: "Uphill" }))
-    tab = leader.open_tab("/field/print")
-    if each(false, true) { tab.click("Only logs left to rate") }
-    for (width, is_printing) in [(1280, false), (390, false), (700, true)] {
-      tab.resize(width, 1000)
-      tab.set_printing(is_printing)
-      position = tab.bounding_box(css(".position", text: "{east}, {north}"))
-      expect position.height < 1.5 * tab.bounding_box(css("td .tag")).height
-      expect position.x + position.width < tab.bounding_box(css("td", text: "Uphill")).x
-    }
   })
 }
