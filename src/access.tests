@@ -7,8 +7,8 @@ import server/two_worlds
 import ../share/plot { LogDetails }
 import ./field { Line, OwnRating, PaperLine }
 import ./helpers {
-  add_log, csv_file, first_case, invited, joined, line_of, paper_line, rating_call, record,
-  sheet_call, sheets_of, signed_in, withdrawing_newest,
+  add_log, csv_file, first_case, invited, joined, line_of, paper_line, rate_log, rating_call,
+  sheet_call, sheet_withdrawal_call, sheets_of, signed_in, withdraw_rating, withdrawal_call,
 }
 import ./logs
 import ./main { play, skip_to }
@@ -44,7 +44,7 @@ test "a worker can't tell whether or how anyone else has rated a log" with scena
   set_time_limit(5m)
   two_worlds.run(play, worlds => {
     (ann, bo, id) = (joined("ann"), joined("bo"), add_log(signed_in("leader"), "A1"))
-    record(bo, id, 3)
+    rate_log(bo, id, 3)
 
     // This also sets Bo's rating aside.
     secret = rating_call(ann, id, 2, note: "Bark tight")
@@ -57,7 +57,7 @@ test "a worker can't tell that someone else reworded a note" with scenarios {
   set_time_limit(5m)
   two_worlds.run(play, worlds => {
     (ann, bo, id) = (joined("ann"), joined("bo"), add_log(signed_in("leader"), "A1"))
-    for person in [ann, bo] { record(person, id, 3) }
+    for person in [ann, bo] { rate_log(person, id, 3) }
     secret = rating_call(ann, id, 3, note: "Bark gone")
     _ = worlds.secretly(owner: ann, outsiders: [bo], () => ann.post_call(secret))
     pry(bo, id)
@@ -114,8 +114,8 @@ test "a worker can't tell that their rating was reviewed" with scenarios {
   two_worlds.run(play, worlds => {
     (leader, ann, bo) = (signed_in("leader"), joined("ann"), joined("bo"))
     id = add_log(leader, "A1")
-    record(ann, id, 4)
-    record(bo, id, 2)
+    rate_log(ann, id, 4)
+    rate_log(bo, id, 2)
     case = first_case(leader)
     secret = Server.reviews.decide(case, :misjudged, "Too hasty")
     _ = worlds.secretly(owner: leader, outsiders: [ann, bo], () => leader.post_call(secret))
@@ -129,11 +129,11 @@ test "a worker can't tell that someone else withdrew a rating" with scenarios {
   two_worlds.run(play, worlds => {
     (leader, ann, bo) = (signed_in("leader"), joined("ann"), joined("bo"))
     (id, only_anns) = (add_log(leader, "A1"), add_log(leader, "A2"))
-    record(bo, id, 4)
-    for log_id in [id, only_anns] { record(ann, log_id, 2) }
+    rate_log(bo, id, 4)
+    for log_id in [id, only_anns] { rate_log(ann, log_id, 2) }
 
     // This also brings Bo's rating back, and leaves the other log unrated.
-    secrets = [id, only_anns].map(log_id => Server.field.withdraw(Seen.of(line_of(ann, log_id))))
+    secrets = [id, only_anns].map(log_id => withdrawal_call(ann, log_id))
     _ = worlds.secretly(owner: ann, outsiders: [bo], () => {
       ann.send(secrets[0])
       ann.post_call(secrets[1])
@@ -148,7 +148,8 @@ test "a worker can't tell that someone else entered a sheet, or withdrew one" wi
   two_worlds.run(play, worlds => {
     (ann, bo, id) = (joined("ann"), joined("bo"), add_log(signed_in("leader"), "A1"))
     ann.send(sheet_call("2027-02-01", [paper_line("A1", 4)]))
-    (withdrawal, again) = (withdrawing_newest(ann), sheet_call("2027-02-02", [paper_line("A1", 2)]))
+    (withdrawal, again) =
+      (sheet_withdrawal_call(ann), sheet_call("2027-02-02", [paper_line("A1", 2)]))
     _ = worlds.secretly(owner: ann, outsiders: [bo], () => {
       ann.send(withdrawal)
       ann.post_call(again)
@@ -213,15 +214,15 @@ const this_year = "tag,date,observer,class\nA1,2027-02-01,Tom"
 // Makes the calls for which two_worlds can't make up arguments. An import would count a right guess
 // at a rating as a repeat.
 fn pry(outsider: TestClient, log_id: Int) {
-  for stage in [3, 5] { record(outsider, log_id, stage) }
-  outsider.send(Server.field.withdraw(Seen.of(line_of(outsider, log_id))))
+  for stage in [3, 5] { rate_log(outsider, log_id, stage) }
+  withdraw_rating(outsider, log_id)
   tag = line_of(outsider, log_id).tag
   sheet = Server.field.enter_sheet(time.date(Clock.now()), [
     PaperLine { log_id, tag, stage: 2, note: "" },
   ])
   outsider.send(sheet)
   expect outsider.send(sheet) fails _
-  outsider.send(withdrawing_newest(outsider))
+  outsider.send(sheet_withdrawal_call(outsider))
   guess = csv_file("{last_year},1")
   for call in [Server.records.preview(guess), Server.records.import_file(guess)] {
     expect outsider.send(call) fails e and e.kind is :forbidden
@@ -255,8 +256,8 @@ fn set_up_users(name: Str) -> Customer {
   details = LogDetails { tag: name, east: 1.50, north: 2.50 }
   log_id = leader.send(Server.logs.add(details))
   _ = leader.send(Server.logs.update(log_id, Edit.of(details, details)))
-  record(worker, log_id, 2)
-  record(leader, log_id, 1)
+  rate_log(worker, log_id, 2)
+  rate_log(leader, log_id, 1)
   leader.send(Server.reviews.decide(first_case(leader), :unsure, "About {name}"))
   file = csv_file("tag,date,class,observer\n{name},2020-07-01,1,Old Hand")
   _ = leader.send(Server.records.preview(file))

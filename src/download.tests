@@ -1,12 +1,11 @@
-import calls { Edit, Seen }
+import calls { Edit }
 import test_tabs
 import time
 import server/scenarios
 import ../share/stages { Stage }
-import ./field
 import ./helpers {
-  add_log, csv_file, first_case, import_ratings, invited, joined, line_of, rating_call, record,
-  signed_in,
+  add_log, csv_file, first_case, import_ratings, invited, joined, rate_log, rating_call, signed_in,
+  withdraw_rating,
 }
 import ./main { play }
 import ./logs
@@ -21,7 +20,7 @@ test "the download has every rating and its outcome, and importing it adds nothi
     (leader, ann) = (signed_in("leader"), joined("ann"))
     import_ratings(leader, "A1,2020-07-01,4,Tom")
     _ = leader.send(Server.logs.add(LogDetails { tag: "007", east: -1.50, north: 2.00 }))
-    record(ann, 1, 1)
+    rate_log(ann, 1, 1)
     for note in ["soft", "wet", "=soft, wet"] { ann.send(rating_call(ann, 1, 3, note: note)) }
     leader.send(Server.reviews.decide(first_case(leader), :unsure, "Long ago"))
 
@@ -49,8 +48,8 @@ test "a log whose only rating is withdrawn also has a bare row, so an empty plot
   play(() => {
     (leader, ann) = (signed_in("leader"), joined("ann"))
     (id, _) = (add_log(leader, "A1"), add_log(leader, "A2"))
-    record(ann, id, 2)
-    ann.send(Server.field.withdraw(Seen.of(line_of(ann, id))))
+    rate_log(ann, id, 2)
+    withdraw_rating(ann, id)
     text = leader.send(Server.download.everything())
     expect csv.rows(text, ',')[1..].map(cells => cells.join("|")) == [
       "A1||||||2027-03-01|2|ann||blind|withdrawn||||2027-03-01",
@@ -71,8 +70,8 @@ test "a download adds nothing after its observer has changed their name" with sc
     bo = joined("bo")
     (_, id) = (add_log(leader, "A1"), add_log(leader, "A2"))
     import_ratings(leader, "A2,2025-07-01,3,Ann")
-    record(ann, id, 4)
-    record(bo, id, 2)
+    rate_log(ann, id, 4)
+    rate_log(bo, id, 2)
     file = csv_file(leader.send(Server.download.everything()))
     _ = leader.send(Server.people.rename(ann_id, Edit.of("ann", "Ann Lee")))
     for call in [Server.records.preview(file), Server.records.import_file(file)] {
@@ -89,7 +88,7 @@ test "two people's like ratings both reach an empty plot, but only once" with sc
   play(() => {
     leader = signed_in("leader")
     (id, _) = (add_log(leader, "A1"), add_log(leader, "A2"))
-    for name in ["ann", "bo"] { record(joined(name), id, 3) }
+    for name in ["ann", "bo"] { rate_log(joined(name), id, 3) }
     text = leader.send(Server.download.everything())
   })
 

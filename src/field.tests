@@ -1,15 +1,14 @@
-import calls { ExportCall }
 import tasks
 import test_tabs { css }
-import server/scenarios { TestClient, anonymous, kill, start, wait }
-import ./helpers { add_log, joined, line_of, rating_call, record, signed_in }
+import server/scenarios { anonymous, kill, start, wait }
+import ./helpers { add_log, joined, line_of, rate_log, rating_call, signed_in, withdraw_rating }
 import ./logs
 import ./main { play, skip_to }
 
 test "a worker's sheet has their own rating, and nobody else's" with scenarios {
   play(() => {
     (ann, bo, id) = (joined("ann"), joined("bo"), add_log(signed_in("leader"), "A1"))
-    record(ann, id, 3)
+    rate_log(ann, id, 3)
     expect line_of(ann, id).rating?.stage == 3
     expect line_of(bo, id).rating is none
     expect anonymous().send(Server.field.sheet()) fails e and e.kind is :signed_out
@@ -21,7 +20,7 @@ test "at New Year the sheet is blank again, and last year's can't be changed" wi
     (_, id) = (joined("ann"), add_log(signed_in("leader"), "A1"))
     skip_to("2027-12-31T23:00:00Z")
     ann = signed_in("ann")
-    record(ann, id, 3)
+    rate_log(ann, id, 3)
     seen = Seen.of(line_of(ann, id))
     skip_to("2028-01-01T00:01:00Z")
     expect line_of(ann, id) == Line { log_id: id, tag: "A1", year: 2028, rating: none }
@@ -38,7 +37,7 @@ test "the year turns at the plot's midnight" with scenarios {
     start(["TZ=JST-9"])
     leader = signed_in("leader")
     id = add_log(leader, "A1")
-    record(leader, id, 1)
+    rate_log(leader, id, 1)
     expect line_of(leader, id).rating?.date == time.Date.of(2028, 1, 1)
   })
 }
@@ -73,13 +72,13 @@ test "after 20 ratings of a log in a year, someone can only reword or withdraw t
     with scenarios {
   play(() => {
     (ann, bo, id) = (joined("ann"), joined("bo"), add_log(signed_in("leader"), "A1"))
-    for i in 0..20 { record(ann, id, 1 + i % 2) }
-    expect record(ann, id, 3) fails e and e.message.starts_with("You've rated this log too many")
+    for i in 0..20 { rate_log(ann, id, 1 + i % 2) }
+    expect rate_log(ann, id, 3) fails e and e.message.starts_with("You've rated this log too many")
     ann.send(rating_call(ann, id, 2, note: "Really a 3"))
-    ann.send(Server.field.withdraw(Seen.of(line_of(ann, id))))
-    record(bo, id, 3)
+    withdraw_rating(ann, id)
+    rate_log(bo, id, 3)
     skip_to("2028-01-01T12:00:00Z")
-    record(signed_in("ann"), id, 3)
+    rate_log(signed_in("ann"), id, 3)
   })
 }
 
@@ -119,7 +118,7 @@ test "the form tells a correction from a second look, and each gets the date tha
     unrated = first_visit.open_tab("/field/{id}")
     expect unrated.is_visible("Save rating") and unrated.count(css(".saved")) == 0
     unrated.close()
-    record(first_visit, id, 4)
+    rate_log(first_visit, id, 4)
     skip_to("2027-10-10T12:00:00Z")
     tab = signed_in("ann").open_tab("/field/{id}")
     for step in ["2, Loosening", "Save correction", "Rated (1)", "Rate A1"] { tab.click(step) }
@@ -157,7 +156,7 @@ test "the map puts each log where it lies, and a section narrows the sheet"
       _ = leader.send(Server.logs.add(details))
     }
 
-    record(ann, 2, 4)
+    rate_log(ann, 2, 4)
 
     // The grid is 80 m by 40 m, at 6 units to a meter.
     tab = ann.open_tab("/field")

@@ -111,8 +111,16 @@ pub fn rating_call(
   Server.field.rate(Seen.of(line_of(person, log_id)), stage, note)
 }
 
-pub fn record(person: TestClient, log_id: Int, stage: Stage) {
+pub fn rate_log(person: TestClient, log_id: Int, stage: Stage) {
   person.send(rating_call(person, log_id, stage))
+}
+
+pub fn withdrawal_call(person: TestClient, log_id: Int) -> ExportCall<()> {
+  Server.field.withdraw(Seen.of(line_of(person, log_id)))
+}
+
+pub fn withdraw_rating(person: TestClient, log_id: Int) {
+  person.send(withdrawal_call(person, log_id))
 }
 
 // ## Paper sheets
@@ -135,7 +143,8 @@ pub fn sheets_of(person: TestClient) -> List<Text> {
   person.send(Server.field.entered_sheets()).map(entered => "{entered.day}: {entered.counting}")
 }
 
-pub fn withdrawing_newest(person: TestClient) -> ExportCall<()> {
+// This is for the sheet that they entered last.
+pub fn sheet_withdrawal_call(person: TestClient) -> ExportCall<()> {
   Server.field.withdraw_sheet(person.send(Server.field.entered_sheets())[0].id)
 }
 

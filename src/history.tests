@@ -1,9 +1,9 @@
-import calls { Seen }
 import tasks
 import test_tabs { css }
-import server/scenarios { TestClient, wait }
-import ./field
-import ./helpers { add_log, history_of, invited, joined, line_of, rating_call, record, signed_in }
+import server/scenarios { wait }
+import ./helpers {
+  add_log, history_of, invited, joined, line_of, rate_log, rating_call, signed_in, withdraw_rating,
+}
 import ./logs
 import ./main { play, skip_to }
 import ./observers
@@ -13,9 +13,9 @@ test "a leader sees the older side of a fall set aside, and new ratings as they 
     with scenarios, test_tabs {
   play(() => {
     (_, _, id) = (joined("bo"), joined("cy"), add_log(signed_in("leader"), "A1"))
-    record(joined("ann"), id, 4)
+    rate_log(joined("ann"), id, 4)
     skip_to("2028-07-04T12:00:00Z")
-    record(signed_in("bo"), id, 2)
+    rate_log(signed_in("bo"), id, 2)
 
     tab = signed_in("leader").open_tab("/logs")
     expect tab.texts(css(".strip .stage-chip")) == ["4 set aside", "2"]
@@ -26,7 +26,7 @@ test "a leader sees the older side of a fall set aside, and new ratings as they 
     expect cells[5..9] == ["Mar 1, 2027", "4", "ann", "Set aside"]
     expect cells[9..] == ["Too rotten, since bo later rated it 2, on Jul 4, 2028."]
 
-    for name in ["cy", "ann"] { record(signed_in(name), id, 4) }
+    for name in ["cy", "ann"] { rate_log(signed_in(name), id, 4) }
     wait(15s)
     expect tab.texts(css("dd")) == ["4, collapsing", "3", "1"]
   })
@@ -36,9 +36,9 @@ test "a set-aside rating comes back if its rival is withdrawn, and both stay on 
     with scenarios, test_tabs {
   play(() => {
     (ann, bo, id) = (joined("ann"), joined("bo"), add_log(signed_in("leader"), "A1"))
-    record(ann, id, 4)
-    record(bo, id, 2)
-    bo.send(Server.field.withdraw(Seen.of(line_of(bo, id))))
+    rate_log(ann, id, 4)
+    rate_log(bo, id, 2)
+    withdraw_rating(bo, id)
     tab = signed_in("leader").open_tab("/logs/{id}")
     expect tab.texts(css("td .stage-chip")) == ["4", "2"]
     expect tab.texts(css("td .badge")) == ["Kept", "Withdrawn"]
@@ -49,11 +49,11 @@ test "the chart joins the kept ratings, and leaves a doubtful one off the line"
     with scenarios, test_tabs {
   play(() => {
     id = add_log(signed_in("leader"), "A1")
-    record(joined("ann"), id, 3)
-    record(joined("bo"), id, 4)
+    rate_log(joined("ann"), id, 3)
+    rate_log(joined("bo"), id, 4)
     skip_to("2028-07-04T12:00:00Z")
     leader = signed_in("leader")
-    record(leader, id, 1)
+    rate_log(leader, id, 1)
 
     // The two years' columns are centered at 229 and 503, and the classes are 34 apart.
     tab = leader.open_tab("/logs/{id}")
@@ -72,9 +72,9 @@ test "the chart joins the kept ratings, and leaves a doubtful one off the line"
 test "a correction replaces this year's rating, and not last year's" with scenarios {
   play(() => {
     id = add_log(signed_in("leader"), "A1")
-    record(joined("ann"), id, 1)
+    rate_log(joined("ann"), id, 1)
     skip_to("2028-07-04T12:00:00Z")
-    for stage in [5, 2, 2] { record(signed_in("ann"), id, stage) }
+    for stage in [5, 2, 2] { rate_log(signed_in("ann"), id, stage) }
     log = signed_in("leader").send(Server.logs.one(id))
     expect log.entries.map(entry => entry.judgment.stage) == [1, 2]
     expect log.withdrawn.map(entry => entry.judgment.stage) == [5]
@@ -85,9 +85,9 @@ test "a correction replaces this year's rating, and not last year's" with scenar
 fn rated_by_two(anns: Stage) -> Int {
   (_, _, id) = (joined("ann"), joined("bo"), add_log(signed_in("leader"), "A1"))
   skip_to("2027-05-10T12:00:00Z")
-  record(signed_in("ann"), id, anns)
+  rate_log(signed_in("ann"), id, anns)
   skip_to("2027-09-10T12:00:00Z")
-  record(signed_in("bo"), id, 3)
+  rate_log(signed_in("bo"), id, 3)
   skip_to("2027-10-10T12:00:00Z")
   id
 }
@@ -97,7 +97,7 @@ test "a slip that's corrected months later doesn't count against someone else"
   play(() => {
     id = rated_by_two(4)
     (leader, ann) = (signed_in("leader"), signed_in("ann"))
-    record(ann, id, 2)
+    rate_log(ann, id, 2)
     expect history_of(leader, id) == ["2027-05-10 ann 2 kept", "2027-09-10 bo 3 kept"]
     log = leader.send(Server.logs.one(id))
     expect log.entries.map(entry => entry.corrected_on) == [time.Date.of(2027, 10, 10), none]
@@ -118,12 +118,12 @@ test "a class keeps its place within the day, however often it's corrected" with
   play(() => {
     (leader, ann, bo) = (signed_in("leader"), joined("ann"), joined("bo"))
     id = add_log(leader, "A1")
-    record(ann, id, 4)
-    record(bo, id, 3)
-    record(ann, id, 2)
+    rate_log(ann, id, 4)
+    rate_log(bo, id, 3)
+    rate_log(ann, id, 2)
     expect history_of(leader, id) == ["2027-03-01 ann 2 kept", "2027-03-01 bo 3 kept"]
 
-    record(ann, id, 5)
+    rate_log(ann, id, 5)
     expect history_of(leader, id) == ["2027-03-01 ann 5 set aside", "2027-03-01 bo 3 kept"]
     log = leader.send(Server.logs.one(id))
     expect log.entries[0].doubt?.is_tie == true
@@ -136,11 +136,11 @@ test "a correction is blind just if a field worker saves it, whoever made the fi
   play(() => {
     (leader, (ann, ann_id)) = (signed_in("leader"), invited("ann"))
     id = add_log(leader, "A1")
-    record(ann, id, 1)
+    rate_log(ann, id, 1)
     leader.send(Server.people.set_role(ann_id, :leader))
-    record(ann, id, 2)
+    rate_log(ann, id, 2)
     leader.send(Server.people.set_role(ann_id, :worker))
-    record(ann, id, 3)
+    rate_log(ann, id, 3)
     log = leader.send(Server.logs.one(id))
     expect (log.withdrawn + log.entries).map(entry => entry.origin) == [:blind, :sighted, :blind]
   })
@@ -150,8 +150,8 @@ test "someone who withdraws a rating and rates afresh has made a new one" with s
   play(() => {
     id = rated_by_two(2)
     (leader, ann) = (signed_in("leader"), signed_in("ann"))
-    ann.send(Server.field.withdraw(Seen.of(line_of(ann, id))))
-    record(ann, id, 4)
+    withdraw_rating(ann, id)
+    rate_log(ann, id, 4)
     expect history_of(leader, id) == ["2027-09-10 bo 3 kept", "2027-10-10 ann 4 kept"]
   })
 }
@@ -163,7 +163,7 @@ test "rewording a note doesn't turn an old rating into a new one" with scenarios
     first_visit.send(rating_call(first_visit, id, 2, note: "Bark lose"))
     skip_to(each("2027-03-01T15:00:00Z", "2027-09-01T12:00:00Z"))
     (ann, bo) = (signed_in("ann"), signed_in("bo"))
-    record(bo, id, 3)
+    rate_log(bo, id, 3)
     ann.send(rating_call(ann, id, 2, note: "Bark loose"))
 
     log = signed_in("leader").send(Server.logs.one(id))
@@ -181,7 +181,7 @@ test "when a crew rates one log at once, every rating is saved" with scenarios {
     leader = signed_in("leader")
     (crew, id) = (["ann", "bo", "cy"].map(joined), add_log(leader, "A1"))
     simulate(only: [], () => {
-      _ = tasks.map_index(crew.size, i => record(crew[i], id, i + 1))
+      _ = tasks.map_index(crew.size, i => rate_log(crew[i], id, i + 1))
       saved = leader.send(Server.logs.one(id)).entries
         .map(it => "{it.judgment.observer} {it.judgment.stage}")
       expect saved.sorted() == ["ann 1", "bo 2", "cy 3"]

@@ -1,6 +1,5 @@
-import calls { ExportCall }
 import test_tabs { css }
-import server/scenarios { TestClient }
+import server/scenarios
 import ./helpers { add_log, import_ratings, joined, signed_in }
 import ./main { play }
 

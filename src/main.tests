@@ -1,7 +1,7 @@
 // Scenes run the real main on a simulated network, disk and clock.
 import time
 import server/scenarios { kill, start, wait }
-import ./helpers { add_four_logs, import_sample, joined, record, signed_in }  // for stet eval
+import ./helpers { add_four_logs, import_sample, joined, rate_log, signed_in }  // for stet eval
 
 // Starts the server and runs a scene.
 pub fn play(scene: fn()) {

@@ -7,7 +7,7 @@ import ../share/findings { Finding }
 import ../share/stages { Stage }
 import ./download
 import ./field { PaperLine }
-import ./helpers { add_log, import_ratings, joined, line_of, record, signed_in }
+import ./helpers { add_log, import_ratings, joined, rate_log, signed_in, withdraw_rating }
 import ./logs
 import ./main { play, skip_to }
 import ./observers
@@ -198,7 +198,7 @@ fn take_step(edit model: Model, people: [TestClient], step: Step) {
   leader = people[Int(Person.leader)]
   match step {
     :rate(person, log_id, stage) => {
-      record(people[Int(person)], log_id, stage)
+      rate_log(people[Int(person)], log_id, stage)
       if model.is_asked(person, log_id) {
         model.requests[log_id].answer = (person, model.today.year)
       }
@@ -211,7 +211,7 @@ fn take_step(edit model: Model, people: [TestClient], step: Step) {
     }
     :withdraw(person, log_id) => {
       client = people[Int(person)]
-      client.send(Server.field.withdraw(Seen.of(line_of(client, log_id))))
+      withdraw_rating(client, log_id)
       if model.own(person, log_id) is some(at) { model.withdraw(person, at) }
     }
     :enter_sheet(person, first, second, days_ago) => {

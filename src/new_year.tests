@@ -1,7 +1,7 @@
 // What someone has typed ends with the year, whatever became of it and of their tab.
 import test_tabs { BrowserTab, css }
 import server/scenarios { TestClient, kill, start, wait }
-import ./helpers { begin_sheet, crew_later, crew_on, history_of, record, sheets_of, signed_in }
+import ./helpers { begin_sheet, crew_later, crew_on, history_of, rate_log, sheets_of, signed_in }
 import ./logs
 import ./main { play, skip_to }
 
@@ -196,7 +196,7 @@ test "within a year, a note that can't go back in a later tab is still quoted"
     tab = ann.open_tab("/field/1")
     fill_in(tab, :phone, "punky")
     tab.close()
-    record(ann, 1, 2)
+    rate_log(ann, 1, 2)
     expect ann.open_tab("/field/1").screen().contains("You had typed: “punky”")
   })
 }

@@ -1,6 +1,6 @@
 import test_tabs { css }
 import server/scenarios
-import ./helpers { import_ratings, joined, record, signed_in }
+import ./helpers { import_ratings, joined, rate_log, signed_in }
 import ./main { play }
 
 // There are four doubts. On A, Tom is too rotten, against Ann. On B he's too fresh, against Ann
@@ -25,7 +25,7 @@ test "each observer's figures are right, and lead to their doubts" with scenario
     import_ratings(leader, ratings)
 
     // Ann's rating from the field counts with her imported ones, and the one she corrects doesn't.
-    for stage in [1, 4] { record(ann, 1, stage) }
+    for stage in [1, 4] { rate_log(ann, 1, stage) }
 
     tab = leader.open_tab("/observers")
     expect tab.texts(css("tbody td")).chunks(7).map(cells => cells.join("|")) == [

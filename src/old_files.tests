@@ -1,10 +1,9 @@
 // A file can be older than the plot's names and tags. These tests change those between imports, and
 // compare what each file adds with a plain list, which is written from NOTES.md alone.
-import calls { Edit, Seen }
+import calls { Edit }
 import server/scenarios { TestClient }
 import ./download
-import ./field
-import ./helpers { add_log, csv_file, invited, line_of, record, retag_call, signed_in }
+import ./helpers { add_log, csv_file, invited, rate_log, retag_call, signed_in, withdraw_rating }
 import ./logs
 import ./main { play }
 import ./people
@@ -47,12 +46,12 @@ fn play_crew(steps: [CrewStep]) {
     for step in steps {
       match step {
         :rate(worker, log_id, class) => {
-          record(crew[worker].0, log_id, class)
+          rate_log(crew[worker].0, log_id, class)
           saved.push(Saved { log_id, class, is_today: true, maker: :in_field(worker) })
         }
         :withdraw(worker, log_id) => {
           client = crew[worker].0
-          client.send(Server.field.withdraw(Seen.of(line_of(client, log_id))))
+          withdraw_rating(client, log_id)
         }
         :rename(worker, name) => {
           if names.has(name) { continue }

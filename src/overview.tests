@@ -1,6 +1,6 @@
 import test_tabs { css }
 import server/scenarios
-import ./helpers { csv_file, first_case, import_ratings, joined, record, signed_in }
+import ./helpers { csv_file, first_case, import_ratings, joined, rate_log, signed_in }
 import ./main { play }
 import ./records
 import ./reviews
@@ -23,8 +23,8 @@ test "the overview's figures, map and bars are right" with scenarios, test_tabs 
   play(() => {
     (leader, ann) = (signed_in("leader"), joined("ann"))
     _ = leader.send(Server.records.import_file(csv_file(small_plot)))
-    record(ann, 1, 2)
-    record(ann, 3, 4)
+    rate_log(ann, 1, 2)
+    rate_log(ann, 3, 4)
     leader.send(Server.logs.set_retired(3, true))
     leader.send(Server.reviews.decide(first_case(leader), :misjudged, ""))
 

@@ -5,7 +5,8 @@ import server/scenarios { TestClient, anonymous }
 import ./download
 import ./helpers {
   count_saved, crew_later, crew_on, csv_file, four_tags, history_of, import_ratings, line_of,
-  paper_line, rating_call, record, retag_call, sheet_call, sheets_of, signed_in, withdrawing_newest,
+  paper_line, rate_log, rating_call, retag_call, sheet_call, sheet_withdrawal_call, sheets_of,
+  signed_in, withdraw_rating,
 }
 import ./logs
 import ./main { play, skip_to }
@@ -16,7 +17,7 @@ import ./visits
 
 test "a rating from paper is dated the day of the visit, so a later one is kept" with scenarios {
   play(() => {
-    record(crew_on("2027-09-10").1, 1, 3)
+    rate_log(crew_on("2027-09-10").1, 1, 3)
     (ann, _, leader) = crew_later("2027-10-10")
     ann.send(sheet_call("2027-05-10", [paper_line("A1", 2), paper_line("A10", 5, note: "hollow")]))
     expect count_saved(leader) == 3
@@ -29,7 +30,7 @@ test "a rating from paper is dated the day of the visit, so a later one is kept"
 
 test "a rating from paper follows those already saved for its day" with scenarios {
   play(() => {
-    record(crew_on("2027-09-10").1, 1, 3)
+    rate_log(crew_on("2027-09-10").1, 1, 3)
     (ann, _, leader) = crew_later("2027-10-10")
     ann.send(sheet_call("2027-09-10", [paper_line("A1", 2), paper_line("A10", 5, note: "hollow")]))
     expect history_of(leader, 1) == ["2027-09-10 bo 3 set aside", "2027-09-10 ann 2 kept"]
@@ -44,7 +45,7 @@ test "within its day, a rating from paper goes by when it was saved" with scenar
     import_ratings(leader, "A1,{day},1,Tom")
     ann.send(sheet_call(day, [paper_line("A1", 2)]))
     import_ratings(leader, "A1,{day},3,Eve")
-    record(bo, 1, 4)
+    rate_log(bo, 1, 4)
     expect history_of(leader, 1)
       == ["{day} Tom 1 kept", "{day} ann 2 kept", "{day} Eve 3 kept", "2027-10-10 bo 4 kept"]
   })
@@ -101,8 +102,8 @@ test "a refusal names every log that has been rated, retired or retagged" with s
   play(() => {
     (ann, bo, leader) = crew_on("2027-10-10")
     call = sheet_call("2027-05-10", four_tags.map(tag => paper_line(tag, 3)))
-    record(bo, 2, 5)
-    for id in [1, 4] { record(ann, id, 1) }
+    rate_log(bo, 2, 5)
+    for id in [1, 4] { rate_log(ann, id, 1) }
     leader.send(Server.logs.set_retired(3, true))
     _ = leader.send(retag_call(leader, 2, "a 2"))
     refusal =
@@ -120,8 +121,8 @@ test "a sheet can't take a log past someone's 20 ratings in a year" with scenari
   play(() => {
     (ann, bo, leader) = crew_on("2027-10-10")
     for (id, count) in [(1, 20), (2, 19)] {
-      for i in 0..count { record(ann, id, 1 + i % 2) }
-      ann.send(Server.field.withdraw(Seen.of(line_of(ann, id))))
+      for i in 0..count { rate_log(ann, id, 1 + i % 2) }
+      withdraw_rating(ann, id)
     }
 
     lines = [paper_line("A1", 2), paper_line("A2", 3)]
@@ -137,9 +138,9 @@ test "a sheet can't take a log past someone's 20 ratings in a year" with scenari
 test "a rating from paper answers a request for a visit, unless it's a second try" with scenarios {
   play(() => {
     (ann, _, leader) = crew_on("2027-08-01")
-    record(ann, 1, 4)
+    rate_log(ann, 1, 4)
     for id in [1, 2] { leader.send(Server.visits.set_wanted(id, true)) }
-    ann.send(Server.field.withdraw(Seen.of(line_of(ann, 1))))
+    withdraw_rating(ann, 1)
     ann.send(sheet_call("2027-05-10", [paper_line("A1", 2), paper_line("A2", 3)]))
     expect [1, 2].map(id => leader.send(Server.logs.one(id)).is_wanted) == [true, false]
   })
@@ -179,7 +180,7 @@ test "a sheet is saved whole and once, even if the server crashes or its disk fa
     expect count_saved(leader) == 4 and sheets_of(ann) == ["2027-05-10: 4"]
 
     // A very late repeat doesn't bring it back either.
-    ann.send(withdrawing_newest(ann))
+    ann.send(sheet_withdrawal_call(ann))
     same_try.send(call)
     expect sheets_of(ann) == ["2027-05-10: 0"]
   })
@@ -197,7 +198,7 @@ fn downloaded(leader: TestClient) -> List<Text> {
 test "a leader sees that a rating came from paper, and when it was entered"
     with scenarios, test_tabs {
   play(() => {
-    record(crew_on("2027-09-10").1, 1, 3)
+    rate_log(crew_on("2027-09-10").1, 1, 3)
     (ann, _, leader) = crew_later("2027-10-10")
     ann.send(sheet_call("2027-05-10", [paper_line("A1", 2), paper_line("A10", 5, note: "hollow")]))
     expect leader.open_tab("/logs/1").texts(css("tbody td")).chunks(5).map(it => it.join("|")) == [
@@ -215,7 +216,7 @@ test "a leader sees that a rating came from paper, and when it was entered"
 test "a rating from paper is corrected and reworded like any other" with scenarios, test_tabs {
   play(() => {
     crew_on("2027-10-10").0.send(sheet_call("2027-05-10", [paper_line("A1", 2)]))
-    record(crew_later("2027-10-12").0, 1, 1)
+    rate_log(crew_later("2027-10-12").0, 1, 1)
     (ann, _, leader) = crew_later("2027-10-14")
     ann.send(rating_call(ann, 1, 1, note: "firm"))
     expect downloaded(leader) == ["2027-05-10 1 ann 2027-10-12", "2027-05-10 2 ann 2027-10-10"]
@@ -236,13 +237,13 @@ test "withdrawing a sheet takes its corrections, leaves a fresh rating and bring
     lines = [paper_line("A1", 2), paper_line("A2", 3), paper_line("A10", 4)]
     ann.send(sheet_call("2027-05-10", lines))
     expect not leader.send(Server.logs.one(2)).is_wanted
-    record(ann, 1, 1)
+    rate_log(ann, 1, 1)
     expect history_of(leader, 1) == ["2027-05-10 ann 1 kept"]
-    ann.send(Server.field.withdraw(Seen.of(line_of(ann, 3))))
-    record(ann, 3, 5)
+    withdraw_rating(ann, 3)
+    rate_log(ann, 3, 5)
     expect sheets_of(ann) == ["2027-05-10: 2"]
 
-    mistaken = withdrawing_newest(ann)
+    mistaken = sheet_withdrawal_call(ann)
     ann.send(mistaken)
     expect [1, 2, 3].flat_map(id => history_of(leader, id)) == ["2027-10-10 ann 5 kept"]
     expect leader.send(Server.logs.one(1)).withdrawn.size == 2
@@ -265,7 +266,7 @@ test "sheets are listed by entry, and one is withdrawn alone, even from a retire
     ann.send(sheet_call("2027-05-10", [paper_line("A1", 2), paper_line("A2", 3)]))
     leader.send(Server.logs.set_retired(2, true))
     expect sheets_of(ann) == ["2027-05-10: 2", "2027-06-01: 1"]
-    ann.send(withdrawing_newest(ann))
+    ann.send(sheet_withdrawal_call(ann))
     expect [1, 2, 4].flat_map(id => history_of(leader, id)) == ["2027-06-01 ann 1 kept"]
   })
 }
@@ -276,7 +277,7 @@ test "only its owner sees or withdraws a sheet, and only during its year" with s
     for person in [leader, ann] { person.send(sheet_call("2027-05-10", [paper_line("B1", 2)])) }
     expect leader.send(Server.logs.one(4)).entries.map(entry => entry.origin) == [:sighted, :blind]
     expect sheets_of(bo).is_empty()
-    anns = withdrawing_newest(ann)
+    anns = sheet_withdrawal_call(ann)
     for other in [bo, leader] { expect other.send(anns) fails e and e.kind is :not_found }
 
     (next_year, _, next_leader) = crew_later("2028-01-02")

@@ -1,5 +1,5 @@
 import test_tabs { css, open_tab }
-import server/scenarios { TestClient, anonymous, checkpoint, kill, start }
+import server/scenarios { anonymous, checkpoint, kill, start }
 import ./account
 import ./helpers { id_of, invited, mailed_code, signed_in }
 import ./main { play }

@@ -1,14 +1,12 @@
 // Printing a sheet for the field.
-import calls { Seen }
 import test_server
 import test_tabs { BrowserTab, becomes_true, css }
 import server/scenarios { TestClient }
 import ../share/plot { LogDetails }
 import ../share/stages
-import ./field
 import ./helpers {
-  add_four_logs, crew_later, crew_on, history_of, import_ratings, invited, joined, line_of,
-  paper_line, rating_call, record, sheet_call, signed_in, withdrawing_newest,
+  add_four_logs, crew_later, crew_on, history_of, import_ratings, invited, joined, paper_line,
+  rate_log, rating_call, sheet_call, sheet_withdrawal_call, signed_in, withdraw_rating,
 }
 import ./logs
 import ./main { play }
@@ -63,7 +61,7 @@ test "a printout leaves out retired logs, and flags only what's asked of that pe
     tab = ann.open_tab("/field/print")
     expect tab.is_visible("There are no logs to rate yet.")
     add_four_logs(leader)
-    record(ann, 1, 4)
+    rate_log(ann, 1, 4)
     for id in [1, 4] { leader.send(Server.visits.set_wanted(id, true)) }
     leader.send(Server.logs.set_retired(2, true))
     tab.reload()
@@ -147,7 +145,7 @@ test "a rating from a phone or from paper leaves a log off the printout alone"
   play(() => {
     (ann, _, leader) = crew_on("2027-10-10")
     person = each(ann, leader)
-    record(person, 1, 2)
+    rate_log(person, 1, 2)
     person.send(sheet_call("2027-05-10", [paper_line("A10", 3)]))
     tab = open_ticked(person, "North")
     expect printed(tab) == "North, 1 of 3 logs: A2"
@@ -167,10 +165,10 @@ test "a correction counts, and a withdrawn sheet or a retired log doesn't"
     with scenarios, test_tabs {
   play(() => {
     (ann, _, leader) = crew_on("2027-10-10")
-    record(ann, 1, 2)
+    rate_log(ann, 1, 2)
     ann.send(sheet_call("2027-05-10", [paper_line("A10", 3)]))
-    record(ann, 1, 3)
-    ann.send(withdrawing_newest(ann))
+    rate_log(ann, 1, 3)
+    ann.send(sheet_withdrawal_call(ann))
     tab = open_ticked(each(ann, leader), "North")
     expect printed(tab) == "North, 2 of 3 logs: A2, A10"
     leader.send(Server.logs.set_retired(2, true))
@@ -181,8 +179,8 @@ test "a correction counts, and a withdrawn sheet or a retired log doesn't"
 // Ann rates A1 and Bo A2. B1 has an imported rating of this year, and A10 one of last year.
 fn late_season() -> (TestClient, TestClient, TestClient) {
   (ann, bo, leader) = crew_on("2027-10-10")
-  record(ann, 1, 2)
-  record(bo, 2, 3)
+  rate_log(ann, 1, 2)
+  rate_log(bo, 2, 3)
   import_ratings(leader, "B1,2027-06-01,2,Tom\nA10,2026-07-01,2,Tom")
   (ann, bo, leader)
 }
@@ -195,7 +193,7 @@ test "a leader's printout goes by everyone's ratings, and follows them as they c
     expect printed(tab) == "The whole plot, 1 of 4 logs: A10"
     expect not tab.screen().contains("your own ratings")
     leader.send(Server.visits.set_wanted(1, true))
-    bo.send(Server.field.withdraw(Seen.of(line_of(bo, 2))))
+    withdraw_rating(bo, 2)
     expect becomes_true(
       3s,
       () => printed(tab) == "The whole plot, 3 of 4 logs: A1 Visit wanted, A2, A10",
@@ -227,7 +225,7 @@ test "a leader who becomes a worker goes back to their own ratings" with scenari
 test "a flag keeps a log on only for those whose sheet has it" with scenarios, test_tabs {
   play(() => {
     (ann, bo, leader) = crew_on("2027-10-10")
-    for person in [ann, leader] { record(person, 1, 2) }
+    for person in [ann, leader] { rate_log(person, 1, 2) }
     leader.send(Server.visits.set_wanted(1, true))
     expect printed(open_ticked(each(ann, leader), "North")) == "North, 2 of 3 logs: A2, A10"
     expect printed(open_ticked(bo, "North")) == "North, 3 of 3 logs: A1 Visit wanted, A2, A10"
@@ -238,7 +236,7 @@ test "a rating that's set aside leaves a log off too" with scenarios, test_tabs 
   play(() => {
     (ann, _, leader) = crew_on("2027-10-10")
     import_ratings(leader, "A1,2025-07-01,4,Tom\nA1,2026-07-01,4,Tom")
-    record(ann, 1, 2)
+    rate_log(ann, 1, 2)
     expect history_of(leader, 1).last() == "2027-10-10 ann 2 set aside"
     expect printed(open_ticked(each(ann, leader), "North")) == "North, 2 of 3 logs: A2, A10"
   })
@@ -248,7 +246,7 @@ test "the screen says when none is left, until the year turns" with scenarios, t
   play(() => {
     (ann, _, leader) = crew_on("2027-10-10")
     is_leader = each(false, true)
-    record(ann, 4, 2)
+    rate_log(ann, 4, 2)
     tab = open_ticked(if is_leader { leader } else { ann }, "South")
     expect tab.is_visible("No logs are left to rate here.") and tab.count(css("table")) == 0
     expect tab.is_visible("South, 0 of 1 log")
@@ -279,7 +277,7 @@ test "a large plot's counts are both written with commas" with scenarios, test_t
   play(() => {
     (ann, _, leader) = crew_on("2027-10-10")
     import_ratings(leader, List.filled_by(997, i => "C{i},,,").join("\n"))
-    record(ann, 1, 2)
+    rate_log(ann, 1, 2)
     expect open_ticked(ann).texts(css("hgroup p")) == ["The whole plot, 1,000 of 1,001 logs"]
   })
 }

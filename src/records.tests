@@ -1,10 +1,10 @@
 import csv
 import tasks
 import test_tabs { BrowserTab, css }
-import server/scenarios { TestClient }
+import server/scenarios
 import ./helpers {
-  add_log, csv_file, first_case, history_of, import_ratings, import_sample, joined, line_of, record,
-  retag_call, sample_plot, signed_in,
+  add_log, csv_file, first_case, history_of, import_ratings, import_sample, joined, line_of,
+  rate_log, retag_call, sample_plot, signed_in,
 }
 import ./logs
 import ./main { play }
@@ -218,7 +218,7 @@ test "a log takes 15 ratings a year since 1900, but an import that overfills it 
         and e.message.starts_with("Log a 1 would have more than 2,000 ratings.")
     }
 
-    record(ann, 1, 5)
+    rate_log(ann, 1, 5)
     leader.send(Server.reviews.decide(first_case(leader), :unsure, ""))
     expect leader.send(Server.logs.one(1)).entries.size == 2001
   })

@@ -5,8 +5,8 @@ import test_tabs { css }
 import server/scenarios { TestClient }
 import ./download
 import ./helpers {
-  crew_on, csv_file, first_case, history_of, import_ratings, invited, paper_line, record,
-  sheet_call, signed_in, withdrawing_newest,
+  crew_on, csv_file, first_case, history_of, import_ratings, invited, paper_line, rate_log,
+  sheet_call, sheet_withdrawal_call, signed_in,
 }
 import ./main { play, skip_to }
 import ./observers
@@ -56,7 +56,7 @@ test "a log's page and the download list those that count, then repeats, then th
   play(() => {
     (ann, bo, leader) = crew_on("2027-11-10")
     import_ratings(leader, "A1,2027-02-01,4,Ann\nA1,2027-11-10,3,Bo\nA1,2027-01-05,1,Tom")
-    for stage in [1, 2, 3] { record(bo, 1, stage) }
+    for stage in [1, 2, 3] { rate_log(bo, 1, stage) }
     ann.send(sheet_call("2027-02-01", [paper_line("A1", 4)]))
     expect csv.rows(leader.send(Server.download.everything()), ',')[1..8]
         .map(cells => "{cells[7]} {cells[11]}")
@@ -74,10 +74,10 @@ test "a log's page and the download list those that count, then repeats, then th
 test "a repeat counts again once nothing matches it" with scenarios {
   play(() => {
     (ann, leader) = entered_after_import()
-    record(ann, 1, 3)
+    rate_log(ann, 1, 3)
     expect history_of(leader, 1)
       == ["2027-02-01 Ann 4 set aside", "2027-02-01 ann 3 set aside", "2027-02-10 Tom 2 kept"]
-    ann.send(withdrawing_newest(ann))
+    ann.send(sheet_withdrawal_call(ann))
     expect history_of(leader, 1) == ["2027-02-01 Ann 4 set aside", "2027-02-10 Tom 2 kept"]
   })
 }
@@ -86,7 +86,7 @@ test "a repeat goes by the person's present name, and lasts beyond the year" wit
   play(() => {
     (leader, (ann, ann_id)) = (signed_in("leader"), invited("ann"))
     import_ratings(leader, "A1,2027-03-01,4,ANN  lee")
-    record(ann, 1, 4)
+    rate_log(ann, 1, 4)
     expect history_of(leader, 1).size == 2
     _ = leader.send(Server.people.rename(ann_id, Edit.of("ann", "Ann Lee")))
     skip_to("2028-06-01T12:00:00Z")
@@ -123,7 +123,7 @@ test "a review stays with the imported rating, and settles its doubt again once 
         .map(cells => cells[11..14].join("|"))
       == ["set aside||", "kept||", "repeat|Can't tell|Long ago"]
 
-    ann.send(withdrawing_newest(ann))
+    ann.send(sheet_withdrawal_call(ann))
     later = leader.send(Server.reviews.list(false, none, 1))
     expect (later.open, later.reviewed) == (0, 1)
   })
@@ -134,7 +134,7 @@ test "a repeat takes up room in a log that's nearly full" with scenarios {
     (ann, _, leader) = crew_on("2027-11-10")
     import_ratings(leader, List.filled_by(1998, i => "A1,2020-07-01,1,Crew {i}").join("\n"))
     import_ratings(leader, "A1,2027-11-10,4,ann")
-    record(ann, 1, 4)
+    rate_log(ann, 1, 4)
     expect import_ratings(leader, "A1,2021-07-01,1,Tom") fails e
       and e.message.starts_with("Log A1 would have more than 2,000 ratings.")
   })

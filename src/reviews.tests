@@ -1,8 +1,7 @@
 import test_tabs { css }
-import server/scenarios { TestClient }
-import ./field
+import server/scenarios
 import ./helpers {
-  add_log, first_case, import_ratings, invited, joined, line_of, record, signed_in,
+  add_log, first_case, import_ratings, invited, joined, rate_log, signed_in, withdraw_rating,
 }
 import ./logs
 import ./main { play, skip_to }
@@ -12,8 +11,8 @@ test "a leader reviews a toss-up and changes their mind, and it stays set aside"
   play(() => {
     leader = signed_in("leader")
     id = add_log(leader, "A1")
-    record(joined("ann"), id, 4)
-    record(joined("bo"), id, 2)
+    rate_log(joined("ann"), id, 4)
+    rate_log(joined("bo"), id, 2)
     tab = leader.open_tab("/review")
     expect tab.texts(css("h3")) == ["ann rated it 4 on Mar 1, 2027"] and tab.is_visible("Toss-up")
     tab.click("This rating was off")
@@ -37,8 +36,8 @@ test "a rating that's outvoted is no toss-up" with scenarios, test_tabs {
   play(() => {
     leader = signed_in("leader")
     id = add_log(leader, "A1")
-    for name in ["ann", "bo"] { record(joined(name), id, 4) }
-    record(joined("cy"), id, 2)
+    for name in ["ann", "bo"] { rate_log(joined(name), id, 4) }
+    rate_log(joined("cy"), id, 2)
     tab = leader.open_tab("/review")
     expect tab.texts(css("h3")) == ["cy rated it 2 on Mar 1, 2027"]
       and not tab.is_visible("Toss-up")
@@ -49,13 +48,13 @@ test "a review is refused if another leader got there first, or the doubt is gon
   play(() => {
     (leader, (deputy, _), bo) = (signed_in("leader"), invited("deputy", :leader), joined("bo"))
     id = add_log(leader, "A1")
-    record(joined("ann"), id, 4)
-    record(bo, id, 2)
+    rate_log(joined("ann"), id, 4)
+    rate_log(bo, id, 2)
     call = Server.reviews.decide(first_case(leader), :unsure, "")
     expect bo.send(call) fails e and e.kind is :forbidden
     deputy.send(Server.reviews.decide(first_case(deputy), :misjudged, ""))
     expect leader.send(call) fails e and e.code == "changed_elsewhere"
-    record(bo, id, 4)
+    rate_log(bo, id, 4)
     expect leader.send(call) fails e and e.message.contains("no longer set aside")
   })
 }
@@ -64,13 +63,13 @@ test "a review doesn't blame someone whose rating came after it" with scenarios,
   play(() => {
     (leader, ann, bo, cy) = (signed_in("leader"), joined("ann"), joined("bo"), joined("cy"))
     id = add_log(leader, "A1")
-    record(ann, id, 4)
-    record(bo, id, 2)
+    rate_log(ann, id, 4)
+    rate_log(bo, id, 2)
     leader.send(Server.reviews.decide(first_case(leader), :rival_misjudged, "Bo was hasty"))
 
     // Bo takes his rating back, and then Cy contradicts Ann.
-    bo.send(Server.field.withdraw(Seen.of(line_of(bo, id))))
-    record(cy, id, 3)
+    withdraw_rating(bo, id)
+    rate_log(cy, id, 3)
     tab = leader.open_tab("/review")
     expect tab.is_visible("To review (1)")
     expect tab.is_visible("Too rotten, since cy later rated it 3, on Mar 1, 2027.")
@@ -86,12 +85,12 @@ test "a review stays with a class that's corrected, and only blames the class th
     with scenarios {
   play(() => {
     (leader, id) = (signed_in("leader"), add_log(signed_in("leader"), "A1"))
-    record(joined("ann"), id, 4)
-    record(joined("bo"), id, 2)
+    rate_log(joined("ann"), id, 4)
+    rate_log(joined("bo"), id, 2)
     leader.send(Server.reviews.decide(first_case(leader), :rival_misjudged, ""))
     skip_to("2027-03-02T12:00:00Z")
     for (name, stage, open) in [("bo", 3, 1), ("bo", 2, 0), ("ann", 5, 1)] {
-      record(signed_in(name), id, stage)
+      rate_log(signed_in(name), id, stage)
       expect signed_in("leader").send(Server.reviews.list(false, none, 1)).open == open
     }
 
@@ -120,8 +119,8 @@ test "the second page has the rest, and a page past the end is the last" with sc
     (leader, ann, bo) = (signed_in("leader"), joined("ann"), joined("bo"))
     for number in 1..=12 {
       id = add_log(leader, "A{number}")
-      record(ann, id, 3)
-      record(bo, id, 2)
+      rate_log(ann, id, 3)
+      rate_log(bo, id, 2)
     }
 
     tab = leader.open_tab("/review")

@@ -1,10 +1,10 @@
 // Types paper sheets in through the page.
 import test_tabs { BrowserTab, css }
-import server/scenarios { TestClient, wait }
+import server/scenarios { wait }
 import ./field
 import ./helpers {
-  begin_sheet, count_saved, crew_on, csv_file, history_of, import_ratings, line_of, record,
-  retag_call, sheet_call, sheets_of, signed_in, withdrawing_newest,
+  begin_sheet, count_saved, crew_on, csv_file, history_of, import_ratings, line_of, rate_log,
+  retag_call, sheet_call, sheet_withdrawal_call, sheets_of, signed_in,
 }
 import ./logs
 import ./main { play }
@@ -41,7 +41,7 @@ test "a sheet is typed down the list by keyboard alone" with scenarios, test_tab
       == [some((2, "")), none, some((5, "wet"))]
 
     // A sheet that's saved doesn't come back, even once its boxes do.
-    ann.send(withdrawing_newest(ann))
+    ann.send(sheet_withdrawal_call(ann))
     if each(false, true) { tab.back() } else { tab.click("Enter a sheet") }
     wait(15s)
     expect tab.value("Class of A1") == ""
@@ -53,8 +53,8 @@ test "a log that they've rated shows that, takes no class and is passed over"
     with scenarios, test_tabs {
   play(() => {
     (ann, bo, _) = crew_on("2027-10-10")
-    record(ann, 2, 4)
-    record(bo, 3, 1)
+    rate_log(ann, 2, 4)
+    rate_log(bo, 3, 1)
     tab = ann.open_tab("/field/enter")
     expect tab.texts(css("td .stage-chip")) == ["4"] and tab.count(css("td input")) == 6
     expect tab.is_visible("You rated it on Oct 10, 2027.")
@@ -115,7 +115,7 @@ test "a sheet that's overtaken is refused, and the rest is saved once despite a 
   play(() => {
     (ann, _, leader) = crew_on("2027-10-10")
     tab = begin_sheet(ann, [("A1", "2"), ("A2", "3"), ("A10", "4")])
-    record(ann, 1, 1)
+    rate_log(ann, 1, 1)
     leader.send(Server.logs.set_retired(3, true))
 
     // The page may or may not have heard of those changes.

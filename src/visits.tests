@@ -1,9 +1,10 @@
-import calls { Seen }
 import tasks
 import test_tabs { css }
 import server/scenarios { TestClient }
 import ./field
-import ./helpers { add_log, import_ratings, joined, line_of, rating_call, record, signed_in }
+import ./helpers {
+  add_log, import_ratings, joined, rate_log, rating_call, signed_in, withdraw_rating,
+}
 import ./logs
 import ./main { play }
 
@@ -16,15 +17,15 @@ test "a visit is asked of those who haven't rated the log, and settles a toss-up
   play(() => {
     (leader, ann, bo, cy) = (signed_in("leader"), joined("ann"), joined("bo"), joined("cy"))
     import_ratings(leader, "B1,2026-07-01,4,Tom\nA1,,,")
-    record(ann, 1, 2)
+    rate_log(ann, 1, 2)
     leader.open_tab("/review").click("Ask for a visit")
     expect wanted_tags(ann).is_empty()
     expect bo.open_tab("/field").texts(css(".tile .tag")) == ["B1", "A1"]
 
     // A correction isn't a fresh look.
-    record(ann, 1, 3)
+    rate_log(ann, 1, 3)
     expect wanted_tags(cy) == ["B1"]
-    record(bo, 1, 3)
+    rate_log(bo, 1, 3)
     expect wanted_tags(cy).is_empty()
     expect leader.send(Server.logs.one(1)).entries[0].doubt?.is_tie == false
   })
@@ -35,8 +36,8 @@ test "a visit is still wanted if a rating of the wrong log is withdrawn" with sc
     (leader, ann) = (signed_in("leader"), joined("ann"))
     id = add_log(leader, "A1")
     leader.send(Server.visits.set_wanted(id, true))
-    record(ann, id, 3)
-    ann.send(Server.field.withdraw(Seen.of(line_of(ann, id))))
+    rate_log(ann, id, 3)
+    withdraw_rating(ann, id)
     expect leader.send(Server.logs.one(id)).is_wanted and wanted_tags(ann) == ["A1"]
   })
 }
@@ -46,11 +47,11 @@ test "withdrawing doesn't show someone a second opinion on their rating, or let 
   play(() => {
     (leader, ann, bo) = (signed_in("leader"), joined("ann"), joined("bo"))
     import_ratings(leader, "A1,2026-07-01,4,Tom")
-    record(ann, 1, 2)
+    rate_log(ann, 1, 2)
     leader.send(Server.visits.set_wanted(1, true))
-    ann.send(Server.field.withdraw(Seen.of(line_of(ann, 1))))
+    withdraw_rating(ann, 1)
     expect wanted_tags(ann).is_empty()
-    record(ann, 1, 4)
+    rate_log(ann, 1, 4)
     expect wanted_tags(bo) == ["A1"]
   })
 }
@@ -80,7 +81,7 @@ test "when two people answer a visit at once and both withdraw, it's still wante
     simulate(only: [], () => {
       _ = tasks.map_index(crew.size, i => {
         crew[i].send(ratings[i])
-        crew[i].send(Server.field.withdraw(Seen.of(line_of(crew[i], id))))
+        withdraw_rating(crew[i], id)
       })
 
       log = leader.send(Server.logs.one(id))
