@@ -1,20 +1,7 @@
 #!/bin/sh
 # Tries to give one log more ratings than a request can hold, in the field and by an import. None
 # could be erased, so the leader's screens would never load again.
-set -eu
-
-# It's about noon in this zone, so the date doesn't change partway through.
-export TZ="NOON$(expr "$(date -u +%H)" - 12 || true)"
-ADMIN_EMAIL=leader@example.com ADMIN_PASSWORD=a-password timeout 300 "$PROGRAM" 2>server.log &
-server=$!
-trap 'kill $server' EXIT
-
-call() {
-  name=$1
-  shift
-  curl -sS --fail-with-body -b cookies -c cookies -H "Origin: $URL" -o reply "$@" \
-    "$URL/_calls/$name" || { cat reply; exit 1; }
-}
+. "$(dirname "$0")/server.sh"
 
 load_screens() {
   for name in overview/of_plot logs/list observers/report download/everything; do
@@ -24,8 +11,6 @@ load_screens() {
   call reviews/list --json '{"is_reviewed": false, "observer": null, "page": 1}'
 }
 
-curl -sf --retry 30 --retry-delay 1 --retry-connrefused -o reply "$URL/healthz"
-call account/sign_in --json '{"email": "leader@example.com", "password": "a-password"}'
 call logs/add --json '{"details": {"tag": "A"}}'
 
 # One person changes their mind up to 70,000 times, with the longest note there can be.
@@ -54,7 +39,6 @@ awk 'BEGIN {
   print "tag,date,class,observer"
   for (i = 0; i < 200000; i++) printf "A,%d-07-01,%d,T%d\n", 1990 + i % 30, 1 + i % 7 % 5, i
 }' > plot.csv
-curl -sS -b cookies -H "Origin: $URL" -o refusal -F 'arguments={"file": 1}' -F file=@plot.csv \
-  "$URL/_calls/records/import_file"
+call_refused records/import_file -F 'arguments={"file": 1}' -F file=@plot.csv
+grep -q 'more than 2,000 ratings' reply
 load_screens
-grep -q 'more than 2,000 ratings' refusal

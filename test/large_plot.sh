@@ -1,17 +1,6 @@
 #!/bin/sh
 # Imports three files of nearly the largest size into the built server, and loads each screen's data.
-set -eu
-ADMIN_EMAIL=leader@example.com ADMIN_PASSWORD=a-password timeout 300 "$PROGRAM" 2>server.log &
-server=$!
-trap 'kill $server' EXIT
-
-call() {
-  name=$1
-  shift
-  curl -sS --fail-with-body -b cookies -c cookies -H "Origin: $URL" -o reply \
-    -w "$name took %{time_total} s, and sent %{size_download} bytes\n" "$@" "$URL/_calls/$name" ||
-    { cat reply; exit 1; }
-}
+. "$(dirname "$0")/server.sh"
 
 # Each has 6,000 logs with 30 years each. A log gains a class every six years, and has one rating
 # that's far too fresh.
@@ -24,8 +13,6 @@ write_plot() {
   }' > plot.csv
 }
 
-curl -sf --retry 30 --retry-delay 1 --retry-connrefused -o reply "$URL/healthz"
-call account/sign_in --json '{"email": "leader@example.com", "password": "a-password"}'
 for letter in A B C; do
   write_plot $letter
   call records/import_file -F 'arguments={"file": 1}' -F file=@plot.csv

@@ -1,21 +1,6 @@
 #!/bin/sh
 # Enters and withdraws the largest paper sheets in a plot of 3,000 logs, on the built server.
-set -eu
-
-# It's about noon in this zone, so the date doesn't change partway through.
-export TZ="NOON$(expr "$(date -u +%H)" - 12 || true)"
-ADMIN_EMAIL=leader@example.com ADMIN_PASSWORD=a-password timeout 300 "$PROGRAM" 2>server.log &
-server=$!
-trap 'kill $server' EXIT
-
-# Takes the status that's expected, the call's name, and curl's arguments.
-call() {
-  status=$1 name=$2
-  shift 2
-  got=$(curl -sS -b cookies -c cookies -H "Origin: $URL" -o reply -w '%{http_code}' "$@" \
-    "$URL/_calls/$name")
-  [ "$got" = "$status" ] || { echo "$name got $got"; head -c 500 reply; exit 1; }
-}
+. "$(dirname "$0")/server.sh"
 
 # Takes the first log, the number of ratings, and what each note has 500 of.
 write_sheet() {
@@ -30,31 +15,29 @@ write_sheet() {
   }' > sheet.json
 }
 
-curl -sf --retry 30 --retry-delay 1 --retry-connrefused -o reply "$URL/healthz"
-call 200 account/sign_in --json '{"email": "leader@example.com", "password": "a-password"}'
 awk 'BEGIN { print "tag"; for (id = 1; id <= 3000; id++) printf "A%019d\n", id }' > plot.csv
-call 200 records/import_file -F 'arguments={"file": 1}' -F file=@plot.csv
+call records/import_file -F 'arguments={"file": 1}' -F file=@plot.csv
 
 write_sheet 1 501 🌲
-call 400 field/enter_sheet --json @sheet.json
+call_refused field/enter_sheet --json @sheet.json
 grep -q 'at most 500 ratings' reply
 write_sheet 1 500 🌲
-call 200 field/enter_sheet --json @sheet.json
+call field/enter_sheet --json @sheet.json
 
 # Sending it again saves nothing, and the refusal has room for every tag.
-call 400 field/enter_sheet --json @sheet.json
+call_refused field/enter_sheet --json @sheet.json
 [ "$(grep -o 'A[0-9]\{19\}' reply | sort -u | wc -l)" -eq 500 ]
 
 # A control character is the longest that a page sends, since JSON spells it out.
 write_sheet 501 500 '\u0001'
-call 200 field/enter_sheet --json @sheet.json
-call 200 field/sheet --json '{}'
-call 200 overview/of_plot --json '{}'
+call field/enter_sheet --json @sheet.json
+call field/sheet --json '{}'
+call overview/of_plot --json '{}'
 grep -q '"ratings":1000,' reply
 
-call 200 field/entered_sheets --json '{}'
+call field/entered_sheets --json '{}'
 [ "$(grep -o '"counting":500' reply | wc -l)" -eq 2 ]
 newest=$(grep -o '"id":\[[^]]*\]' reply | head -n 1)
-call 200 field/withdraw_sheet --json "{$newest}"
-call 200 overview/of_plot --json '{}'
+call field/withdraw_sheet --json "{$newest}"
+call overview/of_plot --json '{}'
 grep -q '"ratings":500,' reply
