@@ -1,9 +1,10 @@
 // Writes the whole plot as CSV, in a form that spreadsheet.stet can read back.
 import csv
 import server/backend { Staff }
+import ../share/histories { Entry }
 import ../share/plot { Coordinate, LogDetails }
 import ./access
-import ./history { Entry }
+import ./history
 import ./state { State }
 
 const log_columns: List<Text> = ["tag", "species", "section", "east", "north", "directions"]

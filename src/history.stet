@@ -1,11 +1,10 @@
-// A log's history as the plot leader sees it. What's set aside is worked out afresh each time and
-// never saved, so a new rating can bring an older one back.
+// Works out a log's history for the plot leader. What's set aside is worked out afresh each time
+// and never saved, so a new rating can bring an older one back.
 part history_proof
 
 import time
 import server/backend { Staff }
-import ../share/findings { Finding }
-import ../share/plot { LogDetails, name_key }
+import ../share/histories { Doubt, Entry, History, Judgment, Origin, Verdict }
 import ../share/stages { Stage }
 import ./access { Filed }
 import ./account
@@ -13,78 +12,23 @@ import ./decay
 import ./roles { Role }
 import ./state { RatingKey, State, TaggedLog }
 
-// What one person made of a log on one day.
-pub data Judgment { date: time.Date, stage: Stage, observer: Text }
-
-pub fn Judgment.is_by(self, name: Str) -> Bool { name_key(@observer) == name_key(name) }
-
-fn Judgment.is_same_as(self, other: Judgment) -> Bool {
-  @date == other.date and @stage == other.stage and @is_by(other.observer)
-}
-
-// Why a rating is set aside. `rival` is the nearest kept rating that contradicts it. In a tie, as
-// many ratings could have been kept with this one among them.
-pub data Doubt { rival_id: Text, rival: Judgment, is_tie: Bool }
-
-// `blamed` is the rating that the leader meant, if they found that the other was off.
-pub data Verdict {
-  finding: Finding,
-  blamed: Judgment?,
-  note: Text,
-  date: time.Date,
-  reviewer: Text,
-}
-
-pub type Origin = blind | sighted | imported
-
-// If its observer has reworded the note, `first_note` is what the rating was saved with. If it's a
-// correction, `first_id` is the rating that it began as. `sheet_entered_on` is for one that began
-// on paper.
-pub data Entry {
-  key id: Text,
-  judgment: Judgment,
-  note: Text = "",
-  first_note: Text? = none,
-  first_id: Text? = none,
-  corrected_on: time.Date? = none,
-  sheet_entered_on: time.Date? = none,
-  origin: Origin = :blind,
-  doubt: Doubt? = none,
-  verdict: Verdict? = none,
-}
-
-// The id that gives this rating its place within its day.
-fn Entry.place(self) -> Str { @first_id else @id }
-
-// `entries` are the ratings that count, oldest first. Those with no doubt are kept. `repeats` are
-// imported ones that don't count, since the same rating from the field does.
-pub data History {
-  key id: Int,
-  details: LogDetails,
-  is_retired: Bool,
-  is_wanted: Bool,
-  entries: List<Entry>,
-  repeats: List<Entry>,
-  withdrawn: List<Entry>,
-}
-
 // A large plot's histories don't all fit in a request's memory, so take them one at a time.
 pub fn of_log(db: State, staff: Staff, id: Int) -> History {
   claim if staff.role >= Role.leader.rank() { succeeds == (db.logs.row(id) is not none) }
-  claim if succeeds { result.id == id and result.is_true_to(db) }
+  claim if succeeds { result.id == id and is_true_history(db, result) }
   claim if succeeds { counts_none_twice(result.entries) }
 
-  History(db, staff, id, access.any_log(db, staff, id))
+  work_out(db, staff, id, access.any_log(db, staff, id))
 }
 
-fn History.new(db: State, staff: Staff, id: Int, log: TaggedLog) -> History {
-  claim if succeeds { result.id == id and result.is_true_to(db) }
+fn work_out(db: State, staff: Staff, id: Int, log: TaggedLog) -> History {
+  claim if succeeds { result.id == id and is_true_history(db, result) }
 
   var standing = List<Entry>(), withdrawn = List<Entry>()
   on_file = access.ratings_of(db, staff, id)
   for at, filed in on_file {
-    invariant every one in standing { db.stands((id, one.id)) and one.is_true_to(db, id) }
-    invariant every one in withdrawn { not db.stands((id, one.id)) and one.is_true_to(db, id) }
+    invariant every one in standing { db.stands((id, one.id)) and is_true_entry(db, id, one) }
+    invariant every one in withdrawn { not db.stands((id, one.id)) and is_true_entry(db, id, one) }
     invariant every i in 0..at {
       has_id(standing, on_file[i].id) or has_id(withdrawn, on_file[i].id)
     }
@@ -135,13 +79,13 @@ fn remove_repeats(edit entries: List<Entry>) -> List<Entry> {
   claim if is_as_saved(old entries) { is_as_saved(result) and is_as_saved(entries) }
 
   from_field = entries.filter(entry => entry.origin is not :imported).map(entry => entry.judgment)
-  repeats = entries.filter(entry => entry.repeats_any(from_field))
-  entries.retain(entry => not entry.repeats_any(from_field))
+  repeats = entries.filter(entry => repeats_any(entry, from_field))
+  entries.retain(entry => not repeats_any(entry, from_field))
   repeats
 }
 
-fn Entry.repeats_any(self, from_field: [Judgment]) -> Bool {
-  @origin is :imported and from_field.any(made => made.is_same_as(@judgment))
+fn repeats_any(entry: Entry, from_field: [Judgment]) -> Bool {
+  entry.origin is :imported and from_field.any(made => made.is_same_as(entry.judgment))
 }
 
 fn entry_for(db: State, filed: Filed) -> Entry {
@@ -250,76 +194,64 @@ fn with_doubts(entries: [Entry], stages: [Stage], kept: [Bool]) -> List<Entry> {
   })
 }
 
-// The newest kept rating's class.
-pub fn History.stage(self) -> Stage? {
-  @entries.last_where(entry => entry.doubt is none)?.judgment.stage
-}
-
-pub fn History.count_set_aside(self) -> Int { @entries.count(entry => entry.doubt is not none) }
-
-pub fn History.is_rated_in(self, year: Int) -> Bool {
-  @entries.any(entry => entry.judgment.date.year == year)
-}
-
-// A review that blames one rating doesn't settle a later disagreement with another.
-pub fn Entry.needs_review(self) -> Bool {
-  doubt = @doubt else return false
-  verdict = @verdict else return true
-  verdict.blamed is some(blamed) and not blamed.is_same_as(doubt.rival)
-}
-
-// Whether this rating is in doubt, and `observer` made either it or its rival.
-pub fn Entry.involves(self, observer: Str) -> Bool {
-  @doubt is some(doubt) and (@judgment.is_by(observer) or doubt.rival.is_by(observer))
-}
-
 // ## What a history has to be
 
-// Whether this has each of the log's saved ratings once, and keeps the best of those that count.
-pub spec fn History.is_true_to(self, db: State) -> Bool {
-  (every entry in @entries { db.counts((@id, entry.id)) and entry.is_true_to(db, @id) })
-    and (every entry in @repeats { db.is_repeat((@id, entry.id)) and entry.is_true_to(db, @id) })
-    and (every entry in @withdrawn { not db.stands((@id, entry.id)) and entry.is_true_to(db, @id) })
+// Whether a history has each of its log's saved ratings once, and keeps the best of those that
+// count.
+pub spec fn is_true_history(db: State, log: History) -> Bool {
+  (every entry in log.entries {
+    db.counts((log.id, entry.id)) and is_true_entry(db, log.id, entry)
+  })
+    and (every entry in log.repeats {
+      db.is_repeat((log.id, entry.id)) and is_true_entry(db, log.id, entry)
+    })
+    and (every entry in log.withdrawn {
+      not db.stands((log.id, entry.id)) and is_true_entry(db, log.id, entry)
+    })
     and (every rating_id: Text {
-      if db.ratings.row((@id, rating_id)) is not none {
-        has_id(@entries, rating_id) or has_id(@repeats, rating_id) or has_id(@withdrawn, rating_id)
+      if db.ratings.row((log.id, rating_id)) is not none {
+        has_id(log.entries, rating_id)
+          or has_id(log.repeats, rating_id)
+          or has_id(log.withdrawn, rating_id)
       }
     })
-    and is_oldest_first(@entries)
-    and is_as_saved(@repeats)
-    and is_as_saved(@withdrawn)
-    and keeps_the_best(@entries)
-    and has_true_rivals(@entries)
+    and is_oldest_first(log.entries)
+    and is_as_saved(log.repeats)
+    and is_as_saved(log.withdrawn)
+    and keeps_the_best(log.entries)
+    and has_true_rivals(log.entries)
 }
 
-// Whether this shows the rating and the review that are saved under its id.
-spec fn Entry.is_true_to(self, db: State, log_id: Int) -> Bool {
-  stored = db.ratings.row((log_id, @id)) else return false
+// Whether an entry shows the rating and the review that are saved under its id.
+spec fn is_true_entry(db: State, log_id: Int, entry: Entry) -> Bool {
+  stored = db.ratings.row((log_id, entry.id)) else return false
   rating = state.inside(stored)
   is_credited = match rating.source {
-    :blind => @origin is :blind and @judgment.observer == (db.names.row(stored.owner) else "")
-    :sighted => @origin is :sighted and @judgment.observer == (db.names.row(stored.owner) else "")
-    :imported(name) => @origin is :imported and @judgment.observer == name
+    :blind =>
+      entry.origin is :blind and entry.judgment.observer == (db.names.row(stored.owner) else "")
+    :sighted =>
+      entry.origin is :sighted and entry.judgment.observer == (db.names.row(stored.owner) else "")
+    :imported(name) => entry.origin is :imported and entry.judgment.observer == name
   }
 
-  has_review = if db.reviews.row((log_id, @id)) is some(filed) {
+  has_review = if db.reviews.row((log_id, entry.id)) is some(filed) {
     review = state.inside(filed)
-    @verdict is some(verdict)
+    entry.verdict is some(verdict)
       and verdict.finding == review.finding
       and verdict.note == review.note
       and verdict.date == review.date
       and verdict.reviewer == (db.names.row(filed.owner) else "")
   } else {
-    @verdict is none
+    entry.verdict is none
   }
 
-  @judgment.date == rating.date
-    and @judgment.stage == rating.stage
-    and db.note_on((log_id, @id)) == some(@note)
-    and (@first_note else @note) == rating.note
-    and @first_id == rating.correction?.first_id
-    and @corrected_on == rating.correction?.made_on
-    and @sheet_entered_on == rating.paper?.entered_on
+  entry.judgment.date == rating.date
+    and entry.judgment.stage == rating.stage
+    and db.note_on((log_id, entry.id)) == some(entry.note)
+    and (entry.first_note else entry.note) == rating.note
+    and entry.first_id == rating.correction?.first_id
+    and entry.corrected_on == rating.correction?.made_on
+    and entry.sheet_entered_on == rating.paper?.entered_on
     and is_credited
     and has_review
 }

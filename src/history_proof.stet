@@ -5,7 +5,7 @@ part of history
 // A log's ratings that haven't been withdrawn are enough to tell which of them are repeats.
 proof fn twins_are_repeats(db: State, log_id: Int, entries: [Entry]) {
   require every entry in entries {
-    db.stands((log_id, entry.id)) and entry.is_true_to(db, log_id)
+    db.stands((log_id, entry.id)) and is_true_entry(db, log_id, entry)
   }
 
   require every id: Text {
@@ -19,19 +19,19 @@ proof fn twins_are_repeats(db: State, log_id: Int, entries: [Entry]) {
 
 proof fn judging_changes_no_rating(db: State, log_id: Int, as_saved: [Entry], entries: [Entry]) {
   require every entry in as_saved {
-    db.counts((log_id, entry.id)) and entry.is_true_to(db, log_id)
+    db.counts((log_id, entry.id)) and is_true_entry(db, log_id, entry)
   }
 
   require is_permutation(entries.map(without_doubt), as_saved.map(without_doubt))
   claim every entry in entries {
-    db.counts((log_id, entry.id)) and entry.is_true_to(db, log_id)
+    db.counts((log_id, entry.id)) and is_true_entry(db, log_id, entry)
   }
 }
 
 // Two states with the same ratings and names, and the same ratings withdrawn, keep the same ones.
 // Their reviews and visits may differ in any way.
 pub proof fn only_ratings_decide(db: State, log: History, other_db: State, other: History) {
-  require log.is_true_to(db), other.is_true_to(other_db), log.id == other.id
+  require is_true_history(db, log), is_true_history(other_db, other), log.id == other.id
   require identical(db.ratings.contents(), other_db.ratings.contents())
   require identical(db.standing.contents(), other_db.standing.contents())
   require identical(db.names.contents(), other_db.names.contents())
@@ -51,7 +51,7 @@ pub proof fn only_ratings_decide(db: State, log: History, other_db: State, other
 }
 
 proof fn has_all_of(db: State, log: History, other_db: State, other: History) {
-  require log.is_true_to(db), other.is_true_to(other_db), log.id == other.id
+  require is_true_history(db, log), is_true_history(other_db, other), log.id == other.id
   require identical(db.ratings.contents(), other_db.ratings.contents())
   require identical(db.standing.contents(), other_db.standing.contents())
   require identical(db.names.contents(), other_db.names.contents())
@@ -88,7 +88,7 @@ pub proof fn correcting_is_as_if_first(
   slip_id: Text,
   new_id: Text,
 ) {
-  require log.is_true_to(db), other.is_true_to(as_if), log.id == other.id
+  require is_true_history(db, log), is_true_history(as_if, other), log.id == other.id
   require has_one_in_each_place(log.entries), has_one_in_each_place(other.entries)
   require db.counts((log.id, new_id)), not db.stands((log.id, slip_id))
   require as_if.counts((log.id, slip_id)), not as_if.stands((log.id, new_id))
@@ -140,7 +140,7 @@ pub proof fn paper_is_as_if_on_the_day(
   late_id: Text,
   timely_id: Text,
 ) {
-  require log.is_true_to(db), other.is_true_to(as_if), log.id == other.id
+  require is_true_history(db, log), is_true_history(as_if, other), log.id == other.id
   require has_one_in_each_place(log.entries), has_one_in_each_place(other.entries)
   require db.counts((log.id, late_id)), not db.stands((log.id, timely_id))
   require as_if.counts((log.id, timely_id)), not as_if.stands((log.id, late_id))
@@ -282,7 +282,7 @@ proof fn turns_are_sorted(entries: [Entry], paper_id: Text) {
 }
 
 proof fn has_spot(db: State, log: History, id: Text) {
-  require log.is_true_to(db), db.counts((log.id, id))
+  require is_true_history(db, log), db.counts((log.id, id))
   claim any entry in log.entries {
     entry.id == id and some(spot_of(entry)) == saved_spot(db, log.id, id)
   }

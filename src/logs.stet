@@ -4,10 +4,11 @@ import fields
 import time
 import unicode
 import server/backend { Staff }
+import ../share/histories { History }
 import ../share/plot { LogDetails, Tag }
 import ../share/stages { Stage }
 import ./access
-import ./history { History }
+import ./history
 import ./state { State, TaggedLog }
 
 pub data Mark { year: Int, stage: Stage, is_kept: Bool }
@@ -49,7 +50,7 @@ fn LogRow.new(log: History) -> LogRow {
 }
 
 export query one(staff: Staff, db: State, id: Int) -> History {
-  claim if succeeds { result.id == id and result.is_true_to(db) }
+  claim if succeeds { result.id == id and history.is_true_history(db, result) }
 
   history.of_log(db, staff, id)
 }

@@ -1,9 +1,10 @@
 // Which observers are most often involved in a doubt.
 import fields
 import server/backend { Staff }
+import ../share/histories { Doubt, Judgment }
 import ../share/plot { name_key }
 import ./access
-import ./history { Doubt, Judgment }
+import ./history
 import ./state { State }
 
 // `involved` counts the doubts in which they made the set-aside rating, its rival or both.

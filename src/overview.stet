@@ -1,9 +1,10 @@
 // The whole plot at a glance, for its leader.
 import server/backend { Now, ServerZone, Staff }
+import ../share/histories { History }
 import ../share/plot { LogDetails }
 import ../share/stages { Stage, last_stage }
 import ./access
-import ./history { History }
+import ./history
 import ./roles { Role }
 import ./state { State }
 import ./today { Today }

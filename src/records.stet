@@ -3,10 +3,11 @@ import calls
 import time
 import server/backend { Now, ServerZone, Staff, Tx }
 import server/private_rows { Private }
+import ../share/histories { Judgment }
 import ../share/plot { name_key, tag_key }
 import ../share/stages { Stage }
 import ./access
-import ./history { Judgment }
+import ./history
 import ./logs
 import ./spreadsheet { Contents, Record }
 import ./state { Rating, RatingKey, State, max_ratings_after_import }

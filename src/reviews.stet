@@ -4,9 +4,10 @@ import time
 import server/backend { Now, ServerZone, Staff }
 import server/private_rows { Private }
 import ../share/findings { Finding }
+import ../share/histories { Entry, History }
 import ../share/plot { LogDetails, Note }
 import ./access
-import ./history { Entry, History }
+import ./history
 import ./state { Review, State }
 import ./today { Today }
 

@@ -1,7 +1,7 @@
 // Two drawings of a log's history. In both, a rating that's set aside is a dashed ring.
 import locale
+import ../../share/histories { Entry }
 import ../../share/stages { Stage, all_stages, last_stage, stage_title }
-import ../../src/history { Entry }
 import ../../src/logs { Mark }
 import ./stage_views { stage_class }
 

@@ -4,8 +4,8 @@ import icons { Icon }
 import locale
 import time
 import extra/data_table
+import ../../share/histories { Entry, History }
 import ../../share/stages { Stage, stage_title }
-import ../../src/history { Entry, History }
 import ../../src/logs
 import ./history_chart { HistoryChart }
 import ./layout { Shell }

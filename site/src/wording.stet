@@ -1,6 +1,6 @@
 // Sentences that several screens use.
 import locale
-import ../../src/history { Doubt, Judgment, Verdict }
+import ../../share/histories { Doubt, Judgment, Verdict }
 
 pub fn explain(judgment: Judgment, doubt: Doubt) -> Text {
   rival = doubt.rival
