@@ -59,8 +59,17 @@ pub fn Entry.involves(self, observer: Str) -> Bool {
   @doubt is some(doubt) and (@judgment.is_by(observer) or doubt.rival.is_by(observer))
 }
 
-// `entries` are the ratings that count, oldest first. Those with no doubt are kept. `repeats` are
-// imported ones that don't count, since the same rating from the field does.
+// What has become of a saved rating. It counts if it's kept or set aside. A repeat is an imported
+// one that doesn't count, since the same rating from the field does.
+pub table Outcome | title: Str {
+  kept            | "Kept"
+  set_aside       | "Set aside"
+  repeat          | "Repeat"
+  withdrawn       | "Withdrawn"
+}
+
+// `entries` are the ratings that count, oldest first, and those with no doubt are kept. The other
+// two lists are in the order that they were saved.
 pub data History {
   key id: Int,
   details: LogDetails,
@@ -69,6 +78,20 @@ pub data History {
   entries: List<Entry>,
   repeats: List<Entry>,
   withdrawn: List<Entry>,
+}
+
+pub data SavedRating { entry: read Entry, outcome: Outcome }
+
+// Every rating of the log: those that count, then the repeats, and then those that are withdrawn.
+pub fn History.all_saved(self) -> List<SavedRating> {
+  var saved = List<SavedRating>()
+  for entry in @entries {
+    saved.push(SavedRating { entry, outcome: if entry.doubt is none { :kept } else { :set_aside } })
+  }
+
+  for entry in @repeats { saved.push(SavedRating { entry, outcome: :repeat }) }
+  for entry in @withdrawn { saved.push(SavedRating { entry, outcome: :withdrawn }) }
+  saved
 }
 
 // The newest kept rating's class.

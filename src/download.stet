@@ -1,7 +1,7 @@
 // Writes the whole plot as CSV, in a form that spreadsheet.stet can read back.
 import csv
 import server/backend { Staff }
-import ../share/histories { Entry }
+import ../share/histories { Entry, Outcome }
 import ../share/plot { Coordinate, LogDetails }
 import ./access
 import ./history
@@ -14,25 +14,15 @@ const rating_columns: List<Text> = [
   "entered",
 ]
 
-// There's a row for each rating, and one for each log that has none.
+// There's a row for each saved rating, and then a bare one if none of the log's ratings counts. An
+// import leaves out withdrawn rows, so it would otherwise miss a log that has only those.
 export query everything(staff: Staff, db: State) -> Text {
   var sheet = csv.Writer.for_people(',', [:words])
   sheet.write_row(log_columns + rating_columns)
   for id in access.log_ids(db, staff) {
     log = history.of_log(db, staff, id)
-    for entry in log.entries {
-      sheet.write_row(
-        log_cells(log.details)
-          + rating_cells(entry, if entry.doubt is none { "kept" } else { "set aside" })
-      )
-    }
-
-    for entry in log.repeats {
-      sheet.write_row(log_cells(log.details) + rating_cells(entry, "repeat"))
-    }
-
-    for entry in log.withdrawn {
-      sheet.write_row(log_cells(log.details) + rating_cells(entry, "withdrawn"))
+    for saved in log.all_saved() {
+      sheet.write_row(log_cells(log.details) + rating_cells(saved.entry, saved.outcome))
     }
 
     if log.entries.is_empty() {
@@ -49,14 +39,14 @@ fn log_cells(log: LogDetails) -> List<Text> {
 
 fn meters(coordinate: Coordinate?) -> Text { coordinate.map(it => "{it}") else "" }
 
-fn rating_cells(entry: Entry, outcome: Str) -> List<Text> {
+fn rating_cells(entry: Entry, outcome: Outcome) -> List<Text> {
   [
     "{entry.judgment.date}",
     "{entry.judgment.stage}",
     entry.judgment.observer,
     entry.note,
     entry.origin.name,
-    outcome,
+    outcome.title.lower_ascii(),
     entry.verdict?.finding.title else "",
     entry.verdict?.note else "",
     entry.first_note else "",

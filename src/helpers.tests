@@ -187,11 +187,9 @@ pub fn history_of(leader: TestClient, log_id: Int) -> List<Text> {
   })
 }
 
+// How many ratings the logs of `add_four_logs` have, whatever their outcomes.
 pub fn count_saved(leader: TestClient) -> Int {
-  [1, 2, 3, 4].sum(id => {
-    log = leader.send(Server.logs.one(id))
-    log.entries.size + log.withdrawn.size
-  })
+  [1, 2, 3, 4].sum(id => leader.send(Server.logs.one(id)).all_saved().size)
 }
 
 pub fn first_case(leader: TestClient) -> Seen<Case> {

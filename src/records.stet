@@ -179,9 +179,10 @@ fn Known.new(db: State, staff: Staff, records: [Record]) -> Known {
   for id in access.log_ids(db, staff) {
     log = history.of_log(db, staff, id)
     _ = known.add_tag(log.details.tag)
-    entries = log.entries + log.repeats + log.withdrawn
-    if named.has(id) { known.counts[tag_key(log.details.tag)] = entries.size }
-    for entry in entries {
+    all_saved = log.all_saved()
+    if named.has(id) { known.counts[tag_key(log.details.tag)] = all_saved.size }
+    for saved in all_saved {
+      entry = saved.entry
       _ = known.add_observer(entry.judgment.observer)
       if not named.has(id) { continue }
       _ = known.add_rating(log.details.tag, entry.judgment)

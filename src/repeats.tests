@@ -5,8 +5,8 @@ import test_tabs { css }
 import server/scenarios { TestClient }
 import ./download
 import ./helpers {
-  crew_on, csv_file, first_case, history_of, import_ratings, invited, paper_line, rate_log,
-  sheet_call, sheet_withdrawal_call, signed_in,
+  count_saved, crew_on, csv_file, first_case, history_of, import_ratings, invited, paper_line,
+  rate_log, sheet_call, sheet_withdrawal_call, signed_in,
 }
 import ./main { play, skip_to }
 import ./observers
@@ -61,6 +61,7 @@ test "a log's page and the download list those that count, then repeats, then th
     expect csv.rows(leader.send(Server.download.everything()), ',')[1..8]
         .map(cells => "{cells[7]} {cells[11]}")
       == ["1 kept", "4 set aside", "3 kept", "4 repeat", "3 repeat", "1 withdrawn", "2 withdrawn"]
+    expect count_saved(leader) == 7
 
     // The page has the newest of each group first.
     expect leader.open_tab("/logs/1")

@@ -4,7 +4,7 @@ import icons { Icon }
 import locale
 import time
 import extra/data_table
-import ../../share/histories { Entry, History }
+import ../../share/histories { Entry, History, Outcome }
 import ../../share/stages { Stage, stage_title }
 import ../../src/logs
 import ./history_chart { HistoryChart }
@@ -66,11 +66,10 @@ view Figures(entries: List<Entry>) {
   </dl>
 }
 
-table Outcome | title: Str  | tone: Literal {
-  kept        | "Kept"      | "success"
-  set_aside   | "Set aside" | "danger"
-  repeat      | "Repeat"    | "muted"
-  withdrawn   | "Withdrawn" | "muted"
+table tone_of(outcome: Outcome) -> Literal {
+  :kept                 => "success"
+  :set_aside            => "danger"
+  :repeat or :withdrawn => "muted"
 }
 
 data RatingRow {
@@ -126,12 +125,18 @@ fn remarks_on(entry: Entry, outcome: Outcome) -> List<Text> {
   remarks
 }
 
-// The newest is first, and the repeats and then those that were withdrawn come after the rest.
+// The newest is first within each group.
 fn rows_of(log: History) -> List<RatingRow> {
-  counted =
-    log.entries.map(entry => RatingRow(entry, if entry.doubt is none { :kept } else { :set_aside }))
-  repeats = log.repeats.map(entry => RatingRow(entry, :repeat))
-  (log.withdrawn.map(entry => RatingRow(entry, :withdrawn)) + repeats + counted).reversed()
+  var rows = log.all_saved().map(saved => RatingRow(saved.entry, saved.outcome))
+  rows.reverse()
+  rows.sort_by(row => group_of(row.outcome))
+  rows
+}
+
+table group_of(outcome: Outcome) -> Int {
+  :kept or :set_aside => 1
+  :repeat             => 2
+  :withdrawn          => 3
 }
 
 view RatingTable(log: History) {
@@ -149,7 +154,7 @@ view RatingTable(log: History) {
       match field {
         "date" => "{locale.date(row.date)}"
         "stage" => <StageChip stage={row.stage}/>
-        "outcome" => <span class="badge {row.outcome.tone}">{row.outcome.title}</span>
+        "outcome" => <span class="badge {tone_of(row.outcome)}">{row.outcome.title}</span>
         "notes" => <span class="muted">{row.remarks.join(" ")}</span>
         else => "{@table.cell_text(row, field)}"
       }
