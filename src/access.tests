@@ -212,7 +212,7 @@ test "a former leader can't tell what they imported for this year" with scenario
 const this_year = "tag,date,observer,class\nA1,2027-02-01,Tom"
 
 // Makes the calls for which two_worlds can't make up arguments. An import would count a right guess
-// at a rating as a repeat.
+// at a rating as already being here.
 fn pry(outsider: TestClient, log_id: Int) {
   for stage in [3, 5] { rate_log(outsider, log_id, stage) }
   withdraw_rating(outsider, log_id)

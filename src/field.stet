@@ -94,9 +94,11 @@ export mutation rate(
       and db.note_on((log_id, standing_id)) == note
   }
 
-  // Only a new judgment can change what's kept, which these two tables decide.
+  // Only a new class can change what's kept, which these three tables decide.
   claim if seen.value.rating?.stage == stage {
-    identical(db.ratings, old db.ratings) and identical(db.standing, old db.standing)
+    identical(db.ratings, old db.ratings)
+      and identical(db.standing, old db.standing)
+      and identical(db.names, old db.names)
   }
 
   // A refusal changes nothing, and no other log's ratings or notes are touched.

@@ -63,7 +63,7 @@ fn play_crew(steps: [CrewStep]) {
         :import_row(log_id, class, name, origin, is_today) => {
           alike =
             saved.filter(it => (it.log_id, it.class, it.is_today) == (log_id, class, is_today))
-          is_repeat = alike.any(it => match it.maker {
+          is_already_here = alike.any(it => match it.maker {
             :in_field(worker) => origin.is_field or names[worker] == name
             :named(observer) => observer == name
           })
@@ -73,10 +73,10 @@ fn play_crew(steps: [CrewStep]) {
           file = csv_file("tag,date,class,observer,origin\n{row}")
           for call in [Server.records.preview(file), Server.records.import_file(file)] {
             added = leader.send(call)
-            expect (added.ratings, added.repeats) == if is_repeat { (0, 1) } else { (1, 0) }
+            expect (added.ratings, added.repeats) == if is_already_here { (0, 1) } else { (1, 0) }
           }
 
-          if not is_repeat {
+          if not is_already_here {
             saved.push(Saved { log_id, class, is_today, maker: :named(name) })
           }
         }

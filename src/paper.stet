@@ -20,7 +20,7 @@ export mutation enter_sheet(
     == (day.year == date.year
       and day <= date
       and 1 <= lines.size <= 500
-      and has_no_repeats(lines)
+      and has_no_log_twice(lines)
       and every line in lines { is_open(old db, user, date.year, line) })
 
   // It's saved whole or not at all.
@@ -70,7 +70,7 @@ fn save_lines(
   paper: Paper,
   lines: [PaperLine],
 ) {
-  proved require has_no_repeats(lines)
+  proved require has_no_log_twice(lines)
   proved require every line in lines { db.standing.row((user.id, day.year, line.log_id)) is none }
   claim has_saved(old db, db, user, day, paper, lines)
   claim every log_id: Int {
@@ -196,7 +196,7 @@ fn check_day(day: time.Date, today: time.Date) {
 }
 
 fn check_lines(lines: [PaperLine]) {
-  claim succeeds == (1 <= lines.size <= 500 and has_no_repeats(lines))
+  claim succeeds == (1 <= lines.size <= 500 and has_no_log_twice(lines))
 
   if lines.is_empty() { fail calls.invalid("Enter a class for at least one log.") }
   if lines.size > max_sheet_ratings { fail calls.invalid(too_many_ratings(lines.size)) }
@@ -244,7 +244,7 @@ fn check_obstacles(lines: [PaperLine], obstacles: [Obstacle?]) {
 
 // ## What entering and withdrawing have to do
 
-spec fn has_no_repeats(lines: [PaperLine]) -> Bool {
+spec fn has_no_log_twice(lines: [PaperLine]) -> Bool {
   every later in 0..lines.size {
     every earlier in 0..later { lines[earlier].log_id != lines[later].log_id }
   }

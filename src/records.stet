@@ -13,12 +13,16 @@ import ./spreadsheet { Contents, Record }
 import ./state { Rating, RatingKey, State, max_ratings_after_import }
 import ./today { Today }
 
-// What an import adds. `repeats` counts the ratings that are left out as already being here.
+// What an import adds.
 pub data Additions {
   tags: List<Text> = [],
   observers: List<Text> = [],
   ratings: Int = 0,
+
+  // How many rows are left out as already being here. They're never saved, so they aren't repeats
+  // in a history's sense. The name is part of the reply, which open tabs and other programs read.
   repeats: Int = 0,
+
   unread_columns: List<Text> = [],
 }
 
@@ -116,9 +120,9 @@ fn Plan.new(db: State, staff: Staff, file: Contents) -> Plan {
     if known.add_tag(record.log.tag) { plan.additions.tags.push(record.log.tag) }
     if record.rating is some(past) {
       judgment = Judgment { date: past.date, stage: past.stage, observer: past.observer }
-      is_repeat = not known.add_rating(record.log.tag, judgment)
+      is_already_here = not known.add_rating(record.log.tag, judgment)
         or (past.is_from_field and known.from_field.has(nameless(record.log.tag, judgment)))
-      if is_repeat {
+      if is_already_here {
         plan.additions.repeats += 1
         continue
       }
