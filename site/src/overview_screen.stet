@@ -4,7 +4,8 @@ import ../../share/stages { all_stages, stage_title }
 import ../../src/overview { Census, Overview, SurveyedLog }
 import ../../src/visits
 import ./layout { Shell }
-import ./plot_map { Pin, PlotMap }
+import ./map_layout { Pin }
+import ./plot_map { PlotMap }
 import ./stage_views { StageChip, StageParade, stage_class }
 
 view OverviewScreen() at "/plot" in Shell {

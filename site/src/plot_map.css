@@ -8,11 +8,14 @@ text { text-anchor: middle }
 .pin:hover circle { stroke: var(--foreground); stroke-width: 2.5 }
 circle { fill: var(--stage, var(--card)); stroke: var(--stage-edge); stroke-width: 1.2 }
 .mark { fill: var(--on-stage, var(--foreground)); font-size: 13px; font-weight: 700 }
-.name { fill: var(--muted-foreground); font-size: 10.5px; dominant-baseline: central }
+
+/* A tag's font size comes from `TagStyle` in map_layout.stet, which measures it. */
+.name { fill: var(--muted-foreground); dominant-baseline: central }
 .plate { fill: var(--card); stroke: var(--primary); stroke-width: 1.5 }
-.sought .name { fill: var(--foreground); font-size: 16px; font-weight: 700 }
+.sought .name { fill: var(--foreground); font-weight: 700 }
 
 /* A click goes through to the pin, which can still be seen. */
 .pin:not(.sought) .over-pin { pointer-events: none }
 
+/* `outline` in map_layout.stet is half of this stroke-width. */
 .ring { fill: none; stroke: var(--doubt); stroke-width: 1.8; stroke-dasharray: 4 2.8 }

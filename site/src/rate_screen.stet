@@ -9,7 +9,8 @@ import ../../share/plot { Note }
 import ../../share/stages { Stage, all_stages, stage_signs, stage_title }
 import ../../src/field { FieldLog, Line }
 import ./layout { Shell }
-import ./plot_map { Pin, PlotMap }
+import ./map_layout { Pin }
+import ./plot_map { PlotMap }
 import ./stage_views { StageChip, StageDrawing }
 
 view RateScreen(id: Int) at "/field/{id}" in Shell {

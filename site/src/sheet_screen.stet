@@ -6,7 +6,8 @@ import widgets/tabs
 import ../../share/plot { tag_key }
 import ../../src/field { FieldLog }
 import ./layout { Shell }
-import ./plot_map { Pin, PlotMap }
+import ./map_layout { Pin }
+import ./plot_map { PlotMap }
 import ./sections { SectionPicker, section_of }
 import ./stage_views { StageChip, stage_class }
 
