@@ -38,7 +38,7 @@ Imports:
 
 Paper sheets:
 
-20. A printout shows no rating at all. It never leaves off a surveyed log of its section that has no rating this year, or that's flagged for that person.
+20. A printout shows no rating at all. It never leaves off a surveyed log of its section that has no rating this year, or that's flagged for that person, and with “Only logs left to rate” unticked it leaves off none.
 21. A sheet is saved whole and once, or not at all. Within the day of the visit, each of its ratings goes by when it was saved. So it follows a row for that day that was imported before the sheet was entered, and comes before a rating that's saved afterward.
 22. Only whoever entered a sheet can withdraw it, and only during that year. That withdraws its ratings that still count, including corrections of them and those of logs retired since, but none that was made afresh.
 

@@ -296,7 +296,10 @@ test "README.md's example shows the figures that it gives" with scenarios, test_
     expect tab.texts(css("dd")) == ["0 of 36", "224", "28", "28"]
     tab.click("Review the doubts")
     expect tab.is_visible("To review (28)") and tab.texts(css("article h2"))[0] == "Log C10"
+    expect tab.texts(css("article"))[0].contains("Ines Duarte rated it 2 on Jul 24, 2026")
     tab.click("Observers")
     expect tab.texts(css("tbody td"))[..4] == ["Tom Hale", "18", "45", "17 (38%)"]
+    tab.click("Tom Hale")
+    expect tab.is_visible("To review (18)")
   })
 }
