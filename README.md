@@ -30,11 +30,11 @@ A rating *counts* unless it has been withdrawn, or replaced by a correction, or 
 
 ### Histories
 
-- A log's history has each of its ratings once, with its own date, class, observer, notes and review, and the days on which it was corrected or entered from paper. Those that count go by date, and then by when they were first saved.
+- A log's history has each of its ratings once, as it was saved. Those that count go by date, and then by when they were first saved.
 - The kept ratings never decrease, even within a day. As many as possible are kept, and ties favor the newer ones.
 - Each doubt's other side is a kept rating that contradicts it.
 - Nobody's rating counts both from the field and from an import, and an imported one counts unless it's a repeat. Which spellings are the same name is only tested.
-- A review is saved as it was sent, under its writer, and records which rating it blames. It never changes what's kept.
+- A review is saved as it was sent, and never changes what's kept.
 - Correcting a class leaves the same ratings kept as if that class had been entered in the first place.
 - A rating from paper that comes last in its day leaves the same ratings kept as if it had been saved at the end of that day. Where it comes within its day is only tested.
 
@@ -44,22 +44,18 @@ The last two assume that no two ratings that count have the same place in the or
 
 These hold for every change to the data, even by code that's added later.
 
-- No rating is erased or changed, and no log is removed. Only its observer can reword a rating's note, while it counts.
-- A rating records who entered it. A worker's is labeled blind, and a leader's never is.
-- A new rating from the field counts until its own observer corrects or withdraws it, and then never counts again. A person has at most one that counts for a log in a year.
-- A correction takes the date, the place within that day and any paper sheet of the rating that it corrects. Nothing else takes an earlier rating's place.
-- A paper sheet is saved in its owner's name, with a rating of its day for each log that it lists. It's never changed or removed, and gains no rating later except as a correction.
-- When a log's tag changes, the old one is remembered for good, and leads to the log that had it last.
+- No rating is erased or changed, apart from its observer rewording its note. Each records who entered it, and is labeled blind just if that was a field worker.
+- A person has at most one rating from the field that counts for a log in a year. Only they can correct or withdraw it, and it then never counts again. Only a correction takes an earlier rating's place.
+- A paper sheet is saved whole, in its owner's name, and is never changed or removed.
+- No log is removed, and a former tag always leads to the log that had it last.
 - Only a leader adds or edits a log, reviews a rating, asks for a visit, cancels one or names someone else.
-- A request for a visit stays answered only while the rating that answered it, or a correction of that, counts. Nobody whom it lists as having rated the log already can answer it. Making that list is only tested.
+- A request for a visit stays answered only while its answer counts. Nobody whom it lists as having rated the log already can answer it. Making that list is only tested.
 
 ### Rating, paper sheets and imports
 
-- Rating or withdrawing succeeds exactly when the log is in the survey and the person's screen is up to date, unless they're at the limit of 20 ratings. It affects only their own rating of that log for this year.
-- Their rating then has the class and note that they sent, and records today as the day that it was made. Sending the same class again can't change what's kept.
-- A paper sheet is accepted exactly when its day is from January 1 to today, it has 1 to 500 lines with no log twice, and each line can be saved. That means that the log is in the survey under that tag, and that the person has no rating of it from the field that counts this year, and is under the limit of 20. Otherwise nothing changes.
-- Each line becomes a rating that counts, dated the day of the visit and marked as entered today, and answers any request for a visit that was waiting for that person. No other rating is added or withdrawn.
-- A person's list of sheets has each of theirs from this year, last entered first, with its dates and how many of its ratings count. They can withdraw any of those, and no other. That withdraws just its ratings that still count, including corrections, and brings back the requests that they answered.
+- Rating or withdrawing succeeds exactly when the log is in the survey and the person's screen is up to date, unless they're at the limit of 20 ratings. It does what they asked to their own rating of that log, and to no other. Sending the same class again can't change what's kept.
+- A paper sheet is accepted exactly when its day is from January 1 to today, and it has 1 to 500 lines, each for a different log that's in the survey under that tag. The person must have no rating of those logs from the field that counts this year, and be under the limit of 20. Each line then becomes a rating of that day, and answers any request for a visit that was waiting for them.
+- A person sees their own sheets of this year, last entered first, with each one's dates and how many of its ratings count. They can withdraw just those, which takes back those ratings and reopens the requests that they answered.
 - An import's ratings are marked as imported and aren't dated after today. It withdraws none, and never adds a log under a known former tag.
 
 ### Printing only the logs that are left
@@ -95,12 +91,11 @@ A new release also checks, as it starts, that each saved rating's log exists, th
 
 `stet test --scripts` runs the tests, which need Node 22.15 or later, Chromium and curl. Only they cover the following.
 
-- The overview, the review queue, the observers' figures, toss-ups and the download are right, as is all else that the page shows. A doubt's other side is the nearest, and a review is shown to blame the right person. The main counts, paper sheets and requests for visits are compared with a plain model over generated seasons.
-- The field sheet lists the right logs, and shows a worker their own rating. The map marks a log and offers each one under a click, over generated crowds. The choice of section stays while one is in force.
-- A printout shows no rating, counts its logs rightly and keeps each position on one line.
-- The page sends a paper sheet as it was typed, and a refusal names the right tags. Typing survives a refusal, a lost connection, a reload and a change of section. It isn't shown after the year turns, in tabs that are open, hidden, offline or closed.
-- An import saves what its file says, or else tells the leader. A rename never makes a download add a rating, and the refusal of a former tag names the right tags.
-- Visitors are refused, and so are workers at a leader's routes, which include managing people. No route tells a worker of someone else's rating, note, sheet or withdrawal, a review, an import, or their own earlier years.
+- The figures, the review queue, the download, the map and all else on the page are right. That includes which rating a doubt is set against, and whom a review is shown to blame. The main counts are compared with a plain model over generated seasons.
+- The field sheet lists the right logs with the worker's own ratings, and shows any section that's in force. A printout shows no rating, and keeps each position on one line.
+- A paper sheet is sent as it was typed, and a refusal names the right tags. Typing survives a refusal, a lost connection, a reload and a change of section, but isn't shown after the year turns.
+- An import saves what its file says, or else tells the leader. A rename never makes a download add a rating.
+- Visitors are refused, and so are workers at a leader's routes. No route at all tells a worker of a rating, sheet or review that they may not see.
 - The data stays right through stale screens, races, lost replies, crashes and restarts. Scripts also run 540,000 ratings through the built server, try to flood one log, and enter the largest sheets.
 
 ## Limits
